@@ -1,0 +1,47 @@
+// Poles as their labels describe them, and the places where they can be gripped.
+
+pub type Meters = Decimal(2)
+pub type Kilograms = Decimal(1)
+
+// A grip is the distance from the pole's tip to the top hand. Below this one, the pole would barely
+// reach from the box to a standing vaulter's hand.
+pub const lowest_grip: Meters = 2.60
+const grip_spacing: Meters = 0.10
+
+// These ranges are wider than any maker's catalog.
+pub type Length = Meters where 2.60 <= it <= 6.50
+pub type Rating = Kilograms where 5 <= it <= 500
+
+// The rating is the weight of the vaulter that the pole was made for.
+pub data Pole { length: Length, rating: Rating }
+
+pub Pole is Shown {
+  fn text(self) -> Text { "{@length}/{@rating.text().without_trailing_zeros()}" }
+}
+
+pub Pole is FromText {
+  misfit = "has to be LENGTH/RATING, such as 4.30/65, from 2.60 to 6.50 m and from 5 to 500 kg"
+
+  fn read(text: Str) -> Pole? {
+    (length, rating) = text.cut('/')
+    Pole {
+      length: try Length.of(try Meters.read(length)),
+      rating: try Rating.of(try Kilograms.read(try rating)),
+    }
+  }
+}
+
+// Returns the grips that are worth trying, from the top of the pole down.
+pub fn Pole.grips(self) -> List<Meters> {
+  var grips = List<Meters>(), grip: Meters = @length
+  while grip >= lowest_grip {
+    grips.push(grip)
+    grip -= grip_spacing
+  }
+
+  grips
+}
+
+pub fn to_float(length: Meters) -> F64 { F64(length.units) / 100.0 }
+
+pub fn Pole.rating_kg(self) -> F64 { F64(@rating.units) / 10.0 }
