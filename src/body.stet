@@ -13,7 +13,7 @@ pub data Part { mass_share: F64, reach: F64, gyration: F64 }
 pub const trunk = Part { mass_share: 0.65, reach: 0.36, gyration: 0.25 }
 pub const legs = Part { mass_share: 0.35, reach: 0.38, gyration: 0.27 }
 
-const hip_to_shoulder = 0.55
+pub const hip_to_shoulder = 0.55
 const hip_to_head = 0.72
 const hip_to_foot = 0.92
 const arm_bone = 0.31
