@@ -56,7 +56,25 @@ pub fn Joints.elbow(self) -> Point {
 
 // Returns a vaulter on tiptoe, whose hip is above `x`.
 pub fn upright(x: F64, arm: Point) -> Posture {
-  hip_height = hip_to_foot + 0.08
+  hip_height = hip_to_foot + leg_radius
   center_height = hip_height + trunk.mass_share * trunk.reach - legs.mass_share * legs.reach
   Posture { center: vec2(x, center_height), trunk_angle: 0.0, leg_angle: 0.0, arm }
+}
+
+// A limb is every point within `radius` of the line between its ends.
+pub data Limb { from: Point, to: Point, radius: F64 }
+
+pub const leg_radius = 0.08
+pub const trunk_radius = 0.11
+pub const arm_radius = 0.045
+
+// Returns the whole body. The head is at the end of the trunk.
+pub fn Joints.limbs(self) -> [Limb; 4] {
+  elbow = @elbow()
+  [
+    Limb { from: @foot, to: @hip, radius: leg_radius },
+    Limb { from: @hip, to: @head, radius: trunk_radius },
+    Limb { from: @shoulder, to: elbow, radius: arm_radius },
+    Limb { from: elbow, to: @hand, radius: arm_radius },
+  ]
 }

@@ -1,0 +1,58 @@
+import vectors { vec2 }
+import ./body { Posture }
+
+// A body that's a single square, 100 mm wide.
+fn block(left: i32, bottom: i32) -> Outline {
+  [Patch { left, right: left + 100, bottom }; patch_count]
+}
+
+fn arch() -> List<Outline> {
+  [block(0, 1000), block(400, 4000), block(550, 4200), block(700, 4100), block(1500, 700)]
+}
+
+test "the highest bar is just under the lowest crossing" { expect highest_bar(arch(), 600) == 3999 }
+
+test "any one patch that trails brings the bar down" {
+  var path = arch()
+  path[2][each(0..patch_count)].bottom = 3000
+  expect highest_bar(path, 600) == 2999
+}
+
+test "any one patch that stays behind spoils the vault" {
+  var path = arch()
+  path[4][each(0..patch_count)].left = 615
+  expect highest_bar(path, 600) is none
+}
+
+test "a body can't slip under the bar between two instants" {
+  expect highest_bar([block(0, 500), block(2000, 5000)], 600) == 499
+}
+
+test "a body that never crosses clears nothing" {
+  expect highest_bar([], 600) is none
+  expect highest_bar([block(0, 5000), block(300, 5000)], 600) is none
+  expect highest_bar([block(700, 5000), block(900, 5000)], 600) is none
+}
+
+test "the patches cover the edge of every limb" (trunk_turn: i8, leg_turn: i8, arm_turn: i8) {
+  joints = Posture {
+    center: vec2(0.3, 3.0),
+    trunk_angle: F64(trunk_turn) / 20.0,
+    leg_angle: F64(leg_turn) / 20.0,
+    arm: body.axis(F64(arm_turn) / 20.0) * 0.5,
+  }.joints()
+
+  patches = outline(joints)
+  for limb in joints.limbs() {
+    for along in 0..=40 {
+      for around in 0..24 {
+        edge = limb.from.mix(limb.to, F64(along) / 40.0)
+          + body.axis(F64(around * 15).to_radians()) * (limb.radius * 0.9999)
+        point = edge * 1000.0
+        expect patches.any(
+          patch => F64(patch.left) <= point.x <= F64(patch.right) and F64(patch.bottom) <= point.y
+        )
+      }
+    }
+  }
+}
