@@ -12,3 +12,22 @@ pub fn Energy.mechanical(self) -> F64 { @motion + @bend + @height }
 
 // This would never change in an exact simulation.
 pub fn Energy.total(self) -> F64 { @mechanical() + @muscle_left + @lost }
+
+// `supply` is the run-up's energy plus the stated muscle work.
+pub data Budget { supply: F64, tolerance: F64 }
+
+// The simulation's steps may get the total wrong by this share of the supply.
+const tolerated_share = 0.001
+
+pub fn Budget.new(supply: F64) -> Budget { Budget { supply, tolerance: supply * tolerated_share } }
+
+pub fn Budget.drift(self, energy: Energy) -> F64 { (energy.total() - @supply).abs() }
+
+// The first test is the rule itself. The others catch errors that losses or unused muscle work
+// would otherwise hide. A NaN fails them.
+pub fn Budget.allows(self, energy: Energy) -> Bool {
+  energy.mechanical() <= @supply + @tolerance
+    and @drift(energy) <= @tolerance
+    and energy.muscle_left >= -@tolerance
+    and energy.lost >= -@tolerance
+}

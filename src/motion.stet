@@ -1,7 +1,7 @@
 // The equations of motion of a vaulter on a pole, in SI units.
 import vectors { vec2 }
 import ./body { Point, Posture, legs, trunk }
-import ./energy { Energy }
+import ./energy { Budget, Energy }
 import ./spring { Spring, gravity }
 import ./technique { Timing }
 
@@ -29,6 +29,8 @@ pub type Work = F64 where 0.0 <= it <= 10_000.0, "has to be from 0 to 10,000 J"
 pub data Vaulter { mass: Mass, speed: Speed, muscle_work: Work }
 
 pub fn Vaulter.run_up_energy(self) -> F64 { 0.5 * @mass * @speed * @speed }
+
+pub fn Vaulter.budget(self) -> Budget { Budget(@run_up_energy() + @muscle_work) }
 
 // The same type holds the rate at which each field changes.
 pub data State {

@@ -1,0 +1,118 @@
+// One attempt, from the take-off to the landing, and its outcome.
+import ./bar
+import ./body { Point, Posture }
+import ./energy { Energy }
+import ./motion { Model, State, Vaulter }
+import ./rack { Meters, Pole }
+import ./spring { Spring }
+import ./technique { Timing }
+
+pub const step_ms = 2
+
+// The bar stands this far beyond the back of the box, in the middle of what the rules allow.
+pub const bar_x_mm: i16 = 600
+pub const bar_x = F64(bar_x_mm) / 1000.0
+
+// The landing mat's near edge and its top.
+pub const mat = Point { x: 0.25, y: 0.70 }
+
+pub type BarHeight = Meters where 1 <= it <= 10, "has to be from 1 to 10 m"
+
+pub data Attempt { pole: Pole, grip: Meters, timing: Timing }
+
+pub data Frame { posture: Posture, bend: F64, energy: Energy }
+
+// There's a frame for every step. The last is the landing, or the one in which the pole overbends.
+pub data Flight { frames: List<Frame>, is_overbent: Bool }
+
+// The simulation broke its energy budget, so its results can't be trusted.
+pub data Unbalanced { attempt: Attempt }
+
+pub fn simulate_flight(vaulter: Vaulter, attempt: Attempt) -> Flight {
+  claim if succeeds {
+    every frame in result.frames {
+      frame.energy.motion + frame.energy.bend + frame.energy.height
+        <= vaulter.budget().supply + vaulter.budget().tolerance
+    }
+  }
+
+  budget = vaulter.budget()
+  model = Model {
+    vaulter,
+    spring: Spring(attempt.pole, attempt.grip, vaulter.mass),
+    timing: attempt.timing,
+  }
+
+  var state = model.takeoff(), frames = List<Frame>(), is_holding = true
+  loop {
+    now_ms = frames.size * step_ms
+    if is_holding and now_ms >= attempt.timing.release_ms {
+      state.lost += model.spring.energy(model.bend(state))
+      is_holding = false
+    }
+
+    bend = if is_holding { model.bend(state) } else { 0.0 }
+    frame = Frame { posture: state.posture(), bend, energy: model.energy(state, bend) }
+    if not budget.allows(frame.energy) { fail Unbalanced { attempt } }
+    frames.push(frame)
+
+    is_overbent = bend > spring.max_bend
+    if is_overbent or has_landed(state) { return Flight { frames, is_overbent } }
+    state = model.step(state, F64(now_ms) / 1000.0, F64(step_ms) / 1000.0, is_holding)
+  }
+}
+
+fn has_landed(state: State) -> Bool {
+  state.velocity.y < 0.0
+    and state.posture()
+      .joints()
+      .limbs()
+      .any(limb => [limb.from, limb.to].any(end => end.y - limb.radius <= ground_height(end.x)))
+}
+
+fn ground_height(x: F64) -> F64 {
+  if x >= mat.x { mat.y } else { 0.0 }
+}
+
+pub fn Flight.path(self) -> List<bar.Outline> {
+  @frames.map(frame => bar.outline(frame.posture.joints()))
+}
+
+pub type Outcome = cleared | missed | stalled | overbent
+
+// `height` is that of the highest bar that the flight would clear, if it gets across at all.
+pub data Verdict { outcome: Outcome, height: Meters? }
+
+pub fn judge(flight: Flight, bar_height: BarHeight) -> Verdict {
+  claim (result.outcome == :cleared)
+    == (not flight.is_overbent and bar.passes_over(flight.path(), bar_x_mm, bar_height.units * 10))
+  claim (result.outcome == :cleared) == (result.height is some(height) and height >= bar_height)
+  claim (result.outcome == :overbent) == flight.is_overbent
+
+  if flight.is_overbent { return Verdict { outcome: :overbent, height: none } }
+
+  if bar.highest_bar(flight.path(), bar_x_mm) is some(millimeters) {
+    height = Meters.units(millimeters.floor_div(10))
+    return Verdict { outcome: if height >= bar_height { :cleared } else { :missed }, height }
+  }
+
+  reaches_bar = flight.frames.any(frame => frame.posture.center.x >= bar_x)
+  Verdict { outcome: if reaches_bar { :missed } else { :stalled }, height: none }
+}
+
+// What's kept of an attempt. `drift` is the most that its energy ever strayed from the supply.
+pub data Trial { attempt: Attempt, verdict: Verdict, deepest_bend: F64, drift: F64 }
+
+pub fn try_attempt(vaulter: Vaulter, attempt: Attempt, bar_height: BarHeight) -> Trial {
+  claim if succeeds { result.attempt == attempt }
+
+  flight = simulate_flight(vaulter, attempt)
+  budget = vaulter.budget()
+  var deepest_bend = 0.0, drift = 0.0
+  for frame in flight.frames {
+    deepest_bend = max(deepest_bend, frame.bend)
+    drift = max(drift, budget.drift(frame.energy))
+  }
+
+  Trial { attempt, verdict: judge(flight, bar_height), deepest_bend, drift }
+}
