@@ -100,19 +100,27 @@ pub fn judge(flight: Flight, bar_height: BarHeight) -> Verdict {
   Verdict { outcome: if reaches_bar { :missed } else { :stalled }, height: none }
 }
 
-// What's kept of an attempt. `drift` is the most that its energy ever strayed from the supply.
-pub data Trial { attempt: Attempt, verdict: Verdict, deepest_bend: F64, drift: F64 }
+// What's kept of an attempt.
+pub data Trial {
+  attempt: Attempt,
+  verdict: Verdict,
+  deepest_bend: F64,
+  peak_mm: Int,  // The greatest height of the center of mass.
+  drift: F64,    // The most that the energy ever strayed from the supply.
+}
 
 pub fn try_attempt(vaulter: Vaulter, attempt: Attempt, bar_height: BarHeight) -> Trial {
   claim if succeeds { result.attempt == attempt }
 
   flight = simulate_flight(vaulter, attempt)
   budget = vaulter.budget()
-  var deepest_bend = 0.0, drift = 0.0
+  var deepest_bend = 0.0, peak = 0.0, drift = 0.0
   for frame in flight.frames {
     deepest_bend = max(deepest_bend, frame.bend)
+    peak = max(peak, frame.posture.center.y)
     drift = max(drift, budget.drift(frame.energy))
   }
 
-  Trial { attempt, verdict: judge(flight, bar_height), deepest_bend, drift }
+  peak_mm = (peak * 1000.0).to_int() else panic("the energy budget limits the height")
+  Trial { attempt, verdict: judge(flight, bar_height), deepest_bend, peak_mm, drift }
 }

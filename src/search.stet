@@ -1,0 +1,91 @@
+// Tries every grip and timing on every pole in the rack, and picks the best attempt.
+import parallel
+import ./motion { Vaulter }
+import ./rack { Pole }
+import ./technique { Timing }
+import ./vault { Attempt, BarHeight, Trial }
+
+pub const swing_times_ms = [0, 100, 200, 300]
+pub const release_times_ms = [800, 900, 1000, 1100, 1200, 1300, 1400]
+
+fn combinations(pole: Pole) -> List<Attempt> {
+  var attempts = List<Attempt>()
+  for grip in pole.grips() {
+    for swing_ms in swing_times_ms {
+      for release_ms in release_times_ms {
+        attempts.push(Attempt { pole, grip, timing: Timing { swing_ms, release_ms } })
+      }
+    }
+  }
+
+  attempts
+}
+
+// The record of all that's been tested, in the order that it was asked for.
+pub type Search { pub readonly trials: List<Trial> = [] }
+  // No combination is listed twice.
+  claim @trials.all_distinct(trial => trial.attempt)
+
+pub fn Search.new() -> Search { Search {} }
+
+// Tests those of the attempts that haven't been tested yet.
+pub fn Search.run(edit self, vaulter: Vaulter, attempts: [Attempt], bar_height: BarHeight) {
+  // None is left out, and no earlier trial is lost.
+  claim if succeeds {
+    every attempt in attempts { @trials.any(trial => trial.attempt == attempt) }
+  }
+
+  claim (old @trials).is_prefix_of(@trials)
+
+  untried = without_repeats(attempts, @trials.map(trial => trial.attempt))
+  @trials.append(parallel.map(untried, attempt => vault.try_attempt(vaulter, attempt, bar_height)))
+}
+
+fn without_repeats(attempts: [Attempt], tried: [Attempt]) -> List<Attempt> {
+  claim result.all_distinct(attempt => attempt)
+  claim every attempt in result { not tried.has(attempt) }
+  claim every attempt in attempts { tried.has(attempt) or result.has(attempt) }
+
+  var seen = Set.of(tried), untried = List<Attempt>()
+  for at, attempt in attempts {
+    invariant every other: Attempt { seen.has(other) == (tried.has(other) or untried.has(other)) }
+    invariant every done in attempts[..at] { seen.has(done) }
+
+    if not seen.has(attempt) {
+      seen.add(attempt)
+      untried.push(attempt)
+    }
+  }
+
+  untried
+}
+
+pub fn search_rack(vaulter: Vaulter, poles: [Pole], bar_height: BarHeight) -> Search {
+  var search = Search()
+  search.run(vaulter, poles.flat_map(pole => combinations(pole)), bar_height)
+  search
+}
+
+// A vault that gets across beats one that doesn't, and then the higher one wins. If neither gets
+// across, it's better to keep the pole in one piece, and then to rise further.
+fn rank(trial: Trial) -> (Bool, Int, Bool, Int) {
+  (
+    trial.verdict.height is not none,
+    trial.verdict.height?.units else 0,
+    trial.verdict.outcome != :overbent,
+    trial.peak_mm,
+  )
+}
+
+pub fn best(trials: [Trial]) -> Trial? {
+  claim (result is none) == trials.is_empty()
+  claim if result is some(winner) {
+    trials.any(trial => identical(trial, winner)) and every trial in trials {
+      if trial.verdict.height is some(height) {
+        winner.verdict.height is some(top) and top >= height
+      }
+    }
+  }
+
+  trials.max_by(trial => rank(trial))
+}

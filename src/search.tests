@@ -1,0 +1,45 @@
+import ./rack { Meters, Rating }
+import ./vault { Verdict }
+
+const student = Vaulter { mass: 65.0, speed: 8.0, muscle_work: 650.0 }
+
+test "each grip and timing is tested once, even if the rack has a pole twice" {
+  short = Pole { length: 2.75, rating: 50 }
+  other = Pole { length: 2.60, rating: 50 }
+  trials = search_rack(student, [short, other, short], 2).trials
+  expect trials.size == (2 + 1) * 4 * 7
+  expect Set.of(trials.map(trial => trial.attempt)).size == trials.size
+}
+
+fn highest_on(rating: Rating) -> Meters {
+  trials = search_rack(student, [Pole { length: 4.20, rating }], 4).trials
+  best(trials)?.verdict.height else panic("some attempt gets across")
+}
+
+test "a stiffer pole isn't always better" {
+  set_time_limit(120s)
+  matched = highest_on(65)
+  expect highest_on(50) < matched - 0.5
+  expect highest_on(100) < matched - 0.3
+}
+
+fn trial(verdict: Verdict, peak_mm: Int) -> Trial {
+  attempt = combinations(Pole { length: 3, rating: 50 })[0]
+  Trial { attempt, verdict, deepest_bend: 0.0, peak_mm, drift: 0.0 }
+}
+
+test "the best attempt crosses highest, or else rises furthest on a pole that holds" {
+  worst_first = [
+    trial(Verdict { outcome: :overbent, height: none }, 6000),
+    trial(Verdict { outcome: :missed, height: none }, 2000),
+    trial(Verdict { outcome: :stalled, height: none }, 5000),
+    trial(Verdict { outcome: :missed, height: 2.00 }, 4900),
+    trial(Verdict { outcome: :cleared, height: 3.00 }, 3400),
+  ]
+
+  count = each(1..6)
+  expect best(worst_first[..count]) == worst_first[count - 1]
+  expect best(worst_first[..count].reversed()) == worst_first[count - 1]
+}
+
+expect best([]) is none
