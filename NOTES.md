@@ -10,5 +10,5 @@
    that the report gives.
 2. A clearance counts only if the whole body passes over the bar.
 3. Every tested combination is listed once, as cleared, missed, stalled or overbent.
-4. No attempt goes higher than the one that's called the best.
+4. No attempt on the rack's poles goes higher than the one that's called the best.
 5. A pole is only called too soft or too stiff if it did worse than the best one.

@@ -31,9 +31,11 @@ pub Pole is FromText {
   }
 }
 
-// Returns the grips that are worth trying, from the top of the pole down.
+// Returns the grips to try, from the top of the pole down. They're round numbers, so that poles of
+// different lengths can be compared at the same grip.
 pub fn Pole.grips(self) -> List<Meters> {
-  var grips = List<Meters>(), grip: Meters = @length
+  var grips = List<Meters>()
+  var grip = Meters.units(@length.units - @length.units % grip_spacing.units)
   while grip >= lowest_grip {
     grips.push(grip)
     grip -= grip_spacing
@@ -41,6 +43,9 @@ pub fn Pole.grips(self) -> List<Meters> {
 
   grips
 }
+
+// This is in proportion to the pole's resistance to bending, so it compares poles at any one grip.
+pub fn Pole.stiffness(self) -> Int { @rating.units * @length.units * @length.units }
 
 pub fn to_float(length: Meters) -> F64 { F64(length.units) / 100.0 }
 

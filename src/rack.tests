@@ -9,6 +9,6 @@ test "a label that isn't a pole's is refused" {
 }
 
 test "grips run from the top of the pole down to the lowest one" {
-  expect Pole { length: 2.85, rating: 40 }.grips() == [2.85, 2.75, 2.65]
+  expect Pole { length: 2.85, rating: 40 }.grips() == [2.80, 2.70, 2.60]
   expect Pole { length: 2.60, rating: 40 }.grips() == [2.60]
 }

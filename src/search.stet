@@ -68,7 +68,7 @@ pub fn search_rack(vaulter: Vaulter, poles: [Pole], bar_height: BarHeight) -> Se
 
 // A vault that gets across beats one that doesn't, and then the higher one wins. If neither gets
 // across, it's better to keep the pole in one piece, and then to rise further.
-fn rank(trial: Trial) -> (Bool, Int, Bool, Int) {
+pub fn rank(trial: Trial) -> (Bool, Int, Bool, Int) {
   (
     trial.verdict.height is not none,
     trial.verdict.height?.units else 0,

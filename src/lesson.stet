@@ -1,0 +1,97 @@
+// The best attempt, beside the same grip and timing on a pole that's too soft and one that's too
+// stiff. Only the pole differs, so it alone explains what happens.
+import ./motion { Vaulter }
+import ./rack { Kilograms, Pole, Rating }
+import ./search { Search }
+import ./vault { Attempt, BarHeight, Trial }
+
+// If the rack has no pole that fails on a side, the best one is tried at this percent of its
+// rating.
+pub table Side | title: Str  | what_if_percent: Int {
+  soft         | "Too soft"  | 70
+  stiff        | "Too stiff" | 150
+}
+
+pub type Rack = List<Pole> where it.size > 0, "at least one pole is needed"
+
+pub data Lesson {
+  vaulter: Vaulter,
+  bar_height: BarHeight,
+  poles: List<Pole>,    // The rack's poles, each once, from the softest to the stiffest.
+  trials: List<Trial>,  // All that were tested, including any on poles that aren't in the rack.
+  best: Trial,
+  too_soft: Trial?,
+  too_stiff: Trial?,
+}
+
+pub fn prepare(vaulter: Vaulter, rack_poles: Rack, bar_height: BarHeight) -> Lesson {
+  claim if succeeds { result.trials.all_distinct(trial => trial.attempt) }
+
+  var poles = rack_poles.sorted_by(pole => (pole.stiffness(), pole.length))
+  poles.dedup()
+  var tested = search.search_rack(vaulter, poles, bar_height)
+  best = search.best(tested.trials) else panic("every pole has a grip")
+
+  for side in Side.all {
+    has_failure =
+      contrast(tested.trials, best, side) is some(found) and found.verdict.outcome != :cleared
+    if not has_failure and what_if(best.attempt, side) is some(attempt) {
+      tested.run(vaulter, [attempt], bar_height)
+    }
+  }
+
+  Lesson {
+    vaulter,
+    bar_height,
+    poles,
+    trials: tested.trials,
+    best,
+    too_soft: contrast(tested.trials, best, :soft),
+    too_stiff: contrast(tested.trials, best, :stiff),
+  }
+}
+
+// Returns none if no pole can have such a rating.
+fn what_if(attempt: Attempt, side: Side) -> Attempt? {
+  whole_kg = attempt.pole.rating.units * side.what_if_percent / 1000
+  rating = try Rating.of(Kilograms.units(whole_kg * 10))
+  Attempt { ..attempt, pole: Pole { ..attempt.pole, rating } }
+}
+
+// Returns how much softer or stiffer a trial's pole is than the best one's.
+fn Side.distance(self, trial: Trial, best: Trial) -> Int {
+  stiffer_by = trial.attempt.pole.stiffness() - best.attempt.pole.stiffness()
+  match self {
+    :soft => -stiffer_by
+    :stiff => stiffer_by
+  }
+}
+
+// Returns the plainest example of a pole that's wrong on one side.
+fn contrast(trials: [Trial], best: Trial, side: Side) -> Trial? {
+  claim if result is some(other) {
+    other.attempt.grip == best.attempt.grip
+      and other.attempt.timing == best.attempt.timing
+      and search.rank(other) < search.rank(best)
+      and match side {
+        :soft => other.attempt.pole.stiffness() < best.attempt.pole.stiffness()
+        :stiff => other.attempt.pole.stiffness() > best.attempt.pole.stiffness()
+      }
+  }
+
+  // It never went higher than the best one.
+  claim if result is some(other) and other.verdict.height is some(height) {
+    best.verdict.height is some(top) and height <= top
+  }
+
+  candidates = trials.filter(
+    trial => trial.attempt == Attempt { ..best.attempt, pole: trial.attempt.pole }
+      and side.distance(trial, best) > 0
+      and search.rank(trial) < search.rank(best)
+  )
+  candidates.max_by(trial => (trial.verdict.outcome != :cleared, side.distance(trial, best)))
+}
+
+pub fn Lesson.trials_on(self, pole: Pole) -> List<Trial> {
+  @trials.filter(trial => trial.attempt.pole == pole)
+}

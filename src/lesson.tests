@@ -1,0 +1,37 @@
+const student = Vaulter { mass: 65.0, speed: 8.0, muscle_work: 650.0 }
+
+fn pole(rating: Rating) -> Pole { Pole { length: 4.20, rating } }
+
+test "the contrasts are the rack's own softest and stiffest poles" {
+  lesson = prepare(student, [pole(80), pole(65), pole(50), pole(65)], 4)
+  expect lesson.poles == [pole(50), pole(65), pole(80)]
+  expect lesson.trials.size == 3 * 17 * 28
+  expect lesson.best.attempt.pole == pole(65) and lesson.best.verdict.outcome == :cleared
+  expect lesson.too_soft?.attempt == Attempt { ..lesson.best.attempt, pole: pole(50) }
+  expect lesson.too_soft?.verdict.outcome == :overbent
+  expect lesson.too_stiff?.attempt == Attempt { ..lesson.best.attempt, pole: pole(80) }
+  expect lesson.too_stiff?.verdict.outcome == :stalled
+}
+
+test "a rack of one pole is compared with two imagined ones, which are listed too" {
+  lesson = prepare(student, [pole(65)], 4)
+  expect lesson.too_soft?.attempt.pole == pole(45)
+  expect lesson.too_stiff?.attempt.pole == pole(97)
+  expect lesson.trials.size == 17 * 28 + 2
+}
+
+test "an imagined pole that's in the rack after all isn't tested again" {
+  lesson = prepare(student, [pole(65), pole(45), pole(97)], 1)
+  expect lesson.trials.size == 3 * 17 * 28
+}
+
+test "a stiffer pole that would do better isn't called too stiff, or the best" {
+  lesson = prepare(student, [pole(45)], 4)
+  expect lesson.best.attempt.pole == pole(45)
+  expect search.rank(lesson.trials_on(pole(67))[0]) > search.rank(lesson.best)
+  expect lesson.too_stiff is none
+}
+
+test "there's nothing stiffer than the stiffest rating" {
+  expect prepare(student, [Pole { length: 2.60, rating: 500 }], 2).too_stiff is none
+}
