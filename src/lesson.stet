@@ -95,3 +95,10 @@ fn contrast(trials: [Trial], best: Trial, side: Side) -> Trial? {
 pub fn Lesson.trials_on(self, pole: Pole) -> List<Trial> {
   @trials.filter(trial => trial.attempt.pole == pole)
 }
+
+pub fn Lesson.contrast(self, side: Side) -> Trial? {
+  match side {
+    :soft => @too_soft
+    :stiff => @too_stiff
+  }
+}

@@ -1,0 +1,111 @@
+// The printed report: every trial, and then what they add up to.
+import unicode
+import ./lesson { Lesson, Side }
+import ./search
+import ./vault { Attempt, Outcome, Trial }
+
+pub fn text(shown: Lesson) -> Text {
+  [listing(shown), pole_summary(shown), conclusion(shown)].join("\n")
+}
+
+fn listing(shown: Lesson) -> Text {
+  heading: List<Text> = ["pole", "grip", "swing", "release", "bend", "clears", "outcome"]
+  rows = [heading] + shown.trials.map(trial => listing_row(shown, trial))
+  unicode.format_table(rows, [:left, :right, :right, :right, :right, :right, :left])
+}
+
+fn listing_row(shown: Lesson, trial: Trial) -> List<Text> {
+  attempt = trial.attempt
+  [
+    if shown.poles.has(attempt.pole) { "{attempt.pole}" } else { "{attempt.pole}*" },
+    "{attempt.grip}",
+    attempt.timing.swing_seconds().to_fixed(1),
+    attempt.timing.release_seconds().to_fixed(1),
+    "{(trial.deepest_bend * 100.0).to_fixed(0)}%",
+    height_cell(trial),
+    trial.verdict.outcome.name,
+  ]
+}
+
+fn height_cell(trial: Trial) -> Text {
+  if trial.verdict.height is some(height) { "{height}" } else { "-" }
+}
+
+fn pole_summary(shown: Lesson) -> Text {
+  var heading: List<Text> = ["pole"]
+  for outcome in Outcome.all { heading.push(outcome.name) }
+  var rows: List<List<Text>> = [heading + ["highest", "at grip"]]
+  for pole in shown.poles {
+    trials = shown.trials_on(pole)
+    best = search.best(trials) else panic("every pole has a grip")
+    var row: List<Text> = ["{pole}"]
+    for outcome in Outcome.all {
+      row.push("{trials.count(trial => trial.verdict.outcome == outcome)}")
+    }
+
+    row.push(height_cell(best))
+    row.push(if best.verdict.height is none { "-" } else { "{best.attempt.grip}" })
+    rows.push(row)
+  }
+
+  unicode.format_table(rows, [:left, :right, :right, :right, :right, :right, :right])
+}
+
+fn conclusion(shown: Lesson) -> Text {
+  var lines: List<Text> = [
+    "{shown.trials.size.with_noun("combination", "combinations")} tested. {setup(shown)}",
+    "Best: {shown.best.attempt.pole}, {technique(shown.best.attempt)}: {fate(shown.best)}.",
+  ]
+
+  for side in Side.all {
+    lines.push(
+      if shown.contrast(side) is some(trial) {
+        "{side.title}: {pole_name(shown, trial)}, with the same grip and timing: {fate(trial)}."
+      } else {
+        "{side.title}: {no_contrast}"
+      }
+    )
+  }
+
+  if shown.trials.any(trial => not shown.poles.has(trial.attempt.pole)) {
+    lines.push("A pole that's listed with * isn't in the rack, and was only tried for comparison.")
+  }
+
+  lines.push(energy_check(shown))
+  lines.join("\n") + "\n"
+}
+
+pub const no_contrast = "no such pole that was tried did worse."
+
+pub fn setup(shown: Lesson) -> Text {
+  vaulter = shown.vaulter
+  "A {vaulter.mass} kg vaulter runs at {vaulter.speed} m/s toward a {shown.bar_height} m bar."
+}
+
+pub fn pole_name(shown: Lesson, trial: Trial) -> Text {
+  pole = trial.attempt.pole
+  if shown.poles.has(pole) { "{pole}" } else { "{pole} (not in the rack)" }
+}
+
+pub fn technique(attempt: Attempt) -> Text {
+  swing = attempt.timing.swing_seconds().to_fixed(1)
+  release = attempt.timing.release_seconds().to_fixed(1)
+  "grip {attempt.grip} m, swing at {swing} s, release at {release} s"
+}
+
+pub fn fate(trial: Trial) -> Text {
+  match (trial.verdict.outcome, trial.verdict.height) {
+    (:overbent, _) => "overbent"
+    (:stalled, _) => "stalled short of the bar"
+    (outcome, some(height)) => "{outcome.name}, good for {height} m"
+    (outcome, none) => "{outcome.name}, never all the way across"
+  }
+}
+
+pub fn energy_check(shown: Lesson) -> Text {
+  vaulter = shown.vaulter
+  drift = shown.trials.map(trial => trial.drift).max() else panic("there's a best trial")
+  "Energy: {vaulter.run_up_energy().to_fixed(0)} J from the run-up"
+    + " and up to {vaulter.muscle_work.to_fixed(0)} J from muscles."
+    + " Tolerance {vaulter.budget().tolerance.to_fixed(3)} J, largest error {drift.to_fixed(3)} J."
+}
