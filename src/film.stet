@@ -1,0 +1,125 @@
+// What's on show at each moment of an attempt. The flight comes from the simulation. The last
+// strides of the run-up, and the pole's fall after the release, are only for looks.
+import math { pi }
+import vectors { vec2 }
+import ./body { Joints, Point, Posture }
+import ./energy { Energy }
+import ./motion { Vaulter, box }
+import ./rack
+import ./spring
+import ./vault { Attempt, Flight, Frame, Trial }
+
+pub const run_up_ms = 400
+const pole_segments = 12
+
+pub data Film { vaulter: Vaulter, trial: Trial, flight: Flight }
+
+// `legs` runs from one foot through the knees and the hip to the other foot. `pole` starts at its
+// tip. Each list has the same number of points in every shot, so that shots can be blended.
+pub data Shot { joints: Joints, legs: List<Point>, pole: List<Point>, energy: Energy }
+
+pub fn Film.new(vaulter: Vaulter, trial: Trial) -> Film {
+  flight = vault.simulate_flight(vaulter, trial.attempt) catch _ {
+    panic("the search has already simulated this attempt")
+  }
+
+  Film { vaulter, trial, flight }
+}
+
+pub fn Film.end_ms(self) -> Int { (@flight.frames.size - 1) * vault.step_ms }
+
+pub fn Film.deepest_bend_ms(self) -> Int {
+  (@flight.frames.find_max_by(frame => frame.bend) else panic("there's a take-off")) * vault.step_ms
+}
+
+// The film freezes on its last frame.
+pub fn Film.frame(self, ms: Size) -> Frame { @flight.frames[min(ms, @end_ms()) / vault.step_ms] }
+
+// `ms` counts from the take-off, and is negative during the run-up.
+pub fn Film.shot(self, ms: Int) -> Shot {
+  if ms < 0 { return @running_shot(F64(ms) / 1000.0) }
+
+  frame = @frame(ms)
+  joints = frame.posture.joints()
+  knee = joints.hip.mix(joints.foot, 0.5)
+  legs: List<Point> = [joints.foot, knee, joints.hip, knee, joints.foot]
+  release_ms = @trial.attempt.timing.release_ms
+  pole = if min(ms, @end_ms()) < release_ms {
+    pole_points(@trial.attempt, held_tip(@trial.attempt, joints.hand), joints.hand)
+  } else {
+    @dropped_pole(F64(ms - release_ms) / 1000.0)
+  }
+
+  Shot { joints, legs, pole, energy: frame.energy }
+}
+
+fn Film.running_shot(self, time: F64) -> Shot {
+  takeoff = @frame(0).posture
+  joints = Posture { ..takeoff, center: takeoff.center + vec2(@vaulter.speed * time, 0.0) }.joints()
+
+  // The legs pass each other, and are straight, at the take-off.
+  stride = (time * 4.0 * pi).sin()
+  fold = min(-time * 12.0, 1.0)
+  (front_knee, front_foot) =
+    running_leg(joints, 0.7 * stride + 0.2 * fold, fold * (0.8 - 0.5 * stride))
+  (back_knee, back_foot) =
+    running_leg(joints, -0.7 * stride + 0.2 * fold, fold * (0.8 + 0.5 * stride))
+
+  lift = -time * 1.6
+  tip = joints.hand + (box - takeoff.joints().hand).rotate(vec2(lift.cos(), lift.sin()))
+  Shot {
+    joints,
+    legs: [front_foot, front_knee, joints.hip, back_knee, back_foot],
+    pole: pole_points(@trial.attempt, tip, joints.hand),
+    energy: Energy {
+      motion: @vaulter.run_up_energy(),
+      bend: 0.0,
+      height: 0.0,
+      muscle_left: @vaulter.muscle_work,
+      lost: 0.0,
+    },
+  }
+}
+
+// Returns the knee and the foot.
+fn running_leg(joints: Joints, thigh_angle: F64, knee_bend: F64) -> (Point, Point) {
+  bone = (joints.hip - joints.foot).length() / 2.0
+  knee = joints.hip - body.axis(thigh_angle) * bone
+  (knee, knee - body.axis(thigh_angle - knee_bend) * bone)
+}
+
+// The tip lifts out of the box if the hand is further away than the grip.
+fn held_tip(attempt: Attempt, hand: Point) -> Point {
+  hand.mix(box, min(rack.to_float(attempt.grip) / (hand - box).length(), 1.0))
+}
+
+// The pole springs straight, settles in the box and topples. It only falls toward the pit if it was
+// already well past upright.
+fn Film.dropped_pole(self, since_release: F64) -> List<Point> {
+  attempt = @trial.attempt
+  hand = @frame(attempt.timing.release_ms).posture.joints().hand
+  tip = held_tip(attempt, hand)
+  chord = hand - tip
+  lean = (-chord.x).atan2(chord.y)
+  fall = 0.3 * since_release + 0.7 * since_release * since_release
+  angle = if lean > -0.3 {
+    min(lean + fall, max(lean, 1.5))
+  } else {
+    max(lean - fall, min(lean, -1.3))
+  }
+
+  straightness = min(since_release / 0.1, 1.0)
+  length = chord.length() + (rack.to_float(attempt.grip) - chord.length()) * straightness
+  settled_tip = tip.mix(box, min(4.0 * since_release * since_release, 1.0))
+  pole_points(attempt, settled_tip, settled_tip + body.axis(angle) * length)
+}
+
+// The part of the pole above the grip stays straight.
+fn pole_points(attempt: Attempt, tip: Point, hand: Point) -> List<Point> {
+  grip = rack.to_float(attempt.grip)
+  bend = max(1.0 - (hand - tip).length() / grip, 0.0)
+  points = spring.curve(tip, hand, bend, pole_segments)
+  last_segment = hand - points[pole_segments - 1]
+  overhang = rack.to_float(attempt.pole.length) - grip
+  points + [hand + last_segment * (overhang / last_segment.length())]
+}
