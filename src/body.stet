@@ -78,3 +78,10 @@ pub fn Joints.limbs(self) -> [Limb; 4] {
     Limb { from: elbow, to: @hand, radius: arm_radius },
   ]
 }
+
+// Returns the distance from the limb's surface to a point, which is negative inside it.
+pub fn Limb.gap_to(self, point: Point) -> F64 {
+  span = @to - @from
+  along = ((point - @from).dot(span) / span.length_squared()).clamp(0.0, 1.0)
+  (point - @from - span * along).length() - @radius
+}

@@ -3,19 +3,21 @@ import io
 import system
 import ./lesson { Rack }
 import ./motion { Mass, Speed, Vaulter, Work }
+import ./picture
 import ./report
 import ./vault { BarHeight }
 
 const default_work_per_kg = 10.0
 
-// Finds the best pole, grip and timing for a pole vaulter. Give each POLE as its length in meters
-// and its weight rating in kilograms, such as 4.20/65.
+// Finds the best pole, grip and timing for a pole vaulter, and animates it as an SVG. Give each
+// POLE as its length in meters and its weight rating in kilograms, such as 4.20/65.
 data Options {
   poles: Rack,
   weight: Mass,        // the vaulter's weight
   speed: Speed,        // the speed at the end of the run-up
   bar: BarHeight,      // the bar's height
   muscle_work: Work?,  // the most work that the muscles do after the take-off (default: 10 per kg)
+  out: cli.File?,      // where to save the picture (default: vault.svg)
 }
 
 Options is cli.Cli {
@@ -24,6 +26,8 @@ Options is cli.Cli {
   speed as "-s --speed M_PER_S",
   bar as "-b --bar METERS",
   muscle_work as "-m --muscle-work JOULES"
+
+  out as "-o --out FILE"
 }
 
 fn main() -> u8 {
@@ -37,6 +41,13 @@ fn main() -> u8 {
   shown = lesson.prepare(vaulter, options.poles, options.bar) catch e {
     where_it_was = system.unquoted_line("{e.attempt.pole}, {report.technique(e.attempt)}")
     return io.report(1, "vault: the simulation broke its energy tolerance on {where_it_was}")
+  }
+
+  // The picture is saved first, so that piping the report into `head` can't lose it.
+  out: Path = if options.out is some(file) { file.path() } else { "vault.svg" }
+  svg = picture.draw(shown)
+  io.save_or_print(out, add => add(svg)) catch e {
+    return io.report(3, "vault: the picture wasn't saved: {e}")
   }
 
   io.with_stdout(add => add(report.text(shown))) catch e {

@@ -1,5 +1,5 @@
 // These tests run the real main on a simulated machine.
-import server/scenarios { CommandResult, run_command }
+import server/scenarios { read_file, run_command }
 
 fn with_tool(scene: fn()) { scenarios.run(main, autostart: false, files: [], scene) }
 
@@ -73,5 +73,22 @@ test "a bad command line is refused, with the reason" with scenarios {
     run = run_command(arguments)
     expect run.exit_code == 2 and run.stdout == ""
     expect run.stderr.contains(reason)
+  })
+}
+
+test "the picture is saved as vault.svg, or where --out says" with scenarios {
+  (option, path) = each(("", "vault.svg"), ("--out lesson.svg", "lesson.svg"))
+  with_tool(() => {
+    expect run_command("-w 50 -s 6 -b 2 2.70/50 {option}").exit_code == 0
+    expect read_file("{path}") is some(svg)
+      and svg.starts_with("<svg")
+      and svg.ends_with("</svg>\n")
+  })
+}
+
+test "a picture that can't be saved is an error" with scenarios {
+  with_tool(() => {
+    run = run_command("-w 50 -s 6 -b 2 2.70/50 --out nowhere/vault.svg")
+    expect run.exit_code == 3 and run.stderr.contains("the picture wasn't saved")
   })
 }

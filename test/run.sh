@@ -2,7 +2,8 @@
 # Runs the built program, $PROGRAM, on a large rack and at the ends of each range.
 set -eu
 
-# Checks that each of the expected combinations is listed once, and that the energy balanced.
+# Checks that each of the expected combinations is listed once, that the energy balanced, and that
+# the picture is well formed.
 check_run() {
   expected=$1
   shift
@@ -11,6 +12,9 @@ check_run() {
   test "$(wc -l < listing)" -eq "$expected"
   test "$(awk '{ print $1, $2, $3, $4 }' listing | sort -u | wc -l)" -eq "$expected"
   awk '/^Energy:/ { fits = $(NF - 1) <= $(NF - 5) } END { exit !fits }' report
+  python3 -c 'import xml.dom.minidom as dom; dom.parse("vault.svg")'
+  if grep -qE 'NaN|inf' vault.svg; then exit 1; fi
+  rm vault.svg
 }
 
 # The longest pole has 40 grips, and each grip has 28 timings.

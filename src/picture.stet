@@ -1,0 +1,80 @@
+// Lays out the whole SVG.
+import markup
+import ./animation { Timeline }
+import ./film { Film }
+import ./lesson { Lesson, Side }
+import ./report
+import ./scene { View }
+
+const style: Html = embed "style.html"
+
+const margin = 20
+const page_width = 3 * scene.width + 4 * margin
+const panels_top = 88
+const header_height = 74
+const panel_height = header_height + scene.height
+const page_height = panels_top + panel_height + 44
+
+const pause_ms = 500  // The last frame stays up this long before the loop starts again.
+
+pub fn draw(shown: Lesson) -> Text {
+  best = Film(shown.vaulter, shown.best)
+  soft = shown.too_soft.map(trial => Film(shown.vaulter, trial))
+  stiff = shown.too_stiff.map(trial => Film(shown.vaulter, trial))
+  films = [soft, some(best), stiff].filter_map(each_film => each_film)
+  view = View.around(films, shown.bar_height)
+  timeline = Timeline {
+    start_ms: -film.run_up_ms,
+    end_ms: (films.map(each_film => each_film.end_ms()).max() else best.end_ms()) + pause_ms,
+    still_ms: best.deepest_bend_ms(),
+  }
+
+  var panels = List<Html>()
+  for column, (title, attempt) in [
+    (Side.soft.title, soft),
+    ("Best", best),
+    (Side.stiff.title, stiff),
+  ] {
+    contents = if attempt is some(filmed) {
+      panel(shown, title, filmed, view, timeline)
+    } else {
+      empty_panel(title)
+    }
+
+    panels.push("""
+      <g transform='translate({margin + column * (scene.width + margin)} {panels_top})'>
+      <rect class='card' width='{scene.width}' height='{panel_height}' rx='8'/>
+      {contents}</g>
+      """)
+  }
+
+  page: Html = """
+    <svg xmlns='http://www.w3.org/2000/svg' viewBox='0 0 {page_width} {page_height}'>
+    <title>Bending Toward the Bar</title>
+    {style}{scene.clip()}
+    <rect class='page' width='{page_width}' height='{page_height}'/>
+    <text class='title' x='{margin}' y='44'>Bending Toward the Bar</text>
+    <text class='plain' x='{margin}' y='70'>{report.setup(shown)} The grip and the timing are the same in each attempt below. Only the pole differs.</text>
+    {panels}
+    <text class='small muted' x='{margin}' y='{page_height - 17}'>{report.energy_check(shown)}</text>
+    </svg>
+    """
+  page.xml() + "\n"
+}
+
+fn panel(shown: Lesson, title: Str, filmed: Film, view: View, timeline: Timeline) -> Html {
+  trial = filmed.trial
+  """
+    <text class='heading' x='14' y='25'>{title}: {report.pole_name(shown, trial)}</text>
+    <text class='plain {trial.verdict.outcome.name}' font-weight='bold' x='14' y='45'>{report.fate(trial)}</text>
+    <text class='small muted' x='14' y='63'>{report.technique(trial.attempt)}</text>
+    <g transform='translate(0 {header_height})'>{scene.draw(filmed, shown.bar_height, view, timeline)}</g>
+    """
+}
+
+fn empty_panel(title: Str) -> Html {
+  """
+    <text class='heading' x='14' y='25'>{title}</text>
+    <text class='plain muted' x='14' y='45'>{report.no_contrast}</text>
+    """
+}

@@ -1,0 +1,36 @@
+import ./motion { Vaulter }
+import ./rack { Pole, Rating }
+import ./vault { BarHeight }
+
+fn picture_of(rating: Rating, bar_height: BarHeight) -> Text {
+  student = Vaulter { mass: 65.0, speed: 8.0, muscle_work: 650.0 }
+  draw(lesson.prepare(student, [Pole { length: 4.20, rating }], bar_height))
+}
+
+// Returns the shapes that a moving part goes through, in one of the three panels.
+fn shapes(svg: Str, panel_index: Int, class: Str) -> List<Text> {
+  part = svg.split_text("<path class='{class}'")
+    .list()
+    .filter(rest => rest.cut('>').1 is some(after) and after.starts_with("<animate"))[panel_index]
+  values = part.cut_text("values='").1 else panic("it's animated")
+  values.cut('\'').0.split(';').map(shape => copy shape)
+}
+
+test "the best attempt is between a too-soft and a too-stiff one" {
+  svg = picture_of(65, 4)
+  headings = svg.lines().filter(line => line.starts_with("<text class='heading' x='14'"))
+  expect headings.map(line => line.cut('>').1) == [
+    "Too soft: 4.20/45 (not in the rack)</text>",
+    "Best: 4.20/65</text>",
+    "Too stiff: 4.20/97 (not in the rack)</text>",
+  ]
+
+  expect svg.count("class='crack'") == 1
+}
+
+test "the bar stays up when it's cleared, and falls when it's hit" {
+  expect Set.of(shapes(picture_of(65, 4.37), 1, "crossbar")).size == 1
+  expect Set.of(shapes(picture_of(65, 4.55), 1, "crossbar")).size > 10
+}
+
+test "a side with no example says so" { expect picture_of(45, 4).contains(report.no_contrast) }
