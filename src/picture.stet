@@ -2,6 +2,7 @@
 import markup
 import ./animation { Timeline }
 import ./film { Film }
+import ./gauges { Scale }
 import ./lesson { Lesson, Side }
 import ./report
 import ./scene { View }
@@ -12,7 +13,7 @@ const margin = 20
 const page_width = 3 * scene.width + 4 * margin
 const panels_top = 88
 const header_height = 74
-const panel_height = header_height + scene.height
+const panel_height = header_height + scene.height + gauges.height
 const page_height = panels_top + panel_height + 44
 
 const pause_ms = 500  // The last frame stays up this long before the loop starts again.
@@ -23,6 +24,7 @@ pub fn draw(shown: Lesson) -> Text {
   stiff = shown.too_stiff.map(trial => Film(shown.vaulter, trial))
   films = [soft, some(best), stiff].filter_map(each_film => each_film)
   view = View.around(films, shown.bar_height)
+  scale = Scale.around(films)
   timeline = Timeline {
     start_ms: -film.run_up_ms,
     end_ms: (films.map(each_film => each_film.end_ms()).max() else best.end_ms()) + pause_ms,
@@ -36,7 +38,7 @@ pub fn draw(shown: Lesson) -> Text {
     (Side.stiff.title, stiff),
   ] {
     contents = if attempt is some(filmed) {
-      panel(shown, title, filmed, view, timeline)
+      panel(shown, title, filmed, view, scale, timeline)
     } else {
       empty_panel(title)
     }
@@ -62,13 +64,21 @@ pub fn draw(shown: Lesson) -> Text {
   page.xml() + "\n"
 }
 
-fn panel(shown: Lesson, title: Str, filmed: Film, view: View, timeline: Timeline) -> Html {
+fn panel(
+  shown: Lesson,
+  title: Str,
+  filmed: Film,
+  view: View,
+  scale: Scale,
+  timeline: Timeline,
+) -> Html {
   trial = filmed.trial
   """
     <text class='heading' x='14' y='25'>{title}: {report.pole_name(shown, trial)}</text>
     <text class='plain {trial.verdict.outcome.name}' font-weight='bold' x='14' y='45'>{report.fate(trial)}</text>
     <text class='small muted' x='14' y='63'>{report.technique(trial.attempt)}</text>
     <g transform='translate(0 {header_height})'>{scene.draw(filmed, shown.bar_height, view, timeline)}</g>
+    <g transform='translate(0 {header_height + scene.height})'>{gauges.draw(filmed, scale, timeline)}</g>
     """
 }
 

@@ -34,3 +34,25 @@ test "the bar stays up when it's cleared, and falls when it's hit" {
 }
 
 test "a side with no example says so" { expect picture_of(45, 4).contains(report.no_contrast) }
+
+// Returns the height of an energy bar in the best attempt's panel, at each sample.
+fn bar_heights(svg: Str, store: Str) -> List<F64> {
+  shapes(svg, 1, "energy-bar {store}").map(shape => {
+    numbers = shape[1..].words().map(word => word.to_float() else panic("it's a number"))
+    numbers[1] - numbers[3]
+  })
+}
+
+test "the bars peak in turn at speed, bend and height, and always add up to the same" {
+  svg = picture_of(65, 4)
+  bars = ["motion", "bend", "height", "muscle", "lost"].map(store => bar_heights(svg, store))
+  peaks = bars.map(heights => heights.find_max_by(height => height) else panic("it has samples"))
+  expect peaks[0] < peaks[1] < peaks[2]
+
+  total = bars.sum(heights => heights[0])
+  expect total > 90.0
+  for sample in 0..bars[0].size {
+    // Each bar is rounded to a tenth, and the simulation may be out by a thousandth.
+    expect bars.sum(heights => heights[sample]).is_near(total, 0.6)
+  }
+}

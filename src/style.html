@@ -7,6 +7,7 @@ path { fill: none; stroke-linecap: round; stroke-linejoin: round }
 .heading { font-size: 17px; font-weight: bold }
 .plain { font-size: 14px }
 .small { font-size: 12px }
+.tiny { font-size: 11px }
 .muted { fill: #667085 }
 .end { text-anchor: end }
 .middle { text-anchor: middle }
@@ -32,4 +33,15 @@ path { fill: none; stroke-linecap: round; stroke-linejoin: round }
 .trunk { stroke: #0f8b8d; stroke-width: 22 }
 .head { stroke: #a86b45; stroke-width: 22 }
 .arms { stroke: #a86b45; stroke-width: 8 }
+
+.motion { color: #0f8b8d }
+.bend { color: #e8930c }
+.height { color: #6d4bc3 }
+.muscle { color: #d9587b }
+.lost { color: #98a2b3 }
+.energy-bar { fill: currentColor }
+.history { stroke: currentColor; stroke-width: 1.8 }
+.axis { stroke: #98a2b3 }
+.limit { stroke: #667085; stroke-dasharray: 3 4 }
+.cursor { stroke: #1f2937 }
 </style>
