@@ -96,6 +96,10 @@ pub fn Lesson.trials_on(self, pole: Pole) -> List<Trial> {
   @trials.filter(trial => trial.attempt.pole == pole)
 }
 
+pub fn Lesson.best_on(self, pole: Pole) -> Trial {
+  search.best(@trials_on(pole)) else panic("every pole has a grip")
+}
+
 pub fn Lesson.contrast(self, side: Side) -> Trial? {
   match side {
     :soft => @too_soft

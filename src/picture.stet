@@ -4,6 +4,7 @@ import ./animation { Timeline }
 import ./film { Film }
 import ./gauges { Scale }
 import ./lesson { Lesson, Side }
+import ./rack_chart
 import ./report
 import ./scene { View }
 
@@ -14,7 +15,7 @@ const page_width = 3 * scene.width + 4 * margin
 const panels_top = 88
 const header_height = 74
 const panel_height = header_height + scene.height + gauges.height
-const page_height = panels_top + panel_height + 44
+const chart_top = panels_top + panel_height + margin
 
 const pause_ms = 500  // The last frame stays up this long before the loop starts again.
 
@@ -50,6 +51,7 @@ pub fn draw(shown: Lesson) -> Text {
       """)
   }
 
+  page_height = chart_top + rack_chart.height(shown) + 44
   page: Html = """
     <svg xmlns='http://www.w3.org/2000/svg' viewBox='0 0 {page_width} {page_height}'>
     <title>Bending Toward the Bar</title>
@@ -58,6 +60,9 @@ pub fn draw(shown: Lesson) -> Text {
     <text class='title' x='{margin}' y='44'>Bending Toward the Bar</text>
     <text class='plain' x='{margin}' y='70'>{report.setup(shown)} The grip and the timing are the same in each attempt below. Only the pole differs.</text>
     {panels}
+    <g transform='translate({margin} {chart_top})'>
+    <rect class='card' width='{page_width - 2 * margin}' height='{rack_chart.height(shown)}' rx='8'/>
+    {rack_chart.draw(shown)}</g>
     <text class='small muted' x='{margin}' y='{page_height - 17}'>{report.energy_check(shown)}</text>
     </svg>
     """

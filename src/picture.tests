@@ -18,7 +18,7 @@ fn shapes(svg: Str, panel_index: Int, class: Str) -> List<Text> {
 
 test "the best attempt is between a too-soft and a too-stiff one" {
   svg = picture_of(65, 4)
-  headings = svg.lines().filter(line => line.starts_with("<text class='heading' x='14'"))
+  headings = svg.lines().filter(line => line.starts_with("<text class='heading'"))[..3]
   expect headings.map(line => line.cut('>').1) == [
     "Too soft: 4.20/45 (not in the rack)</text>",
     "Best: 4.20/65</text>",
@@ -54,5 +54,13 @@ test "the bars peak in turn at speed, bend and height, and always add up to the 
   for sample in 0..bars[0].size {
     // Each bar is rounded to a tenth, and the simulation may be out by a thousandth.
     expect bars.sum(heights => heights[sample]).is_near(total, 0.6)
+  }
+}
+
+test "the rack's chart has each pole's highest bar, and counts its trials" {
+  svg = picture_of(65, 4)
+  expect svg.contains(">4.37 m, grip 4.10 m<")
+  for count in ["12 cleared", "428 missed", "1 stalled", "35 overbent"] {
+    expect svg.contains("<title>{count}</title>")
   }
 }

@@ -1,7 +1,6 @@
 // The printed report: every trial, and then what they add up to.
 import unicode
 import ./lesson { Lesson, Side }
-import ./search
 import ./vault { Attempt, Outcome, Trial }
 
 pub fn text(shown: Lesson) -> Text {
@@ -37,7 +36,7 @@ fn pole_summary(shown: Lesson) -> Text {
   var rows: List<List<Text>> = [heading + ["highest", "at grip"]]
   for pole in shown.poles {
     trials = shown.trials_on(pole)
-    best = search.best(trials) else panic("every pole has a grip")
+    best = shown.best_on(pole)
     var row: List<Text> = ["{pole}"]
     for outcome in Outcome.all {
       row.push("{trials.count(trial => trial.verdict.outcome == outcome)}")

@@ -12,7 +12,7 @@ path { fill: none; stroke-linecap: round; stroke-linejoin: round }
 .end { text-anchor: end }
 .middle { text-anchor: middle }
 .cleared { fill: #15803d }
-.missed { fill: #b7791f }
+.missed { fill: #8b8578 }
 .stalled { fill: #4f5fa8 }
 .overbent { fill: #c62828 }
 

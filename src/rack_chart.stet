@@ -1,0 +1,75 @@
+// Draws a row for each pole: the highest bar that it can clear, and how all of its trials ended.
+import markup
+import ./animation { number }
+import ./lesson { Lesson }
+import ./rack { Pole }
+import ./vault { Outcome }
+
+const rows_top = 62
+const row_height = 24
+
+const heights_left = 110.0
+const heights_width = 600.0
+const outcomes_left = 880.0
+const outcomes_width = 406.0
+
+pub fn height(shown: Lesson) -> Int { rows_top + row_height * shown.poles.size + 14 }
+
+pub fn draw(shown: Lesson) -> Html {
+  tallest = max(shown.bar_height, shown.best.verdict.height else shown.bar_height)
+  per_meter = heights_width / rack.to_float(tallest)
+  bar_x = number(heights_left + rack.to_float(shown.bar_height) * per_meter)
+
+  var rows = List<Html>()
+  for index, pole in shown.poles {
+    rows.push("""
+      <g transform='translate(0 {rows_top + row_height * index})'>
+      <text class='plain' x='14' y='14'>{pole}</text>{highest(shown, pole, per_meter)}{outcomes(shown, pole)}
+      </g>
+      """)
+  }
+
+  var legend = List<Html>()
+  for index, outcome in Outcome.all {
+    x = outcomes_left + 90.0 * F64(index)
+    legend.push("""
+      <rect class='{outcome.name}' x='{x}' y='41' width='11' height='11'/>
+      <text class='small' x='{x + 16.0}' y='51'>{outcome.name}</text>
+      """)
+  }
+
+  """
+    <text class='heading' x='14' y='25'>Each pole at its own best grip and timing</text>
+    <text class='small muted' x='14' y='51'>softest first</text>
+    <text class='heading' x='{outcomes_left}' y='25'>Every combination on that pole</text>
+    {legend}{rows}
+    <path class='bar-level' d='M{bar_x} {rows_top - 6}V{height(shown) - 12}'/>
+    <text class='small bar-label' x='{bar_x}' y='51'>bar {shown.bar_height} m</text>
+    """
+}
+
+fn highest(shown: Lesson, pole: Pole, per_meter: F64) -> Html {
+  best = shown.best_on(pole)
+  cleared = best.verdict.height
+    else return "<text class='small muted' x='{heights_left}' y='14'>never gets across</text>"
+  weight = if pole == shown.best.attempt.pole { "bold" } else { "normal" }
+  """
+    <rect class='{best.verdict.outcome.name}' x='{heights_left}' width='{number(rack.to_float(cleared) * per_meter)}' height='18' rx='2'/>
+    <text class='small' font-weight='{weight}' x='{heights_left + heights_width + 10.0}' y='14'>{cleared} m, grip {best.attempt.grip} m</text>
+    """
+}
+
+fn outcomes(shown: Lesson, pole: Pole) -> Html {
+  trials = shown.trials_on(pole)
+  var parts = List<Html>(), x = outcomes_left
+  for outcome in Outcome.all {
+    count = trials.count(trial => trial.verdict.outcome == outcome)
+    width = outcomes_width * F64(count) / F64(trials.size)
+    parts.push("""
+      <rect class='{outcome.name}' x='{number(x)}' width='{number(width)}' height='18'><title>{count} {outcome.name}</title></rect>
+      """)
+    x += width
+  }
+
+  Html.join(parts)
+}
