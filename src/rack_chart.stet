@@ -51,7 +51,7 @@ pub fn draw(shown: Lesson) -> Html {
 fn highest(shown: Lesson, pole: Pole, per_meter: F64) -> Html {
   best = shown.best_on(pole)
   cleared = best.verdict.height
-    else return "<text class='small muted' x='{heights_left}' y='14'>never gets across</text>"
+    else return "<text class='small muted' x='{heights_left}' y='14'>clears no bar</text>"
   weight = if pole == shown.best.attempt.pole { "bold" } else { "normal" }
   """
     <rect class='{best.verdict.outcome.name}' x='{heights_left}' width='{number(rack.to_float(cleared) * per_meter)}' height='18' rx='2'/>

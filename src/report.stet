@@ -97,7 +97,7 @@ pub fn fate(trial: Trial) -> Text {
     (:overbent, _) => "overbent"
     (:stalled, _) => "stalled short of the bar"
     (outcome, some(height)) => "{outcome.name}, good for {height} m"
-    (outcome, none) => "{outcome.name}, never all the way across"
+    (outcome, none) => "{outcome.name}, and would at any height"
   }
 }
 

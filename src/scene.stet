@@ -2,7 +2,7 @@
 import markup
 import vectors { vec2 }
 import ./animation { Timeline, line, number }
-import ./body { Joints, Point }
+import ./body { Joints, Limb, Point }
 import ./film { Film }
 import ./motion { box }
 import ./rack
@@ -141,19 +141,29 @@ fn crack(shown: Film, timeline: Timeline) -> Html {
   })
 }
 
-// The bar falls once the body touches it.
+fn touches_bar(shown: Film, ms: Int, center: Point) -> Bool {
+  shot = shown.shot(ms)
+  if shot.joints.limbs().any(limb => limb.gap_to(center) < bar_radius) { return true }
+  if not shown.flight.rides_pole_into_bar() { return false }
+  for i in 1..shot.pole.size {
+    piece = Limb { from: shot.pole[i - 1], to: shot.pole[i], radius: 0.0 }
+    if piece.gap_to(center) < bar_radius { return true }
+  }
+
+  false
+}
+
+// The bar falls once it's touched.
 fn crossbar(shown: Film, top: F64, timeline: Timeline) -> Html {
   rest = vec2(bar_x, top - bar_radius)
-  knocked_at = shown.flight.frames.find_where(
-    frame => frame.posture.joints().limbs().any(limb => limb.gap_to(rest) < bar_radius)
-  )
+  knocked_ms = List
+    .filled_by(shown.flight.frames.size, step => step * vault.step_ms)
+    .first_where(ms => touches_bar(shown, ms, rest))
+  fall_time = (2.0 * (rest.y - bar_radius - mat.y) / gravity).sqrt()
   timeline.path("crossbar", ms => {
     var place = rest
-    if knocked_at is some(step) and ms > step * vault.step_ms {
-      time = min(
-        F64(ms - step * vault.step_ms) / 1000.0,
-        (2.0 * max(rest.y - mat.y, 0.0) / gravity).sqrt(),
-      )
+    if knocked_ms is some(start) and ms > start {
+      time = min(F64(ms - start) / 1000.0, fall_time)
       place += vec2(0.6 * time, -0.5 * gravity * time * time)
     }
 

@@ -78,18 +78,26 @@ pub fn Flight.path(self) -> List<bar.Outline> {
   @frames.map(frame => bar.outline(frame.posture.joints()))
 }
 
+// A vaulter who is still on the pole above the bar brings the pole through it.
+pub fn Flight.rides_pole_into_bar(self) -> Bool {
+  @frames.any(frame => frame.bend > 0.0 and frame.posture.joints().hand.x >= bar_x)
+}
+
 pub type Outcome = cleared | missed | stalled | overbent
 
-// `height` is that of the highest bar that the flight would clear, if it gets across at all.
+// `height` is that of the highest bar that the flight would clear, if there is one.
 pub data Verdict { outcome: Outcome, height: Meters? }
 
 pub fn judge(flight: Flight, bar_height: BarHeight) -> Verdict {
   claim (result.outcome == :cleared)
-    == (not flight.is_overbent and bar.passes_over(flight.path(), bar_x_mm, bar_height.units * 10))
+    == (not flight.is_overbent
+      and not flight.rides_pole_into_bar()
+      and bar.passes_over(flight.path(), bar_x_mm, bar_height.units * 10))
   claim (result.outcome == :cleared) == (result.height is some(height) and height >= bar_height)
   claim (result.outcome == :overbent) == flight.is_overbent
 
   if flight.is_overbent { return Verdict { outcome: :overbent, height: none } }
+  if flight.rides_pole_into_bar() { return Verdict { outcome: :missed, height: none } }
 
   if bar.highest_bar(flight.path(), bar_x_mm) is some(millimeters) {
     height = Meters.units(millimeters.floor_div(10))

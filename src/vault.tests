@@ -73,3 +73,16 @@ test "any vault ends, and never has more energy than the run-up and the muscles 
     expect frame.energy.mechanical() <= supply * 1.001
   }
 }
+
+test "a vaulter who rides the pole into the bar misses, though the body passes over" {
+  novice = Vaulter { mass: 52.0, speed: 6.3, muscle_work: 520.0 }
+  attempt = Attempt {
+    pole: Pole { length: 3.35, rating: 45 },
+    grip: 3.20,
+    timing: Timing { swing_ms: 100, release_ms: 1000 },
+  }
+
+  flight = simulate_flight(novice, attempt)
+  expect bar.highest_bar(flight.path(), bar_x_mm) is some(millimeters) and millimeters > 1500
+  expect judge(flight, 1.50) == Verdict { outcome: :missed, height: none }
+}
