@@ -12,7 +12,9 @@ import ./vault { Attempt, Flight, Frame, Trial }
 pub const run_up_ms = 400
 const pole_segments = 12
 
-pub data Film { vaulter: Vaulter, trial: Trial, flight: Flight }
+// The hands leave the pole at `let_go_ms`. That's before the release if the pole has already
+// straightened for good, since holding on to it would make no difference.
+pub data Film { vaulter: Vaulter, trial: Trial, flight: Flight, let_go_ms: Int }
 
 // `legs` runs from one foot through the knees and the hip to the other foot. `pole` starts at its
 // tip. Each list has the same number of points in every shot, so that shots can be blended.
@@ -23,7 +25,8 @@ pub fn Film.new(vaulter: Vaulter, trial: Trial) -> Film {
     panic("the search has already simulated this attempt")
   }
 
-  Film { vaulter, trial, flight }
+  last_push = flight.frames.find_last_where(frame => frame.bend > 0.0) else 0
+  Film { vaulter, trial, flight, let_go_ms: (last_push + 1) * vault.step_ms }
 }
 
 pub fn Film.end_ms(self) -> Int { (@flight.frames.size - 1) * vault.step_ms }
@@ -43,11 +46,10 @@ pub fn Film.shot(self, ms: Int) -> Shot {
   joints = frame.posture.joints()
   knee = joints.hip.mix(joints.foot, 0.5)
   legs: List<Point> = [joints.foot, knee, joints.hip, knee, joints.foot]
-  release_ms = @trial.attempt.timing.release_ms
-  pole = if min(ms, @end_ms()) < release_ms {
+  pole = if min(ms, @end_ms()) < @let_go_ms {
     pole_points(@trial.attempt, held_tip(@trial.attempt, joints.hand), joints.hand)
   } else {
-    @dropped_pole(F64(ms - release_ms) / 1000.0)
+    @dropped_pole(F64(ms - @let_go_ms) / 1000.0)
   }
 
   Shot { joints, legs, pole, energy: frame.energy }
@@ -93,13 +95,12 @@ fn held_tip(attempt: Attempt, hand: Point) -> Point {
   hand.mix(box, min(rack.to_float(attempt.grip) / (hand - box).length(), 1.0))
 }
 
-// The pole springs straight, settles in the box and topples. It only falls toward the pit if it was
+// The pole springs straight and topples. It only falls toward the pit if it was
 // already well past upright.
 fn Film.dropped_pole(self, since_release: F64) -> List<Point> {
   attempt = @trial.attempt
-  hand = @frame(attempt.timing.release_ms).posture.joints().hand
-  tip = held_tip(attempt, hand)
-  chord = hand - tip
+  hand = @frame(@let_go_ms).posture.joints().hand
+  chord = hand - box
   lean = (-chord.x).atan2(chord.y)
   fall = 0.3 * since_release + 0.7 * since_release * since_release
   angle = if lean > -0.3 {
@@ -110,8 +111,7 @@ fn Film.dropped_pole(self, since_release: F64) -> List<Point> {
 
   straightness = min(since_release / 0.1, 1.0)
   length = chord.length() + (rack.to_float(attempt.grip) - chord.length()) * straightness
-  settled_tip = tip.mix(box, min(4.0 * since_release * since_release, 1.0))
-  pole_points(attempt, settled_tip, settled_tip + body.axis(angle) * length)
+  pole_points(attempt, box, box + body.axis(angle) * length)
 }
 
 // The part of the pole above the grip stays straight.

@@ -36,3 +36,9 @@ test "the energy adds up to the supply in every shot" {
   shown = film(65)
   for ms in -run_up_ms..3000 by 50 { expect shown.shot(ms).energy.total().is_near(2730.0, 2.73) }
 }
+
+test "the pole stays in the box once it has given its last push" {
+  shown = film(65)
+  expect 900 < shown.let_go_ms < 1200
+  for ms in shown.let_go_ms..3000 by 50 { expect shown.shot(ms).pole[0] == box }
+}

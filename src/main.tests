@@ -40,7 +40,7 @@ test "the report ends with the best attempt, its contrasts and the tolerance" wi
       4.20/65       12     428        1        35     4.37     4.10
       4.20/80        3     328      145         0     4.06     3.50
 
-      953 combinations tested. A 65 kg vaulter runs at 8 m/s toward a 4.00 m bar.
+      953 combinations tested. Weight 65 kg, speed 8 m/s, bar 4.00 m.
       Best: 4.20/65, grip 4.10 m, swing at 0.1 s, release at 1.4 s: cleared, good for 4.37 m.
       Too soft: 4.20/45 (not in the rack), with the same grip and timing: overbent.
       Too stiff: 4.20/80, with the same grip and timing: stalled short of the bar.

@@ -78,7 +78,7 @@ pub const no_contrast = "no such pole that was tried did worse."
 
 pub fn setup(shown: Lesson) -> Text {
   vaulter = shown.vaulter
-  "A {vaulter.mass} kg vaulter runs at {vaulter.speed} m/s toward a {shown.bar_height} m bar."
+  "Weight {vaulter.mass} kg, speed {vaulter.speed} m/s, bar {shown.bar_height} m."
 }
 
 pub fn pole_name(shown: Lesson, trial: Trial) -> Text {

@@ -102,7 +102,7 @@ fn ghosts(shown: Film) -> Html {
   var copies = List<Html>(), track = List<Point>()
   for ms in 0..=shown.end_ms() by ghost_spacing_ms {
     shot = shown.shot(ms)
-    is_held = ms < shown.trial.attempt.timing.release_ms
+    is_held = ms < shown.let_go_ms
     pole: Html = if is_held { "<path class='pole' d='{line(drawn(shot.pole))}'/>" } else { "" }
     copies.push("""
       {pole}<path class='legs' d='{line(drawn(shot.legs))}'/><path class='trunk' d='{line(trunk(shot.joints))}'/>
