@@ -5,8 +5,8 @@ import ./rack { Kilograms, Pole, Rating }
 import ./search { Search }
 import ./vault { Attempt, BarHeight, Trial }
 
-// If the rack has no pole that fails on a side, the best one is tried at this percent of its
-// rating.
+// If the rack has no pole that fails on a side, the best pole's rating is scaled by this percent,
+// again and again, until it does fail.
 pub table Side | title: Str  | what_if_percent: Int {
   soft         | "Too soft"  | 70
   stiff        | "Too stiff" | 150
@@ -33,10 +33,10 @@ pub fn prepare(vaulter: Vaulter, rack_poles: Rack, bar_height: BarHeight) -> Les
   best = search.best(tested.trials) else panic("every pole has a grip")
 
   for side in Side.all {
-    has_failure =
-      contrast(tested.trials, best, side) is some(found) and found.verdict.outcome != :cleared
-    if not has_failure and what_if(best.attempt, side) is some(attempt) {
-      tested.run(vaulter, [attempt], bar_height)
+    var imagined = best.attempt
+    while not has_failure(tested.trials, best, side) {
+      imagined = what_if(imagined, side) else break
+      tested.run(vaulter, [imagined], bar_height)
     }
   }
 
@@ -49,6 +49,10 @@ pub fn prepare(vaulter: Vaulter, rack_poles: Rack, bar_height: BarHeight) -> Les
     too_soft: contrast(tested.trials, best, :soft),
     too_stiff: contrast(tested.trials, best, :stiff),
   }
+}
+
+fn has_failure(trials: [Trial], best: Trial, side: Side) -> Bool {
+  contrast(trials, best, side) is some(found) and found.verdict.outcome != :cleared
 }
 
 // Returns none if no pole can have such a rating.

@@ -29,7 +29,7 @@ test "a stiffer pole that would do better isn't called too stiff, or the best" {
   lesson = prepare(student, [pole(45)], 4)
   expect lesson.best.attempt.pole == pole(45)
   expect search.rank(lesson.trials_on(pole(67))[0]) > search.rank(lesson.best)
-  expect lesson.too_stiff is none
+  expect lesson.too_stiff?.attempt.pole == pole(100)
 }
 
 test "there's nothing stiffer than the stiffest rating" {

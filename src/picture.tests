@@ -33,7 +33,7 @@ test "the bar stays up when it's cleared, and falls when it's hit" {
   expect Set.of(shapes(picture_of(65, 4.55), 1, "crossbar")).size > 10
 }
 
-test "a side with no example says so" { expect picture_of(45, 4).contains(report.no_contrast) }
+test "a side with no example says so" { expect picture_of(500, 4).contains(report.no_contrast) }
 
 // Returns the height of an energy bar in the best attempt's panel, at each sample.
 fn bar_heights(svg: Str, store: Str) -> List<F64> {
