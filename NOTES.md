@@ -12,3 +12,24 @@
 3. Every tested combination is listed once, as cleared, missed, stalled or overbent.
 4. No attempt on the rack's poles goes higher than the one that's called the best.
 5. A pole is only called too soft or too stiff if it did worse than the best one.
+
+## Other rules
+- The body is judged by small squares that cover it, so a clearance can be understated by a few
+  centimeters, but never overstated. Heights are rounded down to the centimeter.
+- The pole only spoils a vault if the hand reaches the bar's plane while the pole still pushes. The
+  bow of a bent pole, and a pole that falls after the release, don't knock the bar off.
+- An attempt ends when a falling body first touches the runway or the mat, which is 0.7 m high.
+- The best attempt is the one that clears the highest bar, whatever bar was asked for. If none
+  clears any bar, it's the one that rises highest without overbending. A tie goes to the one that
+  rises higher, and then to the first that's listed.
+- A pole that's in the rack twice is tested once. Poles are listed from the softest to the stiffest,
+  by their rating times the square of their length.
+- An imagined pole is never the best, even if it goes higher.
+- If no softer or no stiffer pole does worse, that side's panel says so and stays empty.
+- Muscle work counts only what the muscles put in. What they absorb is lost, and isn't refunded.
+- Height energy counts from the take-off, so its bar goes below zero in a fall to the runway.
+- If the pole has straightened for good before the release, the picture shows the hands leaving it
+  then.
+- The weight has to be 20 to 200 kg, the speed 1 to 13 m/s, the bar 1 to 10 m and the muscle work 0
+  to 10,000 J. A pole has to be 2.60 to 6.50 m long, and rated 5 to 500 kg.
+- An existing picture of the same name is replaced.
