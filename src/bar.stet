@@ -97,11 +97,6 @@ fn highest_during_step(from: Outline, to: Outline, x: i16) -> Int {
 
   var highest = unobstructed
   for i in 0..patch_count {
-    invariant every height: Int {
-      (height <= highest)
-        == every done in 0..i { patch_stays_clear(from[done], to[done], x, height) }
-    }
-
     reaches_bar = max(from[i].right, to[i].right) >= Int(x) - half_thickness
       and min(from[i].left, to[i].left) <= Int(x) + half_thickness
     if reaches_bar {

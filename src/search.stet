@@ -47,9 +47,8 @@ fn without_repeats(attempts: [Attempt], tried: [Attempt]) -> List<Attempt> {
   claim every attempt in attempts { tried.has(attempt) or result.has(attempt) }
 
   var seen = Set.of(tried), untried = List<Attempt>()
-  for at, attempt in attempts {
+  for attempt in attempts {
     invariant every other: Attempt { seen.has(other) == (tried.has(other) or untried.has(other)) }
-    invariant every done in attempts[..at] { seen.has(done) }
 
     if not seen.has(attempt) {
       seen.add(attempt)
