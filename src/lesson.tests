@@ -32,6 +32,22 @@ test "a stiffer pole that would do better isn't called too stiff, or the best" {
   expect lesson.too_stiff?.attempt.pole == pole(100)
 }
 
+test "a stiffer pole that vaults higher with another grip or timing isn't called too stiff" {
+  vaulter = Vaulter { mass: 61.0, speed: 7.5, muscle_work: 610.0 }
+  lesson = prepare(vaulter, [Pole { length: 3.80, rating: 53 }], 3.74)
+  expect lesson.best.verdict.height == 2.48
+  expect lesson.too_stiff?.attempt.pole is none
+  expect lesson.too_soft?.attempt.pole == Pole { length: 3.80, rating: 37 }
+  expect lesson.too_soft?.verdict.outcome == :overbent
+}
+
+test "a softer pole that vaults higher with another grip or timing isn't called too soft" {
+  lesson = prepare(student, [pole(100)], 4.20)
+  expect lesson.best.verdict.height == 3.73
+  expect lesson.too_soft?.attempt.pole == pole(49)
+  expect lesson.too_stiff?.attempt.pole == pole(150)
+}
+
 test "there's nothing stiffer than the stiffest rating" {
   expect prepare(student, [Pole { length: 2.60, rating: 500 }], 2).too_stiff is none
 }
