@@ -26,6 +26,13 @@ pub data Lesson {
 
 pub fn prepare(vaulter: Vaulter, rack_poles: Rack, bar_height: BarHeight) -> Lesson {
   claim if succeeds { result.trials.all_distinct(trial => trial.attempt) }
+  claim if succeeds {
+    every side: Side {
+      if result.contrast(side) is some(other) {
+        never_beats(other.attempt.pole, result.best, result.trials)
+      }
+    }
+  }
 
   var poles = rack_poles.sorted_by(pole => (pole.stiffness(), pole.length))
   poles.dedup()
@@ -48,6 +55,15 @@ pub fn prepare(vaulter: Vaulter, rack_poles: Rack, bar_height: BarHeight) -> Les
     best,
     too_soft: contrast(tested.trials, best, :soft),
     too_stiff: contrast(tested.trials, best, :stiff),
+  }
+}
+
+// The pole was tried at every grip and timing, and never cleared a higher bar than the best did.
+spec fn never_beats(pole: Pole, best: Trial, trials: [Trial]) -> Bool {
+  search.covers(trials, pole) and every trial in trials {
+    if trial.attempt.pole == pole and trial.verdict.height is some(height) {
+      best.verdict.height is some(top) and height <= top
+    }
   }
 }
 

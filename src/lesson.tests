@@ -51,3 +51,30 @@ test "a softer pole that vaults higher with another grip or timing isn't called 
 test "there's nothing stiffer than the stiffest rating" {
   expect prepare(student, [Pole { length: 2.60, rating: 500 }], 2).too_stiff is none
 }
+
+// Short poles have few grips, which keeps each search quick.
+type ShortLength = rack.Meters where 2.60 <= it <= 2.90
+type SchoolRating = Kilograms where 20 <= it <= 130
+data SchoolPole { length: ShortLength, rating: SchoolRating }
+type SchoolRack = List<SchoolPole> where 1 <= it.size <= 2
+type SchoolWeight = Int where 30 <= it <= 90
+type Tenths = Int where 30 <= it <= 80
+
+test "a pole that's called too soft or too stiff goes no higher when it's put in the rack" (
+  weight: SchoolWeight,
+  speed: Tenths,
+  poles: SchoolRack,
+  bar_height: BarHeight,
+) {
+  set_time_limit(120s)
+  vaulter = Vaulter { mass: F64(weight), speed: F64(speed) / 10.0, muscle_work: F64(weight * 10) }
+  rack_poles = poles.map(drawn => Pole { length: drawn.length, rating: drawn.rating })
+  lesson = prepare(vaulter, rack_poles, bar_height)
+  for other in Side.all.filter_map(side => lesson.contrast(side)) {
+    for trial in search.search_rack(vaulter, [other.attempt.pole], bar_height).trials {
+      if trial.verdict.height is some(height) {
+        expect lesson.best.verdict.height is some(top) and height <= top
+      }
+    }
+  }
+}

@@ -21,6 +21,11 @@ fn combinations(pole: Pole) -> List<Attempt> {
   attempts
 }
 
+// Each of the pole's combinations is among the trials.
+pub spec fn covers(trials: [Trial], pole: Pole) -> Bool {
+  every attempt in combinations(pole) { trials.any(trial => trial.attempt == attempt) }
+}
+
 // The record of all that's been tested, in the order that it was asked for.
 pub type Search { pub readonly trials: List<Trial> = [] }
   // No combination is listed twice.
