@@ -1,9 +1,7 @@
 # Notes
 
 ## Open questions
-- The spec gives no units. The command is metric, and "weight" is in kilograms.
-- The spec doesn't say what a pole is. Here it's what its label says: a length and a weight rating.
-- The spec doesn't define its four outcomes. README.md gives the meanings that were chosen.
+None.
 
 ## Rules that must always hold
 1. Energy never grows beyond the run-up plus the vaulter's stated muscle work, within a tolerance
@@ -11,7 +9,8 @@
 2. A clearance counts only if the whole body passes over the bar.
 3. Every tested combination is listed once, as cleared, missed, stalled or overbent.
 4. No attempt on the rack's poles goes higher than the one that's called the best.
-5. A pole is only called too soft or too stiff if it did worse than the best one.
+5. A pole is only called too soft or too stiff if it did worse than the best one, and cleared no
+   higher a bar at any grip and timing.
 
 ## Other rules
 - The body is judged by small squares that cover it, so a clearance can be understated by a few
@@ -24,7 +23,10 @@
   rises higher, and then to the first that's listed.
 - A pole that's in the rack twice is tested once. Poles are listed from the softest to the stiffest,
   by their rating times the square of their length.
-- An imagined pole is never the best, even if it goes higher.
+- An imagined pole is never the best, even if it goes higher. Clearing some bar is higher than
+  clearing none, and an equal bar isn't higher.
+- Each imagined pole has 70% or 150% of the last one's rating, rounded down to a kilogram, starting
+  from the best one's. They're listed after the rack's, as they were imagined, softer ones first.
 - If no softer or no stiffer pole does worse, that side's panel says so and stays empty.
 - Muscle work counts only what the muscles put in. What they absorb is lost, and isn't refunded.
 - Height energy counts from the take-off, so its bar goes below zero in a fall to the runway.

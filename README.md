@@ -33,7 +33,9 @@ attempt would clear.
 | missed | Anything else: hitting the bar, passing under it, or riding the pole into it. |
 
 The too-soft and too-stiff attempts use the best one's grip and timing, so only the pole differs.
-If the rack has no pole that fails on one side, the program imagines some, and lists them with `*`.
+If the rack has no pole that fails on one side, the program imagines some, tries them at every grip
+and timing, and lists them with `*`. One that clears a higher bar than the best is never called too
+soft or too stiff. It's passed over, until another fails or the ratings run out.
 
 It exits with 2 for a bad command line, 3 if it can't write its output, and 1 if the simulation
 breaks its energy tolerance. A missed bar isn't an error.
@@ -55,12 +57,12 @@ Proved:
 - An attempt is cleared exactly when the pole doesn't overbend, the vaulter doesn't ride it into the
   bar, and every patch of the body's outline starts before the bar, crosses above it and ends beyond
   it. That the outline covers the body is only tested, as is spotting those two faults of the pole.
-- The record of trials never has a combination twice, and has each one that the search asked for.
-  That it asks for every grip and timing, and prints one line for each, is only tested.
+- The record of trials never has a combination twice, and has all the combinations of each pole that
+  it has. That those are every grip and timing, and that each gets one line, is only tested.
 - Of the trials that the best is chosen from, none clears a higher bar. That those are the rack's
   trials is only tested.
 - An attempt that's picked as too soft or too stiff has a softer or stiffer pole than the best, the
-  same grip and timing, and clears no higher a bar.
+  same grip and timing, and clears no higher a bar. Nor does any other combination on its pole.
 
 Checked at every 2 ms step of every attempt: the energy of speed, bend and height is no more than
 the run-up plus the stated muscle work, and with the losses and the unused work it adds up to just

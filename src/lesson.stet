@@ -6,7 +6,7 @@ import ./search { Search }
 import ./vault { Attempt, BarHeight, Trial }
 
 // If the rack has no pole that fails on a side, the best pole's rating is scaled by this percent,
-// again and again, until it does fail.
+// again and again, until a pole fails that goes no higher than the best at any grip and timing.
 pub table Side | title: Str  | what_if_percent: Int {
   soft         | "Too soft"  | 70
   stiff        | "Too stiff" | 150
@@ -40,7 +40,7 @@ pub fn prepare(vaulter: Vaulter, rack_poles: Rack, bar_height: BarHeight) -> Les
   best = search.best(tested.trials) else panic("every pole has a grip")
 
   for side in Side.all {
-    var imagined = best.attempt
+    var imagined = best.attempt.pole
     while not has_failure(tested.trials, best, side) {
       imagined = what_if(imagined, side) else break
       tested.run(vaulter, [imagined], bar_height)
@@ -72,10 +72,10 @@ fn has_failure(trials: [Trial], best: Trial, side: Side) -> Bool {
 }
 
 // Returns none if no pole can have such a rating.
-fn what_if(attempt: Attempt, side: Side) -> Attempt? {
-  whole_kg = attempt.pole.rating.units * side.what_if_percent / 1000
+fn what_if(pole: Pole, side: Side) -> Pole? {
+  whole_kg = pole.rating.units * side.what_if_percent / 1000
   rating = try Rating.of(Kilograms.units(whole_kg * 10))
-  Attempt { ..attempt, pole: Pole { ..attempt.pole, rating } }
+  Pole { ..pole, rating }
 }
 
 // Returns how much softer or stiffer a trial's pole is than the best one's.
@@ -104,10 +104,12 @@ fn contrast(trials: [Trial], best: Trial, side: Side) -> Trial? {
     best.verdict.height is some(top) and height <= top
   }
 
+  higher = trials.filter(trial => search.goes_higher(trial, best))
   candidates = trials.filter(
     trial => trial.attempt == Attempt { ..best.attempt, pole: trial.attempt.pole }
       and side.distance(trial, best) > 0
       and search.rank(trial) < search.rank(best)
+      and not higher.any(better => better.attempt.pole == trial.attempt.pole)
   )
   candidates.max_by(trial => (trial.verdict.outcome != :cleared, side.distance(trial, best)))
 }

@@ -17,7 +17,7 @@ test "a rack of one pole is compared with two imagined ones, which are listed to
   lesson = prepare(student, [pole(65)], 4)
   expect lesson.too_soft?.attempt.pole == pole(45)
   expect lesson.too_stiff?.attempt.pole == pole(97)
-  expect lesson.trials.size == 17 * 28 + 2
+  expect lesson.trials.size == 3 * 17 * 28
 }
 
 test "an imagined pole that's in the rack after all isn't tested again" {
@@ -28,8 +28,8 @@ test "an imagined pole that's in the rack after all isn't tested again" {
 test "a stiffer pole that would do better isn't called too stiff, or the best" {
   lesson = prepare(student, [pole(45)], 4)
   expect lesson.best.attempt.pole == pole(45)
-  expect search.rank(lesson.trials_on(pole(67))[0]) > search.rank(lesson.best)
-  expect lesson.too_stiff?.attempt.pole == pole(100)
+  expect search.rank(lesson.best_on(pole(67))) > search.rank(lesson.best)
+  expect lesson.too_stiff is none
 }
 
 test "a stiffer pole that vaults higher with another grip or timing isn't called too stiff" {
@@ -46,6 +46,15 @@ test "a softer pole that vaults higher with another grip or timing isn't called 
   expect lesson.best.verdict.height == 3.73
   expect lesson.too_soft?.attempt.pole == pole(49)
   expect lesson.too_stiff?.attempt.pole == pole(150)
+}
+
+test "a pole that goes higher is passed over, and the next is imagined from it" {
+  lesson = prepare(student, [pole(100)], 4.20)
+  runs = lesson.trials.chunks(17 * 28).list()
+  expect runs.size == 4
+  for index, expected in [pole(100), pole(70), pole(49), pole(150)] {
+    expect runs[index].all(trial => trial.attempt.pole == expected)
+  }
 }
 
 test "there's nothing stiffer than the stiffest rating" {

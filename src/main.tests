@@ -40,12 +40,12 @@ test "the report ends with the best attempt, its contrasts and the tolerance" wi
       4.20/65       12     428        1        35     4.37     4.10
       4.20/80        3     328      145         0     4.06     3.50
 
-      953 combinations tested. Weight 65 kg, speed 8 m/s, bar 4.00 m.
+      1,428 combinations tested. Weight 65 kg, speed 8 m/s, bar 4.00 m.
       Best: 4.20/65, grip 4.10 m, swing at 0.1 s, release at 1.4 s: cleared, good for 4.37 m.
       Too soft: 4.20/45 (not in the rack), with the same grip and timing: overbent.
       Too stiff: 4.20/80, with the same grip and timing: stalled short of the bar.
       A pole that's listed with * isn't in the rack, and was only tried for comparison.
-      Energy: 2080 J from the run-up and up to 650 J from muscles. Tolerance 2.730 J, largest error 0.100 J.
+      Energy: 2080 J from the run-up and up to 650 J from muscles. Tolerance 2.730 J, largest error 0.122 J.
       """
   })
 }

@@ -9,6 +9,8 @@ pub const swing_times_ms = [0, 100, 200, 300]
 pub const release_times_ms = [800, 900, 1000, 1100, 1200, 1300, 1400]
 
 fn combinations(pole: Pole) -> List<Attempt> {
+  claim every attempt in result { attempt.pole == pole }
+
   var attempts = List<Attempt>()
   for grip in pole.grips() {
     for swing_ms in swing_times_ms {
@@ -31,24 +33,28 @@ pub type Search { pub readonly trials: List<Trial> = [] }
   // No combination is listed twice.
   claim @trials.all_distinct(trial => trial.attempt)
 
+  // A pole is never judged by only some of its grips and timings.
+  claim every trial in @trials { covers(@trials, trial.attempt.pole) }
+
 pub fn Search.new() -> Search { Search {} }
 
-// Tests those of the attempts that haven't been tested yet.
-pub fn Search.run(edit self, vaulter: Vaulter, attempts: [Attempt], bar_height: BarHeight) {
+// Tests those of the poles' combinations that haven't been tested yet.
+pub fn Search.run(edit self, vaulter: Vaulter, poles: [Pole], bar_height: BarHeight) {
   // None is left out, and no earlier trial is lost.
   claim if succeeds {
-    every attempt in attempts { @trials.any(trial => trial.attempt == attempt) }
+    every pole in poles { covers(@trials, pole) }
   }
 
   claim (old @trials).is_prefix_of(@trials)
 
+  attempts = poles.flat_map(pole => combinations(pole))
   untried = without_repeats(attempts, @trials.map(trial => trial.attempt))
   @trials.append(parallel.map(untried, attempt => vault.try_attempt(vaulter, attempt, bar_height)))
 }
 
 fn without_repeats(attempts: [Attempt], tried: [Attempt]) -> List<Attempt> {
   claim result.all_distinct(attempt => attempt)
-  claim every attempt in result { not tried.has(attempt) }
+  claim every attempt in result { attempts.has(attempt) and not tried.has(attempt) }
   claim every attempt in attempts { tried.has(attempt) or result.has(attempt) }
 
   var seen = Set.of(tried), untried = List<Attempt>()
@@ -66,7 +72,7 @@ fn without_repeats(attempts: [Attempt], tried: [Attempt]) -> List<Attempt> {
 
 pub fn search_rack(vaulter: Vaulter, poles: [Pole], bar_height: BarHeight) -> Search {
   var search = Search()
-  search.run(vaulter, poles.flat_map(pole => combinations(pole)), bar_height)
+  search.run(vaulter, poles, bar_height)
   search
 }
 
@@ -79,6 +85,13 @@ pub fn rank(trial: Trial) -> (Bool, Int, Bool, Int) {
     trial.verdict.outcome != :overbent,
     trial.peak_mm,
   )
+}
+
+// Clearing some bar is higher than clearing none.
+pub fn goes_higher(trial: Trial, other: Trial) -> Bool {
+  height = trial.verdict.height else return false
+  other_height = other.verdict.height else return true
+  height > other_height
 }
 
 pub fn best(trials: [Trial]) -> Trial? {

@@ -43,3 +43,15 @@ test "the best attempt crosses highest, or else rises furthest on a pole that ho
 }
 
 expect best([]) is none
+
+fn good_for(height: Meters?, peak_mm: Int = 3000) -> Trial {
+  trial(Verdict { outcome: :missed, height }, peak_mm)
+}
+
+test "some bar is higher than none, and an equal one isn't, however far the body rises" {
+  expect goes_higher(good_for(2.01), good_for(2.00, peak_mm: 4000))
+  expect goes_higher(good_for(0.00), good_for(none))
+  expect not goes_higher(good_for(1.99), good_for(2.00))
+  expect not goes_higher(good_for(2.00, peak_mm: 4000), good_for(2.00))
+  expect not goes_higher(good_for(none, peak_mm: 4000), good_for(none))
+}
