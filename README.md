@@ -35,7 +35,10 @@ attempt would clear.
 The too-soft and too-stiff attempts use the best one's grip and timing, so only the pole differs.
 If the rack has no pole that fails on one side, the program imagines some, tries them at every grip
 and timing, and lists them with `*`. One that clears a higher bar than the best is never called too
-soft or too stiff. It's passed over, until another fails or the ratings run out.
+soft or too stiff. It's passed over, until another fails or the ratings run out. The best always
+comes from the rack, so the report and the picture then give the best imagined attempt as well:
+
+    Higher, but not in the rack: 3.80/79, grip 3.50 m, swing at 0.1 s, release at 0.9 s: cleared, good for 3.89 m.
 
 It exits with 2 for a bad command line, 3 if it can't write its output, and 1 if the simulation
 breaks its energy tolerance. A missed bar isn't an error.
@@ -63,6 +66,8 @@ Proved:
   trials is only tested.
 - An attempt that's picked as too soft or too stiff has a softer or stiffer pole than the best, the
   same grip and timing, and clears no higher a bar. Nor does any other combination on its pole.
+- An attempt is picked for the "Higher" line exactly when some trial clears a higher bar than the
+  best, and no trial clears a higher one than it does. How ties are settled is only tested.
 
 Checked at every 2 ms step of every attempt: the energy of speed, bend and height is no more than
 the run-up plus the stated muscle work, and with the losses and the unused work it adds up to just

@@ -22,6 +22,7 @@ pub data Lesson {
   best: Trial,
   too_soft: Trial?,
   too_stiff: Trial?,
+  higher: Trial?,  // The best attempt on the imagined poles, if it goes higher than `best`.
 }
 
 pub fn prepare(vaulter: Vaulter, rack_poles: Rack, bar_height: BarHeight) -> Lesson {
@@ -31,6 +32,16 @@ pub fn prepare(vaulter: Vaulter, rack_poles: Rack, bar_height: BarHeight) -> Les
       if result.contrast(side) is some(other) {
         never_beats(other.attempt.pole, result.best, result.trials)
       }
+    }
+  }
+
+  // If any trial cleared a higher bar than the best, the highest is given, and otherwise none is.
+  claim if succeeds {
+    if result.higher is some(higher) {
+      not is_no_higher(higher, result.best)
+        and every trial in result.trials { is_no_higher(trial, higher) }
+    } else {
+      every trial in result.trials { is_no_higher(trial, result.best) }
     }
   }
 
@@ -55,16 +66,19 @@ pub fn prepare(vaulter: Vaulter, rack_poles: Rack, bar_height: BarHeight) -> Les
     best,
     too_soft: contrast(tested.trials, best, :soft),
     too_stiff: contrast(tested.trials, best, :stiff),
+    higher: search.best(search.higher_than(tested.trials, best)),
   }
 }
 
 // The pole was tried at every grip and timing, and never cleared a higher bar than the best did.
 spec fn never_beats(pole: Pole, best: Trial, trials: [Trial]) -> Bool {
   search.covers(trials, pole) and every trial in trials {
-    if trial.attempt.pole == pole and trial.verdict.height is some(height) {
-      best.verdict.height is some(top) and height <= top
-    }
+    if trial.attempt.pole == pole { is_no_higher(trial, best) }
   }
+}
+
+spec fn is_no_higher(trial: Trial, other: Trial) -> Bool {
+  if trial.verdict.height is some(height) { other.verdict.height is some(top) and height <= top }
 }
 
 fn has_failure(trials: [Trial], best: Trial, side: Side) -> Bool {
@@ -104,7 +118,7 @@ fn contrast(trials: [Trial], best: Trial, side: Side) -> Trial? {
     best.verdict.height is some(top) and height <= top
   }
 
-  higher = trials.filter(trial => search.goes_higher(trial, best))
+  higher = search.higher_than(trials, best)
   candidates = trials.filter(
     trial => trial.attempt == Attempt { ..best.attempt, pole: trial.attempt.pole }
       and side.distance(trial, best) > 0

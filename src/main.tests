@@ -92,3 +92,133 @@ test "a picture that can't be saved is an error" with scenarios {
     expect run.exit_code == 3 and run.stderr.contains("the picture wasn't saved")
   })
 }
+
+// Checks the poles in the listing, each with its number of lines, and all that follows the listing.
+fn expect_report(arguments: Str, poles: [(Str, Int)], ending: Str) {
+  with_tool(() => {
+    run = run_command(arguments)
+    expect run.exit_code == 0
+    (listing, rest) = run.stdout.cut_text("\n\n")
+    rows = listing.lines()[1..].map(line => line.words().list())
+    expect rows.map(row => row[0]) == poles.flat_map(((pole, count)) => List.filled(count, pole))
+    expect Set.of(rows.map(row => row[..4].join(" "))).size == rows.size
+    expect rest == "{ending}\n"
+  })
+}
+
+test "a stiffer pole that goes higher is reported, and the next one is too stiff" with scenarios {
+  expect_report(
+    "-w 35 -s 5 -b 1.80 2.60/100",
+    [("2.60/100", 28), ("2.60/70*", 28), ("2.60/150*", 28), ("2.60/225*", 28)],
+    """
+      pole      cleared  missed  stalled  overbent  highest  at grip
+      2.60/100        0      28        0         0     0.94     2.60
+
+      112 combinations tested. Weight 35 kg, speed 5 m/s, bar 1.80 m.
+      Best: 2.60/100, grip 2.60 m, swing at 0.0 s, release at 0.8 s: missed, good for 0.94 m.
+      Too soft: 2.60/70 (not in the rack), with the same grip and timing: missed, good for 0.86 m.
+      Too stiff: 2.60/225 (not in the rack), with the same grip and timing: missed, and would at any height.
+      Higher, but not in the rack: 2.60/150, grip 2.60 m, swing at 0.0 s, release at 0.8 s: missed, good for 0.97 m.
+      A pole that's listed with * isn't in the rack, and was only tried for comparison.
+      Energy: 438 J from the run-up and up to 350 J from muscles. Tolerance 0.787 J, largest error 0.015 J.
+      """,
+  )
+}
+
+test "a softer pole that goes higher is reported, and the next one is too soft" with scenarios {
+  expect_report(
+    "-w 55 -s 3.4 -b 1.80 2.70/60",
+    [("2.70/60", 56), ("2.70/42*", 56), ("2.70/29*", 56), ("2.70/90*", 56)],
+    """
+      pole     cleared  missed  stalled  overbent  highest  at grip
+      2.70/60        0      23       33         0     0.75     2.60
+
+      224 combinations tested. Weight 55 kg, speed 3.4 m/s, bar 1.80 m.
+      Best: 2.70/60, grip 2.60 m, swing at 0.1 s, release at 0.8 s: missed, good for 0.75 m.
+      Too soft: 2.70/29 (not in the rack), with the same grip and timing: stalled short of the bar.
+      Too stiff: 2.70/90 (not in the rack), with the same grip and timing: stalled short of the bar.
+      Higher, but not in the rack: 2.70/42, grip 2.60 m, swing at 0.0 s, release at 1.0 s: missed, good for 0.91 m.
+      A pole that's listed with * isn't in the rack, and was only tried for comparison.
+      Energy: 318 J from the run-up and up to 550 J from muscles. Tolerance 0.868 J, largest error 0.032 J.
+      """,
+  )
+}
+
+test "a side stays empty if the ratings run out before a pole can be shown" with scenarios {
+  expect_report(
+    "-w 35 -s 4.2 -b 1.80 2.60/100",
+    [("2.60/100", 28), ("2.60/70*", 28), ("2.60/150*", 28), ("2.60/225*", 28), ("2.60/337*", 28)],
+    """
+      pole      cleared  missed  stalled  overbent  highest  at grip
+      2.60/100        0      28        0         0     1.12     2.60
+
+      140 combinations tested. Weight 35 kg, speed 4.2 m/s, bar 1.80 m.
+      Best: 2.60/100, grip 2.60 m, swing at 0.0 s, release at 0.9 s: missed, good for 1.12 m.
+      Too soft: 2.60/70 (not in the rack), with the same grip and timing: missed, good for 1.03 m.
+      Too stiff: no such pole that was tried did worse.
+      Higher, but not in the rack: 2.60/337, grip 2.60 m, swing at 0.0 s, release at 0.9 s: missed, good for 1.17 m.
+      A pole that's listed with * isn't in the rack, and was only tried for comparison.
+      Energy: 309 J from the run-up and up to 350 J from muscles. Tolerance 0.659 J, largest error 0.014 J.
+      """,
+  )
+}
+
+test "there's no line about a higher pole if no imagined one goes higher" with scenarios {
+  expect_report(
+    "-w 35 -s 5 -b 1.80 2.60/130",
+    [("2.60/130", 28), ("2.60/91*", 28), ("2.60/195*", 28)],
+    """
+      pole      cleared  missed  stalled  overbent  highest  at grip
+      2.60/130        0      28        0         0     0.96     2.60
+
+      84 combinations tested. Weight 35 kg, speed 5 m/s, bar 1.80 m.
+      Best: 2.60/130, grip 2.60 m, swing at 0.0 s, release at 0.8 s: missed, good for 0.96 m.
+      Too soft: 2.60/91 (not in the rack), with the same grip and timing: missed, good for 0.93 m.
+      Too stiff: 2.60/195 (not in the rack), with the same grip and timing: missed, and would at any height.
+      A pole that's listed with * isn't in the rack, and was only tried for comparison.
+      Energy: 438 J from the run-up and up to 350 J from muscles. Tolerance 0.787 J, largest error 0.008 J.
+      """,
+  )
+}
+
+test "no pole is imagined if the rack has one that fails on each side" with scenarios {
+  expect_report(
+    "-w 35 -s 5 -b 1.80 2.60/20 2.60/60 2.60/200",
+    [("2.60/20", 28), ("2.60/60", 28), ("2.60/200", 28)],
+    """
+      pole      cleared  missed  stalled  overbent  highest  at grip
+      2.60/20         0      14       14         0        -        -
+      2.60/60         0      28        0         0     0.82     2.60
+      2.60/200        0      28        0         0     0.66     2.60
+
+      84 combinations tested. Weight 35 kg, speed 5 m/s, bar 1.80 m.
+      Best: 2.60/60, grip 2.60 m, swing at 0.0 s, release at 0.8 s: missed, good for 0.82 m.
+      Too soft: 2.60/20, with the same grip and timing: missed, and would at any height.
+      Too stiff: 2.60/200, with the same grip and timing: missed, and would at any height.
+      Energy: 438 J from the run-up and up to 350 J from muscles. Tolerance 0.787 J, largest error 0.008 J.
+      """,
+  )
+}
+
+test "the report and the picture give the same line about a higher pole" with scenarios {
+  (arguments, count, higher) = each(
+    (
+      "-w 61 -s 7.5 -b 3.74 3.80/53",
+      "2,548",
+      "3.80/79, grip 3.50 m, swing at 0.1 s, release at 0.9 s: cleared, good for 3.89 m.",
+    ),
+    (
+      "-w 65 -s 8 -b 4.20 4.20/100",
+      "1,904",
+      "4.20/70, grip 3.80 m, swing at 0.1 s, release at 0.8 s: cleared, good for 4.41 m.",
+    ),
+  )
+
+  with_tool(() => {
+    printed = run_command(arguments).stdout
+    expect printed.contains("\n{count} combinations tested.")
+    expect printed.contains("\nHigher, but not in the rack: {higher}\n")
+    expect read_file("vault.svg") is some(svg)
+      and svg.contains(">Higher, but not in the rack: {higher}<")
+  })
+}

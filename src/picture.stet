@@ -15,7 +15,8 @@ const page_width = 3 * scene.width + 4 * margin
 const panels_top = 88
 const header_height = 74
 const panel_height = header_height + scene.height + gauges.height
-const chart_top = panels_top + panel_height + margin
+const panels_bottom = panels_top + panel_height
+const note_height = 28
 
 const pause_ms = 500  // The last frame stays up this long before the loop starts again.
 
@@ -51,6 +52,12 @@ pub fn draw(shown: Lesson) -> Text {
       """)
   }
 
+  var note: Html = "", chart_top = panels_bottom + margin
+  if report.higher_line(shown) is some(line) {
+    note = "<text class='plain' font-weight='bold' x='{margin}' y='{chart_top + 9}'>{line}</text>"
+    chart_top += note_height
+  }
+
   page_height = chart_top + rack_chart.height(shown) + 44
   page: Html = """
     <svg xmlns='http://www.w3.org/2000/svg' viewBox='0 0 {page_width} {page_height}'>
@@ -59,7 +66,7 @@ pub fn draw(shown: Lesson) -> Text {
     <rect class='page' width='{page_width}' height='{page_height}'/>
     <text class='title' x='{margin}' y='44'>Bending Toward the Bar</text>
     <text class='plain' x='{margin}' y='70'>{report.setup(shown)} The grip and the timing are the same in each attempt below. Only the pole differs.</text>
-    {panels}
+    {panels}{note}
     <g transform='translate({margin} {chart_top})'>
     <rect class='card' width='{page_width - 2 * margin}' height='{rack_chart.height(shown)}' rx='8'/>
     {rack_chart.draw(shown)}</g>

@@ -35,6 +35,12 @@ test "the bar stays up when it's cleared, and falls when it's hit" {
 
 test "a side with no example says so" { expect picture_of(500, 4).contains(report.no_contrast) }
 
+test "the chart shows only the rack, and a higher pole is only named if there is one" {
+  expect not picture_of(65, 4).contains("Higher")
+  chart = picture_of(100, 4).cut_text("Each pole at its own best").1 else panic("there's a chart")
+  expect chart.contains(">4.20/100<") and chart.count("4.20/") == 1
+}
+
 // Returns the height of an energy bar in the best attempt's panel, at each sample.
 fn bar_heights(svg: Str, store: Str) -> List<F64> {
   shapes(svg, 1, "energy-bar {store}").map(shape => {

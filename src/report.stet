@@ -53,7 +53,7 @@ fn pole_summary(shown: Lesson) -> Text {
 fn conclusion(shown: Lesson) -> Text {
   var lines: List<Text> = [
     "{shown.trials.size.with_noun("combination", "combinations")} tested. {setup(shown)}",
-    "Best: {shown.best.attempt.pole}, {technique(shown.best.attempt)}: {fate(shown.best)}.",
+    "Best: {account(shown.best)}",
   ]
 
   for side in Side.all {
@@ -66,12 +66,21 @@ fn conclusion(shown: Lesson) -> Text {
     )
   }
 
+  if higher_line(shown) is some(line) { lines.push(line) }
   if shown.trials.any(trial => not shown.poles.has(trial.attempt.pole)) {
     lines.push("A pole that's listed with * isn't in the rack, and was only tried for comparison.")
   }
 
   lines.push(energy_check(shown))
   lines.join("\n") + "\n"
+}
+
+fn account(trial: Trial) -> Text {
+  "{trial.attempt.pole}, {technique(trial.attempt)}: {fate(trial)}."
+}
+
+pub fn higher_line(shown: Lesson) -> Text? {
+  shown.higher.map(trial => "Higher, but not in the rack: {account(trial)}")
 }
 
 pub const no_contrast = "no such pole that was tried did worse."

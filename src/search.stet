@@ -88,10 +88,14 @@ pub fn rank(trial: Trial) -> (Bool, Int, Bool, Int) {
 }
 
 // Clearing some bar is higher than clearing none.
-pub fn goes_higher(trial: Trial, other: Trial) -> Bool {
+fn goes_higher(trial: Trial, other: Trial) -> Bool {
   height = trial.verdict.height else return false
   other_height = other.verdict.height else return true
   height > other_height
+}
+
+pub fn higher_than(trials: [Trial], other: Trial) -> List<Trial> {
+  trials.filter(trial => goes_higher(trial, other))
 }
 
 pub fn best(trials: [Trial]) -> Trial? {
