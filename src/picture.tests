@@ -1,5 +1,5 @@
 import ./motion { Vaulter }
-import ./rack { Pole, Rating }
+import ./rack { Meters, Pole, Rating }
 import ./vault { BarHeight }
 
 fn picture_of(rating: Rating, bar_height: BarHeight) -> Text {
@@ -31,6 +31,20 @@ test "the best attempt is between a too-soft and a too-stiff one" {
 test "the bar stays up when it's cleared, and falls when it's hit" {
   expect Set.of(shapes(picture_of(65, 4.37), 1, "crossbar")).size == 1
   expect Set.of(shapes(picture_of(65, 4.55), 1, "crossbar")).size > 10
+}
+
+test "a bar that's only just cleared stays up" {
+  vaulter = Vaulter { mass: 55.0, speed: 7.2, muscle_work: 550.0 }
+  poles: List<Pole> = [Pole { length: 3.65, rating: 45 }, Pole { length: 3.65, rating: 60 }]
+  svg = draw(lesson.prepare(vaulter, poles, Meters.units(each(352..=357))))
+  expect svg.contains(">cleared, good for 3.57 m<")
+  expect Set.of(shapes(svg, 1, "crossbar")).size == 1
+}
+
+test "a bar that's only just missed falls" {
+  svg = picture_of(70, Meters.units(each(442..=451)))
+  expect svg.contains(">missed, good for 4.41 m<")
+  expect Set.of(shapes(svg, 1, "crossbar")).size > 10
 }
 
 test "a side with no example says so" { expect picture_of(500, 4).contains(report.no_contrast) }
