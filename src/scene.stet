@@ -7,7 +7,7 @@ import ./film { Film }
 import ./motion { box }
 import ./rack
 import ./spring { gravity }
-import ./vault { BarHeight, bar_x, mat }
+import ./vault { BarHeight, Verdict, bar_x, mat }
 
 pub const width = 420
 pub const height = 340
@@ -44,14 +44,13 @@ pub fn clip() -> Html {
 pub fn draw(shown: Film, bar_height: BarHeight, view: View, timeline: Timeline) -> Html {
   corner = drawn([vec2(view.left, view.height - ground_depth)])[0]
   scale = (F64(width) / (view.width * 100.0)).to_fixed(5)
-  bar_top = rack.to_float(bar_height)
   parts: List<Html> = [
     backdrop(view, bar_height),
     ghosts(shown),
     timeline.path("pole", ms => drawn(shown.shot(ms).pole)),
     vaulter(shown, timeline),
     crack(shown, timeline),
-    crossbar(shown, bar_top, timeline),
+    crossbar(shown, bar_height, timeline),
   ]
   placement = "scale({scale}) translate({number(-corner.x)} {number(-corner.y)})"
   "<g clip-path='url(#scene)'><g transform='{placement}'>\n{parts}</g></g>\n"
@@ -153,12 +152,25 @@ fn touches_bar(shown: Film, ms: Int, center: Point) -> Bool {
   false
 }
 
-// The bar falls once it's touched.
-fn crossbar(shown: Film, top: F64, timeline: Timeline) -> Html {
-  rest = vec2(bar_x, top - bar_radius)
-  knocked_ms = List
+fn bar_center(bar_height: BarHeight) -> Point {
+  vec2(bar_x, rack.to_float(bar_height) - bar_radius)
+}
+
+// Returns when the bar starts to fall, or none if it stays up.
+fn knock_time_ms(shown: Film, bar_height: BarHeight) -> Int? {
+  claim if shown.trial.verdict.outcome == :cleared { result is none }
+  claim if shown.trial.verdict is Verdict { outcome: :missed, height: some(reached) } {
+    if bar_height - reached <= 0.10 { result is not none }
+  }
+
+  List
     .filled_by(shown.flight.frames.size, step => step * vault.step_ms)
-    .first_where(ms => touches_bar(shown, ms, rest))
+    .first_where(ms => touches_bar(shown, ms, bar_center(bar_height)))
+}
+
+fn crossbar(shown: Film, bar_height: BarHeight, timeline: Timeline) -> Html {
+  rest = bar_center(bar_height)
+  knocked_ms = knock_time_ms(shown, bar_height)
   fall_time = (2.0 * (rest.y - bar_radius - mat.y) / gravity).sqrt()
   timeline.path("crossbar", ms => {
     var place = rest

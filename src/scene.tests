@@ -1,0 +1,82 @@
+import ./motion { Vaulter }
+import ./rack { Kilograms, Meters, Pole }
+import ./technique { Timing }
+import ./vault { Attempt }
+
+// Returns when the drawn bar is first seen to move.
+fn first_move_ms(shown: Film, bar_height: BarHeight) -> Int? {
+  timeline = Timeline { start_ms: 0, end_ms: shown.end_ms() + 500, still_ms: 0 }
+  drawing = crossbar(shown, bar_height, timeline).text()
+  values = drawing.cut_text("values='").1 else panic("it's animated")
+  places = values.cut('\'').0.split(';').list()
+  places.find_where(place => place != places[0]).map(sample => sample * 20)
+}
+
+// Returns how far the body is from the middle of the real bar, which is 3 cm thick.
+fn body_gap(shown: Film, ms: Size, bar_height: BarHeight) -> F64 {
+  middle = vec2(bar_x, rack.to_float(bar_height) - 0.015)
+  limbs = shown.frame(ms).posture.joints().limbs()
+  limbs.map(limb => limb.gap_to(middle)).min() else panic("there are limbs")
+}
+
+type Weight = Int where 40 <= it <= 85
+type Tenths = Int where 55 <= it <= 95
+type Percent = Int where 80 <= it <= 160
+type Grip = Meters where 2.60 <= it <= 4.20
+type Swing = Int where 0 <= it <= 3
+type Release = Int where 8 <= it <= 14
+
+// A school vault, on a pole that's rated at some percent of the vaulter's weight.
+data Vault {
+  weight: Weight,
+  speed: Tenths,
+  rating: Percent,
+  grip: Grip,
+  swing: Swing,
+  release: Release,
+}
+
+fn Vault.film(self, bar_height: BarHeight) -> Film {
+  vaulter = Vaulter {
+    mass: F64(@weight),
+    speed: F64(@speed) / 10.0,
+    muscle_work: F64(@weight * 10),
+  }
+
+  attempt = Attempt {
+    pole: Pole { length: @grip + 0.20, rating: Kilograms.units(@weight * @rating / 10) },
+    grip: @grip,
+    timing: Timing { swing_ms: @swing * 100, release_ms: @release * 100 },
+  }
+
+  Film(vaulter, vault.try_attempt(vaulter, attempt, bar_height))
+}
+
+test "a cleared bar never moves, and one that's missed by up to 10 cm falls as the body passes" (
+  jump: Vault,
+) {
+  set_time_limit(120s)
+  reached = jump.film(1).trial.verdict.height else return
+  for centimeters in -10..=10 {
+    bar_height = BarHeight.of(reached + Meters.units(centimeters)) else continue
+    shown = jump.film(bar_height)
+    moved_ms = first_move_ms(shown, bar_height)
+    expect (moved_ms is none) == (centimeters <= 0)
+    if moved_ms is some(ms) {
+      // The bar was still at rest in the sample before this one.
+      expect body_gap(shown, ms - 20, bar_height) < 0.25
+    }
+  }
+}
+
+test "a bar falls if the body hits it, and stays up if nothing comes near it" (jump: Vault) {
+  set_time_limit(120s)
+  for centimeters in 100..=550 by 50 {
+    bar_height: BarHeight = Meters.units(centimeters)
+    shown = jump.film(bar_height)
+    gaps = List.filled_by(shown.end_ms() / 2 + 1, step => body_gap(shown, step * 2, bar_height))
+    falls = first_move_ms(shown, bar_height) is not none
+    if gaps.any(gap => gap < 0.0) { expect falls }
+    if gaps.all(gap => gap > 0.25) and not shown.flight.rides_pole_into_bar() { expect not falls }
+  }
+}
