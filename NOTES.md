@@ -11,12 +11,15 @@ None.
 4. No attempt on the rack's poles goes higher than the one that's called the best.
 5. A pole is only called too soft or too stiff if it did worse than the best one, and cleared no
    higher a bar at any grip and timing.
+6. The picture never knocks down a bar that it says was cleared.
 
 ## Other rules
 - The body is judged by small squares that cover it, so a clearance can be understated by a few
   centimeters, but never overstated. Heights are rounded down to the centimeter.
 - The pole only spoils a vault if the hand reaches the bar's plane while the pole still pushes. The
   bow of a bent pole, and a pole that falls after the release, don't knock the bar off.
+- A near miss's bar falls when it's first touched, or else when the body is closest to it. Any other
+  bar that wasn't cleared counts as hit when the drawn bar, which is 10 cm thick, is touched.
 - An attempt ends when a falling body first touches the runway or the mat, which is 0.7 m high.
 - The best attempt is the one that clears the highest bar, whatever bar was asked for. If none
   clears any bar, it's the one that rises highest without overbending. A tie goes to the one that

@@ -40,6 +40,9 @@ comes from the rack, so the report and the picture then give the best imagined a
 
     Higher, but not in the rack: 3.80/79, grip 3.50 m, swing at 0.1 s, release at 0.9 s: cleared, good for 3.89 m.
 
+In the picture, a cleared bar never moves, and one that's missed by 10 cm or less always falls. Any
+other bar falls if it's hit, and stays up if the vaulter passes well under it or never gets to it.
+
 It exits with 2 for a bad command line, 3 if it can't write its output, and 1 if the simulation
 breaks its energy tolerance. A missed bar isn't an error.
 
@@ -68,6 +71,8 @@ Proved:
   same grip and timing, and clears no higher a bar. Nor does any other combination on its pole.
 - An attempt is picked for the "Higher" line exactly when some trial clears a higher bar than the
   best, and no trial clears a higher one than it does. How ties are settled is only tested.
+- The picture never decides to knock down a cleared bar, and always does for one that's missed by
+  10 cm or less. When it falls, what other bars do, and drawing the fall are only tested.
 
 Checked at every 2 ms step of every attempt: the energy of speed, bend and height is no more than
 the run-up plus the stated muscle work, and with the losses and the unused work it adds up to just

@@ -5,7 +5,7 @@ import ./animation { Timeline, line, number }
 import ./body { Joints, Limb, Point }
 import ./film { Film }
 import ./motion { box }
-import ./rack
+import ./rack { Meters }
 import ./spring { gravity }
 import ./vault { BarHeight, Verdict, bar_x, mat }
 
@@ -15,6 +15,7 @@ pub const height = 340
 const ground_depth = 0.45
 const mat_length = 5.0
 const bar_radius = 0.05  // This is larger than life, so it hangs from the bar's true top.
+const near_miss: Meters = 0.10
 const ghost_spacing_ms = 250
 
 // The part of the world that's in view, in meters. Scenes share one, so that they can be compared.
@@ -140,9 +141,13 @@ fn crack(shown: Film, timeline: Timeline) -> Html {
   })
 }
 
+fn gap_to_body(joints: Joints, point: Point) -> F64 {
+  joints.limbs().map(limb => limb.gap_to(point)).min() else panic("a body has limbs")
+}
+
 fn touches_bar(shown: Film, ms: Int, center: Point) -> Bool {
   shot = shown.shot(ms)
-  if shot.joints.limbs().any(limb => limb.gap_to(center) < bar_radius) { return true }
+  if gap_to_body(shot.joints, center) < bar_radius { return true }
   if not shown.flight.rides_pole_into_bar() { return false }
   for i in 1..shot.pole.size {
     piece = Limb { from: shot.pole[i - 1], to: shot.pole[i], radius: 0.0 }
@@ -156,16 +161,26 @@ fn bar_center(bar_height: BarHeight) -> Point {
   vec2(bar_x, rack.to_float(bar_height) - bar_radius)
 }
 
-// Returns when the bar starts to fall, or none if it stays up.
+// Returns when the bar starts to fall, or none if it stays up. The drawn bar and body aren't quite
+// the shapes that were judged, so the verdict settles a close call.
 fn knock_time_ms(shown: Film, bar_height: BarHeight) -> Int? {
   claim if shown.trial.verdict.outcome == :cleared { result is none }
   claim if shown.trial.verdict is Verdict { outcome: :missed, height: some(reached) } {
     if bar_height - reached <= 0.10 { result is not none }
   }
 
-  List
-    .filled_by(shown.flight.frames.size, step => step * vault.step_ms)
-    .first_where(ms => touches_bar(shown, ms, bar_center(bar_height)))
+  verdict = shown.trial.verdict
+  if verdict.outcome == :cleared { return none }
+
+  center = bar_center(bar_height)
+  times = List.filled_by(shown.flight.frames.size, step => step * vault.step_ms)
+  if times.first_where(ms => touches_bar(shown, ms, center)) is some(ms) { return ms }
+  if verdict.height is some(reached) and bar_height - reached <= near_miss {
+    closest_ms = times.min_by(ms => gap_to_body(shown.shot(ms).joints, center))
+    return closest_ms else panic("there's a take-off")
+  }
+
+  none
 }
 
 fn crossbar(shown: Film, bar_height: BarHeight, timeline: Timeline) -> Html {
