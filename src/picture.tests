@@ -47,6 +47,14 @@ test "a bar that's only just missed falls" {
   expect Set.of(shapes(svg, 1, "crossbar")).size > 10
 }
 
+test "a bar falls if the body goes over it but rides the pole into it" {
+  vaulter = Vaulter { mass: 55.0, speed: 5.5, muscle_work: 550.0 }
+  shown = lesson.prepare(vaulter, [Pole { length: 4.20, rating: 65 }], 1.51)
+  expect shown.too_stiff?.attempt.pole == Pole { length: 4.20, rating: 97 }
+  expect shown.too_stiff?.verdict.outcome == :missed
+  expect Set.of(shapes(draw(shown), 2, "crossbar")).size > 10
+}
+
 test "a side with no example says so" { expect picture_of(500, 4).contains(report.no_contrast) }
 
 test "the chart shows only the rack, and a higher pole is only named if there is one" {
