@@ -2,6 +2,7 @@
 import markup
 import vectors { vec2 }
 import ./animation { Timeline, line, number }
+import ./bar
 import ./body { Joints, Limb, Point }
 import ./film { Film }
 import ./motion { box }
@@ -167,6 +168,12 @@ fn knock_time_ms(shown: Film, bar_height: BarHeight) -> Int? {
   claim if shown.trial.verdict.outcome == :cleared { result is none }
   claim if shown.trial.verdict is Verdict { outcome: :missed, height: some(reached) } {
     if bar_height - reached <= 0.10 { result is not none }
+  }
+
+  // Nobody is seen to pass over a bar that stays up, and then told that they missed it.
+  claim if shown.trial.verdict.outcome == :missed
+      and bar.passes_over(shown.flight.path(), vault.bar_x_mm, bar_height.units * 10) {
+    result is not none
   }
 
   verdict = shown.trial.verdict
