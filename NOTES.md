@@ -1,7 +1,8 @@
 # Notes
 
 ## Open questions
-None.
+- A vaulter can go over a low bar without touching it, and land before all of the body is beyond it.
+  That's "missed", and the bar stays up, since nothing hit it. Should it fall?
 
 ## Rules that must always hold
 1. Energy never grows beyond the run-up plus the vaulter's stated muscle work, within a tolerance
@@ -17,9 +18,11 @@ None.
 - The body is judged by small squares that cover it, so a clearance can be understated by a few
   centimeters, but never overstated. Heights are rounded down to the centimeter.
 - The pole only spoils a vault if the hand reaches the bar's plane while the pole still pushes. The
-  bow of a bent pole, and a pole that falls after the release, don't knock the bar off.
+  bow of a bent pole, and a pole that falls after the release, don't change an outcome.
 - A near miss's bar falls when it's first touched, or else when the body is closest to it. Any other
   bar that wasn't cleared counts as hit when the drawn bar, which is 10 cm thick, is touched.
+- A pole that's ridden to the bar's plane can hit the drawn bar too. If the body passed over, that
+  bar always falls, at the pole's last push if nothing touches it.
 - An attempt ends when a falling body first touches the runway or the mat, which is 0.7 m high.
 - The best attempt is the one that clears the highest bar, whatever bar was asked for. If none
   clears any bar, it's the one that rises highest without overbending. A tie goes to the one that

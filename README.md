@@ -72,7 +72,8 @@ Proved:
 - An attempt is picked for the "Higher" line exactly when some trial clears a higher bar than the
   best, and no trial clears a higher one than it does. How ties are settled is only tested.
 - The picture never decides to knock down a cleared bar, and always does for one that's missed by
-  10 cm or less. When it falls, what other bars do, and drawing the fall are only tested.
+  10 cm or less, or missed though the whole body passed over. When it falls, what other bars do, and
+  drawing the fall are only tested.
 
 Checked at every 2 ms step of every attempt: the energy of speed, bend and height is no more than
 the run-up plus the stated muscle work, and with the losses and the unused work it adds up to just

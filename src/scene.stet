@@ -187,7 +187,9 @@ fn knock_time_ms(shown: Film, bar_height: BarHeight) -> Int? {
     return closest_ms else panic("there's a take-off")
   }
 
-  none
+  // If the body got over, the pole was ridden into the bar, and is nearest to it at its last push.
+  highest_mm = try bar.highest_bar(shown.flight.path(), vault.bar_x_mm)
+  if highest_mm >= bar_height.units * 10 { shown.let_go_ms } else { none }
 }
 
 fn crossbar(shown: Film, bar_height: BarHeight, timeline: Timeline) -> Html {
