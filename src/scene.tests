@@ -52,10 +52,7 @@ fn Vault.film(self, bar_height: BarHeight) -> Film {
   Film(vaulter, vault.try_attempt(vaulter, attempt, bar_height))
 }
 
-test "a cleared bar never moves, and one that's missed by up to 10 cm falls as the body passes" (
-  jump: Vault,
-) {
-  set_time_limit(120s)
+fn expect_close_calls_agree(jump: Vault) {
   reached = jump.film(1).trial.verdict.height else return
   for centimeters in -10..=10 {
     bar_height = BarHeight.of(reached + Meters.units(centimeters)) else continue
@@ -63,10 +60,28 @@ test "a cleared bar never moves, and one that's missed by up to 10 cm falls as t
     moved_ms = first_move_ms(shown, bar_height)
     expect (moved_ms is none) == (centimeters <= 0)
     if moved_ms is some(ms) {
-      // The bar was still at rest in the sample before this one.
-      expect body_gap(shown, ms - 20, bar_height) < 0.25
+      // The fall began at some time since the sample before this one.
+      expect List.filled_by(21, i => body_gap(shown, ms - i, bar_height)).any(gap => gap < 0.15)
     }
   }
+}
+
+test "a cleared bar never moves, and one that's missed by up to 10 cm falls as the body passes" (
+  jump: Vault,
+) {
+  set_time_limit(120s)
+  expect_close_calls_agree(jump)
+}
+
+test "a bar falls on time when a fast foot clips it between two samples" {
+  expect_close_calls_agree(Vault {
+    weight: 40,
+    speed: 93,
+    rating: 146,
+    grip: 3.36,
+    swing: 1,
+    release: 8,
+  })
 }
 
 test "a bar falls if the body hits it, and stays up if nothing comes near it" (jump: Vault) {
