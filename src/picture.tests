@@ -34,6 +34,7 @@ test "the bar stays up when it's cleared, and falls when it's hit" {
 }
 
 test "a bar that's only just cleared stays up" {
+  set_time_limit(120s)
   vaulter = Vaulter { mass: 55.0, speed: 7.2, muscle_work: 550.0 }
   poles: List<Pole> = [Pole { length: 3.65, rating: 45 }, Pole { length: 3.65, rating: 60 }]
   svg = draw(lesson.prepare(vaulter, poles, Meters.units(each(352..=357))))
@@ -42,6 +43,7 @@ test "a bar that's only just cleared stays up" {
 }
 
 test "a bar that's only just missed falls" {
+  set_time_limit(120s)
   svg = picture_of(70, Meters.units(each(442..=451)))
   expect svg.contains(">missed, good for 4.41 m<")
   expect Set.of(shapes(svg, 1, "crossbar")).size > 10

@@ -20,6 +20,11 @@ check_run() {
 # The longest pole has 40 grips, and each grip has 28 timings.
 check_run $((30 * 40 * 28)) -w 80 -s 9.5 -b 5 $(seq -f '6.50/%g' 10 5 155)
 
+# Every stiffer pole goes higher than this one, so eleven are imagined before the ratings run out.
+check_run $((40 * 28)) -w 200 -s 13 -b 1 6.50/5
+test "$(awk '$1 ~ /\*$/ { print $1, $2, $3, $4 }' report | sort -u | wc -l)" -eq $((11 * 40 * 28))
+grep -q '^13,440 combinations tested' report
+
 for weight in 20 200; do
   for speed in 1 13; do
     for work in 0 10000; do
