@@ -19,8 +19,8 @@
   centimeters, but never overstated. Heights are rounded down to the centimeter.
 - The pole only spoils a vault if the hand reaches the bar's plane while the pole still pushes. The
   bow of a bent pole, and a pole that falls after the release, don't change an outcome.
-- A near miss's bar falls when it's first touched, or else when the body is closest to it. Any other
-  bar that wasn't cleared counts as hit when the drawn bar, which is 10 cm thick, is touched.
+- A bar that's missed by 10 cm or less falls when it's first touched, or else when the body is
+  closest. Any other that wasn't cleared is hit when the drawn bar, 10 cm thick, is touched.
 - A pole that's ridden to the bar's plane can hit the drawn bar too. If the body passed over, that
   bar always falls, at the pole's last push if nothing touches it.
 - An attempt ends when a falling body first touches the runway or the mat, which is 0.7 m high.
