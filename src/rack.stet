@@ -31,12 +31,24 @@ pub Pole is FromText {
   }
 }
 
+// A pole is gripped every 10 cm, from 2.60 m up to its top.
+pub spec fn is_grip_of(pole: Pole, grip: Meters) -> Bool {
+  260 <= grip.units <= pole.length.units and grip.units % 10 == 0
+}
+
 // Returns the grips to try, from the top of the pole down. They're round numbers, so that poles of
 // different lengths can be compared at the same grip.
 pub fn Pole.grips(self) -> List<Meters> {
+  claim every grip: Meters { result.has(grip) == is_grip_of(self, grip) }
+
   var grips = List<Meters>()
   var grip = Meters.units(@length.units - @length.units % grip_spacing.units)
   while grip >= lowest_grip {
+    invariant grip.units % 10 == 0 and 250 <= grip.units <= @length.units
+    invariant every other: Meters {
+      grips.has(other) == (is_grip_of(self, other) and other > grip)
+    }
+
     grips.push(grip)
     grip -= grip_spacing
   }

@@ -8,30 +8,52 @@ import ./vault { Attempt, BarHeight, Trial }
 pub const swing_times_ms = [0, 100, 200, 300]
 pub const release_times_ms = [800, 900, 1000, 1100, 1200, 1300, 1400]
 
-fn combinations(pole: Pole) -> List<Attempt> {
-  claim every attempt in result { attempt.pole == pole }
+// The grips and timings that README.md promises. This is kept apart from the lists that the code
+// uses, so that a slip in those can't pass.
+pub spec fn is_combination(attempt: Attempt) -> Bool {
+  rack.is_grip_of(attempt.pole, attempt.grip) and is_offered(attempt.timing)
+}
 
-  var attempts = List<Attempt>()
-  for grip in pole.grips() {
-    for swing_ms in swing_times_ms {
-      for release_ms in release_times_ms {
-        attempts.push(Attempt { pole, grip, timing: Timing { swing_ms, release_ms } })
-      }
-    }
+spec fn is_offered(timing: Timing) -> Bool {
+  0 <= timing.swing_ms <= 300
+    and timing.swing_ms % 100 == 0
+    and 800 <= timing.release_ms <= 1400
+    and timing.release_ms % 100 == 0
+}
+
+fn combinations(pole: Pole) -> List<Attempt> {
+  claim every attempt: Attempt {
+    result.has(attempt) == (attempt.pole == pole and is_combination(attempt))
   }
 
-  attempts
+  pole.grips().flat_map(grip => timings().map(timing => Attempt { pole, grip, timing }))
+}
+
+fn timings() -> List<Timing> {
+  claim every timing: Timing { result.has(timing) == is_offered(timing) }
+
+  swing_times_ms.flat_map(swing_ms => release_times_ms.map(release_ms => Timing {
+    swing_ms,
+    release_ms,
+  }))
 }
 
 // Each of the pole's combinations is among the trials.
 pub spec fn covers(trials: [Trial], pole: Pole) -> Bool {
-  every attempt in combinations(pole) { trials.any(trial => trial.attempt == attempt) }
+  every attempt: Attempt {
+    if attempt.pole == pole and is_combination(attempt) {
+      trials.any(trial => trial.attempt == attempt)
+    }
+  }
 }
 
 // The record of all that's been tested, in the order that it was asked for.
 pub type Search { pub readonly trials: List<Trial> = [] }
   // No combination is listed twice.
   claim @trials.all_distinct(trial => trial.attempt)
+
+  // Nothing is listed but the promised grips and timings.
+  claim every trial in @trials { is_combination(trial.attempt) }
 
   // A pole is never judged by only some of its grips and timings.
   claim every trial in @trials { covers(@trials, trial.attempt.pole) }
