@@ -26,7 +26,24 @@ pub data Lesson {
 }
 
 pub fn prepare(vaulter: Vaulter, rack_poles: Rack, bar_height: BarHeight) -> Lesson {
+  claim if succeeds {
+    identical(result.vaulter, vaulter) and result.bar_height == bar_height
+  }
+
+  // Each trial is a promised grip and timing, is there once, and has its own verdict.
   claim if succeeds { result.trials.all_distinct(trial => trial.attempt) }
+  claim if succeeds {
+    every trial in result.trials {
+      search.is_combination(trial.attempt) and vault.has_own_verdict(trial, vaulter, bar_height)
+    }
+  }
+
+  // Every pole of the rack was searched in full, and so was every imagined one.
+  claim if succeeds {
+    (every pole in rack_poles { search.covers(result.trials, pole) })
+      and every trial in result.trials { search.covers(result.trials, trial.attempt.pole) }
+  }
+
   claim if succeeds {
     every side: Side {
       if result.contrast(side) is some(other) {
@@ -50,9 +67,16 @@ pub fn prepare(vaulter: Vaulter, rack_poles: Rack, bar_height: BarHeight) -> Les
   var tested = search.search_rack(vaulter, poles, bar_height)
   best = search.best(tested.trials) else panic("every pole has a grip")
 
+  spec on_rack = tested.trials
   for side in Side.all {
+    invariant on_rack.is_prefix_of(tested.trials)
+    invariant every trial in tested.trials { vault.has_own_verdict(trial, vaulter, bar_height) }
+
     var imagined = best.attempt.pole
     while not has_failure(tested.trials, best, side) {
+      invariant on_rack.is_prefix_of(tested.trials)
+      invariant every trial in tested.trials { vault.has_own_verdict(trial, vaulter, bar_height) }
+
       imagined = what_if(imagined, side) else break
       tested.run(vaulter, [imagined], bar_height)
     }

@@ -69,9 +69,25 @@ pub fn Search.run(edit self, vaulter: Vaulter, poles: [Pole], bar_height: BarHei
 
   claim (old @trials).is_prefix_of(@trials)
 
+  // Only these poles are added, and no trial gets another's verdict.
+  claim every i in (old @trials).size..@trials.size {
+    poles.has(@trials[i].attempt.pole) and vault.has_own_verdict(@trials[i], vaulter, bar_height)
+  }
+
   attempts = poles.flat_map(pole => combinations(pole))
   untried = without_repeats(attempts, @trials.map(trial => trial.attempt))
-  @trials.append(parallel.map(untried, attempt => vault.try_attempt(vaulter, attempt, bar_height)))
+  prove every attempt in attempts { poles.has(attempt.pole) and is_combination(attempt) }
+  prove every attempt: Attempt {
+    if poles.has(attempt.pole) and is_combination(attempt) { attempts.has(attempt) }
+  }
+
+  added = parallel.map(untried, attempt => vault.try_attempt(vaulter, attempt, bar_height))
+  prove every i in 0..added.size {
+    added[i].attempt == untried[i] and vault.has_own_verdict(added[i], vaulter, bar_height)
+  }
+
+  @trials.append(added)
+  prove every attempt in attempts { @trials.any(trial => trial.attempt == attempt) }
 }
 
 fn without_repeats(attempts: [Attempt], tried: [Attempt]) -> List<Attempt> {
@@ -93,6 +109,12 @@ fn without_repeats(attempts: [Attempt], tried: [Attempt]) -> List<Attempt> {
 }
 
 pub fn search_rack(vaulter: Vaulter, poles: [Pole], bar_height: BarHeight) -> Search {
+  claim if succeeds {
+    (every pole in poles { covers(result.trials, pole) }) and every trial in result.trials {
+      poles.has(trial.attempt.pole) and vault.has_own_verdict(trial, vaulter, bar_height)
+    }
+  }
+
   var search = Search()
   search.run(vaulter, poles, bar_height)
   search

@@ -117,8 +117,17 @@ pub data Trial {
   drift: F64,    // The most that the energy ever strayed from the supply.
 }
 
+// The trial has the verdict on its own attempt, by this vaulter and at this bar.
+pub spec fn has_own_verdict(trial: Trial, vaulter: Vaulter, bar_height: BarHeight) -> Bool {
+  opaque
+  simulate_flight(vaulter, trial.attempt) returns flight
+    and trial.verdict == judge(flight, bar_height)
+}
+
 pub fn try_attempt(vaulter: Vaulter, attempt: Attempt, bar_height: BarHeight) -> Trial {
-  claim if succeeds { result.attempt == attempt }
+  claim if succeeds {
+    result.attempt == attempt and has_own_verdict(result, vaulter, bar_height)
+  }
 
   flight = simulate_flight(vaulter, attempt)
   budget = vaulter.budget()
