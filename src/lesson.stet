@@ -44,22 +44,45 @@ pub fn prepare(vaulter: Vaulter, rack_poles: Rack, bar_height: BarHeight) -> Les
       and every trial in result.trials { search.covers(result.trials, trial.attempt.pole) }
   }
 
+  // The best is a trial on one of the rack's poles, and no trial on those did better.
   claim if succeeds {
-    every side: Side {
-      if result.contrast(side) is some(other) {
-        never_beats(other.attempt.pole, result.best, result.trials)
+    is_among(result.best, result.trials) and rack_poles.has(result.best.attempt.pole)
+  }
+
+  claim if succeeds {
+    every trial in result.trials {
+      if rack_poles.has(trial.attempt.pole) {
+        is_no_higher(trial, result.best) and not search.did_better(trial, result.best)
       }
     }
+  }
+
+  claim if succeeds and result.too_soft is some(soft) {
+    is_fair_contrast(soft, result.best, result.trials)
+      and is_softer(soft.attempt.pole, result.best.attempt.pole)
+  }
+
+  claim if succeeds and result.too_stiff is some(stiff) {
+    is_fair_contrast(stiff, result.best, result.trials)
+      and is_softer(result.best.attempt.pole, stiff.attempt.pole)
   }
 
   // If any trial cleared a higher bar than the best, the highest is given, and otherwise none is.
   claim if succeeds {
     if result.higher is some(higher) {
-      not is_no_higher(higher, result.best)
+      is_among(higher, result.trials)
+        and not rack_poles.has(higher.attempt.pole)
+        and not is_no_higher(higher, result.best)
         and every trial in result.trials { is_no_higher(trial, higher) }
     } else {
       every trial in result.trials { is_no_higher(trial, result.best) }
     }
+  }
+
+  // The report and the chart take these for the rack.
+  claim if succeeds {
+    (every pole: Pole { result.poles.has(pole) == rack_poles.has(pole) })
+      and result.poles.all_distinct(pole => pole)
   }
 
   var poles = rack_poles.sorted_by(pole => (pole.stiffness(), pole.length))
@@ -92,6 +115,25 @@ pub fn prepare(vaulter: Vaulter, rack_poles: Rack, bar_height: BarHeight) -> Les
     too_stiff: contrast(tested.trials, best, :stiff),
     higher: search.best(search.higher_than(tested.trials, best)),
   }
+}
+
+spec fn is_among(trial: Trial, trials: [Trial]) -> Bool {
+  trials.any(other => identical(other, trial))
+}
+
+// Poles compare by their rating times the square of their length.
+spec fn is_softer(pole: Pole, other: Pole) -> Bool {
+  pole.rating.units * pole.length.units * pole.length.units
+    < other.rating.units * other.length.units * other.length.units
+}
+
+// It's a real trial that did worse with the best one's grip and timing, on a pole that's no better.
+spec fn is_fair_contrast(other: Trial, best: Trial, trials: [Trial]) -> Bool {
+  is_among(other, trials)
+    and other.attempt.grip == best.attempt.grip
+    and other.attempt.timing == best.attempt.timing
+    and search.did_better(best, other)
+    and never_beats(other.attempt.pole, best, trials)
 }
 
 // The pole was tried at every grip and timing, and never cleared a higher bar than the best did.
@@ -161,6 +203,8 @@ pub fn Lesson.best_on(self, pole: Pole) -> Trial {
 }
 
 pub fn Lesson.contrast(self, side: Side) -> Trial? {
+  claim identical(result, if side == :soft { @too_soft } else { @too_stiff })
+
   match side {
     :soft => @too_soft
     :stiff => @too_stiff

@@ -142,6 +142,18 @@ pub fn higher_than(trials: [Trial], other: Trial) -> List<Trial> {
   trials.filter(trial => goes_higher(trial, other))
 }
 
+// The order of attempts that NOTES.md gives. Claims use it in place of `rank`, so as to check that.
+pub spec fn did_better(trial: Trial, other: Trial) -> Bool {
+  if trial.verdict.height != other.verdict.height {
+    trial.verdict.height is some(height)
+      and (if other.verdict.height is some(other_height) { height > other_height })
+  } else if (trial.verdict.outcome == :overbent) != (other.verdict.outcome == :overbent) {
+    other.verdict.outcome == :overbent
+  } else {
+    trial.peak_mm > other.peak_mm
+  }
+}
+
 pub fn best(trials: [Trial]) -> Trial? {
   claim (result is none) == trials.is_empty()
   claim if result is some(winner) {
@@ -149,6 +161,14 @@ pub fn best(trials: [Trial]) -> Trial? {
       if trial.verdict.height is some(height) {
         winner.verdict.height is some(top) and top >= height
       }
+    }
+  }
+
+  // None did better, and a tie goes to the first.
+  claim if result is some(winner) {
+    (every trial in trials { not did_better(trial, winner) }) and any at in 0..trials.size {
+      identical(trials[at], winner)
+        and every earlier in trials[..at] { did_better(winner, earlier) }
     }
   }
 
