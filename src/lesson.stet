@@ -67,6 +67,18 @@ pub fn prepare(vaulter: Vaulter, rack_poles: Rack, bar_height: BarHeight) -> Les
       and is_softer(result.best.attempt.pole, stiff.attempt.pole)
   }
 
+  // A side is only left empty if no trial could have been shown there.
+  claim if succeeds {
+    every trial in result.trials {
+      if is_fair_contrast(trial, result.best, result.trials) {
+        (if is_softer(trial.attempt.pole, result.best.attempt.pole) { result.too_soft is not none })
+          and (if is_softer(result.best.attempt.pole, trial.attempt.pole) {
+            result.too_stiff is not none
+          })
+      }
+    }
+  }
+
   // If any trial cleared a higher bar than the best, the highest is given, and otherwise none is.
   claim if succeeds {
     if result.higher is some(higher) {
@@ -80,13 +92,9 @@ pub fn prepare(vaulter: Vaulter, rack_poles: Rack, bar_height: BarHeight) -> Les
   }
 
   // The report and the chart take these for the rack.
-  claim if succeeds {
-    (every pole: Pole { result.poles.has(pole) == rack_poles.has(pole) })
-      and result.poles.all_distinct(pole => pole)
-  }
+  claim if succeeds { is_rack_in_order(result.poles, rack_poles) }
 
-  var poles = rack_poles.sorted_by(pole => (pole.stiffness(), pole.length))
-  poles.dedup()
+  poles = softest_first(rack_poles)
   var tested = search.search_rack(vaulter, poles, bar_height)
   best = search.best(tested.trials) else panic("every pole has a grip")
 
@@ -115,6 +123,21 @@ pub fn prepare(vaulter: Vaulter, rack_poles: Rack, bar_height: BarHeight) -> Les
     too_stiff: contrast(tested.trials, best, :stiff),
     higher: search.best(search.higher_than(tested.trials, best)),
   }
+}
+
+fn softest_first(rack_poles: [Pole]) -> List<Pole> {
+  claim is_rack_in_order(result, rack_poles)
+
+  var poles = rack_poles.sorted_by(pole => (pole.stiffness(), pole.length))
+  poles.dedup()
+  poles
+}
+
+// `poles` has each of the rack's poles once, and no others, from the softest to the stiffest.
+spec fn is_rack_in_order(poles: [Pole], rack_poles: [Pole]) -> Bool {
+  (every pole: Pole { poles.has(pole) == rack_poles.has(pole) })
+    and poles.all_distinct(pole => pole)
+    and every i in 1..poles.size { not is_softer(poles[i], poles[i - 1]) }
 }
 
 spec fn is_among(trial: Trial, trials: [Trial]) -> Bool {
