@@ -36,6 +36,13 @@ pub fn simulate_flight(vaulter: Vaulter, attempt: Attempt) -> Flight {
     }
   }
 
+  // A pole is overbent exactly when its bend passes 35% at a step before the release, or at it.
+  claim if succeeds {
+    result.is_overbent == any step, frame in result.frames {
+      (step - 1) * 2 < attempt.timing.release_ms and shortening(frame.posture, attempt.grip) > 0.35
+    }
+  }
+
   budget = vaulter.budget()
   model = Model {
     vaulter,
@@ -45,21 +52,36 @@ pub fn simulate_flight(vaulter: Vaulter, attempt: Attempt) -> Flight {
 
   var state = model.takeoff(), frames = List<Frame>(), is_holding = true
   loop {
-    now_ms = frames.size * step_ms
-    if is_holding and now_ms >= attempt.timing.release_ms {
-      state.lost += model.spring.energy(model.bend(state))
-      is_holding = false
+    invariant is_holding == ((frames.size - 1) * 2 < attempt.timing.release_ms)
+    invariant every step, frame in frames {
+      if (step - 1) * 2 < attempt.timing.release_ms {
+        not (shortening(frame.posture, attempt.grip) > 0.35)
+      }
     }
 
-    bend = if is_holding { model.bend(state) } else { 0.0 }
+    now_ms = frames.size * step_ms
+    var bend = if is_holding { model.bend(state) } else { 0.0 }
+    is_overbent = bend > spring.max_bend
+
+    // It's too late to let go of a pole that overbent during the last step.
+    if is_holding and now_ms >= attempt.timing.release_ms and not is_overbent {
+      state.lost += model.spring.energy(bend)
+      is_holding = false
+      bend = 0.0
+    }
+
     frame = Frame { posture: state.posture(), bend, energy: model.energy(state, bend) }
     if not budget.allows(frame.energy) { fail Unbalanced { attempt } }
     frames.push(frame)
 
-    is_overbent = bend > spring.max_bend
     if is_overbent or has_landed(state) { return Flight { frames, is_overbent } }
     state = model.step(state, F64(now_ms) / 1000.0, F64(step_ms) / 1000.0, is_holding)
   }
+}
+
+// The share of the grip by which the hand has closed in on the box.
+spec fn shortening(posture: Posture, grip: Meters) -> F64 {
+  1.0 - (posture.joints().hand - motion.box).length() / (F64(grip.units) / 100.0)
 }
 
 fn has_landed(state: State) -> Bool {

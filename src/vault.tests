@@ -86,3 +86,19 @@ test "a vaulter who rides the pole into the bar misses, though the body passes o
   expect bar.highest_bar(flight.path(), bar_x_mm) is some(millimeters) and millimeters > 1500
   expect judge(flight, 1.50) == Verdict { outcome: :missed, height: none }
 }
+
+test "a pole that overbends in the last step before the release is overbent" {
+  attempt = Attempt {
+    pole: Pole { length: 3.30, rating: 25 },
+    grip: 3.20,
+    timing: Timing { swing_ms: 300, release_ms: 800 },
+  }
+
+  vaulter = Vaulter { mass: 40.6, speed: 4.8, muscle_work: 0.0 }
+  frames = simulate_flight(vaulter, attempt).frames
+  chords = frames.map(frame => (frame.posture.joints().hand - motion.box).length())
+  expect chords[400] < 0.65 * 3.20 < chords[399]
+
+  trial = try_attempt(vaulter, attempt, 2)
+  expect trial.verdict.outcome == :overbent and trial.deepest_bend > 0.35
+}
