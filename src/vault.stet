@@ -43,6 +43,16 @@ pub fn simulate_flight(vaulter: Vaulter, attempt: Attempt) -> Flight {
     }
   }
 
+  // A pole that holds is ridden into the bar exactly when, at a step before the release, it's still
+  // bent and the hand has reached the bar's plane.
+  claim if succeeds and not result.is_overbent {
+    result.rides_pole_into_bar() == any step, frame in result.frames {
+      step * 2 < attempt.timing.release_ms
+        and shortening(frame.posture, attempt.grip) > 0.0
+        and frame.posture.joints().hand.x >= 0.6
+    }
+  }
+
   budget = vaulter.budget()
   model = Model {
     vaulter,
@@ -59,9 +69,19 @@ pub fn simulate_flight(vaulter: Vaulter, attempt: Attempt) -> Flight {
       }
     }
 
+    invariant every step, frame in frames {
+      (frame.bend > 0.0)
+        == (step * 2 < attempt.timing.release_ms and shortening(frame.posture, attempt.grip) > 0.0)
+    }
+
     now_ms = frames.size * step_ms
     var bend = if is_holding { model.bend(state) } else { 0.0 }
     is_overbent = bend > spring.max_bend
+
+    // Stating this once saves the prover a long search.
+    prove if is_holding {
+      identical(bend, max(shortening(state.posture(), attempt.grip), 0.0))
+    }
 
     // It's too late to let go of a pole that overbent during the last step.
     if is_holding and now_ms >= attempt.timing.release_ms and not is_overbent {
@@ -81,6 +101,7 @@ pub fn simulate_flight(vaulter: Vaulter, attempt: Attempt) -> Flight {
 
 // The share of the grip by which the hand has closed in on the box.
 spec fn shortening(posture: Posture, grip: Meters) -> F64 {
+  opaque
   1.0 - (posture.joints().hand - motion.box).length() / (F64(grip.units) / 100.0)
 }
 
@@ -117,6 +138,21 @@ pub fn judge(flight: Flight, bar_height: BarHeight) -> Verdict {
       and bar.passes_over(flight.path(), bar_x_mm, bar_height.units * 10))
   claim (result.outcome == :cleared) == (result.height is some(height) and height >= bar_height)
   claim (result.outcome == :overbent) == flight.is_overbent
+
+  // The height is that of the highest bar, to the centimeter, that would count as cleared.
+  claim every centimeters: i32 {
+    (result.height is some(height) and centimeters <= height.units)
+      == (not flight.is_overbent
+        and not flight.rides_pole_into_bar()
+        and bar.passes_over(flight.path(), 600, centimeters * 10))
+  }
+
+  // An attempt that has no other outcome is stalled if the center of mass never gets to the bar.
+  claim (result.outcome == :stalled)
+    == (not flight.is_overbent
+      and not flight.rides_pole_into_bar()
+      and result.height is none
+      and not flight.frames.any(frame => frame.posture.center.x >= 0.6))
 
   if flight.is_overbent { return Verdict { outcome: :overbent, height: none } }
   if flight.rides_pole_into_bar() { return Verdict { outcome: :missed, height: none } }
