@@ -1,3 +1,5 @@
+import vectors { vec2 }
+import ./jumps { AnyJump, Jump }
 import ./rack { Rating }
 
 const student = Vaulter { mass: 65.0, speed: 8.0, muscle_work: 650.0 }
@@ -96,9 +98,101 @@ test "a pole that overbends in the last step before the release is overbent" {
 
   vaulter = Vaulter { mass: 40.6, speed: 4.8, muscle_work: 0.0 }
   frames = simulate_flight(vaulter, attempt).frames
-  chords = frames.map(frame => (frame.posture.joints().hand - motion.box).length())
+  chords = frames.map(frame => jumps.chord(frame.posture).length())
   expect chords[400] < 0.65 * 3.20 < chords[399]
 
   trial = try_attempt(vaulter, attempt, 2)
   expect trial.verdict.outcome == :overbent and trial.deepest_bend > 0.35
+}
+
+// How an attempt ended, whatever the bar's height.
+type Ending = overbent | rode_the_pole | got_across | fell_short | straddled
+
+// Works out from the postures alone how an attempt ended, and checks its verdict against that.
+fn expect_fair_verdict(jump: Jump) -> Ending {
+  postures = simulate_flight(jump.vaulter, jump.attempt).frames.map(frame => frame.posture)
+  trial = try_attempt(jump.vaulter, jump.attempt, 1)
+  grip = F64(jump.attempt.grip.units) / 100.0
+  release_step = jump.attempt.timing.release_ms / 2
+  chords = postures.map(posture => jumps.chord(posture))
+
+  overbends = chords.first_items(release_step + 1).find_where(chord => chord.length() < 0.65 * grip)
+  if overbends is some(step) {
+    expect step == postures.size - 1
+    expect trial.verdict == Verdict { outcome: :overbent, height: none }
+      and trial.deepest_bend > 0.35
+    return :overbent
+  }
+
+  held = chords.first_items(release_step)
+  shortest = held.map(chord => chord.length()).min() else panic("there's a take-off")
+  expect trial.deepest_bend.is_near(1.0 - shortest / grip, 1e-9)
+  if held.any(chord => chord.length() < grip and chord.x >= 0.6) {
+    expect trial.verdict == Verdict { outcome: :missed, height: none }
+    return :rode_the_pole
+  }
+
+  if trial.verdict.height is some(height) {
+    expect trial.verdict.outcome == if height >= 1 { Outcome.cleared } else { :missed }
+    expect_height_is_fair(postures, rack.to_float(height))
+    return :got_across
+  }
+
+  // Some of the body landed before the bar's far side, give or take the patches' corners.
+  landed = (postures.last() else panic("there's a take-off")).joints().limbs()
+  expect landed.any(limb => min(limb.from.x, limb.to.x) - limb.radius < 0.617)
+  is_short = postures.all(posture => posture.center.x < 0.6)
+  expect trial.verdict.outcome == if is_short { Outcome.stalled } else { :missed }
+  if is_short { :fell_short } else { :straddled }
+}
+
+// Checks the round limbs, and not the patches, against a round bar whose top is at `height`.
+fn expect_height_is_fair(postures: [Posture], height: F64) {
+  middle = vec2(0.6, height - 0.015)
+  var nearest = F64.infinity()
+  for step, posture in postures {
+    for limb in posture.joints().limbs() {
+      nearest = min(nearest, limb.gap_to(middle) - 0.015)
+      (left, right) = (min(limb.from.x, limb.to.x), max(limb.from.x, limb.to.x))
+      if step == 0 { expect right + limb.radius < 0.585 }
+      if step == postures.size - 1 { expect left - limb.radius > 0.615 }
+
+      // A limb that lies across the bar's plane is over the bar, and not under it.
+      if left < 0.6 < right {
+        expect limb.from.mix(limb.to, (0.6 - limb.from.x) / (limb.to.x - limb.from.x)).y > height
+      }
+    }
+  }
+
+  // Nothing touches the bar, and yet the height isn't understated by much.
+  expect 0.0 < nearest < 0.10
+}
+
+test "any attempt's verdict agrees with where the body and the pole were" (drawn: AnyJump) {
+  _ = expect_fair_verdict(drawn.jump())
+}
+
+test "a school attempt's verdict agrees with where the body and the pole were" (seed: u64) {
+  _ = expect_fair_verdict(jumps.school_jump(seed))
+}
+
+test "verdicts are fair for many attempts with each way of ending" {
+  set_time_limit(120s)
+  endings = List.filled_by(600, seed => expect_fair_verdict(jumps.school_jump(u64(seed))))
+  for ending in Ending.all { expect endings.count(each_one => each_one == ending) >= 10 }
+}
+
+// NOTES.md has an open question about this.
+test "a hand that only reaches the bar's plane at the release hasn't ridden the pole into it" {
+  vaulter = Vaulter { mass: 70.0, speed: 7.2, muscle_work: 700.0 }
+  attempt = Attempt {
+    pole: Pole { length: 3.40, rating: 61 },
+    grip: 3.40,
+    timing: Timing { swing_ms: 300, release_ms: 800 },
+  }
+
+  flight = simulate_flight(vaulter, attempt)
+  chords = flight.frames.map(frame => jumps.chord(frame.posture))
+  expect chords[399].x < 0.6 <= chords[400].x and chords[400].length() < 3.40
+  expect judge(flight, 1.50) == Verdict { outcome: :cleared, height: 1.59 }
 }

@@ -1,0 +1,81 @@
+// Attempts for tests to draw, and a second version of the body's geometry to measure them with.
+import random
+import vectors { vec2 }
+import ./body { Point, Posture }
+import ./motion { Vaulter }
+import ./rack { Kilograms, Meters, Pole }
+import ./technique { Timing }
+import ./vault { Attempt }
+
+pub data Jump { vaulter: Vaulter, attempt: Attempt }
+
+// Every grip and timing, as README.md gives them, in the report's order.
+pub fn all_on(pole: Pole) -> List<Attempt> {
+  var attempts = List<Attempt>()
+  for decimeters in reverse 26..=pole.length.units / 10 {
+    for swing in 0..=3 {
+      for release in 8..=14 {
+        timing = Timing { swing_ms: swing * 100, release_ms: release * 100 }
+        attempts.push(Attempt { pole, grip: Meters.units(decimeters * 10), timing })
+      }
+    }
+  }
+
+  attempts
+}
+
+type Weight = Int where 20 <= it <= 200
+type Tenths = Int where 10 <= it <= 130
+type Joules = Int where 0 <= it <= 10_000
+
+// These cover the whole of each range that the command line allows.
+pub data AnyJump { weight: Weight, speed: Tenths, work: Joules, pole: Pole, choice: u16 }
+
+pub fn AnyJump.jump(self) -> Jump {
+  attempts = all_on(@pole)
+  Jump {
+    vaulter: Vaulter { mass: F64(@weight), speed: F64(@speed) / 10.0, muscle_work: F64(@work) },
+    attempt: attempts[Int(@choice) % attempts.size],
+  }
+}
+
+// Few of those get near a bar. This one has a likely speed, and a pole that's rated near the
+// weight.
+pub fn school_jump(seed: u64) -> Jump {
+  var rng = random.new(seed)
+  weight = 40 + rng.below(46)
+  pole = Pole {
+    length: Meters.units(300 + rng.below(161)),
+    rating: Kilograms.units(weight * (60 + rng.below(81)) / 10),
+  }
+
+  attempts = all_on(pole)
+  Jump {
+    vaulter: Vaulter {
+      mass: F64(weight),
+      speed: 5.5 + 4.0 * rng.float(),
+      muscle_work: F64(weight * rng.below(13)),
+    },
+    attempt: attempts[rng.below(attempts.size)],
+  }
+}
+
+// `trunk` and `legs` are the two parts' own centers of mass.
+pub data Places { trunk: Point, legs: Point, hand: Point }
+
+// This shares no code and no constants with body.stet.
+pub fn places(posture: Posture) -> Places {
+  toward_head = vec2(-posture.trunk_angle.sin(), posture.trunk_angle.cos())
+  out_of_chest = vec2(posture.trunk_angle.cos(), posture.trunk_angle.sin())
+  toward_feet = vec2(posture.leg_angle.sin(), -posture.leg_angle.cos())
+  apart = toward_head * 0.36 - toward_feet * 0.38
+  trunk = posture.center + apart * 0.35
+  Places {
+    trunk,
+    legs: posture.center - apart * 0.65,
+    hand: trunk + toward_head * (0.19 + posture.arm.y) + out_of_chest * posture.arm.x,
+  }
+}
+
+// Returns the line from the bottom of the box to the hand.
+pub fn chord(posture: Posture) -> Point { places(posture).hand - vec2(0.0, -0.2) }
