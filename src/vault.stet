@@ -29,10 +29,11 @@ pub data Flight { frames: List<Frame>, is_overbent: Bool }
 pub data Unbalanced { attempt: Attempt }
 
 pub fn simulate_flight(vaulter: Vaulter, attempt: Attempt) -> Flight {
+  // The supply and the tolerance are spelled out, so that a slip in the budget can't pass.
+  spec supply = 0.5 * vaulter.mass * vaulter.speed * vaulter.speed + vaulter.muscle_work
   claim if succeeds {
     every frame in result.frames {
-      frame.energy.motion + frame.energy.bend + frame.energy.height
-        <= vaulter.budget().supply + vaulter.budget().tolerance
+      frame.energy.motion + frame.energy.bend + frame.energy.height <= supply + supply * 0.001
     }
   }
 

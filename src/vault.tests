@@ -196,3 +196,9 @@ test "a hand that only reaches the bar's plane at the release hasn't ridden the 
   expect chords[399].x < 0.6 <= chords[400].x and chords[400].length() < 3.40
   expect judge(flight, 1.50) == Verdict { outcome: :cleared, height: 1.59 }
 }
+
+// No command line is known to break the budget, so this uses a grip that can't reach the box.
+test "a simulation that can't account for its energy gives no result" {
+  attempt = Attempt { ..on_pole(65), grip: 1.00 }
+  expect try_attempt(student, attempt, 4) fails Unbalanced { .. }
+}
