@@ -31,6 +31,26 @@ Options is cli.Cli {
 }
 
 fn main() -> u8 {
+  // The lesson is for the vaulter, the rack and the bar that were asked for.
+  claim before lesson.prepare(given, poles, bar_height) {
+    any cli.read<Options>(_, _, _, _, _) returned asked {
+      given.mass == asked.weight
+        and given.speed == asked.speed
+        and identical(given.muscle_work, asked.muscle_work else (10.0 * asked.weight))
+        and poles == asked.poles
+        and bar_height == asked.bar
+    }
+  }
+
+  // The report and the picture are both of that lesson.
+  claim before report.text(reported) {
+    any lesson.prepare(_, _, _) returned prepared { identical(reported, prepared) }
+  }
+
+  claim before picture.draw(drawn) {
+    any lesson.prepare(_, _, _) returned prepared { identical(drawn, prepared) }
+  }
+
   options = cli.read<Options>("vault") catch e { return cli.report(e) }
   vaulter = Vaulter {
     mass: options.weight,

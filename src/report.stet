@@ -1,19 +1,48 @@
 // The printed report: every trial, and then what they add up to.
 import unicode
 import ./lesson { Lesson, Side }
+import ./rack { Pole }
 import ./vault { Attempt, Outcome, Trial }
 
 pub fn text(shown: Lesson) -> Text {
+  claim result.starts_with(listing(shown))
+
   [listing(shown), pole_summary(shown), conclusion(shown)].join("\n")
 }
 
 fn listing(shown: Lesson) -> Text {
+  // The table has a heading, then one row for each trial, and nothing else.
+  claim any unicode.format_table(rows, _) returned laid_out {
+    result == laid_out
+      and rows.size == shown.trials.size + 1
+      and every i, trial in shown.trials { is_row_of(rows[i + 1], trial, shown.poles) }
+  }
+
   heading: List<Text> = ["pole", "grip", "swing", "release", "bend", "clears", "outcome"]
   rows = [heading] + shown.trials.map(trial => listing_row(shown, trial))
   unicode.format_table(rows, [:left, :right, :right, :right, :right, :right, :left])
 }
 
+// The row names the trial's own combination, height and outcome, and has a * if it's imagined.
+spec fn is_row_of(row: [Text], trial: Trial, rack_poles: [Pole]) -> Bool {
+  attempt = trial.attempt
+  row.size == 7
+    and row[0] == (if rack_poles.has(attempt.pole) { "{attempt.pole}" } else { "{attempt.pole}*" })
+    and row[1] == "{attempt.grip}"
+    and row[2] == (F64(attempt.timing.swing_ms) / 1000.0).to_fixed(1)
+    and row[3] == (F64(attempt.timing.release_ms) / 1000.0).to_fixed(1)
+    and row[5] == (if trial.verdict.height is some(height) { "{height}" } else { "-" })
+    and row[6] == match trial.verdict.outcome {
+      :cleared => "cleared"
+      :missed => "missed"
+      :stalled => "stalled"
+      :overbent => "overbent"
+    }
+}
+
 fn listing_row(shown: Lesson, trial: Trial) -> List<Text> {
+  claim is_row_of(result, trial, shown.poles)
+
   attempt = trial.attempt
   [
     if shown.poles.has(attempt.pole) { "{attempt.pole}" } else { "{attempt.pole}*" },
