@@ -1,5 +1,9 @@
 // These tests run the real main on a simulated machine.
 import server/scenarios { read_file, run_command }
+import ./jumps
+import ./rack { Kilograms, Meters, Pole }
+import ./technique { Timing }
+import ./vault { Attempt }
 
 fn with_tool(scene: fn()) { scenarios.run(main, autostart: false, files: [], scene) }
 
@@ -220,5 +224,154 @@ test "the report and the picture give the same line about a higher pole" with sc
     expect printed.contains("\nHigher, but not in the rack: {higher}\n")
     expect read_file("vault.svg") is some(svg)
       and svg.contains(">Higher, but not in the rack: {higher}<")
+  })
+}
+
+// Short poles have few grips, which keeps each run quick.
+type ShortLength = Meters where 2.60 <= it <= 2.95
+type SchoolRating = Kilograms where 15 <= it <= 130
+data ShortPole { length: ShortLength, rating: SchoolRating }
+type ShortRack = List<ShortPole> where 1 <= it.size <= 3
+type SchoolWeight = Int where 30 <= it <= 90
+type Tenths = Int where 30 <= it <= 80
+type LowBar = Meters where 1 <= it <= 3
+type SchoolWork = Int where 0 <= it <= 900
+
+// A line of the listing, without its bend.
+data Line { attempt: Attempt, is_imagined: Bool, height: Meters?, outcome: Text }
+
+fn read_line(line: Str) -> Line {
+  [pole, grip, swing, release, _, height, outcome] = line.words().list() else panic("7 columns")
+  Line {
+    attempt: Attempt {
+      pole: Pole.read(pole.trim_suffix("*")) else panic("it's a pole"),
+      grip: Meters.read(grip) else panic("it's a grip"),
+      timing: Timing { swing_ms: read_ms(swing), release_ms: read_ms(release) },
+    },
+    is_imagined: pole.ends_with("*"),
+    height: Meters.read(height),
+    outcome,
+  }
+}
+
+type Seconds = Decimal(3)
+
+fn read_ms(seconds: Str) -> Int { (Seconds.read(seconds) else panic("it's a time")).units }
+
+fn Line.centimeters(self) -> Int { @height?.units else -1 }
+
+fn highest(lines: [Line]) -> Int { lines.map(line => line.centimeters()).max() else -1 }
+
+fn Line.technique(self) -> Text {
+  (swing, release) = (@attempt.timing.swing_ms / 100, @attempt.timing.release_ms / 100)
+  "grip {@attempt.grip} m, swing at 0.{swing} s, release at {release / 10}.{release % 10} s"
+}
+
+fn Line.fate(self) -> Text {
+  if @height is some(height) { return "{@outcome}, good for {height} m" }
+  match @outcome {
+    "missed" => "missed, and would at any height"
+    "stalled" => "stalled short of the bar"
+    else => @outcome
+  }
+}
+
+fn Line.account(self) -> Text { "{@attempt.pole}, {@technique()}: {@fate()}." }
+
+fn stiffness(pole: Pole) -> Int { pole.rating.units * pole.length.units.pow(2) }
+
+// Returns the rest of the summary's line that starts with `title`.
+fn after(summary: Str, title: Str) -> Text? {
+  copy summary.cut_text("\n{title}: ").1.map(rest => rest.cut('\n').0)
+}
+
+// Checks that the table of poles, the conclusions and the panels all follow from the listing.
+fn expect_summary_agrees(lines: [Line], rack_poles: [Pole], summary: Str, svg: Str) {
+  expect summary.contains("\n{lines.size.with_commas()} combinations tested.")
+  rows = summary.cut_text("\n\n").0.lines()[1..].map(row => row.words().list())
+  expect rows.size == rack_poles.size
+  for index, pole in rack_poles {
+    own = lines.filter(line => line.attempt.pole == pole)
+    counts = ["cleared", "missed", "stalled", "overbent"].map(
+      outcome => "{own.count(line => line.outcome == outcome)}"
+    )
+    top = if highest(own) < 0 { "-" } else { "{Meters.units(highest(own))}" }
+    expect rows[index][..6].join(" ") == "{pole} {counts.join(" ")} {top}"
+  }
+
+  best = lines.first_where(line => line.account() == after(summary, "Best"))
+    else panic("the best is listed")
+  expect not best.is_imagined
+  expect best.centimeters() == highest(lines.filter(line => not line.is_imagined))
+  expect_panel(svg, "Best: {best.attempt.pole}", best)
+
+  higher = after(summary, "Higher, but not in the rack")
+  expect (higher is none) == (best.centimeters() == highest(lines))
+  if higher is some(account) {
+    expect lines.any(line => line.account() == account and line.centimeters() == highest(lines))
+  }
+
+  for (title, direction) in [("Too soft", -1), ("Too stiff", 1)] {
+    said = after(summary, title) else panic("each side has a line")
+    if said == "no such pole that was tried did worse." { continue }
+
+    pole = Pole.read(said.cut(',').0.cut(' ').0) else panic("it names a pole")
+    own = lines.filter(line => line.attempt.pole == pole)
+    shown = own.first_where(line => line.attempt == Attempt { ..best.attempt, pole })
+      else panic("it's listed")
+    name = if shown.is_imagined { "{pole} (not in the rack)" } else { "{pole}" }
+    expect said == "{name}, with the same grip and timing: {shown.fate()}."
+    expect (stiffness(pole) - stiffness(best.attempt.pole)).sign() == direction
+    expect highest(own) <= best.centimeters()
+    expect_panel(svg, "{title}: {name}", shown)
+  }
+}
+
+fn expect_panel(svg: Str, heading: Str, shown: Line) {
+  rest = svg.cut_text(">{heading}</text>\n").1 else panic("the picture has that panel")
+  captions = rest.lines()[..2].map(line => line.cut('>').1?.cut('<').0 else "")
+  expect captions.join("; ") == "{shown.fate()}; {shown.technique()}"
+}
+
+test "any report gives each combination one line with its own outcome, and sums those up" (
+  weight: SchoolWeight,
+  speed: Tenths,
+  bar_height: LowBar,
+  work: SchoolWork?,
+  drawn: ShortRack,
+  repeats_a_pole: Bool,
+) with scenarios {
+  set_time_limit(120s)
+  vaulter = Vaulter {
+    mass: F64(weight),
+    speed: F64(speed) / 10.0,
+    muscle_work: F64(work else (weight * 10)),
+  }
+
+  var given = drawn.map(pole => Pole { length: pole.length, rating: pole.rating })
+  if repeats_a_pole { given.push(given[0]) }
+  var arguments = "-w {weight} -s {vaulter.speed} -b {bar_height}"
+  if work is some(joules) { arguments.add(" -m {joules}") }
+  for pole in given { arguments.add(" {pole}") }
+
+  with_tool(() => {
+    run = run_command(arguments)
+    expect run.exit_code == 0 and run.stderr == ""
+    (listing, some(summary)) = run.stdout.cut_text("\n\n") else panic("there's a summary")
+    lines = listing.lines()[1..].map(line => read_line(line))
+
+    rack_poles = Set.of(given).keys().sorted_by(pole => (stiffness(pole), pole.length))
+    imagined =
+      Set.of(lines.map(line => line.attempt.pole)).keys().filter(pole => not given.has(pole))
+    expect lines.map(line => line.attempt)
+      == (rack_poles + imagined).flat_map(pole => jumps.all_on(pole))
+    for line in lines {
+      verdict = vault.try_attempt(vaulter, line.attempt, bar_height).verdict
+      expect line.outcome == verdict.outcome.name and line.height == verdict.height
+      expect line.is_imagined == not given.has(line.attempt.pole)
+    }
+
+    svg = read_file("vault.svg") else panic("the picture was saved")
+    expect_summary_agrees(lines, rack_poles, summary, svg)
   })
 }
