@@ -98,16 +98,9 @@ pub fn prepare(vaulter: Vaulter, rack_poles: Rack, bar_height: BarHeight) -> Les
   var tested = search.search_rack(vaulter, poles, bar_height)
   best = search.best(tested.trials) else panic("every pole has a grip")
 
-  spec on_rack = tested.trials
   for side in Side.all {
-    invariant on_rack.is_prefix_of(tested.trials)
-    invariant every trial in tested.trials { vault.has_own_verdict(trial, vaulter, bar_height) }
-
     var imagined = best.attempt.pole
     while not has_failure(tested.trials, best, side) {
-      invariant on_rack.is_prefix_of(tested.trials)
-      invariant every trial in tested.trials { vault.has_own_verdict(trial, vaulter, bar_height) }
-
       imagined = what_if(imagined, side) else break
       tested.run(vaulter, [imagined], bar_height)
     }

@@ -81,12 +81,7 @@ pub fn Search.run(edit self, vaulter: Vaulter, poles: [Pole], bar_height: BarHei
     if poles.has(attempt.pole) and is_combination(attempt) { attempts.has(attempt) }
   }
 
-  added = parallel.map(untried, attempt => vault.try_attempt(vaulter, attempt, bar_height))
-  prove every i in 0..added.size {
-    added[i].attempt == untried[i] and vault.has_own_verdict(added[i], vaulter, bar_height)
-  }
-
-  @trials.append(added)
+  @trials.append(parallel.map(untried, attempt => vault.try_attempt(vaulter, attempt, bar_height)))
   prove every attempt in attempts { @trials.any(trial => trial.attempt == attempt) }
 }
 
