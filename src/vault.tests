@@ -116,6 +116,9 @@ fn expect_fair_verdict(jump: Jump) -> Ending {
   release_step = jump.attempt.timing.release_ms / 2
   chords = postures.map(posture => jumps.chord(posture))
 
+  peak = postures.map(posture => posture.center.y).max() else panic("there's a take-off")
+  expect F64(trial.peak_mm).is_near(peak * 1000.0, 1.0)
+
   overbends = chords.first_items(release_step + 1).find_where(chord => chord.length() < 0.65 * grip)
   if overbends is some(step) {
     expect step == postures.size - 1
