@@ -3,6 +3,10 @@
 ## Open questions
 - A vaulter can go over a low bar without touching it, and land before all of the body is beyond it.
   That's "missed", and the bar stays up, since nothing hit it. Should it fall?
+- A hand that first reaches the bar's plane in the last 2 ms before the release doesn't count as
+  riding the pole into the bar, though the pole is still bent. Should it? The owner's example
+  `-w 35 -s 5 -b 1.80 2.60/100` depends on this: its "Higher" attempt on 2.60/150 is such a one, and
+  would otherwise clear no bar. So it's been left as it is.
 
 ## Rules that must always hold
 1. Energy never grows beyond the run-up plus the vaulter's stated muscle work, within a tolerance
@@ -19,6 +23,8 @@
   centimeters, but never overstated. Heights are rounded down to the centimeter.
 - The pole only spoils a vault if the hand reaches the bar's plane while the pole still pushes. The
   bow of a bent pole, and a pole that falls after the release, don't change an outcome.
+- Riding the pole into the bar is "missed", even if the center of mass never gets as far as the bar.
+- A pole whose bend passes 35% at the very instant of the release is overbent.
 - A bar that's missed by 10 cm or less falls when it's first touched, or else when the body is
   closest. Any other that wasn't cleared is hit when the drawn bar, 10 cm thick, is touched.
 - A pole that's ridden to the bar's plane can hit the drawn bar too. If the body passed over, that

@@ -59,26 +59,57 @@ It's for teaching, and not for choosing a real pole or judging whether one is sa
 - The bar stands 0.6 m beyond the back of the box.
 
 ## What's proved, and what's tested
-Proved:
-- An attempt is cleared exactly when the pole doesn't overbend, the vaulter doesn't ride it into the
-  bar, and every patch of the body's outline starts before the bar, crosses above it and ends beyond
-  it. That the outline covers the body is only tested, as is spotting those two faults of the pole.
-- The record of trials never has a combination twice, and has all the combinations of each pole that
-  it has. That those are every grip and timing, and that each gets one line, is only tested.
-- Of the trials that the best is chosen from, none clears a higher bar. That those are the rack's
-  trials is only tested.
-- An attempt that's picked as too soft or too stiff has a softer or stiffer pole than the best, the
-  same grip and timing, and clears no higher a bar. Nor does any other combination on its pole.
-- An attempt is picked for the "Higher" line exactly when some trial clears a higher bar than the
-  best, and no trial clears a higher one than it does. How ties are settled is only tested.
-- The picture never decides to knock down a cleared bar, and always does for one that's missed by
-  10 cm or less, or missed though the whole body passed over. When it falls, what other bars do, and
-  drawing the fall are only tested.
+The proofs are about runs that finish. They take the simulated postures as given, and look at them
+every 2 ms.
 
-Checked at every 2 ms step of every attempt: the energy of speed, bend and height is no more than
-the run-up plus the stated muscle work, and with the losses and the unused work it adds up to just
-that. The tolerance is 0.1%, and the report gives it in joules, beside the largest error. If the
-check fails, the program stops and gives no results.
+### Proved
+- **What's searched.** The vaulter, the bar and the rack are those on the command line. Every pole
+  of the rack, and every imagined one, is tried at each grip and timing that's given above, once,
+  and at no others. Each trial has the verdict on its own flight.
+- **The listing** is a table with a heading and one row for each trial. A row has its own trial's
+  pole, grip, timing, height and outcome, and a `*` exactly when the pole isn't in the rack. Laying
+  the table out as lines, printing it, and the `bend` column are only tested.
+- **Overbent.** An attempt is overbent exactly when the hand comes nearer to the box than 65% of the
+  grip, at a step before the release or at the release.
+- **Riding the pole.** Any other attempt rides the pole into the bar exactly when, at a step before
+  the release, the pole is bent and the hand has reached the bar's plane. For both of these faults,
+  finding the hand from the posture is only tested.
+- **Cleared.** An attempt is cleared exactly when it has neither fault, and every patch of the
+  body's outline starts before the bar, crosses above it and ends beyond it. Its height is the
+  highest bar, to the centimeter, that it would clear by that rule. That the outline covers the body
+  is only tested.
+- **Stalled.** An attempt is stalled exactly when it has neither fault, would clear no bar, and its
+  center of mass never gets to the bar. When a flight counts as landed is only tested.
+- **The best** is a trial on a pole of the rack. No trial on the rack clears a higher bar, or does
+  better by the order in NOTES.md. Measuring how high it rose, and that a full tie goes to the first
+  that's listed, are only tested.
+- **Too soft and too stiff.** Each is a listed trial on a softer or a stiffer pole than the best, as
+  its name says, which did worse with the same grip and timing. No combination on its pole clears a
+  higher bar than the best. A side is only empty if no listed trial fits. Which poles are imagined,
+  and which is picked if several fit, are only tested.
+- **Higher.** An attempt is picked for this line exactly when some trial clears a higher bar than
+  the best. It's a listed trial on an imagined pole, and none clears a higher bar than it does. How
+  its ties are settled is only tested.
+- **The drawn bar.** The picture never decides to knock down a cleared bar, and always does for one
+  that's missed by 10 cm or less, or missed though the whole body passed over. When it falls, what
+  other bars do, and drawing the fall are only tested.
 
-Only tested: the physics (against the exact elastica, free flight, and the conservation of energy
-and angular momentum), the report and the picture.
+The proofs about the best, too soft, too stiff and higher stop at the choice. That the report's
+summary and the picture's captions give those choices is only tested, by reading back the output of
+drawn command lines.
+
+### Checked as it runs
+At every step of every attempt, the energy of speed, bend and height is no more than the run-up plus
+the stated muscle work, and with the losses and the unused work it adds up to just that. The
+tolerance is 0.1%, and the report gives it in joules, beside the largest error. If the check fails,
+the program stops and gives no results. That it never fails is only tested.
+
+### Only tested
+- That check uses the model's own figures. Tests work out the speed, bend and height energy again
+  from the postures alone, for attempts drawn from the whole of each range, and check both the
+  figures and the rule against them.
+- Drawn attempts' verdicts are checked against a second version of the hand's geometry, and their
+  heights against the round limbs and a round bar.
+- The rest of the physics is checked against the exact elastica, free flight, and the conservation
+  of angular momentum.
+- The rest of the report and the picture is checked on examples.
