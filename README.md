@@ -81,15 +81,15 @@ every 2 ms.
 - **Stalled.** An attempt is stalled exactly when it has neither fault, would clear no bar, and its
   center of mass never gets to the bar. When a flight counts as landed is only tested.
 - **The best** is a trial on a pole of the rack. No trial on the rack clears a higher bar, or does
-  better by the order in NOTES.md. Measuring how high it rose, and that a full tie goes to the first
-  that's listed, are only tested.
+  better by the order in NOTES.md. Measuring how high it rose is only tested. That a full tie goes
+  to the first trial is proved of the function that picks, but not of the list that it's given.
 - **Too soft and too stiff.** Each is a listed trial on a softer or a stiffer pole than the best, as
   its name says, which did worse with the same grip and timing. No combination on its pole clears a
   higher bar than the best. A side is only empty if no listed trial fits. Which poles are imagined,
   and which is picked if several fit, are only tested.
 - **Higher.** An attempt is picked for this line exactly when some trial clears a higher bar than
-  the best. It's a listed trial on an imagined pole, and none clears a higher bar than it does. How
-  its ties are settled is only tested.
+  the best. It's a listed trial on an imagined pole, and none clears a higher bar than it does. Its
+  ties are settled by the function that picks the best.
 - **The drawn bar.** The picture never decides to knock down a cleared bar, and always does for one
   that's missed by 10 cm or less, or missed though the whole body passed over. When it falls, what
   other bars do, and drawing the fall are only tested.

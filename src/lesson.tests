@@ -13,6 +13,12 @@ test "the contrasts are the rack's own softest and stiffest poles" {
   expect lesson.too_stiff?.verdict.outcome == :stalled
 }
 
+test "of several poles that fail on a side, the furthest from the best is shown" {
+  lesson = prepare(student, [pole(50), pole(90), pole(65), pole(40), pole(80)], 4)
+  expect lesson.best.attempt.pole == pole(65)
+  expect lesson.too_soft?.attempt.pole == pole(40) and lesson.too_stiff?.attempt.pole == pole(90)
+}
+
 test "a rack of one pole is compared with two imagined ones, which are listed too" {
   lesson = prepare(student, [pole(65)], 4)
   expect lesson.too_soft?.attempt.pole == pole(45)
