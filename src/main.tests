@@ -227,6 +227,14 @@ test "the report and the picture give the same line about a higher pole" with sc
   })
 }
 
+test "the best can be a vault in which a foot swings under the bar" with scenarios {
+  with_tool(() => {
+    expect run_command("-w 43 -s 5.6 -b 2.35 3.30/36").stdout.contains(
+      "\nBest: 3.30/36, grip 3.10 m, swing at 0.0 s, release at 0.9 s: cleared, good for 2.38 m.\n"
+    )
+  })
+}
+
 // Short poles have few grips, which keeps each run quick.
 type ShortLength = Meters where 2.60 <= it <= 2.95
 type SchoolRating = Kilograms where 15 <= it <= 130

@@ -105,6 +105,25 @@ test "a pole that overbends in the last step before the release is overbent" {
   expect trial.verdict.outcome == :overbent and trial.deepest_bend > 0.35
 }
 
+// Whether the round limbs go over a round bar, and always stay more than `margin` from it. A body
+// that doesn't touch the bar can only go the way that its hip does.
+fn body_goes_over(flight: Flight, height: F64, margin: F64) -> Bool {
+  middle = vec2(0.6, height - 0.015)
+  var times_over = 0, was_beyond = false
+  for frame in flight.frames {
+    joints = frame.posture.joints()
+    if joints.limbs().any(limb => limb.gap_to(middle) - 0.015 <= margin) { return false }
+    is_beyond = joints.hip.x > 0.6
+    if is_beyond != was_beyond and joints.hip.y > height {
+      times_over += if is_beyond { 1 } else { -1 }
+    }
+
+    was_beyond = is_beyond
+  }
+
+  times_over == 1
+}
+
 // How an attempt ended, whatever the bar's height.
 type Ending = overbent | rode_the_pole | got_across | fell_short | straddled
 
@@ -183,6 +202,32 @@ test "verdicts are fair for many attempts with each way of ending" {
   set_time_limit(120s)
   endings = List.filled_by(600, seed => expect_fair_verdict(jumps.school_jump(u64(seed))))
   for ending in Ending.all { expect endings.count(each_one => each_one == ending) >= 10 }
+}
+
+test "a foot that swings back under the bar on the way down doesn't spoil the vault" {
+  vaulter = Vaulter { mass: 52.0, speed: 8.6, muscle_work: 520.0 }
+  attempt = Attempt {
+    pole: Pole { length: 4.40, rating: 58 },
+    grip: 4.00,
+    timing: Timing { swing_ms: 100, release_ms: 800 },
+  }
+
+  flight = simulate_flight(vaulter, attempt)
+  expect body_goes_over(flight, 4.50, margin: 0.05)
+  expect judge(flight, 4.50) == Verdict { outcome: :cleared, height: 4.77 }
+}
+
+test "a foot that swings under the bar on the way up doesn't spoil the vault" {
+  vaulter = Vaulter { mass: 58.0, speed: 8.8, muscle_work: 580.0 }
+  attempt = Attempt {
+    pole: Pole { length: 4.10, rating: 70 },
+    grip: 4.10,
+    timing: Timing { swing_ms: 0, release_ms: 800 },
+  }
+
+  flight = simulate_flight(vaulter, attempt)
+  expect body_goes_over(flight, 4.10, margin: 0.05)
+  expect judge(flight, 4.10) == Verdict { outcome: :cleared, height: 4.16 }
 }
 
 // NOTES.md has an open question about this.
