@@ -3,7 +3,7 @@ import ./body { Posture }
 
 // A body that's a single square, 100 mm wide.
 fn block(left: i32, bottom: i32) -> Outline {
-  [Patch { left, right: left + 100, bottom }; patch_count]
+  [Patch { left, right: left + 100, bottom, top: bottom + 100 }; patch_count]
 }
 
 fn arch() -> List<Outline> {
@@ -50,7 +50,8 @@ test "the patches cover the edge of every limb" (trunk_turn: i8, leg_turn: i8, a
           + body.axis(F64(around * 15).to_radians()) * (limb.radius * 0.9999)
         point = edge * 1000.0
         expect patches.any(
-          patch => F64(patch.left) <= point.x <= F64(patch.right) and F64(patch.bottom) <= point.y
+          patch => F64(patch.left) <= point.x <= F64(patch.right)
+            and F64(patch.bottom) <= point.y <= F64(patch.top)
         )
       }
     }

@@ -1,6 +1,7 @@
+import random
 import vectors { vec2 }
 import ./jumps { AnyJump, Jump }
-import ./rack { Rating }
+import ./rack { Kilograms, Rating }
 
 const student = Vaulter { mass: 65.0, speed: 8.0, muscle_work: 650.0 }
 
@@ -202,6 +203,68 @@ test "verdicts are fair for many attempts with each way of ending" {
   set_time_limit(120s)
   endings = List.filled_by(600, seed => expect_fair_verdict(jumps.school_jump(u64(seed))))
   for ending in Ending.all { expect endings.count(each_one => each_one == ending) >= 10 }
+}
+
+fn lands_beyond(flight: Flight) -> Bool {
+  landed = (flight.frames.last() else panic("there's a take-off")).posture.joints().limbs()
+  landed.all(limb => min(limb.from.x, limb.to.x) - limb.radius > 0.617)
+}
+
+// Returns a fast vault with a high grip, on about the stiffest pole that still gets it across. The
+// body then rises and falls close to the bar, which is when limbs swing under it.
+fn narrow_flight(seed: u64) -> Flight? {
+  var rng = random.new(seed)
+  mass = F64(40 + rng.below(46))
+  vaulter = Vaulter { mass, speed: 7.5 + 2.0 * rng.float(), muscle_work: 10.0 * mass }
+  grip = Meters.units(350 + 10 * rng.below(8))
+  timing = Timing { swing_ms: 100 * rng.below(4), release_ms: 800 + 100 * rng.below(4) }
+  var soft = 200, stiff = 2760, found: Flight? = none
+  while stiff - soft > 10 {
+    middle = (soft + stiff) / 2
+    pole = Pole { length: grip, rating: Kilograms.units(middle) }
+    flight = simulate_flight(vaulter, Attempt { pole, grip, timing })
+    if flight.is_overbent or flight.rides_pole_into_bar() {
+      soft = middle
+    } else if lands_beyond(flight) {
+      soft = middle
+      found = flight
+    } else {
+      stiff = middle
+    }
+  }
+
+  found
+}
+
+// Checks bars at all heights. Returns whether one was missed below one that was cleared.
+fn expect_each_bar_is_fair(flight: Flight) -> Bool {
+  var has_missed = false, has_gap = false
+  for centimeters in 100..=550 by 25 {
+    bar_height: BarHeight = Meters.units(centimeters)
+    verdict = judge(flight, bar_height)
+    if verdict.outcome == :cleared {
+      expect body_goes_over(flight, rack.to_float(bar_height), margin: 0.0)
+      expect verdict.height is some(height) and height >= bar_height
+      has_gap = has_gap or has_missed
+    } else {
+      // A patch's corner, and its travel in a step, reach up to 8 cm beyond the round limb.
+      expect not body_goes_over(flight, rack.to_float(bar_height), margin: 0.08)
+      has_missed = true
+    }
+  }
+
+  has_gap
+}
+
+test "a bar at any height is cleared if the body goes over it, and not otherwise" (seed: u64) {
+  set_time_limit(120s)
+  if narrow_flight(seed) is some(flight) { _ = expect_each_bar_is_fair(flight) }
+}
+
+test "bars are judged fairly in many narrow vaults, some with a limb that hits a lower bar" {
+  set_time_limit(120s)
+  flights = List.filled_by(60, seed => narrow_flight(u64(seed))).filter_map(flight => flight)
+  expect flights.count(flight => expect_each_bar_is_fair(flight)) >= 3
 }
 
 test "a foot that swings back under the bar on the way down doesn't spoil the vault" {
