@@ -25,8 +25,9 @@
   bow of a bent pole, and a pole that falls after the release, don't change an outcome.
 - Riding the pole into the bar is "missed", even if the center of mass never gets as far as the bar.
 - A pole whose bend passes 35% at the very instant of the release is overbent.
-- A bar that's missed by 10 cm or less falls when it's first touched, or else when the body is
-  closest. Any other that wasn't cleared is hit when the drawn bar, 10 cm thick, is touched.
+- A bar that's missed by 10 cm or less, or below the attempt's height, falls when it's first touched,
+  or else when the body is closest. Any other that wasn't cleared is hit when the drawn bar, 10 cm
+  thick, is touched.
 - A pole that's ridden to the bar's plane can hit the drawn bar too. If the body passed over, that
   bar always falls, at the pole's last push if nothing touches it.
 - An attempt ends when a falling body first touches the runway or the mat, which is 0.7 m high.

@@ -32,6 +32,9 @@ attempt would clear.
 | stalled | The center of mass came down without getting as far as the bar. |
 | missed | Anything else: hitting the bar, passing under it, or riding the pole into it. |
 
+A limb may swing under the bar on the way up or down. It would hit a bar at that height, so once in
+a while an attempt misses a bar that's lower than the one that it's good for.
+
 The too-soft and too-stiff attempts use the best one's grip and timing, so only the pole differs.
 If the rack has no pole that fails on one side, the program imagines some, tries them at every grip
 and timing, and lists them with `*`. One that clears a higher bar than the best is never called too
@@ -75,9 +78,9 @@ every 2 ms.
   the release, the pole is bent and the hand has reached the bar's plane. For both of these faults,
   finding the hand from the posture is only tested.
 - **Cleared.** An attempt is cleared exactly when it has neither fault, and every patch of the
-  body's outline starts before the bar, crosses above it and ends beyond it. Its height is the
-  highest bar, to the centimeter, that it would clear by that rule. That the outline covers the body
-  is only tested.
+  body's outline starts before the bar, goes over it, never touches it and ends beyond it. Its
+  height is the highest bar, to the centimeter, that it would clear by that rule. That the outline
+  covers the body is only tested.
 - **Stalled.** An attempt is stalled exactly when it has neither fault, would clear no bar, and its
   center of mass never gets to the bar. When a flight counts as landed is only tested.
 - **The best** is a trial on a pole of the rack. No trial on the rack clears a higher bar, or does
@@ -109,7 +112,8 @@ the program stops and gives no results. That it never fails is only tested.
   from the postures alone, for attempts drawn from the whole of each range, and check both the
   figures and the rule against them.
 - Drawn attempts' verdicts are checked against a second version of the hand's geometry, and their
-  heights against the round limbs and a round bar.
+  heights against the round limbs and a round bar. So are bars of all heights, for vaults that only
+  just get across.
 - The rest of the physics is checked against the exact elastica, free flight, and the conservation
   of angular momentum.
 - The rest of the report and the picture is checked on examples.

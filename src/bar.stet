@@ -74,44 +74,132 @@ spec fn times_over(path: [Outline], size: Int, i: Int, x: Int, height: Int) -> I
   earlier + (if to.left > x + 15 { 1 } else { 0 }) - (if from.left > x + 15 { 1 } else { 0 })
 }
 
-// Returns the height of the highest bar at `x` that the body passes over, or none if some of the
-// body doesn't get from one side to the other.
-pub fn highest_bar(path: [Outline], x: i16) -> Int? {
-  claim every height: Int {
-    passes_over(path, x, height) == (result is some(highest) and height <= highest)
-  }
+pub fn clears(path: [Outline], x: i16, height: Int) -> Bool {
+  claim result == passes_over(path, x, height)
 
-  // Nothing ever touches a bar that counts as cleared, or goes under it.
-  claim if result is some(highest) {
+  // Nothing ever touches a bar that counts as cleared.
+  claim if result {
     every instant in path {
       every patch in instant {
-        if patch.left <= x <= patch.right { patch.bottom > highest }
+        if patch.left <= x <= patch.right { patch.bottom > height or patch.top < height - 30 }
       }
     }
   }
 
-  if not (try path.first()).all(patch => patch.right < Int(x) - half_thickness) { return none }
-  if not (try path.last()).all(patch => patch.left > Int(x) + half_thickness) { return none }
-
-  var highest = unobstructed
-  for step in 1..path.size {
-    highest = min(highest, highest_during_step(path[step - 1], path[step], x))
-  }
-
-  highest
-}
-
-const unobstructed = Int.max_value()
-
-fn highest_during_step(from: Outline, to: Outline, x: i16) -> Int {
-  var highest = unobstructed
-  for i in 0..patch_count {
-    reaches_bar = max(from[i].right, to[i].right) >= Int(x) - half_thickness
-      and min(from[i].left, to[i].left) <= Int(x) + half_thickness
-    if reaches_bar {
-      highest = min(highest, Int(min(from[i].bottom, to[i].bottom)) - 1)
+  // Every part of the body is higher than the bar at some time on its far side.
+  claim if result {
+    every i in 0..patch_count {
+      any instant in path { instant[i].left > x and instant[i].bottom > height }
     }
   }
 
-  highest
+  gets_across(path, x) and ceiling(path, x, height) == height
+}
+
+// Returns the height in centimeters of the highest bar at `x` that the body passes over, if there's
+// any. A lower bar can still be hit, by a limb that swings under this one.
+pub fn highest_bar_cm(path: [Outline], x: i16) -> Int? {
+  claim if result is some(highest) { passes_over(path, x, highest * 10) }
+  claim every centimeters: i32 {
+    if passes_over(path, x, centimeters * 10) { result is some(highest) and centimeters <= highest }
+  }
+
+  if not gets_across(path, x) { return none }
+
+  // The bar starts out of reach, and is lowered past each obstacle in turn.
+  var highest = Int(i32.max_value())
+  loop {
+    invariant every centimeters: i32 {
+      if passes_over(path, x, centimeters * 10) { centimeters <= highest }
+    }
+
+    limit = try ceiling(path, x, highest * 10)
+    if limit == highest * 10 { return highest }
+    highest = limit.floor_div(10)
+  }
+}
+
+fn gets_across(path: [Outline], x: i16) -> Bool {
+  path.size > 0
+    and path[0].all(patch => patch.right < Int(x) - half_thickness)
+    and path[path.size - 1].all(patch => patch.left > Int(x) + half_thickness)
+}
+
+// Returns `height` if every patch goes over a bar that high. Otherwise it returns the next height
+// down that's worth trying, if there is one.
+fn ceiling(path: [Outline], x: i16, height: Int) -> Int? {
+  claim (result == height) == every i in 0..patch_count { goes_over(path, i, x, height) }
+  claim every lower: Int {
+    if lower <= height and (every i in 0..patch_count { goes_over(path, i, x, lower) }) {
+      result is some(limit) and lower <= limit
+    }
+  }
+
+  var limit = height
+  for i in 0..patch_count {
+    invariant limit <= height
+    invariant (limit == height) == every done in 0..i { goes_over(path, done, x, height) }
+    invariant every lower: Int {
+      if lower <= height and (every done in 0..i { goes_over(path, done, x, lower) }) {
+        lower <= limit
+      }
+    }
+
+    limit = min(limit, try patch_ceiling(path, i, x, height))
+  }
+
+  limit
+}
+
+type PatchIndex = Int where 0 <= it < patch_count
+
+// The same, for one patch.
+fn patch_ceiling(path: [Outline], i: PatchIndex, x: i16, height: Int) -> Int? {
+  claim (result == height) == goes_over(path, i, x, height)
+  claim if result is some(limit) { limit <= height }
+  claim every lower: Int {
+    if lower <= height and goes_over(path, i, x, lower) { result is some(limit) and lower <= limit }
+  }
+
+  (near, far) = (Int(x) - half_thickness, Int(x) + half_thickness)
+  var crossings = 0, lowest_touch: Int? = none, highest_beneath: Int? = none
+  for step in 1..path.size {
+    invariant crossings == times_over(path, step, i, x, height)
+    invariant (lowest_touch is none)
+      == every done in 1..step { stays_clear(path[done - 1][i], path[done][i], x, height) }
+    invariant if lowest_touch is some(bottom) {
+      bottom <= height and every lower: Int {
+        if bottom <= lower <= height {
+          any done in 1..step { not stays_clear(path[done - 1][i], path[done][i], x, lower) }
+        }
+      }
+    }
+
+    invariant if highest_beneath is some(bottom) { bottom <= height }
+    invariant every lower: Int {
+      if lowest_touch is none
+          and lower <= height
+          and (if highest_beneath is some(bottom) { bottom <= lower }) {
+        times_over(path, step, i, x, lower) == crossings
+      }
+    }
+
+    (from, to) = (path[step - 1][i], path[step][i])
+    if max(from.right, to.right) < near or min(from.left, to.left) > far { continue }
+
+    bottom = Int(min(from.bottom, to.bottom))
+    if bottom > height {
+      if to.left > far { crossings += 1 }
+      if from.left > far { crossings -= 1 }
+    } else if Int(max(from.top, to.top)) + 2 * half_thickness >= height {
+      lowest_touch = min(lowest_touch else bottom, bottom)
+    } else {
+      highest_beneath = max(highest_beneath else bottom, bottom)
+    }
+  }
+
+  if lowest_touch is some(bottom) { return bottom - 1 }
+
+  // If it didn't go over, nothing changes until the bar is below a place where it went under.
+  if crossings == 1 { height } else { (try highest_beneath) - 1 }
 }

@@ -10,28 +10,46 @@ fn arch() -> List<Outline> {
   [block(0, 1000), block(400, 4000), block(550, 4200), block(700, 4100), block(1500, 700)]
 }
 
-test "the highest bar is just under the lowest crossing" { expect highest_bar(arch(), 600) == 3999 }
+// Checks the highest bar to the millimeter, and as it's reported.
+fn expect_highest(path: [Outline], millimeters: Int) {
+  expect clears(path, 600, millimeters) and not clears(path, 600, millimeters + 1)
+  expect highest_bar_cm(path, 600) == millimeters / 10
+}
+
+test "the highest bar is just under the lowest crossing" { expect_highest(arch(), 3999) }
 
 test "any one patch that trails brings the bar down" {
   var path = arch()
   path[2][each(0..patch_count)].bottom = 3000
-  expect highest_bar(path, 600) == 2999
+  expect_highest(path, 2999)
 }
 
 test "any one patch that stays behind spoils the vault" {
   var path = arch()
   path[4][each(0..patch_count)].left = 615
-  expect highest_bar(path, 600) is none
+  expect highest_bar_cm(path, 600) is none
 }
 
 test "a body can't slip under the bar between two instants" {
-  expect highest_bar([block(0, 500), block(2000, 5000)], 600) == 499
+  expect_highest([block(0, 500), block(2000, 5000)], 499)
+}
+
+test "a body that swings back under the bar only hits a bar at that height" {
+  path = arch() + [block(700, 2000), block(400, 2000), block(700, 2000)]
+  expect_highest(path, 3999)
+  expect clears(path, 600, 2131) and clears(path, 600, 1999)
+  expect not clears(path, 600, each(2000, 2130))
+}
+
+test "a body that comes back over the bar, and then goes under it, hasn't passed over" {
+  path = arch() + [block(700, 3000), block(400, 3000), block(400, 2000), block(700, 2000)]
+  expect clears(path, 600, 3500) and not clears(path, 600, 2500)
 }
 
 test "a body that never crosses clears nothing" {
-  expect highest_bar([], 600) is none
-  expect highest_bar([block(0, 5000), block(300, 5000)], 600) is none
-  expect highest_bar([block(700, 5000), block(900, 5000)], 600) is none
+  expect highest_bar_cm([], 600) is none
+  expect highest_bar_cm([block(0, 5000), block(300, 5000)], 600) is none
+  expect highest_bar_cm([block(700, 5000), block(900, 5000)], 600) is none
 }
 
 test "the patches cover the edge of every limb" (trunk_turn: i8, leg_turn: i8, arm_turn: i8) {

@@ -41,7 +41,7 @@ test "the report ends with the best attempt, its contrasts and the tolerance" wi
     ending = run_command("-w 65 -s 8 -b 4 4.20/65 4.20/80").stdout.lines().last_items(10).join("\n")
     expect ending == """
       pole     cleared  missed  stalled  overbent  highest  at grip
-      4.20/65       12     428        1        35     4.37     4.10
+      4.20/65       14     426        1        35     4.37     4.10
       4.20/80        3     328      145         0     4.06     3.50
 
       1,428 combinations tested. Weight 65 kg, speed 8 m/s, bar 4.00 m.

@@ -182,14 +182,16 @@ fn knock_time_ms(shown: Film, bar_height: BarHeight) -> Int? {
   center = bar_center(bar_height)
   times = List.filled_by(shown.flight.frames.size, step => step * vault.step_ms)
   if times.first_where(ms => touches_bar(shown, ms, center)) is some(ms) { return ms }
+
+  // This takes in a bar below the attempt's height, which is only missed if a limb swings into it.
   if verdict.height is some(reached) and bar_height - reached <= near_miss {
     closest_ms = times.min_by(ms => gap_to_body(shown.shot(ms).joints, center))
     return closest_ms else panic("there's a take-off")
   }
 
   // If the body got over, the pole was ridden into the bar, and is nearest to it at its last push.
-  highest_mm = try bar.highest_bar(shown.flight.path(), vault.bar_x_mm)
-  if highest_mm >= bar_height.units * 10 { shown.let_go_ms } else { none }
+  got_over = bar.clears(shown.flight.path(), vault.bar_x_mm, bar_height.units * 10)
+  if got_over { shown.let_go_ms } else { none }
 }
 
 fn crossbar(shown: Film, bar_height: BarHeight, timeline: Timeline) -> Html {

@@ -52,13 +52,28 @@ fn Vault.film(self, bar_height: BarHeight) -> Film {
   Film(vaulter, vault.try_attempt(vaulter, attempt, bar_height))
 }
 
+fn swings_under(shown: Film, height: Meters) -> Bool {
+  shown.flight.path().any(
+    outline => outline.any(
+      patch => patch.left <= 615 and patch.right >= 585 and patch.top < height.units * 10
+    )
+  )
+}
+
 fn expect_close_calls_agree(jump: Vault) {
   reached = jump.film(1).trial.verdict.height else return
   for centimeters in -10..=10 {
     bar_height = BarHeight.of(reached + Meters.units(centimeters)) else continue
     shown = jump.film(bar_height)
     moved_ms = first_move_ms(shown, bar_height)
-    expect (moved_ms is none) == (centimeters <= 0)
+    is_cleared = shown.trial.verdict.outcome == :cleared
+    expect (moved_ms is none) == is_cleared
+
+    // Below the reported height, a bar is only missed if a limb swings under that height.
+    if centimeters >= 0 or not swings_under(shown, reached) {
+      expect is_cleared == (centimeters <= 0)
+    }
+
     if moved_ms is some(ms) {
       // The fall began at some time since the sample before this one.
       expect List.filled_by(21, i => body_gap(shown, ms - i, bar_height)).any(gap => gap < 0.15)
@@ -82,6 +97,14 @@ test "a bar falls on time when a fast foot clips it between two samples" {
     swing: 1,
     release: 8,
   })
+}
+
+test "a bar stays up if a foot swings under it, and falls if the foot hits it" {
+  jump = Vault { weight: 52, speed: 86, rating: 123, grip: 4.00, swing: 1, release: 8 }
+  expect first_move_ms(jump.film(4.50), 4.50) is none
+  expect jump.film(1.80).trial.verdict is Verdict { outcome: :missed, height: some(top) }
+    and top > 4.50
+  expect first_move_ms(jump.film(1.80), 1.80) is some(ms) and ms > 1800
 }
 
 test "a bar falls if the body hits it, and stays up if nothing comes near it" (jump: Vault) {

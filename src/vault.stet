@@ -137,15 +137,22 @@ pub fn judge(flight: Flight, bar_height: BarHeight) -> Verdict {
     == (not flight.is_overbent
       and not flight.rides_pole_into_bar()
       and bar.passes_over(flight.path(), bar_x_mm, bar_height.units * 10))
-  claim (result.outcome == :cleared) == (result.height is some(height) and height >= bar_height)
+  claim if result.outcome == :cleared { result.height is some(height) and height >= bar_height }
   claim (result.outcome == :overbent) == flight.is_overbent
 
   // The height is that of the highest bar, to the centimeter, that would count as cleared.
+  claim if result.height is some(height) {
+    not flight.is_overbent
+      and not flight.rides_pole_into_bar()
+      and bar.passes_over(flight.path(), 600, height.units * 10)
+  }
+
   claim every centimeters: i32 {
-    (result.height is some(height) and centimeters <= height.units)
-      == (not flight.is_overbent
+    if not flight.is_overbent
         and not flight.rides_pole_into_bar()
-        and bar.passes_over(flight.path(), 600, centimeters * 10))
+        and bar.passes_over(flight.path(), 600, centimeters * 10) {
+      result.height is some(height) and centimeters <= height.units
+    }
   }
 
   // An attempt that has no other outcome is stalled if the center of mass never gets to the bar.
@@ -158,9 +165,11 @@ pub fn judge(flight: Flight, bar_height: BarHeight) -> Verdict {
   if flight.is_overbent { return Verdict { outcome: :overbent, height: none } }
   if flight.rides_pole_into_bar() { return Verdict { outcome: :missed, height: none } }
 
-  if bar.highest_bar(flight.path(), bar_x_mm) is some(millimeters) {
-    height = Meters.units(millimeters.floor_div(10))
-    return Verdict { outcome: if height >= bar_height { :cleared } else { :missed }, height }
+  path = flight.path()
+  if bar.highest_bar_cm(path, bar_x_mm) is some(centimeters) {
+    height = Meters.units(centimeters)
+    is_cleared = height >= bar_height and bar.clears(path, bar_x_mm, bar_height.units * 10)
+    return Verdict { outcome: if is_cleared { :cleared } else { :missed }, height }
   }
 
   reaches_bar = flight.frames.any(frame => frame.posture.center.x >= bar_x)

@@ -86,7 +86,7 @@ test "a vaulter who rides the pole into the bar misses, though the body passes o
   }
 
   flight = simulate_flight(novice, attempt)
-  expect bar.highest_bar(flight.path(), bar_x_mm) is some(millimeters) and millimeters > 1500
+  expect bar.clears(flight.path(), bar_x_mm, 1500)
   expect judge(flight, 1.50) == Verdict { outcome: :missed, height: none }
 }
 
@@ -130,7 +130,8 @@ type Ending = overbent | rode_the_pole | got_across | fell_short | straddled
 
 // Works out from the postures alone how an attempt ended, and checks its verdict against that.
 fn expect_fair_verdict(jump: Jump) -> Ending {
-  postures = simulate_flight(jump.vaulter, jump.attempt).frames.map(frame => frame.posture)
+  flight = simulate_flight(jump.vaulter, jump.attempt)
+  postures = flight.frames.map(frame => frame.posture)
   trial = try_attempt(jump.vaulter, jump.attempt, 1)
   grip = F64(jump.attempt.grip.units) / 100.0
   release_step = jump.attempt.timing.release_ms / 2
@@ -156,8 +157,8 @@ fn expect_fair_verdict(jump: Jump) -> Ending {
   }
 
   if trial.verdict.height is some(height) {
-    expect trial.verdict.outcome == if height >= 1 { Outcome.cleared } else { :missed }
-    expect_height_is_fair(postures, rack.to_float(height))
+    expect_outcome_is_fair(flight, 1, trial.verdict)
+    expect_height_is_fair(flight, rack.to_float(height))
     return :got_across
   }
 
@@ -169,26 +170,27 @@ fn expect_fair_verdict(jump: Jump) -> Ending {
   if is_short { :fell_short } else { :straddled }
 }
 
-// Checks the round limbs, and not the patches, against a round bar whose top is at `height`.
-fn expect_height_is_fair(postures: [Posture], height: F64) {
-  middle = vec2(0.6, height - 0.015)
-  var nearest = F64.infinity()
-  for step, posture in postures {
-    for limb in posture.joints().limbs() {
-      nearest = min(nearest, limb.gap_to(middle) - 0.015)
-      (left, right) = (min(limb.from.x, limb.to.x), max(limb.from.x, limb.to.x))
-      if step == 0 { expect right + limb.radius < 0.585 }
-      if step == postures.size - 1 { expect left - limb.radius > 0.615 }
-
-      // A limb that lies across the bar's plane is over the bar, and not under it.
-      if left < 0.6 < right {
-        expect limb.from.mix(limb.to, (0.6 - limb.from.x) / (limb.to.x - limb.from.x)).y > height
-      }
-    }
+// For a flight that lands beyond the bar, and has no fault with the pole.
+fn expect_outcome_is_fair(flight: Flight, bar_height: BarHeight, verdict: Verdict) {
+  height = verdict.height else panic("it gets across")
+  if verdict.outcome == :cleared {
+    expect height >= bar_height and body_goes_over(flight, rack.to_float(bar_height), margin: 0.0)
+  } else {
+    // A patch's corner, and its travel in a step, reach up to 8 cm beyond the round limb.
+    expect verdict.outcome == :missed
+    expect not body_goes_over(flight, rack.to_float(bar_height), margin: 0.08)
   }
+}
+
+// Checks the round limbs, and not the patches, against a round bar whose top is at `height`.
+fn expect_height_is_fair(flight: Flight, height: F64) {
+  limbs = flight.frames.map(frame => frame.posture.joints().limbs())
+  expect limbs[0].all(limb => max(limb.from.x, limb.to.x) + limb.radius < 0.585)
+  expect limbs[limbs.size - 1].all(limb => min(limb.from.x, limb.to.x) - limb.radius > 0.615)
 
   // Nothing touches the bar, and yet the height isn't understated by much.
-  expect 0.0 < nearest < 0.10
+  expect body_goes_over(flight, height, margin: 0.0)
+  expect not body_goes_over(flight, height, margin: 0.10)
 }
 
 test "any attempt's verdict agrees with where the body and the pole were" (drawn: AnyJump) {
@@ -242,15 +244,8 @@ fn expect_each_bar_is_fair(flight: Flight) -> Bool {
   for centimeters in 100..=550 by 25 {
     bar_height: BarHeight = Meters.units(centimeters)
     verdict = judge(flight, bar_height)
-    if verdict.outcome == :cleared {
-      expect body_goes_over(flight, rack.to_float(bar_height), margin: 0.0)
-      expect verdict.height is some(height) and height >= bar_height
-      has_gap = has_gap or has_missed
-    } else {
-      // A patch's corner, and its travel in a step, reach up to 8 cm beyond the round limb.
-      expect not body_goes_over(flight, rack.to_float(bar_height), margin: 0.08)
-      has_missed = true
-    }
+    expect_outcome_is_fair(flight, bar_height, verdict)
+    if verdict.outcome == :cleared { has_gap = has_missed } else { has_missed = true }
   }
 
   has_gap
@@ -278,6 +273,20 @@ test "a foot that swings back under the bar on the way down doesn't spoil the va
   flight = simulate_flight(vaulter, attempt)
   expect body_goes_over(flight, 4.50, margin: 0.05)
   expect judge(flight, 4.50) == Verdict { outcome: :cleared, height: 4.77 }
+}
+
+test "a foot that swings back into a lower bar knocks it off" {
+  vaulter = Vaulter { mass: 76.0, speed: 5.9, muscle_work: 760.0 }
+  attempt = Attempt {
+    pole: Pole { length: 3.50, rating: 72 },
+    grip: 3.10,
+    timing: Timing { swing_ms: 100, release_ms: 800 },
+  }
+
+  flight = simulate_flight(vaulter, attempt)
+  expect not body_goes_over(flight, 2.00, margin: 0.0)
+  expect judge(flight, 2.00) == Verdict { outcome: :missed, height: 2.74 }
+  expect judge(flight, 1.70).outcome == :cleared and judge(flight, 2.74).outcome == :cleared
 }
 
 test "a foot that swings under the bar on the way up doesn't spoil the vault" {
