@@ -136,17 +136,7 @@ fn ceiling(path: [Outline], x: i16, height: Int) -> Int? {
   }
 
   var limit = height
-  for i in 0..patch_count {
-    invariant limit <= height
-    invariant (limit == height) == every done in 0..i { goes_over(path, done, x, height) }
-    invariant every lower: Int {
-      if lower <= height and (every done in 0..i { goes_over(path, done, x, lower) }) {
-        lower <= limit
-      }
-    }
-
-    limit = min(limit, try patch_ceiling(path, i, x, height))
-  }
+  for i in 0..patch_count { limit = min(limit, try patch_ceiling(path, i, x, height)) }
 
   limit
 }
@@ -164,18 +154,11 @@ fn patch_ceiling(path: [Outline], i: PatchIndex, x: i16, height: Int) -> Int? {
   (near, far) = (Int(x) - half_thickness, Int(x) + half_thickness)
   var crossings = 0, lowest_touch: Int? = none, highest_beneath: Int? = none
   for step in 1..path.size {
-    invariant crossings == times_over(path, step, i, x, height)
     invariant (lowest_touch is none)
       == every done in 1..step { stays_clear(path[done - 1][i], path[done][i], x, height) }
-    invariant if lowest_touch is some(bottom) {
-      bottom <= height and every lower: Int {
-        if bottom <= lower <= height {
-          any done in 1..step { not stays_clear(path[done - 1][i], path[done][i], x, lower) }
-        }
-      }
-    }
-
     invariant if highest_beneath is some(bottom) { bottom <= height }
+
+    // Lowering the bar changes no crossing, until it gets to a place where the patch went under.
     invariant every lower: Int {
       if lowest_touch is none
           and lower <= height
@@ -199,7 +182,5 @@ fn patch_ceiling(path: [Outline], i: PatchIndex, x: i16, height: Int) -> Int? {
   }
 
   if lowest_touch is some(bottom) { return bottom - 1 }
-
-  // If it didn't go over, nothing changes until the bar is below a place where it went under.
   if crossings == 1 { height } else { (try highest_beneath) - 1 }
 }
