@@ -1,8 +1,18 @@
 # Notes
 
 ## Open questions
-- A vaulter can go over a low bar without touching it, and land before all of the body is beyond it.
-  That's "missed", and the bar stays up, since nothing hit it. Should it fall?
+- A vaulter can go over a bar of any height without touching it, and land with some of the body
+  under it or before it. That's "missed, and would at any height", since "cleared" means landing
+  beyond the bar, and the bar stays up. With `-w 66 -s 7.1 -b 3.70 3.80/64`, the best misses, while
+  grip 3.80, swing 0.1, release 1.4 goes over 3.72 m in this way. Should it count as cleared, as it
+  would at a meet? If not, should the bar fall?
+- The pole can pass right through a bar that counts as cleared, and the picture shows it, as in the
+  best attempt of `-w 54 -s 8.2 -b 1.95 3.50/52`. Should that be a miss?
+- The best attempt can miss the bar that was asked for while others clear it, if a limb swings into
+  that bar under a higher one. With `-w 43 -s 5.6 -b 2.00 3.30/36`, it's "missed, good for 2.38 m",
+  and 27 others clear. Should an attempt that clears the bar come first?
+- The mat only stops a falling body, so a rising one can pass through it, and be "good for 0.38 m"
+  over a mat that's 0.7 m high. The owner's examples have such heights. Should they be "-"?
 - A hand that first reaches the bar's plane in the last 2 ms before the release doesn't count as
   riding the pole into the bar, though the pole is still bent. Should it? The owner's example
   `-w 35 -s 5 -b 1.80 2.60/100` depends on this: its "Higher" attempt on 2.60/150 is such a one, and
@@ -19,8 +29,10 @@
 6. The picture never knocks down a bar that it says was cleared.
 
 ## Other rules
-- The body is judged by small squares that cover it, so a clearance can be understated by a few
-  centimeters, but never overstated. Heights are rounded down to the centimeter.
+- The body is judged by small squares that cover it, so coming within 8 cm of the bar can count as
+  touching it. A height is usually understated by 5 to 10 cm, and rarely by a meter or so, when the
+  body slides up or down just beside the bar. It's never overstated, and is rounded down to the
+  centimeter.
 - The pole only spoils a vault if the hand reaches the bar's plane while the pole still pushes. The
   bow of a bent pole, and a pole that falls after the release, don't change an outcome.
 - Riding the pole into the bar is "missed", even if the center of mass never gets as far as the bar.

@@ -20,10 +20,10 @@ There's a line for each combination, and then a summary, which `| tail -20` show
     pole     grip  swing  release  bend  clears  outcome
     4.20/70  3.80    0.1      0.8   28%    4.41  cleared
 
-Grips run from the top of the pole down to 2.60 m, in steps of 10 cm. The swing starts 0 to 0.3 s
-after the take-off, and the release comes at 0.8 to 1.4 s, in steps of 0.1 s. `bend` is the most
-that the distance from the pole's tip to the hand shrank. `clears` is the highest bar that the
-attempt would clear.
+The grips are 2.60 m, 2.70 m and so on, as far as the pole goes, so a 4.27 m pole's highest is
+4.20 m. The swing starts 0 to 0.3 s after the take-off, and the release comes at 0.8 to 1.4 s, in
+steps of 0.1 s. `bend` is the most that the distance from the pole's tip to the hand shrank.
+`clears` is the highest bar that the attempt would clear.
 
 | Outcome | Meaning |
 |-|-|
@@ -68,7 +68,8 @@ every 2 ms.
 ### Proved
 - **What's searched.** The vaulter, the bar and the rack are those on the command line. Every pole
   of the rack, and every imagined one, is tried at each grip and timing that's given above, once,
-  and at no others. Each trial has the verdict on its own flight.
+  and at no others. Each trial has the verdict on its own flight. Reading the command line's numbers
+  is only tested.
 - **The listing** is a table with a heading and one row for each trial. A row has its own trial's
   pole, grip, timing, height and outcome, and a `*` exactly when the pole isn't in the rack. Laying
   the table out as lines, printing it, and the `bend` column are only tested.
@@ -80,7 +81,7 @@ every 2 ms.
 - **Cleared.** An attempt is cleared exactly when it has neither fault, and every patch of the
   body's outline starts before the bar, goes over it, never touches it and ends beyond it. Its
   height is the highest bar, to the centimeter, that it would clear by that rule. That the outline
-  covers the body is only tested.
+  covers the body, and how closely, is only tested. The pole itself isn't checked against the bar.
 - **Stalled.** An attempt is stalled exactly when it has neither fault, would clear no bar, and its
   center of mass never gets to the bar. When a flight counts as landed is only tested.
 - **The best** is a trial on a pole of the rack. No trial on the rack clears a higher bar, or does

@@ -303,6 +303,20 @@ test "a foot that swings under the bar on the way up doesn't spoil the vault" {
 }
 
 // NOTES.md has an open question about this.
+test "a body that goes over the bar, but lands partly before it, has missed" {
+  vaulter = Vaulter { mass: 66.0, speed: 7.1, muscle_work: 660.0 }
+  attempt = Attempt {
+    pole: Pole { length: 3.80, rating: 64 },
+    grip: 3.80,
+    timing: Timing { swing_ms: 100, release_ms: 1400 },
+  }
+
+  flight = simulate_flight(vaulter, attempt)
+  expect body_goes_over(flight, 3.72, margin: 0.0) and not lands_beyond(flight)
+  expect judge(flight, 3.70) == Verdict { outcome: :missed, height: none }
+}
+
+// NOTES.md has an open question about this.
 test "a hand that only reaches the bar's plane at the release hasn't ridden the pole into it" {
   vaulter = Vaulter { mass: 70.0, speed: 7.2, muscle_work: 700.0 }
   attempt = Attempt {
