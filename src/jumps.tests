@@ -2,12 +2,26 @@
 import random
 import vectors { vec2 }
 import ./body { Point, Posture }
-import ./motion { Vaulter }
+import ./motion { Mass, Speed, Vaulter }
 import ./rack { Kilograms, Meters, Pole }
 import ./technique { Timing }
-import ./vault { Attempt }
+import ./vault { Attempt, Flight }
 
 pub data Jump { vaulter: Vaulter, attempt: Attempt }
+
+// Returns the attempt on one line of a report, by a vaulter with the default muscle work.
+pub fn listed(weight: Mass, speed: Speed, pole: Str, grip: Meters, timing_ms: (Int, Int)) -> Jump {
+  Jump {
+    vaulter: Vaulter { mass: weight, speed, muscle_work: 10.0 * weight },
+    attempt: Attempt {
+      pole: Pole.read(pole) else panic("it's a pole"),
+      grip,
+      timing: Timing { swing_ms: timing_ms.0, release_ms: timing_ms.1 },
+    },
+  }
+}
+
+pub fn Jump.flight(self) -> Flight { vault.simulate_flight(@vaulter, @attempt) }
 
 // Every grip and timing, as README.md gives them, in the report's order.
 pub fn all_on(pole: Pole) -> List<Attempt> {

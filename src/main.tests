@@ -193,7 +193,7 @@ test "no pole is imagined if the rack has one that fails on each side" with scen
       pole      cleared  missed  stalled  overbent  highest  at grip
       2.60/20         0      14       14         0        -        -
       2.60/60         0      28        0         0     0.82     2.60
-      2.60/200        0      28        0         0     0.66     2.60
+      2.60/200        0      28        0         0        -        -
 
       84 combinations tested. Weight 35 kg, speed 5 m/s, bar 1.80 m.
       Best: 2.60/60, grip 2.60 m, swing at 0.0 s, release at 0.8 s: missed, good for 0.82 m.

@@ -331,6 +331,19 @@ test "a hand that only reaches the bar's plane at the release hasn't ridden the 
   expect judge(flight, 1.50) == Verdict { outcome: :cleared, height: 1.59 }
 }
 
+test "a body that passes through the mat clears no bar there" {
+  flight = jumps.listed(35.0, 5.0, "2.60/200", 2.60, (100, 800)).flight()
+  expect body_goes_over(flight, 0.66, margin: 0.0)
+  expect judge(flight, 1.80) == Verdict { outcome: :missed, height: none }
+}
+
+test "the lowest height is a centimeter above the mat" {
+  (release_ms, highest, height) = each((1200, 71, some(Meters.units(71))), (1300, 70, none))
+  flight = jumps.listed(55.0, 3.4, "2.70/60", 2.60, (100, release_ms)).flight()
+  expect bar.highest_bar_cm(flight.path(), bar_x_mm) == highest
+  expect judge(flight, 1.80) == Verdict { outcome: :missed, height }
+}
+
 // No command line is known to break the budget, so this uses a grip that can't reach the box.
 test "a simulation that can't account for its energy gives no result" {
   attempt = Attempt { ..on_pole(65), grip: 1.00 }
