@@ -132,25 +132,23 @@ pub type Outcome = cleared | missed | stalled | overbent
 // `height` is that of the highest bar that the flight would clear, if there is one.
 pub data Verdict { outcome: Outcome, height: Meters? }
 
+// The rule for clearing a bar of any height. `path` is the flight's own.
+spec fn is_clearance(flight: Flight, path: [bar.Outline], centimeters: Int) -> Bool {
+  not flight.is_overbent
+    and not flight.rides_pole_into_bar()
+    and centimeters > 70
+    and bar.passes_over(path, 600, centimeters * 10)
+}
+
 pub fn judge(flight: Flight, bar_height: BarHeight) -> Verdict {
-  claim (result.outcome == :cleared)
-    == (not flight.is_overbent
-      and not flight.rides_pole_into_bar()
-      and bar.passes_over(flight.path(), bar_x_mm, bar_height.units * 10))
+  claim (result.outcome == :cleared) == is_clearance(flight, flight.path(), bar_height.units)
   claim if result.outcome == :cleared { result.height is some(height) and height >= bar_height }
   claim (result.outcome == :overbent) == flight.is_overbent
 
   // The height is that of the highest bar, to the centimeter, that would count as cleared.
-  claim if result.height is some(height) {
-    not flight.is_overbent
-      and not flight.rides_pole_into_bar()
-      and bar.passes_over(flight.path(), 600, height.units * 10)
-  }
-
+  claim if result.height is some(height) { is_clearance(flight, flight.path(), height.units) }
   claim every centimeters: i32 {
-    if not flight.is_overbent
-        and not flight.rides_pole_into_bar()
-        and bar.passes_over(flight.path(), 600, centimeters * 10) {
+    if is_clearance(flight, flight.path(), centimeters) {
       result.height is some(height) and centimeters <= height.units
     }
   }

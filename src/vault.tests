@@ -162,12 +162,18 @@ fn expect_fair_verdict(jump: Jump) -> Ending {
     return :got_across
   }
 
-  // Some of the body landed before the bar's far side, give or take the patches' corners.
-  landed = (postures.last() else panic("there's a take-off")).joints().limbs()
-  expect landed.any(limb => min(limb.from.x, limb.to.x) - limb.radius < 0.617)
+  if lands_beyond(flight) { expect_no_bar_is_cleared(flight, above: 0.70, peak) }
   is_short = postures.all(posture => posture.center.x < 0.6)
   expect trial.verdict.outcome == if is_short { Outcome.stalled } else { :missed }
   if is_short { :fell_short } else { :straddled }
+}
+
+fn expect_no_bar_is_cleared(flight: Flight, above: F64, peak: F64) {
+  var height = above + 0.01
+  while height < peak {
+    expect not body_goes_over(flight, height, margin: 0.08)
+    height += 0.1
+  }
 }
 
 // For a flight that lands beyond the bar, and has no fault with the pole.
@@ -187,6 +193,8 @@ fn expect_height_is_fair(flight: Flight, height: F64) {
   limbs = flight.frames.map(frame => frame.posture.joints().limbs())
   expect limbs[0].all(limb => max(limb.from.x, limb.to.x) + limb.radius < 0.585)
   expect limbs[limbs.size - 1].all(limb => min(limb.from.x, limb.to.x) - limb.radius > 0.615)
+
+  expect height > 0.70
 
   // Nothing touches the bar, and yet the height isn't understated by much.
   expect body_goes_over(flight, height, margin: 0.0)
