@@ -11,8 +11,6 @@
 - The best attempt can miss the bar that was asked for while others clear it, if a limb swings into
   that bar under a higher one. With `-w 43 -s 5.6 -b 2.00 3.30/36`, it's "missed, good for 2.38 m",
   and 27 others clear. Should an attempt that clears the bar come first?
-- The mat only stops a falling body, so a rising one can pass through it, and be "good for 0.38 m"
-  over a mat that's 0.7 m high. The owner's examples have such heights. Should they be "-"?
 - A hand that first reaches the bar's plane in the last 2 ms before the release doesn't count as
   riding the pole into the bar, though the pole is still bent. Should it? The owner's example
   `-w 35 -s 5 -b 1.80 2.60/100` depends on this: its "Higher" attempt on 2.60/150 is such a one, and
@@ -43,6 +41,7 @@
 - A pole that's ridden to the bar's plane can hit the drawn bar too. If the body passed over, that
   bar always falls, at the pole's last push if nothing touches it.
 - An attempt ends when a falling body first touches the runway or the mat, which is 0.7 m high.
+  A rising body can pass through the mat, but no bar of 0.70 m or less is ever cleared.
 - The best attempt is the one that clears the highest bar, whatever bar was asked for. If none
   clears any bar, it's the one that rises highest without overbending. A tie goes to the one that
   rises higher, and then to the first that's listed.

@@ -14,7 +14,8 @@ pub const bar_x_mm: i16 = 600
 pub const bar_x = F64(bar_x_mm) / 1000.0
 
 // The landing mat's near edge and its top.
-pub const mat = Point { x: 0.25, y: 0.70 }
+const mat_top_mm = 700
+pub const mat = Point { x: 0.25, y: F64(mat_top_mm) / 1000.0 }
 
 pub type BarHeight = Meters where 1 <= it <= 10, "has to be from 1 to 10 m"
 
@@ -164,7 +165,7 @@ pub fn judge(flight: Flight, bar_height: BarHeight) -> Verdict {
   if flight.rides_pole_into_bar() { return Verdict { outcome: :missed, height: none } }
 
   path = flight.path()
-  if bar.highest_bar_cm(path, bar_x_mm) is some(centimeters) {
+  if bar.highest_bar_cm(path, bar_x_mm) is some(centimeters) and centimeters * 10 > mat_top_mm {
     height = Meters.units(centimeters)
     is_cleared = height >= bar_height and bar.clears(path, bar_x_mm, bar_height.units * 10)
     return Verdict { outcome: if is_cleared { :cleared } else { :missed }, height }
