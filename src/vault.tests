@@ -324,19 +324,17 @@ test "a body that goes over the bar, but lands partly before it, has missed" {
   expect judge(flight, 3.70) == Verdict { outcome: :missed, height: none }
 }
 
-// NOTES.md has an open question about this.
-test "a hand that only reaches the bar's plane at the release hasn't ridden the pole into it" {
-  vaulter = Vaulter { mass: 70.0, speed: 7.2, muscle_work: 700.0 }
-  attempt = Attempt {
-    pole: Pole { length: 3.40, rating: 61 },
-    grip: 3.40,
-    timing: Timing { swing_ms: 300, release_ms: 800 },
-  }
+test "a hand that only reaches the bar's plane at the release has ridden the pole into it" {
+  (jump, bar_height) = each(
+    (jumps.listed(48.0, 6.2, "3.20/39", 3.10, (0, 800)), Meters.units(185)),
+    (jumps.listed(70.0, 7.2, "3.40/61", 3.40, (300, 800)), Meters.units(150)),
+  )
 
-  flight = simulate_flight(vaulter, attempt)
+  flight = jump.flight()
   chords = flight.frames.map(frame => jumps.chord(frame.posture))
-  expect chords[399].x < 0.6 <= chords[400].x and chords[400].length() < 3.40
-  expect judge(flight, 1.50) == Verdict { outcome: :cleared, height: 1.59 }
+  expect chords[399].x < 0.6 <= chords[400].x
+  expect chords[400].length() < rack.to_float(jump.attempt.grip)
+  expect judge(flight, bar_height) == Verdict { outcome: :missed, height: none }
 }
 
 test "a body that passes through the mat clears no bar there" {
