@@ -41,15 +41,15 @@ pub fn simulate_flight(vaulter: Vaulter, attempt: Attempt) -> Flight {
   // A pole is overbent exactly when its bend passes 35% at a step before the release, or at it.
   claim if succeeds {
     result.is_overbent == any step, frame in result.frames {
-      (step - 1) * 2 < attempt.timing.release_ms and shortening(frame.posture, attempt.grip) > 0.35
+      is_on_pole(step, attempt) and shortening(frame.posture, attempt.grip) > 0.35
     }
   }
 
-  // A pole that holds is ridden into the bar exactly when, at a step before the release, it's still
+  // A pole that holds is ridden into the bar exactly when, at one of those same steps, it's still
   // bent and the hand has reached the bar's plane.
   claim if succeeds and not result.is_overbent {
     result.rides_pole_into_bar() == any step, frame in result.frames {
-      step * 2 < attempt.timing.release_ms
+      is_on_pole(step, attempt)
         and shortening(frame.posture, attempt.grip) > 0.0
         and frame.posture.joints().hand.x >= 0.6
     }
@@ -64,11 +64,9 @@ pub fn simulate_flight(vaulter: Vaulter, attempt: Attempt) -> Flight {
 
   var state = model.takeoff(), frames = List<Frame>(), is_holding = true
   loop {
-    invariant is_holding == ((frames.size - 1) * 2 < attempt.timing.release_ms)
+    invariant is_holding == is_on_pole(frames.size, attempt)
     invariant every step, frame in frames {
-      if (step - 1) * 2 < attempt.timing.release_ms {
-        not (shortening(frame.posture, attempt.grip) > 0.35)
-      }
+      if is_on_pole(step, attempt) { not (shortening(frame.posture, attempt.grip) > 0.35) }
     }
 
     invariant every step, frame in frames {
@@ -99,6 +97,11 @@ pub fn simulate_flight(vaulter: Vaulter, attempt: Attempt) -> Flight {
     if is_overbent or has_landed(state) { return Flight { frames, is_overbent } }
     state = model.step(state, F64(now_ms) / 1000.0, F64(step_ms) / 1000.0, is_holding)
   }
+}
+
+// The step comes before the release, or is the release itself.
+spec fn is_on_pole(step: Int, attempt: Attempt) -> Bool {
+  (step - 1) * 2 < attempt.timing.release_ms
 }
 
 // The share of the grip by which the hand has closed in on the box.

@@ -140,16 +140,16 @@ fn expect_fair_verdict(jump: Jump) -> Ending {
   peak = postures.map(posture => posture.center.y).max() else panic("there's a take-off")
   expect F64(trial.peak_mm).is_near(peak * 1000.0, 1.0)
 
-  overbends = chords.first_items(release_step + 1).find_where(chord => chord.length() < 0.65 * grip)
-  if overbends is some(step) {
+  held = chords.first_items(release_step + 1)
+  if held.find_where(chord => chord.length() < 0.65 * grip) is some(step) {
     expect step == postures.size - 1
     expect trial.verdict == Verdict { outcome: :overbent, height: none }
       and trial.deepest_bend > 0.35
     return :overbent
   }
 
-  held = chords.first_items(release_step)
-  shortest = held.map(chord => chord.length()).min() else panic("there's a take-off")
+  shortest = chords.first_items(release_step).map(chord => chord.length()).min()
+    else panic("there's a take-off")
   expect trial.deepest_bend.is_near(1.0 - shortest / grip, 1e-9)
   if held.any(chord => chord.length() < grip and chord.x >= 0.6) {
     expect trial.verdict == Verdict { outcome: :missed, height: none }
