@@ -11,10 +11,6 @@
 - The best attempt can miss the bar that was asked for while others clear it, if a limb swings into
   that bar under a higher one. With `-w 43 -s 5.6 -b 2.00 3.30/36`, it's "missed, good for 2.38 m",
   and 27 others clear. Should an attempt that clears the bar come first?
-- A hand that first reaches the bar's plane in the last 2 ms before the release doesn't count as
-  riding the pole into the bar, though the pole is still bent. Should it? The owner's example
-  `-w 35 -s 5 -b 1.80 2.60/100` depends on this: its "Higher" attempt on 2.60/150 is such a one, and
-  would otherwise clear no bar. So it's been left as it is.
 
 ## Rules that must always hold
 1. Energy never grows beyond the run-up plus the vaulter's stated muscle work, within a tolerance
@@ -34,7 +30,7 @@
 - The pole only spoils a vault if the hand reaches the bar's plane while the pole still pushes. The
   bow of a bent pole, and a pole that falls after the release, don't change an outcome.
 - Riding the pole into the bar is "missed", even if the center of mass never gets as far as the bar.
-- A pole whose bend passes 35% at the very instant of the release is overbent.
+- The very instant of the release counts, both for overbending and for riding the pole.
 - A bar that's missed by 10 cm or less, or below the attempt's height, falls when it's first touched,
   or else when the body is closest. Any other that wasn't cleared is hit when the drawn bar, 10 cm
   thick, is touched.

@@ -75,8 +75,8 @@ every 2 ms.
   the table out as lines, printing it, and the `bend` column are only tested.
 - **Overbent.** An attempt is overbent exactly when the hand comes nearer to the box than 65% of the
   grip, at a step before the release or at the release.
-- **Riding the pole.** Any other attempt rides the pole into the bar exactly when, at a step before
-  the release, the pole is bent and the hand has reached the bar's plane. For both of these faults,
+- **Riding the pole.** Any other attempt rides the pole into the bar exactly when, at one of those
+  steps, the pole is bent and the hand has reached the bar's plane. For both of these faults,
   finding the hand from the posture is only tested.
 - **Cleared.** An attempt is cleared exactly when it has neither fault, and every patch of the
   body's outline starts before the bar, goes over it, never touches it and ends beyond it. Its

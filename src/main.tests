@@ -112,19 +112,37 @@ fn expect_report(arguments: Str, poles: [(Str, Int)], ending: Str) {
 
 test "a stiffer pole that goes higher is reported, and the next one is too stiff" with scenarios {
   expect_report(
+    "-w 35 -s 5 -b 1.80 2.60/70",
+    [("2.60/70", 28), ("2.60/49*", 28), ("2.60/105*", 28), ("2.60/157*", 28)],
+    """
+      pole     cleared  missed  stalled  overbent  highest  at grip
+      2.60/70        0      28        0         0     0.86     2.60
+
+      112 combinations tested. Weight 35 kg, speed 5 m/s, bar 1.80 m.
+      Best: 2.60/70, grip 2.60 m, swing at 0.0 s, release at 0.8 s: missed, good for 0.86 m.
+      Too soft: 2.60/49 (not in the rack), with the same grip and timing: missed, good for 0.74 m.
+      Too stiff: 2.60/157 (not in the rack), with the same grip and timing: missed, and would at any height.
+      Higher, but not in the rack: 2.60/105, grip 2.60 m, swing at 0.0 s, release at 0.8 s: missed, good for 0.95 m.
+      A pole that's listed with * isn't in the rack, and was only tried for comparison.
+      Energy: 438 J from the run-up and up to 350 J from muscles. Tolerance 0.787 J, largest error 0.015 J.
+      """,
+  )
+}
+
+test "a stiffer pole that's ridden into the bar at the release is too stiff" with scenarios {
+  expect_report(
     "-w 35 -s 5 -b 1.80 2.60/100",
-    [("2.60/100", 28), ("2.60/70*", 28), ("2.60/150*", 28), ("2.60/225*", 28)],
+    [("2.60/100", 28), ("2.60/70*", 28), ("2.60/150*", 28)],
     """
       pole      cleared  missed  stalled  overbent  highest  at grip
       2.60/100        0      28        0         0     0.94     2.60
 
-      112 combinations tested. Weight 35 kg, speed 5 m/s, bar 1.80 m.
+      84 combinations tested. Weight 35 kg, speed 5 m/s, bar 1.80 m.
       Best: 2.60/100, grip 2.60 m, swing at 0.0 s, release at 0.8 s: missed, good for 0.94 m.
       Too soft: 2.60/70 (not in the rack), with the same grip and timing: missed, good for 0.86 m.
-      Too stiff: 2.60/225 (not in the rack), with the same grip and timing: missed, and would at any height.
-      Higher, but not in the rack: 2.60/150, grip 2.60 m, swing at 0.0 s, release at 0.8 s: missed, good for 0.97 m.
+      Too stiff: 2.60/150 (not in the rack), with the same grip and timing: missed, and would at any height.
       A pole that's listed with * isn't in the rack, and was only tried for comparison.
-      Energy: 438 J from the run-up and up to 350 J from muscles. Tolerance 0.787 J, largest error 0.015 J.
+      Energy: 438 J from the run-up and up to 350 J from muscles. Tolerance 0.787 J, largest error 0.012 J.
       """,
   )
 }

@@ -21,7 +21,9 @@ pub type BarHeight = Meters where 1 <= it <= 10, "has to be from 1 to 10 m"
 
 pub data Attempt { pole: Pole, grip: Meters, timing: Timing }
 
-pub data Frame { posture: Posture, bend: F64, energy: Energy }
+// The two bends only differ at the release. `held_bend` is the pole's as the hands leave it, and
+// `bend` is 0, since its energy is lost by then.
+pub data Frame { posture: Posture, held_bend: F64, bend: F64, energy: Energy }
 
 // There's a frame for every step. The last is the landing, or the one in which the pole overbends.
 pub data Flight { frames: List<Frame>, is_overbent: Bool }
@@ -70,27 +72,27 @@ pub fn simulate_flight(vaulter: Vaulter, attempt: Attempt) -> Flight {
     }
 
     invariant every step, frame in frames {
-      (frame.bend > 0.0)
-        == (step * 2 < attempt.timing.release_ms and shortening(frame.posture, attempt.grip) > 0.0)
+      (frame.held_bend > 0.0)
+        == (is_on_pole(step, attempt) and shortening(frame.posture, attempt.grip) > 0.0)
     }
 
     now_ms = frames.size * step_ms
-    var bend = if is_holding { model.bend(state) } else { 0.0 }
-    is_overbent = bend > spring.max_bend
+    held_bend = if is_holding { model.bend(state) } else { 0.0 }
+    is_overbent = held_bend > spring.max_bend
 
     // Stating this once saves the prover a long search.
     prove if is_holding {
-      identical(bend, max(shortening(state.posture(), attempt.grip), 0.0))
+      identical(held_bend, max(shortening(state.posture(), attempt.grip), 0.0))
     }
 
     // It's too late to let go of a pole that overbent during the last step.
     if is_holding and now_ms >= attempt.timing.release_ms and not is_overbent {
-      state.lost += model.spring.energy(bend)
+      state.lost += model.spring.energy(held_bend)
       is_holding = false
-      bend = 0.0
     }
 
-    frame = Frame { posture: state.posture(), bend, energy: model.energy(state, bend) }
+    bend = if is_holding { held_bend } else { 0.0 }
+    frame = Frame { posture: state.posture(), held_bend, bend, energy: model.energy(state, bend) }
     if not budget.allows(frame.energy) { fail Unbalanced { attempt } }
     frames.push(frame)
 
@@ -128,7 +130,7 @@ pub fn Flight.path(self) -> List<bar.Outline> {
 
 // A vaulter who is still on the pole above the bar brings the pole through it.
 pub fn Flight.rides_pole_into_bar(self) -> Bool {
-  @frames.any(frame => frame.bend > 0.0 and frame.posture.joints().hand.x >= bar_x)
+  @frames.any(frame => frame.held_bend > 0.0 and frame.posture.joints().hand.x >= bar_x)
 }
 
 pub type Outcome = cleared | missed | stalled | overbent
