@@ -1,3 +1,4 @@
+import ./jumps { Jump }
 import ./motion { Vaulter }
 import ./rack { Kilograms, Meters, Pole }
 import ./technique { Timing }
@@ -117,4 +118,17 @@ test "a bar falls if the body hits it, and stays up if nothing comes near it" (j
     if gaps.any(gap => gap < 0.0) { expect falls }
     if gaps.all(gap => gap > 0.25) and not shown.flight.rides_pole_into_bar() { expect not falls }
   }
+}
+
+fn film_of(jump: Jump, bar_height: BarHeight) -> Film {
+  Film(jump.vaulter, vault.try_attempt(jump.vaulter, jump.attempt, bar_height))
+}
+
+test "a bar that's only missed by the pole falls when that touches it, or else at its last push" {
+  jump = jumps.listed(44.0, 4.8, "3.20/34", 3.00, (100, 1200))
+  expect first_move_ms(film_of(jump, 2.05), 2.05) is some(ms) and ms < film_of(jump, 2.05).let_go_ms
+
+  // This bar is under the bow.
+  under = jumps.listed(50.0, 5.8, "3.20/41", 3.00, (0, 1200))
+  expect film_of(under, 1.00).let_go_ms == 784 and first_move_ms(film_of(under, 1.00), 1.00) == 800
 }

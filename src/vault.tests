@@ -337,6 +337,19 @@ test "a hand that only reaches the bar's plane at the release has ridden the pol
   expect judge(flight, bar_height) == Verdict { outcome: :missed, height: none }
 }
 
+test "a bar that the bent pole passes through is missed, though the body goes over it" {
+  flight = jumps.listed(44.0, 4.8, "3.20/34", 3.00, (100, 1200)).flight()
+  expect body_goes_over(flight, 2.05, margin: 0.0) and not flight.rides_pole_into_bar()
+  expect judge(flight, 2.05) == Verdict { outcome: :missed, height: none }
+}
+
+test "a bent pole that reaches 1.603 m spoils every bar up to there, and none above" {
+  flight = jumps.listed(50.0, 5.8, "3.20/41", 3.00, (0, 800)).flight()
+  expect judge(flight, Meters.units(each(100, 159, 160)))
+    == Verdict { outcome: :missed, height: 1.94 }
+  expect judge(flight, 1.61) == Verdict { outcome: :cleared, height: 1.94 }
+}
+
 test "a body that passes through the mat clears no bar there" {
   flight = jumps.listed(35.0, 5.0, "2.60/200", 2.60, (100, 800)).flight()
   expect body_goes_over(flight, 0.66, margin: 0.0)
