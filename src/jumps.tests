@@ -2,10 +2,11 @@
 import random
 import vectors { vec2 }
 import ./body { Point, Posture }
+import ./film { Film }
 import ./motion { Mass, Speed, Vaulter }
 import ./rack { Kilograms, Meters, Pole }
 import ./technique { Timing }
-import ./vault { Attempt, Flight }
+import ./vault { Attempt, BarHeight, Flight }
 
 pub data Jump { vaulter: Vaulter, attempt: Attempt }
 
@@ -22,6 +23,28 @@ pub fn listed(weight: Mass, speed: Speed, pole: Str, grip: Meters, timing_ms: (I
 }
 
 pub fn Jump.flight(self) -> Flight { vault.simulate_flight(@vaulter, @attempt) }
+
+pub fn Jump.film(self, bar_height: BarHeight) -> Film {
+  Film(@vaulter, vault.try_attempt(@vaulter, @attempt, bar_height))
+}
+
+// Returns the greatest height at which the picture has the bent pole, below the hand, in the bar's
+// plane. It's 0 if the pole never gets there.
+pub fn Jump.drawn_reach(self) -> F64 {
+  shown = @film(1)
+  var reach = 0.0
+  for ms in 0..=min(@attempt.timing.release_ms, shown.end_ms()) by 2 {
+    if chord(shown.frame(ms).posture).length() >= F64(@attempt.grip.units) / 100.0 { continue }
+
+    pole = shown.shot(ms).pole
+    for i in 1..pole.size - 1 {
+      share = (0.6 - pole[i - 1].x) / (pole[i].x - pole[i - 1].x)
+      if 0.0 <= share <= 1.0 { reach = max(reach, pole[i - 1].mix(pole[i], share).y) }
+    }
+  }
+
+  reach
+}
 
 // Every grip and timing, as README.md gives them, in the report's order.
 pub fn all_on(pole: Pole) -> List<Attempt> {

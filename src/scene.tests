@@ -120,15 +120,62 @@ test "a bar falls if the body hits it, and stays up if nothing comes near it" (j
   }
 }
 
-fn film_of(jump: Jump, bar_height: BarHeight) -> Film {
-  Film(jump.vaulter, vault.try_attempt(jump.vaulter, jump.attempt, bar_height))
+test "a bar that's only missed by the pole falls when that touches it, or else at its last push" {
+  through = jumps.listed(44.0, 4.8, "3.20/34", 3.00, (100, 1200)).film(2.05)
+  expect first_move_ms(through, 2.05) is some(ms) and ms < through.let_go_ms
+
+  under_the_bow = jumps.listed(50.0, 5.8, "3.20/41", 3.00, (0, 1200)).film(1.00)
+  expect under_the_bow.let_go_ms == 784 and first_move_ms(under_the_bow, 1.00) == 800
 }
 
-test "a bar that's only missed by the pole falls when that touches it, or else at its last push" {
-  jump = jumps.listed(44.0, 4.8, "3.20/34", 3.00, (100, 1200))
-  expect first_move_ms(film_of(jump, 2.05), 2.05) is some(ms) and ms < film_of(jump, 2.05).let_go_ms
+// Returns when any of the drawn pole first comes within the drawn bar, which is 10 cm thick.
+fn pole_touch_ms(shown: Film, bar_height: BarHeight) -> Int? {
+  middle = vec2(0.6, rack.to_float(bar_height) - 0.05)
+  for ms in 0..=shown.end_ms() by 2 {
+    pole = shown.shot(ms).pole
+    for i in 1..pole.size {
+      if Limb { from: pole[i - 1], to: pole[i], radius: 0.05 }.gap_to(middle) < 0.0 { return ms }
+    }
+  }
 
-  // This bar is under the bow.
-  under = jumps.listed(50.0, 5.8, "3.20/41", 3.00, (0, 1200))
-  expect film_of(under, 1.00).let_go_ms == 784 and first_move_ms(film_of(under, 1.00), 1.00) == 800
+  none
+}
+
+// Tries bars that the body goes over, on each side of the pole's reach. Returns those that it
+// spoils.
+fn expect_pole_spoils_low_bars(jump: Jump) -> List<Meters> {
+  flight = jump.flight()
+  if flight.is_overbent or flight.rides_pole_into_bar() { return [] }
+
+  path = flight.path()
+  if bar.highest_bar_cm(path, 600) is none { return [] }
+
+  reach = (jump.drawn_reach() * 100.0).floor().to_int() else panic("it's a height")
+  var spoiled = List<Meters>()
+  for centimeters in [100, reach - 30, reach, reach + 1] {
+    bar_height = BarHeight.of(Meters.units(centimeters)) else continue
+    if not bar.clears(path, 600, centimeters * 10) { continue }
+
+    shown = jump.film(bar_height)
+    if centimeters > reach {
+      expect shown.trial.verdict.outcome == :cleared and first_move_ms(shown, bar_height) is none
+    } else {
+      expect shown.trial.verdict.outcome == :missed
+      due_ms = pole_touch_ms(shown, bar_height) else shown.let_go_ms
+      expect first_move_ms(shown, bar_height) is some(ms) and due_ms < ms <= due_ms + 20
+      spoiled.push(bar_height)
+    }
+  }
+
+  spoiled
+}
+
+test "no bar is cleared, or stays up, within the reach of the drawn pole" (seed: u64) {
+  _ = expect_pole_spoils_low_bars(jumps.school_jump(seed))
+}
+
+test "the drawn pole spoils bars in many vaults, and only up to its reach" {
+  set_time_limit(120s)
+  spoiled = List.filled_by(600, seed => expect_pole_spoils_low_bars(jumps.school_jump(u64(seed))))
+  expect spoiled.count(bars => not bars.is_empty()) >= 10
 }

@@ -157,12 +157,17 @@ fn expect_fair_verdict(jump: Jump) -> Ending {
   }
 
   if trial.verdict.height is some(height) {
-    expect_outcome_is_fair(flight, 1, trial.verdict)
+    reach = jump.drawn_reach()
+    expect rack.to_float(height) > reach
+    expect_outcome_is_fair(flight, reach, 1, trial.verdict)
     expect_height_is_fair(flight, rack.to_float(height))
     return :got_across
   }
 
-  if lands_beyond(flight) { expect_no_bar_is_cleared(flight, above: 0.70, peak) }
+  if lands_beyond(flight) {
+    expect_no_bar_is_cleared(flight, above: max(0.70, jump.drawn_reach()), peak)
+  }
+
   is_short = postures.all(posture => posture.center.x < 0.6)
   expect trial.verdict.outcome == if is_short { Outcome.stalled } else { :missed }
   if is_short { :fell_short } else { :straddled }
@@ -176,15 +181,16 @@ fn expect_no_bar_is_cleared(flight: Flight, above: F64, peak: F64) {
   }
 }
 
-// For a flight that lands beyond the bar, and has no fault with the pole.
-fn expect_outcome_is_fair(flight: Flight, bar_height: BarHeight, verdict: Verdict) {
-  height = verdict.height else panic("it gets across")
+// For a flight that lands beyond the bar, and neither overbends the pole nor rides it into the bar.
+fn expect_outcome_is_fair(flight: Flight, reach: F64, bar_height: BarHeight, verdict: Verdict) {
+  top = rack.to_float(bar_height)
   if verdict.outcome == :cleared {
-    expect height >= bar_height and body_goes_over(flight, rack.to_float(bar_height), margin: 0.0)
+    expect verdict.height is some(height) and height >= bar_height
+    expect top > reach and body_goes_over(flight, top, margin: 0.0)
   } else {
     // A patch's corner, and its travel in a step, reach up to 8 cm beyond the round limb.
     expect verdict.outcome == :missed
-    expect not body_goes_over(flight, rack.to_float(bar_height), margin: 0.08)
+    expect top <= reach or not body_goes_over(flight, top, margin: 0.08)
   }
 }
 
@@ -222,22 +228,23 @@ fn lands_beyond(flight: Flight) -> Bool {
 
 // Returns a fast vault with a high grip, on about the stiffest pole that still gets it across. The
 // body then rises and falls close to the bar, which is when limbs swing under it.
-fn narrow_flight(seed: u64) -> Flight? {
+fn narrow_jump(seed: u64) -> Jump? {
   var rng = random.new(seed)
   mass = F64(40 + rng.below(46))
   vaulter = Vaulter { mass, speed: 7.5 + 2.0 * rng.float(), muscle_work: 10.0 * mass }
   grip = Meters.units(350 + 10 * rng.below(8))
   timing = Timing { swing_ms: 100 * rng.below(4), release_ms: 800 + 100 * rng.below(4) }
-  var soft = 200, stiff = 2760, found: Flight? = none
+  var soft = 200, stiff = 2760, found: Jump? = none
   while stiff - soft > 10 {
     middle = (soft + stiff) / 2
     pole = Pole { length: grip, rating: Kilograms.units(middle) }
-    flight = simulate_flight(vaulter, Attempt { pole, grip, timing })
+    jump = Jump { vaulter, attempt: Attempt { pole, grip, timing } }
+    flight = jump.flight()
     if flight.is_overbent or flight.rides_pole_into_bar() {
       soft = middle
     } else if lands_beyond(flight) {
       soft = middle
-      found = flight
+      found = jump
     } else {
       stiff = middle
     }
@@ -246,14 +253,19 @@ fn narrow_flight(seed: u64) -> Flight? {
   found
 }
 
-// Checks bars at all heights. Returns whether one was missed below one that was cleared.
-fn expect_each_bar_is_fair(flight: Flight) -> Bool {
+// Checks bars at all heights. Returns whether the body missed one below one that was cleared.
+fn expect_each_bar_is_fair(jump: Jump) -> Bool {
+  (flight, reach) = (jump.flight(), jump.drawn_reach())
   var has_missed = false, has_gap = false
   for centimeters in 100..=550 by 25 {
     bar_height: BarHeight = Meters.units(centimeters)
     verdict = judge(flight, bar_height)
-    expect_outcome_is_fair(flight, bar_height, verdict)
-    if verdict.outcome == :cleared { has_gap = has_missed } else { has_missed = true }
+    expect_outcome_is_fair(flight, reach, bar_height, verdict)
+    if verdict.outcome == :cleared {
+      has_gap = has_missed
+    } else if rack.to_float(bar_height) > reach {
+      has_missed = true
+    }
   }
 
   has_gap
@@ -261,13 +273,13 @@ fn expect_each_bar_is_fair(flight: Flight) -> Bool {
 
 test "a bar at any height is cleared if the body goes over it, and not otherwise" (seed: u64) {
   set_time_limit(120s)
-  if narrow_flight(seed) is some(flight) { _ = expect_each_bar_is_fair(flight) }
+  if narrow_jump(seed) is some(jump) { _ = expect_each_bar_is_fair(jump) }
 }
 
 test "bars are judged fairly in many narrow vaults, some with a limb that hits a lower bar" {
   set_time_limit(120s)
-  flights = List.filled_by(60, seed => narrow_flight(u64(seed))).filter_map(flight => flight)
-  expect flights.count(flight => expect_each_bar_is_fair(flight)) >= 3
+  narrow = List.filled_by(60, seed => narrow_jump(u64(seed))).filter_map(jump => jump)
+  expect narrow.count(jump => expect_each_bar_is_fair(jump)) >= 3
 }
 
 test "a foot that swings back under the bar on the way down doesn't spoil the vault" {
