@@ -6,8 +6,9 @@
   beyond the bar, and the bar stays up. With `-w 66 -s 7.1 -b 3.70 3.80/64`, the best misses, while
   grip 3.80, swing 0.1, release 1.4 goes over 3.72 m in this way. Should it count as cleared, as it
   would at a meet? If not, should the bar fall?
-- The pole can pass right through a bar that counts as cleared, and the picture shows it, as in the
-  best attempt of `-w 54 -s 8.2 -b 1.95 3.50/52`. Should that be a miss?
+- A bar that the body misses anyway is drawn as it always was, so the bow of the pole can pass
+  through it without knocking it down, as in an overbent attempt at a low bar. Should the pole knock
+  down any bar that it touches?
 - The best attempt can miss the bar that was asked for while others clear it, if a limb swings into
   that bar under a higher one. With `-w 43 -s 5.6 -b 2.00 3.30/36`, it's "missed, good for 2.38 m",
   and 27 others clear. Should an attempt that clears the bar come first?
@@ -15,7 +16,8 @@
 ## Rules that must always hold
 1. Energy never grows beyond the run-up plus the vaulter's stated muscle work, within a tolerance
    that the report gives.
-2. A clearance counts only if the whole body passes over the bar.
+2. A bar is cleared exactly when the whole body goes over it untouched, it's above the mat and the
+   bent pole's reach, and the pole is neither overbent nor ridden into it.
 3. Every tested combination is listed once, as cleared, missed, stalled or overbent.
 4. No attempt on the rack's poles goes higher than the one that's called the best.
 5. A pole is only called too soft or too stiff if it did worse than the best one, and cleared no
@@ -27,15 +29,17 @@
   touching it. A height is usually understated by 5 to 10 cm, and rarely by a meter or so, when the
   body slides up or down just beside the bar. It's never overstated, and is rounded down to the
   centimeter.
-- The pole only spoils a vault if the hand reaches the bar's plane while the pole still pushes. The
-  bow of a bent pole, and a pole that falls after the release, don't change an outcome.
+- The pole is ridden into the bar if the hand reaches the bar's plane while the pole is still bent.
+- The bent pole's reach is the greatest height at which its center line, from the tip to the hand
+  and shaped as it's drawn, is in the bar's plane at any step up to and including the release. The
+  part above the hand, a straight pole, and one that's been let go change no outcome.
 - Riding the pole into the bar is "missed", even if the center of mass never gets as far as the bar.
 - The very instant of the release counts, both for overbending and for riding the pole.
-- A bar that's missed by 10 cm or less, or below the attempt's height, falls when it's first touched,
-  or else when the body is closest. Any other that wasn't cleared is hit when the drawn bar, 10 cm
-  thick, is touched.
-- A pole that's ridden to the bar's plane can hit the drawn bar too. If the body passed over, that
-  bar always falls, at the pole's last push if nothing touches it.
+- A bar that's missed only because of the pole, by its reach or by riding it, always falls. That's
+  when any of the drawn pole first touches it, even after the release, or else at its last push.
+- A bar that the body misses by 10 cm or less, or below its own height, falls when it's first
+  touched, or else when the body is closest. Any other that wasn't cleared is hit when the drawn bar,
+  10 cm thick, is touched by the body, or by a pole that's ridden to the bar's plane.
 - An attempt ends when a falling body first touches the runway or the mat, which is 0.7 m high.
   A rising body can pass through the mat, but no bar of 0.70 m or less is ever cleared.
 - The best attempt is the one that clears the highest bar, whatever bar was asked for. If none

@@ -6,11 +6,10 @@ import ./body { Joints, Point, Posture }
 import ./energy { Energy }
 import ./motion { Vaulter, box }
 import ./rack
-import ./spring
+import ./spring { pole_segments }
 import ./vault { Attempt, Flight, Frame, Trial }
 
 pub const run_up_ms = 400
-const pole_segments = 12
 
 // The hands leave the pole at `let_go_ms`. That's before the release if the pole has already
 // straightened for good, since holding on to it would make no difference.

@@ -149,17 +149,36 @@ test "a stiffer pole that's ridden into the bar at the release is too stiff" wit
 
 test "a softer pole that goes higher is reported, and the next one is too soft" with scenarios {
   expect_report(
+    "-w 35 -s 4.8 -b 1.80 2.60/80",
+    [("2.60/80", 28), ("2.60/56*", 28), ("2.60/39*", 28), ("2.60/120*", 28)],
+    """
+      pole     cleared  missed  stalled  overbent  highest  at grip
+      2.60/80        0      28        0         0        -        -
+
+      112 combinations tested. Weight 35 kg, speed 4.8 m/s, bar 1.80 m.
+      Best: 2.60/80, grip 2.60 m, swing at 0.0 s, release at 0.8 s: missed, and would at any height.
+      Too soft: 2.60/39 (not in the rack), with the same grip and timing: missed, and would at any height.
+      Too stiff: 2.60/120 (not in the rack), with the same grip and timing: missed, and would at any height.
+      Higher, but not in the rack: 2.60/56, grip 2.60 m, swing at 0.0 s, release at 0.8 s: missed, good for 0.82 m.
+      A pole that's listed with * isn't in the rack, and was only tried for comparison.
+      Energy: 403 J from the run-up and up to 350 J from muscles. Tolerance 0.753 J, largest error 0.016 J.
+      """,
+  )
+}
+
+test "a softer pole isn't higher if its bow spoils the bars that the body goes over"
+    with scenarios {
+  expect_report(
     "-w 55 -s 3.4 -b 1.80 2.70/60",
-    [("2.70/60", 56), ("2.70/42*", 56), ("2.70/29*", 56), ("2.70/90*", 56)],
+    [("2.70/60", 56), ("2.70/42*", 56), ("2.70/90*", 56)],
     """
       pole     cleared  missed  stalled  overbent  highest  at grip
       2.70/60        0      23       33         0     0.75     2.60
 
-      224 combinations tested. Weight 55 kg, speed 3.4 m/s, bar 1.80 m.
+      168 combinations tested. Weight 55 kg, speed 3.4 m/s, bar 1.80 m.
       Best: 2.70/60, grip 2.60 m, swing at 0.1 s, release at 0.8 s: missed, good for 0.75 m.
-      Too soft: 2.70/29 (not in the rack), with the same grip and timing: stalled short of the bar.
+      Too soft: 2.70/42 (not in the rack), with the same grip and timing: overbent.
       Too stiff: 2.70/90 (not in the rack), with the same grip and timing: stalled short of the bar.
-      Higher, but not in the rack: 2.70/42, grip 2.60 m, swing at 0.0 s, release at 1.0 s: missed, good for 0.91 m.
       A pole that's listed with * isn't in the rack, and was only tried for comparison.
       Energy: 318 J from the run-up and up to 550 J from muscles. Tolerance 0.868 J, largest error 0.032 J.
       """,

@@ -4,7 +4,7 @@ import vectors { vec2 }
 import ./animation { Timeline, line, number }
 import ./bar
 import ./body { Joints, Limb, Point }
-import ./film { Film }
+import ./film { Film, Shot }
 import ./motion { box }
 import ./rack { Meters }
 import ./spring { gravity }
@@ -146,16 +146,26 @@ fn gap_to_body(joints: Joints, point: Point) -> F64 {
   joints.limbs().map(limb => limb.gap_to(point)).min() else panic("a body has limbs")
 }
 
-fn touches_bar(shown: Film, ms: Int, center: Point) -> Bool {
-  shot = shown.shot(ms)
-  if gap_to_body(shot.joints, center) < bar_radius { return true }
-  if not shown.flight.rides_pole_into_bar() { return false }
+fn pole_touches_bar(shot: Shot, center: Point) -> Bool {
   for i in 1..shot.pole.size {
     piece = Limb { from: shot.pole[i - 1], to: shot.pole[i], radius: 0.0 }
     if piece.gap_to(center) < bar_radius { return true }
   }
 
   false
+}
+
+fn touches_bar(shown: Film, ms: Int, center: Point) -> Bool {
+  shot = shown.shot(ms)
+  gap_to_body(shot.joints, center) < bar_radius
+    or (shown.flight.rides_pole_into_bar() and pole_touches_bar(shot, center))
+}
+
+// Returns the attempt's height, or the one that it would have but for the bow of the pole.
+fn body_height(shown: Film) -> Meters? {
+  if shown.trial.verdict.height is some(reached) { return reached }
+  if shown.flight.rides_pole_into_bar() { return none }
+  Meters.units(try bar.highest_bar_cm(shown.flight.path(), vault.bar_x_mm))
 }
 
 fn bar_center(bar_height: BarHeight) -> Point {
@@ -176,22 +186,25 @@ fn knock_time_ms(shown: Film, bar_height: BarHeight) -> Int? {
     result is not none
   }
 
-  verdict = shown.trial.verdict
-  if verdict.outcome == :cleared { return none }
+  if shown.trial.verdict.outcome == :cleared { return none }
 
   center = bar_center(bar_height)
   times = List.filled_by(shown.flight.frames.size, step => step * vault.step_ms)
+
+  // If the body got over, only the pole can have missed.
+  if bar.clears(shown.flight.path(), vault.bar_x_mm, bar_height.units * 10) {
+    return times.first_where(ms => pole_touches_bar(shown.shot(ms), center)) else shown.let_go_ms
+  }
+
   if times.first_where(ms => touches_bar(shown, ms, center)) is some(ms) { return ms }
 
-  // This takes in a bar below the attempt's height, which is only missed if a limb swings into it.
-  if verdict.height is some(reached) and bar_height - reached <= near_miss {
+  // This takes in a bar below the body's height, which it only misses if a limb swings into it.
+  if body_height(shown) is some(reached) and bar_height - reached <= near_miss {
     closest_ms = times.min_by(ms => gap_to_body(shown.shot(ms).joints, center))
     return closest_ms else panic("there's a take-off")
   }
 
-  // If the body got over, the pole was ridden into the bar, and is nearest to it at its last push.
-  got_over = bar.clears(shown.flight.path(), vault.bar_x_mm, bar_height.units * 10)
-  if got_over { shown.let_go_ms } else { none }
+  none
 }
 
 fn crossbar(shown: Film, bar_height: BarHeight, timeline: Timeline) -> Html {

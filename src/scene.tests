@@ -37,7 +37,7 @@ data Vault {
   release: Release,
 }
 
-fn Vault.film(self, bar_height: BarHeight) -> Film {
+fn Vault.jump(self) -> Jump {
   vaulter = Vaulter {
     mass: F64(@weight),
     speed: F64(@speed) / 10.0,
@@ -50,7 +50,13 @@ fn Vault.film(self, bar_height: BarHeight) -> Film {
     timing: Timing { swing_ms: @swing * 100, release_ms: @release * 100 },
   }
 
-  Film(vaulter, vault.try_attempt(vaulter, attempt, bar_height))
+  Jump { vaulter, attempt }
+}
+
+fn Vault.film(self, bar_height: BarHeight) -> Film { @jump().film(bar_height) }
+
+fn is_only_missed_by_pole(shown: Film, bar_height: BarHeight, reach: F64) -> Bool {
+  rack.to_float(bar_height) <= reach and bar.clears(shown.flight.path(), 600, bar_height.units * 10)
 }
 
 fn swings_under(shown: Film, height: Meters) -> Bool {
@@ -63,14 +69,19 @@ fn swings_under(shown: Film, height: Meters) -> Bool {
 
 fn expect_close_calls_agree(jump: Vault) {
   reached = jump.film(1).trial.verdict.height else return
+  reach = jump.jump().drawn_reach()
   for centimeters in -10..=10 {
     bar_height = BarHeight.of(reached + Meters.units(centimeters)) else continue
     shown = jump.film(bar_height)
     moved_ms = first_move_ms(shown, bar_height)
     is_cleared = shown.trial.verdict.outcome == :cleared
     expect (moved_ms is none) == is_cleared
+    if is_only_missed_by_pole(shown, bar_height, reach) {
+      expect not is_cleared
+      continue
+    }
 
-    // Below the reported height, a bar is only missed if a limb swings under that height.
+    // Below the reported height, the body only misses a bar if a limb swings under that height.
     if centimeters >= 0 or not swings_under(shown, reached) {
       expect is_cleared == (centimeters <= 0)
     }
@@ -110,13 +121,16 @@ test "a bar stays up if a foot swings under it, and falls if the foot hits it" {
 
 test "a bar falls if the body hits it, and stays up if nothing comes near it" (jump: Vault) {
   set_time_limit(120s)
+  reach = jump.jump().drawn_reach()
   for centimeters in 100..=550 by 50 {
     bar_height: BarHeight = Meters.units(centimeters)
     shown = jump.film(bar_height)
     gaps = List.filled_by(shown.end_ms() / 2 + 1, step => body_gap(shown, step * 2, bar_height))
     falls = first_move_ms(shown, bar_height) is not none
     if gaps.any(gap => gap < 0.0) { expect falls }
-    if gaps.all(gap => gap > 0.25) and not shown.flight.rides_pole_into_bar() { expect not falls }
+    if gaps.all(gap => gap > 0.25) and not shown.flight.rides_pole_into_bar() {
+      expect falls == is_only_missed_by_pole(shown, bar_height, reach)
+    }
   }
 }
 
@@ -124,8 +138,16 @@ test "a bar that's only missed by the pole falls when that touches it, or else a
   through = jumps.listed(44.0, 4.8, "3.20/34", 3.00, (100, 1200)).film(2.05)
   expect first_move_ms(through, 2.05) is some(ms) and ms < through.let_go_ms
 
-  under_the_bow = jumps.listed(50.0, 5.8, "3.20/41", 3.00, (0, 1200)).film(1.00)
-  expect under_the_bow.let_go_ms == 784 and first_move_ms(under_the_bow, 1.00) == 800
+  under_the_bow = jumps.listed(60.0, 9.0, "4.50/45", 3.40, (200, 1000)).film(1.00)
+  expect pole_touch_ms(under_the_bow, 1.00) is none and under_the_bow.let_go_ms == 524
+  expect first_move_ms(under_the_bow, 1.00) == 540
+}
+
+test "a bar that the body only just misses still falls if the pole leaves it no height" {
+  bar_height: BarHeight = Meters.units(each(208..=217))
+  shown = jumps.listed(44.0, 4.8, "3.20/34", 3.00, (100, 1200)).film(bar_height)
+  expect shown.trial.verdict == Verdict { outcome: :missed, height: none }
+  expect first_move_ms(shown, bar_height) is not none
 }
 
 // Returns when any of the drawn pole first comes within the drawn bar, which is 10 cm thick.

@@ -15,6 +15,9 @@ const shoulder_stiffness_per_kg = 300.0
 // A pole is overbent once its chord has shortened by more than this share of the grip.
 pub const max_bend = 0.35
 
+// A bent pole is drawn, and judged, as this many straight pieces.
+pub const pole_segments = 12
+
 pub type Spring {
   pub readonly grip: F64,
   pub readonly buckling_load: F64,

@@ -47,6 +47,11 @@ pub fn simulate_flight(vaulter: Vaulter, attempt: Attempt) -> Flight {
     }
   }
 
+  // The pole is judged by its true bend at each of those steps, and not at all afterward.
+  claim if succeeds {
+    every step, frame in result.frames { has_true_bend(frame, step, attempt) }
+  }
+
   // A pole that holds is ridden into the bar exactly when, at one of those same steps, it's still
   // bent and the hand has reached the bar's plane.
   claim if succeeds and not result.is_overbent {
@@ -71,6 +76,7 @@ pub fn simulate_flight(vaulter: Vaulter, attempt: Attempt) -> Flight {
       if is_on_pole(step, attempt) { not (shortening(frame.posture, attempt.grip) > 0.35) }
     }
 
+    invariant every step, frame in frames { has_true_bend(frame, step, attempt) }
     invariant every step, frame in frames {
       (frame.held_bend > 0.0)
         == (is_on_pole(step, attempt) and shortening(frame.posture, attempt.grip) > 0.0)
@@ -106,6 +112,13 @@ spec fn is_on_pole(step: Int, attempt: Attempt) -> Bool {
   (step - 1) * 2 < attempt.timing.release_ms
 }
 
+spec fn has_true_bend(frame: Frame, step: Int, attempt: Attempt) -> Bool {
+  identical(
+    frame.held_bend,
+    if is_on_pole(step, attempt) { max(shortening(frame.posture, attempt.grip), 0.0) } else { 0.0 },
+  )
+}
+
 // The share of the grip by which the hand has closed in on the box.
 spec fn shortening(posture: Posture, grip: Meters) -> F64 {
   opaque
@@ -133,6 +146,39 @@ pub fn Flight.rides_pole_into_bar(self) -> Bool {
   @frames.any(frame => frame.held_bend > 0.0 and frame.posture.joints().hand.x >= bar_x)
 }
 
+// Returns the heights, rounded down, at which the pole's center line passes through the bar's plane
+// on its way from the box to the hand.
+fn Frame.pole_crossings_mm(self) -> List<Int> {
+  points = spring.curve(motion.box, @posture.joints().hand, @held_bend, spring.pole_segments)
+  var heights = List<Int>()
+  for i in 1..points.size {
+    (from, to) = (points[i - 1], points[i])
+    if (from.x < bar_x) != (to.x < bar_x) {
+      crossing = from.mix(to, (bar_x - from.x) / (to.x - from.x))
+      heights.push((crossing.y * 1000.0).floor().to_int() else panic("it's on the pole"))
+    }
+  }
+
+  heights
+}
+
+// Returns the greatest height at which the bent pole is ever in the bar's plane.
+fn Flight.pole_reach_mm(self) -> Int? {
+  claim every height_mm: Int {
+    is_above_pole(self, height_mm) == if result is some(reach_mm) { height_mm > reach_mm }
+  }
+
+  @frames.filter(frame => frame.held_bend > 0.0).flat_map(frame => frame.pole_crossings_mm()).max()
+}
+
+spec fn is_above_pole(flight: Flight, height_mm: Int) -> Bool {
+  every frame in flight.frames {
+    if frame.held_bend > 0.0 {
+      every crossing_mm in frame.pole_crossings_mm() { crossing_mm < height_mm }
+    }
+  }
+}
+
 pub type Outcome = cleared | missed | stalled | overbent
 
 // `height` is that of the highest bar that the flight would clear, if there is one.
@@ -143,6 +189,7 @@ spec fn is_clearance(flight: Flight, path: [bar.Outline], centimeters: Int) -> B
   not flight.is_overbent
     and not flight.rides_pole_into_bar()
     and centimeters > 70
+    and is_above_pole(flight, centimeters * 10)
     and bar.passes_over(path, 600, centimeters * 10)
 }
 
@@ -170,10 +217,15 @@ pub fn judge(flight: Flight, bar_height: BarHeight) -> Verdict {
   if flight.rides_pole_into_bar() { return Verdict { outcome: :missed, height: none } }
 
   path = flight.path()
-  if bar.highest_bar_cm(path, bar_x_mm) is some(centimeters) and centimeters * 10 > mat_top_mm {
-    height = Meters.units(centimeters)
-    is_cleared = height >= bar_height and bar.clears(path, bar_x_mm, bar_height.units * 10)
-    return Verdict { outcome: if is_cleared { :cleared } else { :missed }, height }
+  if bar.highest_bar_cm(path, bar_x_mm) is some(centimeters) {
+    // No bar this low counts, however the body goes over it.
+    floor_mm = max(mat_top_mm, flight.pole_reach_mm() else mat_top_mm)
+    if centimeters * 10 > floor_mm {
+      height = Meters.units(centimeters)
+      bar_mm = bar_height.units * 10
+      is_cleared = height >= bar_height and bar_mm > floor_mm and bar.clears(path, bar_x_mm, bar_mm)
+      return Verdict { outcome: if is_cleared { :cleared } else { :missed }, height }
+    }
   }
 
   reaches_bar = flight.frames.any(frame => frame.posture.center.x >= bar_x)
