@@ -46,6 +46,10 @@ test "a body that comes back over the bar, and then goes under it, hasn't passed
   expect clears(path, 600, 3500) and not clears(path, 600, 2500)
 }
 
+test "a body that has gone over may end under the bar, or before it" {
+  expect_highest(arch() + [block(each(550, 0), 700)], 3999)
+}
+
 test "a body that never crosses clears nothing" {
   expect highest_bar_cm([], 600) is none
   expect highest_bar_cm([block(0, 5000), block(300, 5000)], 600) is none

@@ -322,18 +322,10 @@ test "a foot that swings under the bar on the way up doesn't spoil the vault" {
   expect judge(flight, 4.10) == Verdict { outcome: :cleared, height: 4.16 }
 }
 
-// NOTES.md has an open question about this.
-test "a body that goes over the bar, but lands partly before it, has missed" {
-  vaulter = Vaulter { mass: 66.0, speed: 7.1, muscle_work: 660.0 }
-  attempt = Attempt {
-    pole: Pole { length: 3.80, rating: 64 },
-    grip: 3.80,
-    timing: Timing { swing_ms: 100, release_ms: 1400 },
-  }
-
-  flight = simulate_flight(vaulter, attempt)
+test "a body that goes over the bar has cleared it, though it lands partly before it" {
+  flight = jumps.listed(66.0, 7.1, "3.80/64", 3.80, (100, 1400)).flight()
   expect body_goes_over(flight, 3.72, margin: 0.0) and not lands_beyond(flight)
-  expect judge(flight, 3.70) == Verdict { outcome: :missed, height: none }
+  expect judge(flight, 3.70) == Verdict { outcome: :cleared, height: 3.72 }
 }
 
 test "a hand that only reaches the bar's plane at the release has ridden the pole into it" {
