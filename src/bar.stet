@@ -40,16 +40,15 @@ pub fn outline(joints: Joints) -> Outline {
 }
 
 // The rule for a clearance, over a bar at `x` that's `height` high. All of the body starts before
-// the bar, goes over it, and ends beyond it.
+// the bar, and goes over it. Where it ends doesn't matter.
 pub spec fn passes_over(path: [Outline], x: Int, height: Int) -> Bool {
   path.size > 0
     and (every patch in path[0] { patch.right < x - 15 })
-    and (every patch in path[path.size - 1] { patch.left > x + 15 })
     and every i in 0..patch_count { goes_over(path, i, x, height) }
 }
 
 // The patch never touches the bar, and crosses above it once more forward than back. It's free to
-// swing under the bar on the way up or down.
+// swing under the bar on the way up or down, and to stay there.
 spec fn goes_over(path: [Outline], i: Int, x: Int, height: Int) -> Bool {
   0 <= i < patch_count
     and (every step in 1..path.size { stays_clear(path[step - 1][i], path[step][i], x, height) })

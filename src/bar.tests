@@ -26,7 +26,16 @@ test "any one patch that trails brings the bar down" {
 
 test "any one patch that stays behind spoils the vault" {
   var path = arch()
-  path[4][each(0..patch_count)].left = 615
+  behind = each(0..patch_count)
+  for edit instant in path { instant[behind].left = min(instant[behind].left, 615) }
+  expect highest_bar_cm(path, 600) is none
+}
+
+test "any one patch that ends back over the top spoils the vault" {
+  var path = arch()
+  path[4] = path[3]
+  expect_highest(path, 3999)
+  path[4][each(0..patch_count)] = block(each(615, 0), 4100)[0]
   expect highest_bar_cm(path, 600) is none
 }
 

@@ -106,23 +106,27 @@ test "a pole that overbends in the last step before the release is overbent" {
   expect trial.verdict.outcome == :overbent and trial.deepest_bend > 0.35
 }
 
-// Whether the round limbs go over a round bar, and always stay more than `margin` from it. A body
-// that doesn't touch the bar can only go the way that its hip does.
+// Whether the round limbs go right over a round bar, and always stay more than `margin` from it. A
+// limb that doesn't touch the bar can only go the way that its ends do.
 fn body_goes_over(flight: Flight, height: F64, margin: F64) -> Bool {
   middle = vec2(0.6, height - 0.015)
-  var times_over = 0, was_beyond = false
+  var times_over = [0; 8], was_beyond = [false; 8]
   for frame in flight.frames {
-    joints = frame.posture.joints()
-    if joints.limbs().any(limb => limb.gap_to(middle) - 0.015 <= margin) { return false }
-    is_beyond = joints.hip.x > 0.6
-    if is_beyond != was_beyond and joints.hip.y > height {
-      times_over += if is_beyond { 1 } else { -1 }
-    }
+    for i, limb in frame.posture.joints().limbs() {
+      if limb.gap_to(middle) - 0.015 <= margin { return false }
+      for side, end in [limb.from, limb.to] {
+        at = 2 * i + side
+        is_beyond = end.x - limb.radius > 0.615 + margin
+        if is_beyond != was_beyond[at] and end.y > middle.y {
+          times_over[at] += if is_beyond { 1 } else { -1 }
+        }
 
-    was_beyond = is_beyond
+        was_beyond[at] = is_beyond
+      }
+    }
   }
 
-  times_over == 1
+  times_over.all(times => times == 1)
 }
 
 // How an attempt ended, whatever the bar's height.
@@ -164,7 +168,7 @@ fn expect_fair_verdict(jump: Jump) -> Ending {
     return :got_across
   }
 
-  if lands_beyond(flight) {
+  if postures.any(posture => posture.joints().hip.x > 0.6) {
     expect_no_bar_is_cleared(flight, above: max(0.70, jump.drawn_reach()), peak)
   }
 
@@ -181,7 +185,7 @@ fn expect_no_bar_is_cleared(flight: Flight, above: F64, peak: F64) {
   }
 }
 
-// For a flight that lands beyond the bar, and neither overbends the pole nor rides it into the bar.
+// For a flight that gets to the bar, and neither overbends the pole nor rides it into the bar.
 fn expect_outcome_is_fair(flight: Flight, reach: F64, bar_height: BarHeight, verdict: Verdict) {
   top = rack.to_float(bar_height)
   if verdict.outcome == :cleared {
@@ -196,9 +200,8 @@ fn expect_outcome_is_fair(flight: Flight, reach: F64, bar_height: BarHeight, ver
 
 // Checks the round limbs, and not the patches, against a round bar whose top is at `height`.
 fn expect_height_is_fair(flight: Flight, height: F64) {
-  limbs = flight.frames.map(frame => frame.posture.joints().limbs())
-  expect limbs[0].all(limb => max(limb.from.x, limb.to.x) + limb.radius < 0.585)
-  expect limbs[limbs.size - 1].all(limb => min(limb.from.x, limb.to.x) - limb.radius > 0.615)
+  limbs = flight.frames[0].posture.joints().limbs()
+  expect limbs.all(limb => max(limb.from.x, limb.to.x) + limb.radius < 0.585)
 
   expect height > 0.70
 
@@ -280,6 +283,32 @@ test "bars are judged fairly in many narrow vaults, some with a limb that hits a
   set_time_limit(120s)
   narrow = List.filled_by(60, seed => narrow_jump(u64(seed))).filter_map(jump => jump)
   expect narrow.count(jump => expect_each_bar_is_fair(jump)) >= 3
+}
+
+// Returns a narrow vault on a pole that's a little too stiff for all of the body to land beyond the
+// bar.
+fn short_jump(seed: u64) -> Jump? {
+  var jump = try narrow_jump(seed)
+  for _ in 0..10 {
+    jump.attempt.pole.rating += 0.1
+    flight = jump.flight()
+    if flight.is_overbent or flight.rides_pole_into_bar() { return none }
+    if not lands_beyond(flight) { return jump }
+  }
+
+  none
+}
+
+test "a bar is cleared if the body goes over it, wherever that lands" (seed: u64) {
+  set_time_limit(120s)
+  if short_jump(seed) is some(jump) { _ = expect_each_bar_is_fair(jump) }
+}
+
+test "bars are judged fairly in many vaults that go over, and land partly before the bar" {
+  set_time_limit(120s)
+  short = List.filled_by(60, seed => short_jump(u64(seed))).filter_map(jump => jump)
+  for jump in short { _ = expect_each_bar_is_fair(jump) }
+  expect short.count(jump => judge(jump.flight(), 1).height is not none) >= 10
 }
 
 test "a foot that swings back under the bar on the way down doesn't spoil the vault" {
