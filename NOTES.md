@@ -1,11 +1,6 @@
 # Notes
 
 ## Open questions
-- A vaulter can go over a bar of any height without touching it, and land with some of the body
-  under it or before it. That's "missed, and would at any height", since "cleared" means landing
-  beyond the bar, and the bar stays up. With `-w 66 -s 7.1 -b 3.70 3.80/64`, the best misses, while
-  grip 3.80, swing 0.1, release 1.4 goes over 3.72 m in this way. Should it count as cleared, as it
-  would at a meet? If not, should the bar fall?
 - A bar that the body misses anyway is drawn as it always was, so the bow of the pole can pass
   through it without knocking it down, as in an overbent attempt at a low bar. Should the pole knock
   down any bar that it touches?
@@ -29,6 +24,9 @@
   touching it. A height is usually understated by 5 to 10 cm, and rarely by a meter or so, when the
   body slides up or down just beside the bar. It's never overstated, and is rounded down to the
   centimeter.
+- Where the vaulter lands doesn't matter. By her first landing, each part has to have gone right
+  over the bar, and not be back over the top. One that drifts back above the bar, and then goes over
+  again, has gone over.
 - The pole is ridden into the bar if the hand reaches the bar's plane while the pole is still bent.
 - The bent pole's reach is the greatest height at which its center line, from the tip to the hand
   and shaped as it's drawn, is in the bar's plane at any step up to and including the release. The

@@ -92,7 +92,7 @@ pub fn clears(path: [Outline], x: i16, height: Int) -> Bool {
     }
   }
 
-  gets_across(path, x) and ceiling(path, x, height) == height
+  starts_before(path, x) and ceiling(path, x, height) == height
 }
 
 // Returns the height in centimeters of the highest bar at `x` that the body passes over, if there's
@@ -103,7 +103,7 @@ pub fn highest_bar_cm(path: [Outline], x: i16) -> Int? {
     if passes_over(path, x, centimeters * 10) { result is some(highest) and centimeters <= highest }
   }
 
-  if not gets_across(path, x) { return none }
+  if not starts_before(path, x) { return none }
 
   // The bar starts out of reach, and is lowered past each obstacle in turn.
   var highest = Int(i32.max_value())
@@ -118,10 +118,8 @@ pub fn highest_bar_cm(path: [Outline], x: i16) -> Int? {
   }
 }
 
-fn gets_across(path: [Outline], x: i16) -> Bool {
-  path.size > 0
-    and path[0].all(patch => patch.right < Int(x) - half_thickness)
-    and path[path.size - 1].all(patch => patch.left > Int(x) + half_thickness)
+fn starts_before(path: [Outline], x: i16) -> Bool {
+  path.size > 0 and path[0].all(patch => patch.right < Int(x) - half_thickness)
 }
 
 // Returns `height` if every patch goes over a bar that high. Otherwise it returns the next height

@@ -41,7 +41,7 @@ test "the report ends with the best attempt, its contrasts and the tolerance" wi
     ending = run_command("-w 65 -s 8 -b 4 4.20/65 4.20/80").stdout.lines().last_items(10).join("\n")
     expect ending == """
       pole     cleared  missed  stalled  overbent  highest  at grip
-      4.20/65       14     426        1        35     4.37     4.10
+      4.20/65       17     423        1        35     4.37     4.10
       4.20/80        3     328      145         0     4.06     3.50
 
       1,428 combinations tested. Weight 65 kg, speed 8 m/s, bar 4.00 m.
@@ -266,10 +266,30 @@ test "the report and the picture give the same line about a higher pole" with sc
 
 test "the best can be a vault in which a foot swings under the bar" with scenarios {
   with_tool(() => {
-    expect run_command("-w 43 -s 5.6 -b 2.35 3.30/36").stdout.contains(
-      "\nBest: 3.30/36, grip 3.10 m, swing at 0.0 s, release at 0.9 s: cleared, good for 2.38 m.\n"
+    printed = run_command("-w 43 -s 5.6 -b 2.35 3.30/36").stdout
+    expect printed.contains("\n3.30/36   3.10    0.0      0.9   32%    2.38  cleared\n")
+    expect printed.contains(
+      "\nBest: 3.30/36, grip 3.10 m, swing at 0.0 s, release at 0.8 s: cleared, good for 2.41 m.\n"
     )
   })
+}
+
+test "the best can be a vault that lands partly before the bar" with scenarios {
+  expect_report(
+    "-w 66 -s 7.1 -b 3.70 3.80/64",
+    [("3.80/64", 364), ("3.80/44*", 364), ("3.80/96*", 364)],
+    """
+      pole     cleared  missed  stalled  overbent  highest  at grip
+      3.80/64        1     322       22        19     3.72     3.80
+
+      1,092 combinations tested. Weight 66 kg, speed 7.1 m/s, bar 3.70 m.
+      Best: 3.80/64, grip 3.80 m, swing at 0.1 s, release at 1.4 s: cleared, good for 3.72 m.
+      Too soft: 3.80/44 (not in the rack), with the same grip and timing: overbent.
+      Too stiff: 3.80/96 (not in the rack), with the same grip and timing: stalled short of the bar.
+      A pole that's listed with * isn't in the rack, and was only tried for comparison.
+      Energy: 1664 J from the run-up and up to 660 J from muscles. Tolerance 2.324 J, largest error 0.092 J.
+      """,
+  )
 }
 
 // Short poles have few grips, which keeps each run quick.

@@ -90,7 +90,7 @@ test "the bars peak in turn at speed, bend and height, and always add up to the 
 test "the rack's chart has each pole's highest bar, and counts its trials" {
   svg = picture_of(65, 4)
   expect svg.contains(">4.37 m, grip 4.10 m<")
-  for count in ["14 cleared", "426 missed", "1 stalled", "35 overbent"] {
+  for count in ["17 cleared", "423 missed", "1 stalled", "35 overbent"] {
     expect svg.contains("<title>{count}</title>")
   }
 }
