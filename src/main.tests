@@ -292,6 +292,83 @@ test "the best can be a vault that lands partly before the bar" with scenarios {
   )
 }
 
+test "an attempt that clears the bar is better than a higher one that misses it" with scenarios {
+  expect_report(
+    "-w 46 -s 5.5 -b 2.00 2.90/55",
+    [("2.90/55", 112), ("2.90/38*", 112), ("2.90/82*", 112)],
+    """
+      pole     cleared  missed  stalled  overbent  highest  at grip
+      2.90/55        5     107        0         0     2.42     2.90
+
+      336 combinations tested. Weight 46 kg, speed 5.5 m/s, bar 2.00 m.
+      Best: 2.90/55, grip 2.90 m, swing at 0.0 s, release at 0.9 s: cleared, good for 2.42 m.
+      Too soft: 2.90/38 (not in the rack), with the same grip and timing: missed, and would at any height.
+      Too stiff: 2.90/82 (not in the rack), with the same grip and timing: missed, and would at any height.
+      A pole that's listed with * isn't in the rack, and was only tried for comparison.
+      Energy: 696 J from the run-up and up to 460 J from muscles. Tolerance 1.156 J, largest error 0.038 J.
+      """,
+  )
+}
+
+test "that higher attempt is the best at a bar that it clears" with scenarios {
+  expect_report(
+    "-w 46 -s 5.5 -b 2.45 2.90/55",
+    [("2.90/55", 112), ("2.90/38*", 112), ("2.90/82*", 112)],
+    """
+      pole     cleared  missed  stalled  overbent  highest  at grip
+      2.90/55        1     111        0         0     2.48     2.90
+
+      336 combinations tested. Weight 46 kg, speed 5.5 m/s, bar 2.45 m.
+      Best: 2.90/55, grip 2.90 m, swing at 0.0 s, release at 0.8 s: cleared, good for 2.48 m.
+      Too soft: 2.90/38 (not in the rack), with the same grip and timing: missed, and would at any height.
+      Too stiff: 2.90/82 (not in the rack), with the same grip and timing: missed, and would at any height.
+      A pole that's listed with * isn't in the rack, and was only tried for comparison.
+      Energy: 696 J from the run-up and up to 460 J from muscles. Tolerance 1.156 J, largest error 0.038 J.
+      """,
+  )
+}
+
+test "a pole of the rack that goes higher but misses isn't the best, too soft or higher"
+    with scenarios {
+  expect_report(
+    "-w 50 -s 4.8 -b 2.00 2.80/59 2.80/65",
+    [("2.80/59", 84), ("2.80/65", 84), ("2.80/45*", 84), ("2.80/97*", 84)],
+    """
+      pole     cleared  missed  stalled  overbent  highest  at grip
+      2.80/59        0      84        0         0     2.51     2.80
+      2.80/65        1      83        0         0     2.31     2.80
+
+      336 combinations tested. Weight 50 kg, speed 4.8 m/s, bar 2.00 m.
+      Best: 2.80/65, grip 2.80 m, swing at 0.0 s, release at 0.8 s: cleared, good for 2.31 m.
+      Too soft: 2.80/45 (not in the rack), with the same grip and timing: missed, and would at any height.
+      Too stiff: 2.80/97 (not in the rack), with the same grip and timing: stalled short of the bar.
+      A pole that's listed with * isn't in the rack, and was only tried for comparison.
+      Energy: 576 J from the run-up and up to 500 J from muscles. Tolerance 1.076 J, largest error 0.040 J.
+      """,
+  )
+}
+
+test "the higher attempt is one that clears the bar, though another is good for 2.73 m"
+    with scenarios {
+  expect_report(
+    "-w 53 -s 5.2 -b 1.80 2.90/46 2.90/52",
+    [("2.90/46", 112), ("2.90/52", 112), ("2.90/78*", 112), ("2.90/117*", 112), ("2.90/175*", 112)],
+    """
+      pole     cleared  missed  stalled  overbent  highest  at grip
+      2.90/46        0     112        0         0        -        -
+      2.90/52        7     105        0         0     2.06     2.90
+
+      560 combinations tested. Weight 53 kg, speed 5.2 m/s, bar 1.80 m.
+      Best: 2.90/52, grip 2.90 m, swing at 0.0 s, release at 0.9 s: cleared, good for 2.06 m.
+      Too soft: 2.90/46, with the same grip and timing: missed, and would at any height.
+      Too stiff: 2.90/175 (not in the rack), with the same grip and timing: stalled short of the bar.
+      Higher, but not in the rack: 2.90/78, grip 2.90 m, swing at 0.1 s, release at 0.9 s: cleared, good for 2.70 m.
+      A pole that's listed with * isn't in the rack, and was only tried for comparison.
+      Energy: 717 J from the run-up and up to 530 J from muscles. Tolerance 1.247 J, largest error 0.052 J.
+      """,
+  )
+}
+
 // Short poles have few grips, which keeps each run quick.
 type ShortLength = Meters where 2.60 <= it <= 2.95
 type SchoolRating = Kilograms where 15 <= it <= 130

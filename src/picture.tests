@@ -94,3 +94,15 @@ test "the rack's chart has each pole's highest bar, and counts its trials" {
     expect svg.contains("<title>{count}</title>")
   }
 }
+
+test "the chart fits a pole that goes higher than the best" {
+  vaulter = Vaulter { mass: 50.0, speed: 4.8, muscle_work: 500.0 }
+  poles: List<Pole> = [Pole { length: 2.80, rating: 59 }, Pole { length: 2.80, rating: 65 }]
+  svg = draw(lesson.prepare(vaulter, poles, 2.00))
+  expect svg.contains(">Best: 2.80/65<")
+
+  // 2.51 m fills the chart, so 2.31 m and the 2 m bar are drawn to that scale.
+  expect svg.contains("<rect class='missed' x='110' width='600' ")
+  expect svg.contains("<rect class='cleared' x='110' width='552.2' ")
+  expect svg.contains("<path class='bar-level' d='M588.1 ")
+}
