@@ -2,7 +2,7 @@
 // stiff. Only the pole differs, so it alone explains what happens.
 import ./motion { Vaulter }
 import ./rack { Kilograms, Pole, Rating }
-import ./search { Search }
+import ./search { Search, is_no_higher }
 import ./vault { Attempt, BarHeight, Trial }
 
 // If the rack has no pole that fails on a side, the best pole's rating is scaled by this percent,
@@ -52,7 +52,7 @@ pub fn prepare(vaulter: Vaulter, rack_poles: Rack, bar_height: BarHeight) -> Les
   claim if succeeds {
     every trial in result.trials {
       if rack_poles.has(trial.attempt.pole) {
-        is_no_higher(trial, result.best) and not search.did_better(trial, result.best)
+        search.is_no_loss(result.best, trial) and not search.did_better(trial, result.best)
       }
     }
   }
@@ -79,15 +79,21 @@ pub fn prepare(vaulter: Vaulter, rack_poles: Rack, bar_height: BarHeight) -> Les
     }
   }
 
-  // If any trial cleared a higher bar than the best, the highest is given, and otherwise none is.
+  // If any imagined trials cleared a higher bar than the best, the best of them is given, and
+  // otherwise none is.
+  claim if succeeds and result.higher is some(higher) {
+    is_among(higher, result.trials)
+      and not rack_poles.has(higher.attempt.pole)
+      and not is_no_higher(higher, result.best)
+  }
+
   claim if succeeds {
-    if result.higher is some(higher) {
-      is_among(higher, result.trials)
-        and not rack_poles.has(higher.attempt.pole)
-        and not is_no_higher(higher, result.best)
-        and every trial in result.trials { is_no_higher(trial, higher) }
-    } else {
-      every trial in result.trials { is_no_higher(trial, result.best) }
+    every trial in result.trials {
+      if not rack_poles.has(trial.attempt.pole) and not is_no_higher(trial, result.best) {
+        result.higher is some(higher)
+          and search.is_no_loss(higher, trial)
+          and not search.did_better(trial, higher)
+      }
     }
   }
 
@@ -159,10 +165,6 @@ spec fn never_beats(pole: Pole, best: Trial, trials: [Trial]) -> Bool {
   }
 }
 
-spec fn is_no_higher(trial: Trial, other: Trial) -> Bool {
-  if trial.verdict.height is some(height) { other.verdict.height is some(top) and height <= top }
-}
-
 fn has_failure(trials: [Trial], best: Trial, side: Side) -> Bool {
   contrast(trials, best, side) is some(found) and found.verdict.outcome != :cleared
 }
@@ -215,6 +217,11 @@ pub fn Lesson.trials_on(self, pole: Pole) -> List<Trial> {
 }
 
 pub fn Lesson.best_on(self, pole: Pole) -> Trial {
+  claim is_among(result, @trials) and result.attempt.pole == pole
+  claim every trial in @trials {
+    if trial.attempt.pole == pole { not search.did_better(trial, result) }
+  }
+
   search.best(@trials_on(pole)) else panic("every pole has a grip")
 }
 

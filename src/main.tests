@@ -404,6 +404,18 @@ fn Line.centimeters(self) -> Int { @height?.units else -1 }
 
 fn highest(lines: [Line]) -> Int { lines.map(line => line.centimeters()).max() else -1 }
 
+// Returns the height of the best of the lines, which is one that cleared the bar if any did.
+fn best_height(lines: [Line]) -> Int {
+  cleared = lines.filter(line => line.outcome == "cleared")
+  if cleared.is_empty() { highest(lines) } else { highest(cleared) }
+}
+
+fn Line.is_best_of(self, lines: [Line]) -> Bool {
+  lines.has(self)
+    and @centimeters() == best_height(lines)
+    and (@outcome == "cleared") == lines.any(line => line.outcome == "cleared")
+}
+
 fn Line.technique(self) -> Text {
   (swing, release) = (@attempt.timing.swing_ms / 100, @attempt.timing.release_ms / 100)
   "grip {@attempt.grip} m, swing at 0.{swing} s, release at {release / 10}.{release % 10} s"
@@ -437,20 +449,25 @@ fn expect_summary_agrees(lines: [Line], rack_poles: [Pole], summary: Str, svg: S
     counts = ["cleared", "missed", "stalled", "overbent"].map(
       outcome => "{own.count(line => line.outcome == outcome)}"
     )
-    top = if highest(own) < 0 { "-" } else { "{Meters.units(highest(own))}" }
+    top = if best_height(own) < 0 { "-" } else { "{Meters.units(best_height(own))}" }
     expect rows[index][..6].join(" ") == "{pole} {counts.join(" ")} {top}"
+  }
+
+  // No pole's height runs over the chart's width.
+  for rest in svg.split_text("' x='110' width='").list()[1..] {
+    expect rest.cut('\'').0.to_float() is some(width) and width <= 600.0
   }
 
   best = lines.first_where(line => line.account() == after(summary, "Best"))
     else panic("the best is listed")
-  expect not best.is_imagined
-  expect best.centimeters() == highest(lines.filter(line => not line.is_imagined))
+  expect best.is_best_of(lines.filter(line => not line.is_imagined))
   expect_panel(svg, "Best: {best.attempt.pole}", best)
 
   higher = after(summary, "Higher, but not in the rack")
-  expect (higher is none) == (best.centimeters() == highest(lines))
+  above = lines.filter(line => line.is_imagined and line.centimeters() > best.centimeters())
+  expect (higher is none) == above.is_empty()
   if higher is some(account) {
-    expect lines.any(line => line.account() == account and line.centimeters() == highest(lines))
+    expect above.any(line => line.account() == account and line.is_best_of(above))
   }
 
   for (title, direction) in [("Too soft", -1), ("Too stiff", 1)] {
@@ -515,5 +532,26 @@ test "any report gives each combination one line with its own outcome, and sums 
 
     svg = read_file("vault.svg") else panic("the picture was saved")
     expect_summary_agrees(lines, rack_poles, summary, svg)
+  })
+}
+
+// Few drawn command lines have an attempt that misses a bar below its height.
+test "the summary agrees with the listing when a higher attempt misses the bar" with scenarios {
+  (setup, poles) = each(
+    ("-w 46 -s 5.5 -b 2.00", "2.90/55"),
+    ("-w 49 -s 4.9 -b 1.75", "2.80/62 2.80/66"),
+    ("-w 45 -s 5.2 -b 2.10", "3.00/37 3.00/43"),
+    ("-w 59 -s 5.2 -b 2.30", "3.00/54 3.00/59"),
+  )
+
+  with_tool(() => {
+    run = run_command("{setup} {poles}")
+    (listing, some(summary)) = run.stdout.cut_text("\n\n") else panic("there's a summary")
+    expect_summary_agrees(
+      listing.lines()[1..].map(line => read_line(line)),
+      poles.words().filter_map(pole => Pole.read(pole)),
+      summary,
+      read_file("vault.svg") else panic("the picture was saved"),
+    )
   })
 }

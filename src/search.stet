@@ -139,7 +139,9 @@ pub fn higher_than(trials: [Trial], other: Trial) -> List<Trial> {
 
 // The order of attempts that NOTES.md gives. Claims use it in place of `rank`, so as to check that.
 pub spec fn did_better(trial: Trial, other: Trial) -> Bool {
-  if trial.verdict.height != other.verdict.height {
+  if (trial.verdict.outcome == :cleared) != (other.verdict.outcome == :cleared) {
+    trial.verdict.outcome == :cleared
+  } else if trial.verdict.height != other.verdict.height {
     trial.verdict.height is some(height)
       and (if other.verdict.height is some(other_height) { height > other_height })
   } else if (trial.verdict.outcome == :overbent) != (other.verdict.outcome == :overbent) {
@@ -149,14 +151,24 @@ pub spec fn did_better(trial: Trial, other: Trial) -> Bool {
   }
 }
 
+// Showing `picked` in place of `other` hides no clearance. It only hides a greater height if that
+// attempt missed the bar, and this one cleared it.
+pub spec fn is_no_loss(picked: Trial, other: Trial) -> Bool {
+  (if other.verdict.outcome == :cleared { picked.verdict.outcome == :cleared })
+    and if other.verdict.outcome == :cleared or picked.verdict.outcome != :cleared {
+      is_no_higher(other, picked)
+    }
+}
+
+pub spec fn is_no_higher(trial: Trial, other: Trial) -> Bool {
+  if trial.verdict.height is some(height) { other.verdict.height is some(top) and height <= top }
+}
+
 pub fn best(trials: [Trial]) -> Trial? {
   claim (result is none) == trials.is_empty()
   claim if result is some(winner) {
-    trials.any(trial => identical(trial, winner)) and every trial in trials {
-      if trial.verdict.height is some(height) {
-        winner.verdict.height is some(top) and top >= height
-      }
-    }
+    trials.any(trial => identical(trial, winner))
+      and every trial in trials { is_no_loss(winner, trial) }
   }
 
   // None did better, and a tie goes to the first.

@@ -28,16 +28,18 @@ fn trial(verdict: Verdict, peak_mm: Int) -> Trial {
   Trial { attempt, verdict, deepest_bend: 0.0, peak_mm, drift: 0.0 }
 }
 
-test "the best attempt crosses highest, or else rises furthest on a pole that holds" {
+test "the best attempt clears the bar, then crosses highest, then rises furthest on a whole pole" {
   worst_first = [
     trial(Verdict { outcome: :overbent, height: none }, 6000),
     trial(Verdict { outcome: :missed, height: none }, 2000),
     trial(Verdict { outcome: :stalled, height: none }, 5000),
     trial(Verdict { outcome: :missed, height: 2.00 }, 4900),
+    trial(Verdict { outcome: :missed, height: 4.00 }, 4500),
+    trial(Verdict { outcome: :cleared, height: 2.90 }, 3500),
     trial(Verdict { outcome: :cleared, height: 3.00 }, 3400),
   ]
 
-  count = each(1..6)
+  count = each(1..8)
   expect best(worst_first[..count]) == worst_first[count - 1]
   expect best(worst_first[..count].reversed()) == worst_first[count - 1]
 }
