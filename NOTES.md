@@ -4,9 +4,6 @@
 - A bar that the body misses anyway is drawn as it always was, so the bow of the pole can pass
   through it without knocking it down, as in an overbent attempt at a low bar. Should the pole knock
   down any bar that it touches?
-- The best attempt can miss the bar that was asked for while others clear it, if a limb swings into
-  that bar under a higher one. With `-w 43 -s 5.6 -b 2.00 3.30/36`, it's "missed, good for 2.38 m",
-  and 27 others clear. Should an attempt that clears the bar come first?
 
 ## Rules that must always hold
 1. Energy never grows beyond the run-up plus the vaulter's stated muscle work, within a tolerance
@@ -14,7 +11,8 @@
 2. A bar is cleared exactly when the whole body goes over it untouched, it's above the mat and the
    bent pole's reach, and the pole is neither overbent nor ridden into it.
 3. Every tested combination is listed once, as cleared, missed, stalled or overbent.
-4. No attempt on the rack's poles goes higher than the one that's called the best.
+4. If any attempt on the rack clears the bar, the best is the highest of those that do. Otherwise
+   none on the rack goes higher than the best.
 5. A pole is only called too soft or too stiff if it did worse than the best one, and cleared no
    higher a bar at any grip and timing.
 6. The picture never knocks down a bar that it says was cleared.
@@ -40,13 +38,14 @@
   10 cm thick, is touched by the body, or by a pole that's ridden to the bar's plane.
 - An attempt ends when a falling body first touches the runway or the mat, which is 0.7 m high.
   A rising body can pass through the mat, but no bar of 0.70 m or less is ever cleared.
-- The best attempt is the one that clears the highest bar, whatever bar was asked for. If none
-  clears any bar, it's the one that rises highest without overbending. A tie goes to the one that
-  rises higher, and then to the first that's listed.
+- An attempt that clears the given bar comes before any that doesn't, and then the one that's good
+  for the greater height. If neither has a height, one that doesn't overbend comes first. A tie goes
+  to the one that rises higher, and then to the first that's listed. This one order picks the best,
+  each pole's own best and the "Higher" attempt, and says what "did worse" means.
 - A pole that's in the rack twice is tested once. Poles are listed from the softest to the stiffest,
   by their rating times the square of their length.
 - An imagined pole is never the best, even if it goes higher. Clearing some bar is higher than
-  clearing none, and an equal bar isn't higher.
+  clearing none, and an equal bar isn't higher. Only an imagined pole gets the "Higher" line.
 - Each imagined pole has 70% or 150% of the last one's rating, rounded down to a kilogram, starting
   from the best one's. They're listed after the rack's, as they were imagined, softer ones first.
 - If no softer or no stiffer pole does worse, that side's panel says so and stays empty.

@@ -22,7 +22,7 @@ pub data Lesson {
   best: Trial,
   too_soft: Trial?,
   too_stiff: Trial?,
-  higher: Trial?,  // The best attempt on the imagined poles, if it goes higher than `best`.
+  higher: Trial?,  // The best of the imagined poles' attempts that go higher than `best`.
 }
 
 pub fn prepare(vaulter: Vaulter, rack_poles: Rack, bar_height: BarHeight) -> Lesson {
@@ -112,6 +112,9 @@ pub fn prepare(vaulter: Vaulter, rack_poles: Rack, bar_height: BarHeight) -> Les
     }
   }
 
+  // One of the rack's own trials can go higher than the best too, if it misses the bar.
+  higher =
+    search.higher_than(tested.trials, best).filter(trial => not poles.has(trial.attempt.pole))
   Lesson {
     vaulter,
     bar_height,
@@ -120,7 +123,7 @@ pub fn prepare(vaulter: Vaulter, rack_poles: Rack, bar_height: BarHeight) -> Les
     best,
     too_soft: contrast(tested.trials, best, :soft),
     too_stiff: contrast(tested.trials, best, :stiff),
-    higher: search.best(search.higher_than(tested.trials, best)),
+    higher: search.best(higher),
   }
 }
 

@@ -27,8 +27,16 @@ test "a rack of one pole is compared with two imagined ones, which are listed to
 }
 
 test "an imagined pole that's in the rack after all isn't tested again" {
+  lesson = prepare(student, [pole(65), pole(45), pole(97)], 3)
+  expect lesson.best.attempt.pole == pole(65) and lesson.trials.size == 3 * 17 * 28
+}
+
+test "at a low bar, a stiff pole is the best if the higher vaults on a softer one miss it" {
   lesson = prepare(student, [pole(65), pole(45), pole(97)], 1)
-  expect lesson.trials.size == 3 * 17 * 28
+  expect lesson.best.attempt.pole == pole(97)
+  expect lesson.best.verdict == vault.Verdict { outcome: :cleared, height: 3.87 }
+  expect lesson.trials_on(pole(65)).any(trial => trial.verdict.height == 4.37)
+  expect lesson.higher is none and lesson.trials.size == 4 * 17 * 28
 }
 
 test "a stiffer pole that would do better isn't called too stiff, or the best" {

@@ -1,4 +1,4 @@
-// Draws a row for each pole: the highest bar that it can clear, and how all of its trials ended.
+// Draws a row for each pole: the height of its best attempt, and how all of its trials ended.
 import markup
 import ./animation { number }
 import ./lesson { Lesson }
@@ -16,7 +16,9 @@ const outcomes_width = 406.0
 pub fn height(shown: Lesson) -> Int { rows_top + row_height * shown.poles.size + 14 }
 
 pub fn draw(shown: Lesson) -> Html {
-  tallest = max(shown.bar_height, shown.best.verdict.height else shown.bar_height)
+  // A pole that misses the bar can go higher than the best.
+  heights = shown.poles.filter_map(pole => shown.best_on(pole).verdict.height)
+  tallest = max(shown.bar_height, heights.max() else shown.bar_height)
   per_meter = heights_width / rack.to_float(tallest)
   bar_x = number(heights_left + rack.to_float(shown.bar_height) * per_meter)
 

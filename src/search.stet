@@ -115,10 +115,12 @@ pub fn search_rack(vaulter: Vaulter, poles: [Pole], bar_height: BarHeight) -> Se
   search
 }
 
-// A vault that gets across beats one that doesn't, and then the higher one wins. If neither gets
-// across, it's better to keep the pole in one piece, and then to rise further.
-pub fn rank(trial: Trial) -> (Bool, Int, Bool, Int) {
+// A vault that clears the given bar comes first. Then one that gets across beats one that doesn't,
+// and then the higher one wins. If neither gets across, it's better to keep the pole in one piece,
+// and then to rise further.
+pub fn rank(trial: Trial) -> (Bool, Bool, Int, Bool, Int) {
   (
+    trial.verdict.outcome == :cleared,
     trial.verdict.height is not none,
     trial.verdict.height?.units else 0,
     trial.verdict.outcome != :overbent,
