@@ -369,6 +369,71 @@ test "the higher attempt is one that clears the bar, though another is good for 
   )
 }
 
+test "an attempt whose bent pole goes through the bar isn't the best" with scenarios {
+  expect_report(
+    "-w 44 -s 4.8 -b 2.05 3.20/34",
+    [("3.20/34", 196), ("3.20/23*", 196), ("3.20/51*", 196)],
+    """
+      pole     cleared  missed  stalled  overbent  highest  at grip
+      3.20/34        6     122        1        67     2.26     2.90
+
+      588 combinations tested. Weight 44 kg, speed 4.8 m/s, bar 2.05 m.
+      Best: 3.20/34, grip 2.90 m, swing at 0.0 s, release at 0.9 s: cleared, good for 2.26 m.
+      Too soft: 3.20/23 (not in the rack), with the same grip and timing: overbent.
+      Too stiff: 3.20/51 (not in the rack), with the same grip and timing: stalled short of the bar.
+      A pole that's listed with * isn't in the rack, and was only tried for comparison.
+      Energy: 507 J from the run-up and up to 440 J from muscles. Tolerance 0.947 J, largest error 0.034 J.
+      """,
+  )
+}
+
+test "an attempt that's ridden into the bar at the release isn't the best" with scenarios {
+  expect_report(
+    "-w 48 -s 6.2 -b 1.85 3.20/39",
+    [
+      ("3.20/39", 196),
+      ("3.20/27*", 196),
+      ("3.20/58*", 196),
+      ("3.20/87*", 196),
+      ("3.20/130*", 196),
+      ("3.20/195*", 196),
+      ("3.20/292*", 196),
+      ("3.20/438*", 196),
+    ],
+    """
+      pole     cleared  missed  stalled  overbent  highest  at grip
+      3.20/39        0     180        7         9     0.76     2.70
+
+      1,568 combinations tested. Weight 48 kg, speed 6.2 m/s, bar 1.85 m.
+      Best: 3.20/39, grip 2.70 m, swing at 0.0 s, release at 0.8 s: missed, good for 0.76 m.
+      Too soft: 3.20/27 (not in the rack), with the same grip and timing: missed, and would at any height.
+      Too stiff: no such pole that was tried did worse.
+      Higher, but not in the rack: 3.20/58, grip 3.20 m, swing at 0.0 s, release at 1.2 s: cleared, good for 3.07 m.
+      A pole that's listed with * isn't in the rack, and was only tried for comparison.
+      Energy: 923 J from the run-up and up to 480 J from muscles. Tolerance 1.403 J, largest error 0.065 J.
+      """,
+  )
+}
+
+test "an imagined pole can clear a bar that the rack misses" with scenarios {
+  expect_report(
+    "-w 39 -s 4.9 -b 2.40 3.05/53",
+    [("3.05/53", 140), ("3.05/37*", 140), ("3.05/25*", 140), ("3.05/79*", 140)],
+    """
+      pole     cleared  missed  stalled  overbent  highest  at grip
+      3.05/53        0     103       37         0     2.04     2.80
+
+      560 combinations tested. Weight 39 kg, speed 4.9 m/s, bar 2.40 m.
+      Best: 3.05/53, grip 2.80 m, swing at 0.0 s, release at 1.3 s: missed, good for 2.04 m.
+      Too soft: 3.05/25 (not in the rack), with the same grip and timing: missed, and would at any height.
+      Too stiff: 3.05/79 (not in the rack), with the same grip and timing: missed, and would at any height.
+      Higher, but not in the rack: 3.05/37, grip 2.90 m, swing at 0.0 s, release at 1.1 s: cleared, good for 2.50 m.
+      A pole that's listed with * isn't in the rack, and was only tried for comparison.
+      Energy: 468 J from the run-up and up to 390 J from muscles. Tolerance 0.858 J, largest error 0.036 J.
+      """,
+  )
+}
+
 // Short poles have few grips, which keeps each run quick.
 type ShortLength = Meters where 2.60 <= it <= 2.95
 type SchoolRating = Kilograms where 15 <= it <= 130

@@ -1,0 +1,26 @@
+#!/bin/sh
+# Checks every line of the owner's examples, by the start of each report's SHA-256. Their summaries
+# are written out in src/main.tests, so look there first if one differs.
+set -eu
+
+check_report() {
+  expected=$1
+  shift
+  "$PROGRAM" "$@" > report
+  if [ "$(sha256sum < report | cut -c 1-16)" != "$expected" ]; then
+    echo "The report differs for $*" >&2
+    exit 1
+  fi
+}
+
+check_report 073ec7ea025d3672 -w 35 -s 5 -b 1.80 2.60/100
+check_report ce03159a3795e4f6 -w 55 -s 3.4 -b 1.80 2.70/60
+check_report 4438eacbdb409093 -w 35 -s 4.2 -b 1.80 2.60/100
+check_report 39a2c5f255ab7486 -w 35 -s 5 -b 1.80 2.60/130
+check_report b57068cecc289f28 -w 35 -s 5 -b 1.80 2.60/20 2.60/60 2.60/200
+check_report 694b91a588d5984b -w 66 -s 7.1 -b 3.70 3.80/64
+check_report 7e0b75e05d47b85a -w 46 -s 5.5 -b 2.00 2.90/55
+check_report 602265481cc97bf2 -w 46 -s 5.5 -b 2.45 2.90/55
+check_report 682efc77d64f49f0 -w 44 -s 4.8 -b 2.05 3.20/34
+check_report c717cf4547864c5e -w 48 -s 6.2 -b 1.85 3.20/39
+check_report 5e74221dae6d8daf -w 39 -s 4.9 -b 2.40 3.05/53
