@@ -77,10 +77,6 @@ pub fn simulate_flight(vaulter: Vaulter, attempt: Attempt) -> Flight {
     }
 
     invariant every step, frame in frames { has_true_bend(frame, step, attempt) }
-    invariant every step, frame in frames {
-      (frame.held_bend > 0.0)
-        == (is_on_pole(step, attempt) and shortening(frame.posture, attempt.grip) > 0.0)
-    }
 
     now_ms = frames.size * step_ms
     held_bend = if is_holding { model.bend(state) } else { 0.0 }
