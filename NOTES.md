@@ -1,9 +1,9 @@
 # Notes
 
 ## Open questions
-- A bar that the body misses anyway is drawn as it always was, so the bow of the pole can pass
-  through it without knocking it down, as in an overbent attempt at a low bar. Should the pole knock
-  down any bar that it touches?
+- The bow of the pole doesn't knock down a bar that the body fails to get over anyway, so the picture
+  can show it passing through that bar. The outcome is right either way. Should the pole knock down
+  any bar that it touches?
 
 ## Rules that must always hold
 1. Energy never grows beyond the run-up plus the vaulter's stated muscle work, within a tolerance
@@ -33,9 +33,9 @@
 - The very instant of the release counts, both for overbending and for riding the pole.
 - A bar that's missed only because of the pole, by its reach or by riding it, always falls. That's
   when any of the drawn pole first touches it, even after the release, or else at its last push.
-- A bar that the body misses by 10 cm or less, or below its own height, falls when it's first
-  touched, or else when the body is closest. Any other that wasn't cleared is hit when the drawn bar,
-  10 cm thick, is touched by the body, or by a pole that's ridden to the bar's plane.
+- Unless the pole is ridden, a bar that the body misses by 10 cm or less, or below its own height,
+  falls when it's first touched, or else when the body is closest. Any other that wasn't cleared is
+  hit when the drawn bar, 10 cm thick, is touched by the body or by a ridden pole.
 - An attempt ends when a falling body first touches the runway or the mat, which is 0.7 m high.
   A rising body can pass through the mat, but no bar of 0.70 m or less is ever cleared.
 - An attempt that clears the given bar comes before any that doesn't, and then the one that's good

@@ -28,23 +28,32 @@ steps of 0.1 s. `bend` is the most that the distance from the pole's tip to the 
 | Outcome | Meaning |
 |-|-|
 | overbent | The bend passed 35%, which ends the attempt. |
-| cleared | The legs, trunk, head and arms all passed over the bar, and landed beyond it. |
+| cleared | The legs, trunk, head and arms all went over the bar untouched, and the pole stayed out of it. |
 | stalled | The center of mass came down without getting as far as the bar. |
-| missed | Anything else: hitting the bar, passing under it, or riding the pole into it. |
+| missed | Anything else: hitting the bar, passing under it, or bending or riding the pole into it. |
 
-A limb may swing under the bar on the way up or down. It would hit a bar at that height, so once in
-a while an attempt misses a bar that's lower than the one that it's good for.
+It doesn't matter where the vaulter lands. No bar is cleared at or below the top of the mat, which
+is 0.70 m, or the greatest height at which the bent pole reaches the bar's plane. `clears` is `-` if
+no other is left.
+
+The bow of the pole spoils low bars, and so does a limb that swings under a high one. So an attempt
+can miss a bar that's lower than the one that it's good for. An attempt that clears the given bar
+is always better than one that doesn't, and then the higher one is. The summary and the chart give
+each pole's own best by that order, so a pole that misses the bar can show a greater height than the
+best, and another bar can make another pole the best.
 
 The too-soft and too-stiff attempts use the best one's grip and timing, so only the pole differs.
 If the rack has no pole that fails on one side, the program imagines some, tries them at every grip
-and timing, and lists them with `*`. One that clears a higher bar than the best is never called too
-soft or too stiff. It's passed over, until another fails or the ratings run out. The best always
-comes from the rack, so the report and the picture then give the best imagined attempt as well:
+and timing, and lists them with `*`. A pole with any attempt that's good for a greater height than
+the best is never called too soft or too stiff. It's passed over, until another fails or the ratings
+run out. The best always comes from the rack, so if imagined attempts go higher, the report and the
+picture give the best of those as well:
 
     Higher, but not in the rack: 3.80/79, grip 3.50 m, swing at 0.1 s, release at 0.9 s: cleared, good for 3.89 m.
 
-In the picture, a cleared bar never moves, and one that's missed by 10 cm or less always falls. Any
-other bar falls if it's hit, and stays up if the vaulter passes well under it or never gets to it.
+In the picture, a cleared bar never moves. One that's missed by 10 cm or less, or only because of the
+pole, always falls. Any other bar falls if the vaulter hits it, and stays up if she passes well under
+it or never gets to it.
 
 It exits with 2 for a bad command line, 3 if it can't write its output, and 1 if the simulation
 breaks its energy tolerance. A missed bar isn't an error.
@@ -78,29 +87,36 @@ every 2 ms.
 - **Riding the pole.** Any other attempt rides the pole into the bar exactly when, at one of those
   steps, the pole is bent and the hand has reached the bar's plane. For both of these faults,
   finding the hand from the posture is only tested.
-- **Cleared.** An attempt is cleared exactly when it has neither fault, and every patch of the
-  body's outline starts before the bar, goes over it, never touches it and ends beyond it. Its
-  height is the highest bar, to the centimeter, that it would clear by that rule. That the outline
-  covers the body, and how closely, is only tested. The pole itself isn't checked against the bar.
+- **Cleared.** An attempt is cleared exactly when it has neither fault, the bar is above the mat and
+  the bent pole's reach, and every patch of the body's outline starts before the bar, goes over it
+  once more than it comes back over, and never touches it. Its height is the highest bar, to the
+  centimeter, that it would clear by that rule. That the outline covers the body, and how closely,
+  is only tested.
+- **The pole's reach** is the highest of its crossings of the bar's plane, over every step up to and
+  including the release at which it's bent. Finding where a bent pole crosses the plane, and that
+  this is where the picture draws it, are only tested.
 - **Stalled.** An attempt is stalled exactly when it has neither fault, would clear no bar, and its
   center of mass never gets to the bar. When a flight counts as landed is only tested.
-- **The best** is a trial on a pole of the rack. No trial on the rack clears a higher bar, or does
-  better by the order in NOTES.md. Measuring how high it rose is only tested. That a full tie goes
-  to the first trial is proved of the function that picks, but not of the list that it's given.
+- **The best** is a trial on a pole of the rack. If any trial on the rack clears the bar, it's the
+  highest of those that do, and otherwise none goes higher. None does better by the order in
+  NOTES.md, and no trial on a pole does better than that pole's own best. Measuring how high it rose
+  is only tested. That a full tie goes to the first trial is proved of the function that picks, but
+  not of the list that it's given.
 - **Too soft and too stiff.** Each is a listed trial on a softer or a stiffer pole than the best, as
   its name says, which did worse with the same grip and timing. No combination on its pole clears a
   higher bar than the best. A side is only empty if no listed trial fits. Which poles are imagined,
   and which is picked if several fit, are only tested.
-- **Higher.** An attempt is picked for this line exactly when some trial clears a higher bar than
-  the best. It's a listed trial on an imagined pole, and none clears a higher bar than it does. Its
-  ties are settled by the function that picks the best.
+- **Higher.** An attempt is picked for this line exactly when some trial on an imagined pole is good
+  for a greater height than the best. It's one of those trials, and none of them does better by the
+  same order.
 - **The drawn bar.** The picture never decides to knock down a cleared bar, and always does for one
   that's missed by 10 cm or less, or missed though the whole body passed over. When it falls, what
-  other bars do, and drawing the fall are only tested.
+  other bars do, including a near miss by an attempt with no height, and drawing the fall are only
+  tested.
 
 The proofs about the best, too soft, too stiff and higher stop at the choice. That the report's
-summary and the picture's captions give those choices is only tested, by reading back the output of
-drawn command lines.
+summary and the picture's captions give those choices, and that the chart fits every pole, is only
+tested, by reading back the output of drawn command lines.
 
 ### Checked as it runs
 At every step of every attempt, the energy of speed, bend and height is no more than the run-up plus
@@ -113,8 +129,8 @@ the program stops and gives no results. That it never fails is only tested.
   from the postures alone, for attempts drawn from the whole of each range, and check both the
   figures and the rule against them.
 - Drawn attempts' verdicts are checked against a second version of the hand's geometry, and their
-  heights against the round limbs and a round bar. So are bars of all heights, for vaults that only
-  just get across.
+  heights against the round limbs, a round bar and the pole as it's drawn. So are bars of all
+  heights, for vaults that only just get across, and for ones that land partly before the bar.
 - The rest of the physics is checked against the exact elastica, free flight, and the conservation
   of angular momentum.
 - The rest of the report and the picture is checked on examples.
