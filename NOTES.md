@@ -1,9 +1,9 @@
 # Notes
 
 ## Open questions
-- The bow of the pole doesn't knock down a bar that the body fails to get over anyway, so the picture
-  can show it passing through that bar. The outcome is right either way. Should the pole knock down
-  any bar that it touches?
+- Riding the pole is judged by the bar's plane, at any height. So "she rode the pole into the bar" is
+  also said of a bar that's far above her and the pole, and that stays up in the picture. Should
+  that have other words?
 
 ## Rules that must always hold
 1. Energy never grows beyond the run-up plus the vaulter's stated muscle work, within a tolerance
@@ -16,6 +16,11 @@
 5. A pole is only called too soft or too stiff if it did worse than the best one, and cleared no
    higher a bar at any grip and timing.
 6. The picture never knocks down a bar that it says was cleared.
+7. Each shown attempt is a listed one that fits its `--show`, and no listed attempt that fits it did
+   better. Its row, its account and its panel agree.
+8. Each row of an energy table adds up to the run-up plus the stated muscle work, within the
+   tolerance and rounding.
+9. A bar that she's said to have touched always falls.
 
 ## Other rules
 - The body is judged by small squares that cover it, so coming within 8 cm of the bar can count as
@@ -31,24 +36,41 @@
   part above the hand, a straight pole, and one that's been let go change no outcome.
 - Riding the pole into the bar is "missed", even if the center of mass never gets as far as the bar.
 - The very instant of the release counts, both for overbending and for riding the pole.
-- A bar that's missed only because of the pole, by its reach or by riding it, always falls. That's
-  when any of the drawn pole first touches it, even after the release, or else at its last push.
-- Unless the pole is ridden, a bar that the body misses by 10 cm or less, or below its own height,
-  falls when it's first touched, or else when the body is closest. Any other that wasn't cleared is
-  hit when the drawn bar, 10 cm thick, is touched by the body or by a ridden pole.
+- Any bar that isn't cleared falls when the pole is drawn touching it, unless it's already falling.
+  That's all of the pole, 6 cm thick, against the drawn bar, 10 cm thick, at any time in the picture,
+  even in the run-up or after the landing.
+- A bar that's missed only because of the pole, by its reach or by riding it, always falls. If the
+  drawn pole never touches it, that's at the pole's last push.
+- Any other bar that isn't cleared falls when the drawn body first touches it. If that never happens,
+  it falls when the body is closest, so long as she's said to have touched it, or didn't ride the
+  pole and missed it by 10 cm or less.
+- A miss has the first of these reasons that holds: she rode the pole, her whole body went over
+  untouched, she touched the bar, or not all of her got over. A touch is judged by the same squares
+  as a clearance.
+- The peak and the energy table only cover the attempt as far as it goes, so an overbent one's end
+  where the pole gives way. If the pole never bends, its "deepest bend" is the take-off.
 - An attempt ends when a falling body first touches the runway or the mat, which is 0.7 m high.
   A rising body can pass through the mat, but no bar of 0.70 m or less is ever cleared.
 - An attempt that clears the given bar comes before any that doesn't, and then the one that's good
   for the greater height. If neither has a height, one that doesn't overbend comes first. A tie goes
   to the one that rises higher, and then to the first that's listed. This one order picks the best,
-  each pole's own best and the "Higher" attempt, and says what "did worse" means.
+  each pole's own best, the shown attempts and the "Higher" one, and says what "did worse" means.
 - A pole that's in the rack twice is tested once. Poles are listed from the softest to the stiffest,
   by their rating times the square of their length.
 - An imagined pole is never the best, even if it goes higher. Clearing some bar is higher than
   clearing none, and an equal bar isn't higher. Only an imagined pole gets the "Higher" line.
 - Each imagined pole has 70% or 150% of the last one's rating, rounded down to a kilogram, starting
-  from the best one's. They're listed after the rack's, as they were imagined, softer ones first.
-- If no softer or no stiffer pole does worse, that side's panel says so and stays empty.
+  from the best one's. They're listed last, as they were imagined, softer ones first.
+- A pole that `--show` names outside the rack counts as imagined. It's listed right after the rack's,
+  in the order given, and if it fails on one side, no more are imagined there.
+- A grip, swing or release that `--show` names is searched in every combination, on every pole that's
+  long enough. If a searched time needs two decimals, every swing and release is written with two.
+- A number in `--show` is plain digits, with at most two after the point, so 3.850 is refused. A
+  fourth `--show` is refused even if it repeats another. Choices that come to the same attempt are
+  shown once, where first given.
+- Without `--show`, if no softer or no stiffer pole does worse, that side's panel says so and stays
+  empty. With it, there are only the shown attempts' panels, and the sentence above them names just
+  what differs. The swing and the release together are the timing.
 - Muscle work counts only what the muscles put in. What they absorb is lost, and isn't refunded.
 - Height energy counts from the take-off, so its bar goes below zero in a fall to the runway.
 - If the pole has straightened for good before the release, the picture shows the hands leaving it
