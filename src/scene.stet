@@ -15,7 +15,8 @@ pub const height = 340
 
 const ground_depth = 0.45
 const mat_length = 5.0
-const bar_radius = 0.05  // This is larger than life, so it hangs from the bar's true top.
+const bar_radius = 0.05   // This is larger than life, so it hangs from the bar's true top.
+const pole_radius = 0.03  // As style.html draws it.
 const near_miss: Meters = 0.10
 const ghost_spacing_ms = 250
 
@@ -148,17 +149,18 @@ fn gap_to_body(joints: Joints, point: Point) -> F64 {
 
 fn pole_touches_bar(shot: Shot, center: Point) -> Bool {
   for i in 1..shot.pole.size {
-    piece = Limb { from: shot.pole[i - 1], to: shot.pole[i], radius: 0.0 }
+    piece = Limb { from: shot.pole[i - 1], to: shot.pole[i], radius: pole_radius }
     if piece.gap_to(center) < bar_radius { return true }
   }
 
   false
 }
 
-fn touches_bar(shown: Film, ms: Int, center: Point) -> Bool {
-  shot = shown.shot(ms)
-  gap_to_body(shot.joints, center) < bar_radius
-    or (shown.flight.rides_pole_into_bar() and pole_touches_bar(shot, center))
+// The pole is on show for the whole of the timeline, and goes on toppling after the landing.
+fn pole_knock_ms(shown: Film, center: Point, timeline: Timeline) -> Int? {
+  steps = (timeline.end_ms - timeline.start_ms) / vault.step_ms
+  times = List.filled_by(steps + 1, step => timeline.start_ms + step * vault.step_ms)
+  times.first_where(ms => pole_touches_bar(shown.shot(ms), center))
 }
 
 // Returns the attempt's height, or the one that it would have but for the bow of the pole.
@@ -174,7 +176,7 @@ fn bar_center(bar_height: BarHeight) -> Point {
 
 // Returns when the bar starts to fall, or none if it stays up. The drawn bar and body aren't quite
 // the shapes that were judged, so the verdict settles a close call.
-fn knock_time_ms(shown: Film, bar_height: BarHeight) -> Int? {
+fn knock_time_ms(shown: Film, bar_height: BarHeight, timeline: Timeline) -> Int? {
   claim if shown.trial.verdict.outcome == :cleared { result is none }
   claim if shown.trial.verdict is Verdict { outcome: :missed, height: some(reached) } {
     if bar_height - reached <= 0.10 { result is not none }
@@ -188,15 +190,22 @@ fn knock_time_ms(shown: Film, bar_height: BarHeight) -> Int? {
 
   if shown.trial.verdict.outcome == :cleared { return none }
 
-  center = bar_center(bar_height)
-  times = List.filled_by(shown.flight.frames.size, step => step * vault.step_ms)
+  pole_ms = pole_knock_ms(shown, bar_center(bar_height), timeline)
 
   // If the body got over, only the pole can have missed.
   if bar.clears(shown.flight.path(), vault.bar_x_mm, bar_height.units * 10) {
-    return times.first_where(ms => pole_touches_bar(shown.shot(ms), center)) else shown.let_go_ms
+    return pole_ms else shown.let_go_ms
   }
 
-  if times.first_where(ms => touches_bar(shown, ms, center)) is some(ms) { return ms }
+  body_ms = body_knock_ms(shown, bar_height) else return pole_ms
+  min(body_ms, pole_ms else body_ms)
+}
+
+fn body_knock_ms(shown: Film, bar_height: BarHeight) -> Int? {
+  center = bar_center(bar_height)
+  times = List.filled_by(shown.flight.frames.size, step => step * vault.step_ms)
+  touch_ms = times.first_where(ms => gap_to_body(shown.shot(ms).joints, center) < bar_radius)
+  if touch_ms is not none { return touch_ms }
 
   // This takes in a bar below the body's height, which it only misses if a limb swings into it.
   if body_height(shown) is some(reached) and bar_height - reached <= near_miss {
@@ -209,7 +218,7 @@ fn knock_time_ms(shown: Film, bar_height: BarHeight) -> Int? {
 
 fn crossbar(shown: Film, bar_height: BarHeight, timeline: Timeline) -> Html {
   rest = bar_center(bar_height)
-  knocked_ms = knock_time_ms(shown, bar_height)
+  knocked_ms = knock_time_ms(shown, bar_height, timeline)
   fall_time = (2.0 * (rest.y - bar_radius - mat.y) / gravity).sqrt()
   timeline.path("crossbar", ms => {
     var place = rest

@@ -6,11 +6,11 @@ import ./vault { Attempt }
 
 // Returns when the drawn bar is first seen to move.
 fn first_move_ms(shown: Film, bar_height: BarHeight) -> Int? {
-  timeline = Timeline { start_ms: 0, end_ms: shown.end_ms() + 500, still_ms: 0 }
+  timeline = Timeline { start_ms: -400, end_ms: shown.end_ms() + 500, still_ms: 0 }
   drawing = crossbar(shown, bar_height, timeline).text()
   values = drawing.cut_text("values='").1 else panic("it's animated")
   places = values.cut('\'').0.split(';').list()
-  places.find_where(place => place != places[0]).map(sample => sample * 20)
+  places.find_where(place => place != places[0]).map(sample => sample * 20 - 400)
 }
 
 // Returns how far the body is from the middle of the real bar, which is 3 cm thick.
@@ -87,6 +87,10 @@ fn expect_close_calls_agree(jump: Vault) {
     }
 
     if moved_ms is some(ms) {
+      if pole_touch_ms(shown, bar_height) is some(due_ms) and due_ms < ms <= due_ms + 20 {
+        continue
+      }
+
       // The fall began at some time since the sample before this one.
       expect List.filled_by(21, i => body_gap(shown, ms - i, bar_height)).any(gap => gap < 0.15)
     }
@@ -114,9 +118,12 @@ test "a bar falls on time when a fast foot clips it between two samples" {
 test "a bar stays up if a foot swings under it, and falls if the foot hits it" {
   jump = Vault { weight: 52, speed: 86, rating: 123, grip: 4.00, swing: 1, release: 8 }
   expect first_move_ms(jump.film(4.50), 4.50) is none
-  expect jump.film(1.80).trial.verdict is Verdict { outcome: :missed, height: some(top) }
+  expect jump.film(2.00).trial.verdict is Verdict { outcome: :missed, height: some(top) }
     and top > 4.50
-  expect first_move_ms(jump.film(1.80), 1.80) is some(ms) and ms > 1800
+  expect first_move_ms(jump.film(2.00), 2.00) is some(ms) and ms > 1800
+
+  // The bow of the pole gets to a lower bar long before the foot does.
+  expect first_move_ms(jump.film(1.80), 1.80) == 540
 }
 
 test "a bar falls if the body hits it, and stays up if nothing comes near it" (jump: Vault) {
@@ -129,7 +136,9 @@ test "a bar falls if the body hits it, and stays up if nothing comes near it" (j
     falls = first_move_ms(shown, bar_height) is not none
     if gaps.any(gap => gap < 0.0) { expect falls }
     if gaps.all(gap => gap > 0.25) and not shown.flight.rides_pole_into_bar() {
-      expect falls == is_only_missed_by_pole(shown, bar_height, reach)
+      is_knocked_by_pole =
+        shown.trial.verdict.outcome != :cleared and pole_touch_ms(shown, bar_height) is not none
+      expect falls == (is_knocked_by_pole or is_only_missed_by_pole(shown, bar_height, reach))
     }
   }
 }
@@ -138,8 +147,8 @@ test "a bar that's only missed by the pole falls when that touches it, or else a
   through = jumps.listed(44.0, 4.8, "3.20/34", 3.00, (100, 1200)).film(2.05)
   expect first_move_ms(through, 2.05) is some(ms) and ms < through.let_go_ms
 
-  under_the_bow = jumps.listed(60.0, 9.0, "4.50/45", 3.40, (200, 1000)).film(1.00)
-  expect pole_touch_ms(under_the_bow, 1.00) is none and under_the_bow.let_go_ms == 524
+  under_the_bow = jumps.listed(60.0, 9.0, "4.50/40", 3.40, (300, 900)).film(1.00)
+  expect pole_touch_ms(under_the_bow, 1.00) is none and under_the_bow.let_go_ms == 520
   expect first_move_ms(under_the_bow, 1.00) == 540
 }
 
@@ -150,13 +159,13 @@ test "a bar that the body only just misses still falls if the pole leaves it no 
   expect first_move_ms(shown, bar_height) is not none
 }
 
-// Returns when any of the drawn pole first comes within the drawn bar, which is 10 cm thick.
+// Returns when the drawn pole, which is 6 cm thick, first touches the drawn bar, which is 10 cm.
 fn pole_touch_ms(shown: Film, bar_height: BarHeight) -> Int? {
   middle = vec2(0.6, rack.to_float(bar_height) - 0.05)
-  for ms in 0..=shown.end_ms() by 2 {
+  for ms in -400..=shown.end_ms() + 500 by 2 {
     pole = shown.shot(ms).pole
     for i in 1..pole.size {
-      if Limb { from: pole[i - 1], to: pole[i], radius: 0.05 }.gap_to(middle) < 0.0 { return ms }
+      if Limb { from: pole[i - 1], to: pole[i], radius: 0.08 }.gap_to(middle) < 0.0 { return ms }
     }
   }
 
@@ -200,4 +209,36 @@ test "the drawn pole spoils bars in many vaults, and only up to its reach" {
   set_time_limit(120s)
   spoiled = List.filled_by(600, seed => expect_pole_spoils_low_bars(jumps.school_jump(u64(seed))))
   expect spoiled.count(bars => not bars.is_empty()) >= 10
+}
+
+test "any bar that isn't cleared is falling once the pole is drawn touching it" (seed: u64) {
+  set_time_limit(120s)
+  jump = jumps.school_jump(seed)
+  for centimeters in 100..=300 by 50 {
+    bar_height: BarHeight = Meters.units(centimeters)
+    shown = jump.film(bar_height)
+    due_ms = pole_touch_ms(shown, bar_height) else continue
+    moved_ms = first_move_ms(shown, bar_height)
+    expect (moved_ms is none) == (shown.trial.verdict.outcome == :cleared)
+    if moved_ms is some(ms) { expect ms <= due_ms + 20 }
+  }
+}
+
+test "the pole knocks down a bar that the body never touches, whatever the outcome" {
+  (jump, bar_height, outcome, moved_ms) = each(
+    (jumps.listed(50.0, 4.0, "4.00/25", 2.60, (100, 1400)), Meters.units(300), "missed", 680),
+    (jumps.listed(50.0, 4.0, "4.00/25", 2.90, (300, 1400)), Meters.units(105), "stalled", 700),
+    (jumps.listed(50.0, 4.0, "4.00/25", 2.90, (300, 800)), Meters.units(105), "overbent", 640),
+    // At a walk, the tip that she's carrying is in the bar before the take-off.
+    (jumps.listed(50.0, 1.0, "2.60/50", 2.60, (300, 1400)), Meters.units(105), "stalled", -380),
+  )
+
+  shown = jump.film(bar_height)
+  expect shown.trial.verdict.outcome.name == outcome and body_knock_ms(shown, bar_height) is none
+  expect first_move_ms(shown, bar_height) == moved_ms
+}
+
+test "a bar that the body has knocked down doesn't wait for the pole" {
+  shown = jumps.listed(50.0, 4.0, "4.00/25", 2.60, (100, 1400)).film(1.50)
+  expect pole_touch_ms(shown, 1.50) == 546 and first_move_ms(shown, 1.50) == 420
 }
