@@ -63,6 +63,13 @@ spec fn stays_clear(from: Patch, to: Patch, x: Int, height: Int) -> Bool {
     or (from.top < height - 30 and to.top < height - 30)
 }
 
+// Some patch fails that test, by which a clearance is judged.
+pub spec fn is_touched(path: [Outline], x: Int, height: Int) -> Bool {
+  any step in 1..path.size {
+    any i in 0..patch_count { not stays_clear(path[step - 1][i], path[step][i], x, height) }
+  }
+}
+
 // Counts the patch's crossings above the bar in the path's first `size` instants, less its returns.
 spec fn times_over(path: [Outline], size: Int, i: Int, x: Int, height: Int) -> Int {
   if not (2 <= size <= path.size and 0 <= i < patch_count) { return 0 }
@@ -93,6 +100,24 @@ pub fn clears(path: [Outline], x: i16, height: Int) -> Bool {
   }
 
   starts_before(path, x) and ceiling(path, x, height) == height
+}
+
+pub fn touches(path: [Outline], x: i16, height: Int) -> Bool {
+  claim result == is_touched(path, x, height)
+
+  for step in 1..path.size {
+    for i in 0..patch_count {
+      (from, to) = (path[step - 1][i], path[step][i])
+      if max(from.right, to.right) >= Int(x) - half_thickness
+          and min(from.left, to.left) <= Int(x) + half_thickness
+          and min(from.bottom, to.bottom) <= height
+          and Int(max(from.top, to.top)) + 2 * half_thickness >= height {
+        return true
+      }
+    }
+  }
+
+  false
 }
 
 // Returns the height in centimeters of the highest bar at `x` that the body passes over, if there's

@@ -50,6 +50,13 @@ test "a body that swings back under the bar only hits a bar at that height" {
   expect not clears(path, 600, each(2000, 2130))
 }
 
+test "a bar is touched from the body's bottom to 30 mm above its top, even between two instants" {
+  path = [block(0, 2000), block(2000, 2000)]
+  expect touches(path, 600, each(2000, 2130)) and not touches(path, 600, each(1999, 2131))
+  expect touches([block(0, 2000), block(485, 2000)], 600, 2050)
+  expect not touches([block(0, 2000), block(484, 2000)], 600, 2050)
+}
+
 test "a body that comes back over the bar, and then goes under it, hasn't passed over" {
   path = arch() + [block(700, 3000), block(400, 3000), block(400, 2000), block(700, 2000)]
   expect clears(path, 600, 3500) and not clears(path, 600, 2500)

@@ -1,5 +1,6 @@
 // Lays out the whole SVG.
 import markup
+import ./account
 import ./animation { Timeline }
 import ./film { Film }
 import ./gauges { Scale }
@@ -13,7 +14,7 @@ const style: Html = embed "style.html"
 const margin = 20
 const page_width = 3 * scene.width + 4 * margin
 const panels_top = 88
-const header_height = 74
+const header_height = 92
 const panel_height = header_height + scene.height + gauges.height
 const panels_bottom = panels_top + panel_height
 const note_height = 28
@@ -85,11 +86,16 @@ fn panel(
   timeline: Timeline,
 ) -> Html {
   trial = filmed.trial
+  var remarks = List<Html>()
+  for index, remark in account.remarks(filmed, shown.bar_height) {
+    remarks.push("<text class='small' x='14' y='{81 + 18 * index}'>{remark}</text>\n")
+  }
+
   """
     <text class='heading' x='14' y='25'>{title}: {report.pole_name(shown, trial)}</text>
     <text class='plain {trial.verdict.outcome.name}' font-weight='bold' x='14' y='45'>{report.fate(trial)}</text>
     <text class='small muted' x='14' y='63'>{report.technique(trial.attempt)}</text>
-    <g transform='translate(0 {header_height})'>{scene.draw(filmed, shown.bar_height, view, timeline)}</g>
+    {remarks}<g transform='translate(0 {header_height})'>{scene.draw(filmed, shown.bar_height, view, timeline)}</g>
     <g transform='translate(0 {header_height + scene.height})'>{gauges.draw(filmed, scale, timeline)}</g>
     """
 }

@@ -47,6 +47,9 @@ test "a bar that's only just missed falls" {
   svg = picture_of(70, Meters.units(each(442..=451)))
   expect svg.contains(">missed, good for 4.41 m<")
   expect Set.of(shapes(svg, 1, "crossbar")).size > 10
+
+  // The other two attempts are overbent and stalled, so they have no reason.
+  expect svg.contains(">Why: she touched the bar.<") and svg.count("Why:") == 1
 }
 
 test "a bar falls if the body goes over it but rides the pole into it" {

@@ -1,6 +1,7 @@
 // Draws one attempt from the side. The drawing's units are centimeters, with y pointing down.
 import markup
 import vectors { vec2 }
+import ./account
 import ./animation { Timeline, line, number }
 import ./bar
 import ./body { Joints, Limb, Point }
@@ -188,6 +189,8 @@ fn knock_time_ms(shown: Film, bar_height: BarHeight, timeline: Timeline) -> Int?
     result is not none
   }
 
+  claim if account.reason(shown, bar_height) == :touched { result is not none }
+
   if shown.trial.verdict.outcome == :cleared { return none }
 
   pole_ms = pole_knock_ms(shown, bar_center(bar_height), timeline)
@@ -208,7 +211,8 @@ fn body_knock_ms(shown: Film, bar_height: BarHeight) -> Int? {
   if touch_ms is not none { return touch_ms }
 
   // This takes in a bar below the body's height, which it only misses if a limb swings into it.
-  if body_height(shown) is some(reached) and bar_height - reached <= near_miss {
+  is_near_miss = body_height(shown) is some(reached) and bar_height - reached <= near_miss
+  if is_near_miss or account.reason(shown, bar_height) == :touched {
     closest_ms = times.min_by(ms => gap_to_body(shown.shot(ms).joints, center))
     return closest_ms else panic("there's a take-off")
   }

@@ -242,3 +242,21 @@ test "a bar that the body has knocked down doesn't wait for the pole" {
   shown = jumps.listed(50.0, 4.0, "4.00/25", 2.60, (100, 1400)).film(1.50)
   expect pole_touch_ms(shown, 1.50) == 546 and first_move_ms(shown, 1.50) == 420
 }
+
+test "a bar that she's said to have touched always falls" (seed: u64, bar_height: BarHeight) {
+  shown = jumps.school_jump(seed).film(bar_height)
+  if account.reason(shown, bar_height) == :touched {
+    expect first_move_ms(shown, bar_height) is not none
+  }
+}
+
+test "a touch that's too slight to be drawn drops the bar, though she has no height" {
+  (seed, centimeters, moved_ms) = each((146, 109, 1400), (351, 164, 1680), (567, 218, 1700))
+  bar_height: BarHeight = Meters.units(centimeters)
+  shown = jumps.school_jump(u64(seed)).film(bar_height)
+  expect account.reason(shown, bar_height) == :touched and body_height(shown) is none
+  expect shown.flight.frames.all(
+    frame => gap_to_body(frame.posture.joints(), bar_center(bar_height)) > bar_radius
+  )
+  expect first_move_ms(shown, bar_height) == moved_ms
+}
