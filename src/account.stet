@@ -1,7 +1,9 @@
 // What's said about one attempt. The report and the picture both take their words from here.
 import ./bar
+import ./energy { Energy, Store }
 import ./film { Film }
-import ./vault { BarHeight, bar_x_mm }
+import ./rack { Meters }
+import ./vault { BarHeight, Frame, bar_x, bar_x_mm }
 
 pub table Reason | wording: Str {
   rode_pole      | "she rode the pole into the bar"
@@ -38,5 +40,47 @@ pub fn reason(shown: Film, bar_height: BarHeight) -> Reason? {
 pub fn remarks(shown: Film, bar_height: BarHeight) -> List<Text> {
   var lines = List<Text>()
   if reason(shown, bar_height) is some(given) { lines.push("Why: {given.wording}.") }
+  lines.push("Peak: {peak(shown)}.")
   lines
+}
+
+fn peak(shown: Film) -> Text {
+  center =
+    shown.flight.frames[first_with_most(shown, frame => frame.posture.center.y)].posture.center
+  height = Meters.units(nearest(center.y * 100.0))
+  beyond = Meters.units(nearest((center.x - bar_x) * 100.0))
+  side = if beyond < 0 { "before" } else { "beyond" }
+  "center of mass {height} m high, {beyond.abs()} m {side} the bar"
+}
+
+fn first_with_most(shown: Film, amount: fn(Frame) -> F64) -> Int {
+  shown.flight.frames.find_max_by(amount) else panic("there's a take-off")
+}
+
+// An Int has no -0.
+fn nearest(amount: F64) -> Int {
+  amount.round().to_int() else panic("the energy budget limits it")
+}
+
+// Returns the cells of a heading and four rows.
+pub fn energy_table(shown: Film) -> List<List<Text>> {
+  var heading: List<Text> = ["moment", "time"]
+  for store in Store.all { heading.push(store.label.lower_ascii()) }
+  [
+    heading,
+    energy_row("run-up", "-", shown.run_up()),
+    step_row("take-off", shown, 0),
+    step_row("deepest bend", shown, first_with_most(shown, frame => frame.energy.bend)),
+    step_row("highest", shown, first_with_most(shown, frame => frame.energy.height)),
+  ]
+}
+
+fn step_row(moment: Str, shown: Film, step: Int) -> List<Text> {
+  seconds = F64(step * vault.step_ms) / 1000.0
+  energy_row(moment, seconds.to_fixed(3), shown.flight.frames[step].energy)
+}
+
+fn energy_row(moment: Str, time: Str, energy: Energy) -> List<Text> {
+  labels: List<Text> = [moment, time]
+  labels + Store.all.map(store => "{nearest(store.amount(energy))}")
 }

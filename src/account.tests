@@ -1,5 +1,5 @@
 import vectors { vec2 }
-import ./jumps
+import ./jumps { AnyJump, Jump }
 import ./rack { Meters }
 
 test "a miss has the first reason that holds, and no other outcome has one" {
@@ -47,3 +47,63 @@ test "a reason agrees with where the round limbs and the drawn pole were" (seed:
     }
   }
 }
+
+fn table_lines(shown: Film) -> List<Text> { energy_table(shown).map(row => row.join(" ")) }
+
+test "an account gives the reason, the peak, and the energy at four moments" {
+  shown = jumps.listed(65.0, 8.0, "4.20/70", 4.00, (200, 1100)).film(4.20)
+  expect remarks(shown, 4.20)
+    == ["Why: she touched the bar.", "Peak: center of mass 4.76 m high, 0.46 m before the bar."]
+  expect table_lines(shown) == [
+    "moment time speed bend height muscle lost",
+    "run-up - 2080 0 0 650 0",
+    "take-off 0.000 1877 0 0 650 203",
+    "deepest bend 0.510 402 973 678 367 311",
+    "highest 1.412 56 0 2331 0 343",
+  ]
+}
+
+test "a peak that rounds to the bar's plane is beyond it, from either side" {
+  var shown = jumps.listed(46.0, 5.5, "2.90/62", 2.90, (0, 800)).film(3.20)
+  (x, words) = each((0.594, "0.01 m before"), (0.596, "0.00 m beyond"), (0.604, "0.00 m beyond"))
+  shown.flight.frames[100].posture.center = vec2(x, 4.996)
+  expect peak(shown) == "center of mass 5.00 m high, {words} the bar"
+}
+
+test "a small negative amount is written as 0" {
+  energy = Energy { motion: 437.5, bend: 0.49, height: -0.51, muscle_left: -0.2, lost: -0.0 }
+  expect energy_row("highest", "-", energy)[2..].join(" ") == "438 0 -1 0 0"
+}
+
+test "of several steps with the most bend energy, the first is given" {
+  var shown = jumps.listed(65.0, 8.0, "4.20/70", 4.00, (200, 1100)).film(4.20)
+  for edit frame in shown.flight.frames { frame.energy.bend = 0.0 }
+  expect table_lines(shown)[3] == "deepest bend 0.000 1877 0 0 650 203"
+}
+
+// Reads the table and the peak back, and checks them against the vaulter and the flight.
+fn expect_true_figures(jump: Jump) {
+  shown = jump.film(3)
+  frames = shown.flight.frames
+  supply = 0.5 * jump.vaulter.mass * jump.vaulter.speed.powi(2) + jump.vaulter.muscle_work
+  rows = energy_table(shown)[1..].map(row => row[1..].map(cell => cell.to_float() else 0.0))
+  for row in rows {
+    expect (row[1..].sum() - supply).abs() <= supply * 0.001 + 2.5
+  }
+
+  expect frames.all(frame => frame.energy.bend <= rows[2][2] + 0.5)
+  expect frames.all(frame => frame.energy.height <= rows[3][3] + 0.5)
+
+  top = frames[(rows[3][0] * 500.0).round().to_int() else panic("it's a step")].posture.center
+  words = peak(shown).words().list()
+  expect frames.all(frame => frame.posture.center.y <= top.y + 1e-9)
+  expect words[3].to_float() is some(height) and (height - top.y).abs() <= 0.00501
+  distance = words[6].to_float() else panic("it's a distance")
+  expect (0.6 + (if words[8] == "beyond" { distance } else { -distance }) - top.x).abs() <= 0.00501
+}
+
+test "any attempt's table adds up, and its peak is where its highest row is" (drawn: AnyJump) {
+  expect_true_figures(drawn.jump())
+}
+
+test "so does a school attempt's" (seed: u64) { expect_true_figures(jumps.school_jump(seed)) }

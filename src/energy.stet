@@ -13,6 +13,25 @@ pub fn Energy.mechanical(self) -> F64 { @motion + @bend + @height }
 // This would never change in an exact simulation.
 pub fn Energy.total(self) -> F64 { @mechanical() + @muscle_left + @lost }
 
+// The five energy bars.
+pub table Store | label: Str {
+  motion        | "Speed"
+  bend          | "Bend"
+  height        | "Height"
+  muscle        | "Muscle"
+  lost          | "Lost"
+}
+
+pub fn Store.amount(self, energy: Energy) -> F64 {
+  match self {
+    :motion => energy.motion
+    :bend => energy.bend
+    :height => energy.height
+    :muscle => energy.muscle_left
+    :lost => energy.lost
+  }
+}
+
 // `supply` is the run-up's energy plus the stated muscle work.
 pub data Budget { supply: F64, tolerance: F64 }
 

@@ -54,6 +54,16 @@ pub fn Film.shot(self, ms: Int) -> Shot {
   Shot { joints, legs, pole, energy: frame.energy }
 }
 
+pub fn Film.run_up(self) -> Energy {
+  Energy {
+    motion: @vaulter.run_up_energy(),
+    bend: 0.0,
+    height: 0.0,
+    muscle_left: @vaulter.muscle_work,
+    lost: 0.0,
+  }
+}
+
 fn Film.running_shot(self, time: F64) -> Shot {
   takeoff = @frame(0).posture
   joints = Posture { ..takeoff, center: takeoff.center + vec2(@vaulter.speed * time, 0.0) }.joints()
@@ -72,13 +82,7 @@ fn Film.running_shot(self, time: F64) -> Shot {
     joints,
     legs: [front_foot, front_knee, joints.hip, back_knee, back_foot],
     pole: pole_points(@trial.attempt, tip, joints.hand),
-    energy: Energy {
-      motion: @vaulter.run_up_energy(),
-      bend: 0.0,
-      height: 0.0,
-      muscle_left: @vaulter.muscle_work,
-      lost: 0.0,
-    },
+    energy: @run_up(),
   }
 }
 

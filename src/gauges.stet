@@ -3,7 +3,7 @@ import markup
 import vectors { vec2 }
 import ./animation { Timeline, line, number }
 import ./body { Point }
-import ./energy { Energy }
+import ./energy { Store }
 import ./film { Film }
 
 pub const height = 170
@@ -15,24 +15,6 @@ const bar_spacing = 41.0
 const bar_width = 30.0
 const chart_left = 232.0
 const chart_right = 406.0
-
-table Store | label: Str {
-  motion    | "Speed"
-  bend      | "Bend"
-  height    | "Height"
-  muscle    | "Muscle"
-  lost      | "Lost"
-}
-
-fn Store.amount(self, energy: Energy) -> F64 {
-  match self {
-    :motion => energy.motion
-    :bend => energy.bend
-    :height => energy.height
-    :muscle => energy.muscle_left
-    :lost => energy.lost
-  }
-}
 
 // The range of joules on show. Gauges share one, so that they can be compared.
 pub data Scale { low: F64, high: F64 }

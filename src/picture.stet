@@ -14,8 +14,10 @@ const style: Html = embed "style.html"
 const margin = 20
 const page_width = 3 * scene.width + 4 * margin
 const panels_top = 88
-const header_height = 92
-const panel_height = header_height + scene.height + gauges.height
+const header_height = 110
+const table_top = header_height + scene.height + gauges.height
+const line_height = 18
+const panel_height = table_top + 5 * line_height + 14
 const panels_bottom = panels_top + panel_height
 const note_height = 28
 
@@ -88,7 +90,7 @@ fn panel(
   trial = filmed.trial
   var remarks = List<Html>()
   for index, remark in account.remarks(filmed, shown.bar_height) {
-    remarks.push("<text class='small' x='14' y='{81 + 18 * index}'>{remark}</text>\n")
+    remarks.push("<text class='small' x='14' y='{81 + line_height * index}'>{remark}</text>\n")
   }
 
   """
@@ -97,7 +99,22 @@ fn panel(
     <text class='small muted' x='14' y='63'>{report.technique(trial.attempt)}</text>
     {remarks}<g transform='translate(0 {header_height})'>{scene.draw(filmed, shown.bar_height, view, timeline)}</g>
     <g transform='translate(0 {header_height + scene.height})'>{gauges.draw(filmed, scale, timeline)}</g>
+    <g transform='translate(0 {table_top})'>{energy_table(filmed)}</g>
     """
+}
+
+fn energy_table(filmed: Film) -> Html {
+  var parts = List<Html>()
+  for index, row in account.energy_table(filmed) {
+    tone = if index == 0 { "small muted" } else { "small" }
+    y = line_height * (index + 1)
+    parts.push("\n<text class='{tone}' x='14' y='{y}'>{row[0]}</text>")
+    for column in 1..row.size {
+      parts.push("<text class='{tone} end' x='{82 + 54 * column}' y='{y}'>{row[column]}</text>")
+    }
+  }
+
+  Html.join(parts)
 }
 
 fn empty_panel(title: Str) -> Html {

@@ -60,6 +60,21 @@ test "a bar falls if the body goes over it but rides the pole into it" {
   expect Set.of(shapes(draw(shown), 2, "crossbar")).size > 10
 }
 
+test "each panel has its own peak and energy table" {
+  panels = picture_of(70, 4.20).split_text("<rect class='card'").list()
+  words = panels[1..4].map(
+    part => part.split_text("</text>").map(cell => cell.cut_last('>').1 else "").join(" ")
+  )
+  expect words.all(said => said.contains("Peak: ") and said.contains(" run-up - 2080 0 0 650 0 "))
+  expect words.count(said => said.contains("4.72 m high")) == 1
+  expect words[1].contains(" Peak: center of mass 4.72 m high, 0.12 m before the bar. ")
+  expect words[1].contains(
+    " moment time speed bend height muscle lost run-up - 2080 0 0 650 0"
+      + " take-off 0.000 1872 0 0 650 208 deepest bend 0.444 668 1057 689 29 287"
+      + " highest 1.266 112 0 2308 0 311 "
+  )
+}
+
 test "a side with no example says so" { expect picture_of(500, 4).contains(report.no_contrast) }
 
 test "the chart shows only the rack, and a higher pole is only named if there is one" {
