@@ -1,8 +1,10 @@
 // The best attempt, beside the same grip and timing on a pole that's too soft and one that's too
 // stiff. Only the pole differs, so it alone explains what happens.
+import ./choice { Choice }
 import ./motion { Vaulter }
 import ./rack { Kilograms, Pole, Rating }
 import ./search { Search, is_no_higher }
+import ./technique { TimeDecimals }
 import ./vault { Attempt, BarHeight, Trial }
 
 // If the rack has no pole that fails on a side, the best pole's rating is scaled by this percent,
@@ -25,7 +27,12 @@ pub data Lesson {
   higher: Trial?,  // The best of the imagined poles' attempts that go higher than `best`.
 }
 
-pub fn prepare(vaulter: Vaulter, rack_poles: Rack, bar_height: BarHeight) -> Lesson {
+pub fn prepare(
+  vaulter: Vaulter,
+  rack_poles: Rack,
+  bar_height: BarHeight,
+  choices: [Choice] = [],
+) -> Lesson {
   claim if succeeds {
     identical(result.vaulter, vaulter) and result.bar_height == bar_height
   }
@@ -34,14 +41,16 @@ pub fn prepare(vaulter: Vaulter, rack_poles: Rack, bar_height: BarHeight) -> Les
   claim if succeeds { result.trials.all_distinct(trial => trial.attempt) }
   claim if succeeds {
     every trial in result.trials {
-      search.is_combination(trial.attempt) and vault.has_own_verdict(trial, vaulter, bar_height)
+      search.is_combination(trial.attempt, choices)
+        and vault.has_own_verdict(trial, vaulter, bar_height)
     }
   }
 
-  // Every pole of the rack was searched in full, and so was every imagined one.
+  // Every pole of the rack was searched in full, and so was every named or imagined one.
   claim if succeeds {
-    (every pole in rack_poles { search.covers(result.trials, pole) })
-      and every trial in result.trials { search.covers(result.trials, trial.attempt.pole) }
+    (every pole in rack_poles { search.covers(result.trials, pole, choices) })
+      and (every given in choices { search.covers(result.trials, given.pole, choices) })
+      and every trial in result.trials { search.covers(result.trials, trial.attempt.pole, choices) }
   }
 
   // The best is a trial on one of the rack's poles, and no trial on those did better.
@@ -58,19 +67,19 @@ pub fn prepare(vaulter: Vaulter, rack_poles: Rack, bar_height: BarHeight) -> Les
   }
 
   claim if succeeds and result.too_soft is some(soft) {
-    is_fair_contrast(soft, result.best, result.trials)
+    is_fair_contrast(soft, result.best, result.trials, choices)
       and is_softer(soft.attempt.pole, result.best.attempt.pole)
   }
 
   claim if succeeds and result.too_stiff is some(stiff) {
-    is_fair_contrast(stiff, result.best, result.trials)
+    is_fair_contrast(stiff, result.best, result.trials, choices)
       and is_softer(result.best.attempt.pole, stiff.attempt.pole)
   }
 
   // A side is only left empty if no trial could have been shown there.
   claim if succeeds {
     every trial in result.trials {
-      if is_fair_contrast(trial, result.best, result.trials) {
+      if is_fair_contrast(trial, result.best, result.trials, choices) {
         (if is_softer(trial.attempt.pole, result.best.attempt.pole) { result.too_soft is not none })
           and (if is_softer(result.best.attempt.pole, trial.attempt.pole) {
             result.too_stiff is not none
@@ -101,9 +110,11 @@ pub fn prepare(vaulter: Vaulter, rack_poles: Rack, bar_height: BarHeight) -> Les
   claim if succeeds { is_rack_in_order(result.poles, rack_poles) }
 
   poles = softest_first(rack_poles)
-  var tested = search.search_rack(vaulter, poles, bar_height)
+  var tested = search.search_rack(vaulter, poles, bar_height, choices)
   best = search.best(tested.trials) else panic("every pole has a grip")
 
+  // A named pole that isn't in the rack counts as imagined, so it can't be the best.
+  tested.run(vaulter, choices.map(given => given.pole), bar_height)
   for side in Side.all {
     var imagined = best.attempt.pole
     while not has_failure(tested.trials, best, side) {
@@ -153,17 +164,17 @@ spec fn is_softer(pole: Pole, other: Pole) -> Bool {
 }
 
 // It's a real trial that did worse with the best one's grip and timing, on a pole that's no better.
-spec fn is_fair_contrast(other: Trial, best: Trial, trials: [Trial]) -> Bool {
+spec fn is_fair_contrast(other: Trial, best: Trial, trials: [Trial], choices: [Choice]) -> Bool {
   is_among(other, trials)
     and other.attempt.grip == best.attempt.grip
     and other.attempt.timing == best.attempt.timing
     and search.did_better(best, other)
-    and never_beats(other.attempt.pole, best, trials)
+    and never_beats(other.attempt.pole, best, trials, choices)
 }
 
 // The pole was tried at every grip and timing, and never cleared a higher bar than the best did.
-spec fn never_beats(pole: Pole, best: Trial, trials: [Trial]) -> Bool {
-  search.covers(trials, pole) and every trial in trials {
+spec fn never_beats(pole: Pole, best: Trial, trials: [Trial], choices: [Choice]) -> Bool {
+  search.covers(trials, pole, choices) and every trial in trials {
     if trial.attempt.pole == pole { is_no_higher(trial, best) }
   }
 }
@@ -213,6 +224,10 @@ fn contrast(trials: [Trial], best: Trial, side: Side) -> Trial? {
       and not higher.any(better => better.attempt.pole == trial.attempt.pole)
   )
   candidates.max_by(trial => (trial.verdict.outcome != :cleared, side.distance(trial, best)))
+}
+
+pub fn Lesson.time_decimals(self) -> TimeDecimals {
+  technique.decimals_for(@trials.map(trial => trial.attempt.timing))
 }
 
 pub fn Lesson.trials_on(self, pole: Pole) -> List<Trial> {

@@ -75,6 +75,35 @@ test "there's nothing stiffer than the stiffest rating" {
   expect prepare(student, [Pole { length: 2.60, rating: 500 }], 2).too_stiff is none
 }
 
+fn choices_of(texts: Str) -> List<Choice> {
+  texts.words().map(text => Choice.read(text) else panic("it's a choice"))
+}
+
+fn listed_poles(lesson: Lesson) -> Text {
+  Set.of(lesson.trials.map(trial => "{trial.attempt.pole}")).keys().join(" ")
+}
+
+const junior = Vaulter { mass: 46.0, speed: 5.5, muscle_work: 460.0 }
+const junior_rack: List<Pole> = [Pole { length: 2.90, rating: 55 }]
+
+test "a named pole outside the rack can be the higher one, but never the best" {
+  lesson = prepare(junior, junior_rack, 3.20, choices_of("2.90/62 2.90/55 2.90/62,2.90"))
+  expect listed_poles(lesson) == "2.90/55 2.90/62 2.90/38 2.90/82"
+  expect lesson.poles == junior_rack and lesson.best.verdict.height == 2.48
+  expect lesson.higher?.attempt.pole == Pole { length: 2.90, rating: 62 }
+}
+
+test "named poles are listed as given, and none is imagined on a side where one fails" {
+  lesson = prepare(junior, junior_rack, 3.20, choices_of("2.90/200 2.90/20"))
+  expect listed_poles(lesson) == "2.90/55 2.90/200 2.90/20"
+  expect lesson.too_soft?.attempt.pole.rating == 20 and lesson.too_stiff?.attempt.pole.rating == 200
+}
+
+test "a named pole that's too short for the best grip is no contrast" {
+  lesson = prepare(junior, junior_rack, 3.20, choices_of("2.80/20"))
+  expect listed_poles(lesson) == "2.90/55 2.80/20 2.90/38 2.90/82"
+}
+
 // Short poles have few grips, which keeps each search quick.
 type ShortLength = rack.Meters where 2.60 <= it <= 2.90
 type SchoolRating = Kilograms where 20 <= it <= 130

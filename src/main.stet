@@ -1,10 +1,12 @@
 import cli
 import io
 import system
+import ./choice { Choices }
 import ./lesson { Rack }
 import ./motion { Mass, Speed, Vaulter, Work }
 import ./picture
 import ./report
+import ./technique
 import ./vault { BarHeight }
 
 const default_work_per_kg = 10.0
@@ -17,6 +19,7 @@ data Options {
   speed: Speed,        // the speed at the end of the run-up
   bar: BarHeight,      // the bar's height
   muscle_work: Work?,  // the most work that the muscles do after the take-off (default: 10 per kg)
+  show: Choices,       // an attempt to show, as POLE[,GRIP[,SWING,RELEASE]], up to three times
   out: cli.File?,      // where to save the picture (default: vault.svg)
 }
 
@@ -25,30 +28,32 @@ Options is cli.Cli {
   weight as "-w --weight KG",
   speed as "-s --speed M_PER_S",
   bar as "-b --bar METERS",
-  muscle_work as "-m --muscle-work JOULES"
+  muscle_work as "-m --muscle-work JOULES",
+  show as "--show CHOICE"
 
   out as "-o --out FILE"
 }
 
 fn main() -> u8 {
-  // The lesson is for the vaulter, the rack and the bar that were asked for.
-  claim before lesson.prepare(given, poles, bar_height) {
+  // The lesson is for the vaulter, the rack, the bar and the choices that were asked for.
+  claim before lesson.prepare(given, poles, bar_height, choices) {
     any cli.read<Options>(_, _, _, _, _) returned asked {
       given.mass == asked.weight
         and given.speed == asked.speed
         and identical(given.muscle_work, asked.muscle_work else (10.0 * asked.weight))
         and poles == asked.poles
         and bar_height == asked.bar
+        and choices == asked.show
     }
   }
 
   // The report and the picture are both of that lesson.
   claim before report.text(reported) {
-    any lesson.prepare(_, _, _) returned prepared { identical(reported, prepared) }
+    any lesson.prepare(_, _, _, _) returned prepared { identical(reported, prepared) }
   }
 
   claim before picture.draw(drawn) {
-    any lesson.prepare(_, _, _) returned prepared { identical(drawn, prepared) }
+    any lesson.prepare(_, _, _, _) returned prepared { identical(drawn, prepared) }
   }
 
   options = cli.read<Options>("vault") catch e { return cli.report(e) }
@@ -58,8 +63,10 @@ fn main() -> u8 {
     muscle_work: options.muscle_work else default_work_per_kg * options.weight,
   }
 
-  shown = lesson.prepare(vaulter, options.poles, options.bar) catch e {
-    where_it_was = system.unquoted_line("{e.attempt.pole}, {report.technique(e.attempt)}")
+  shown = lesson.prepare(vaulter, options.poles, options.bar, options.show) catch e {
+    decimals = technique.decimals_for(options.show.filter_map(given => given.timing))
+    where_it_was =
+      system.unquoted_line("{e.attempt.pole}, {report.grip_and_timing(e.attempt, decimals)}")
     return io.report(1, "vault: the simulation broke its energy tolerance on {where_it_was}")
   }
 

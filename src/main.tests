@@ -71,6 +71,13 @@ test "a bad command line is refused, with the reason" with scenarios {
     ("-w 65 -s 8 -b 11 4/65", "1 to 10 m"),
     ("-w 65 -s 8 -b 4 -m -1 4/65", "0 to 10,000 J"),
     ("-w 65 -s 8 4/65", "--bar is needed"),
+    ("-w 46 -s 5.5 -b 2.00 2.90/55 3.20/55 --show 2.90/55,2.91", "--show has to be POLE"),
+    ("-w 46 -s 5.5 -b 2.00 2.90/55 --show 2.90/55,2.90,0.1", "--show has to be POLE"),
+    ("-w 46 -s 5.5 -b 2.00 2.90/55 --show", "--show needs a value"),
+    (
+      "-w 46 -s 5.5 -b 2.00 2.90/55 --show 2.90/55,2.60 --show 2.90/55,2.70 --show 2.90/55,2.80 --show 2.90/55,2.90",
+      "--show: can be given at most three times",
+    ),
   )
 
   with_tool(() => {
@@ -432,6 +439,19 @@ test "an imagined pole can clear a bar that the rack misses" with scenarios {
       Energy: 468 J from the run-up and up to 390 J from muscles. Tolerance 0.858 J, largest error 0.036 J.
       """,
   )
+}
+
+test "a named time is searched on every pole, can be the best, and gives every time two decimals"
+    with scenarios {
+  with_tool(() => {
+    printed = run_command("-w 44 -s 4.8 -b 2.05 3.20/34 --show 3.20/34,2.90,0,0.85").stdout
+    expect printed.contains("\n3.20/34   3.20   0.00     0.80   35%       -  overbent\n")
+    expect printed.contains("\n3.20/51*  2.60   0.30     0.85 ")
+    expect printed.contains("\n672 combinations tested.")
+    technique = "grip 2.90 m, swing at 0.00 s, release at 0.85 s"
+    expect printed.contains("\nBest: 3.20/34, {technique}: cleared, good for 2.28 m.\n")
+    expect read_file("vault.svg") is some(svg) and svg.contains(">{technique}<")
+  })
 }
 
 // Short poles have few grips, which keeps each run quick.

@@ -96,7 +96,7 @@ fn panel(
   """
     <text class='heading' x='14' y='25'>{title}: {report.pole_name(shown, trial)}</text>
     <text class='plain {trial.verdict.outcome.name}' font-weight='bold' x='14' y='45'>{report.fate(trial)}</text>
-    <text class='small muted' x='14' y='63'>{report.technique(trial.attempt)}</text>
+    <text class='small muted' x='14' y='63'>{report.grip_and_timing(trial.attempt, shown.time_decimals())}</text>
     {remarks}<g transform='translate(0 {header_height})'>{scene.draw(filmed, shown.bar_height, view, timeline)}</g>
     <g transform='translate(0 {header_height + scene.height})'>{gauges.draw(filmed, scale, timeline)}</g>
     <g transform='translate(0 {table_top})'>{energy_table(filmed)}</g>

@@ -2,6 +2,7 @@
 import unicode
 import ./lesson { Lesson, Side }
 import ./rack { Pole }
+import ./technique { TimeDecimals }
 import ./vault { Attempt, Outcome, Trial }
 
 pub fn text(shown: Lesson) -> Text {
@@ -11,26 +12,31 @@ pub fn text(shown: Lesson) -> Text {
 }
 
 fn listing(shown: Lesson) -> Text {
+  spec needs_two = any trial in shown.trials {
+    trial.attempt.timing.swing_ms % 100 != 0 or trial.attempt.timing.release_ms % 100 != 0
+  }
+
   // The table has a heading, then one row for each trial, and nothing else.
   claim any unicode.format_table(rows, _) returned laid_out {
-    result == laid_out
-      and rows.size == shown.trials.size + 1
-      and every i, trial in shown.trials { is_row_of(rows[i + 1], trial, shown.poles) }
+    result == laid_out and rows.size == shown.trials.size + 1 and every i, trial in shown.trials {
+      is_row_of(rows[i + 1], trial, shown.poles, if needs_two { 2 } else { 1 })
+    }
   }
 
   heading: List<Text> = ["pole", "grip", "swing", "release", "bend", "clears", "outcome"]
-  rows = [heading] + shown.trials.map(trial => listing_row(shown, trial))
+  decimals = shown.time_decimals()
+  rows = [heading] + shown.trials.map(trial => listing_row(shown, trial, decimals))
   unicode.format_table(rows, [:left, :right, :right, :right, :right, :right, :left])
 }
 
 // The row names the trial's own combination, height and outcome, and has a * if it's imagined.
-spec fn is_row_of(row: [Text], trial: Trial, rack_poles: [Pole]) -> Bool {
+spec fn is_row_of(row: [Text], trial: Trial, rack_poles: [Pole], decimals: TimeDecimals) -> Bool {
   attempt = trial.attempt
   row.size == 7
     and row[0] == (if rack_poles.has(attempt.pole) { "{attempt.pole}" } else { "{attempt.pole}*" })
     and row[1] == "{attempt.grip}"
-    and row[2] == (F64(attempt.timing.swing_ms) / 1000.0).to_fixed(1)
-    and row[3] == (F64(attempt.timing.release_ms) / 1000.0).to_fixed(1)
+    and row[2] == (F64(attempt.timing.swing_ms) / 1000.0).to_fixed(decimals)
+    and row[3] == (F64(attempt.timing.release_ms) / 1000.0).to_fixed(decimals)
     and row[5] == (if trial.verdict.height is some(height) { "{height}" } else { "-" })
     and row[6] == match trial.verdict.outcome {
       :cleared => "cleared"
@@ -40,15 +46,15 @@ spec fn is_row_of(row: [Text], trial: Trial, rack_poles: [Pole]) -> Bool {
     }
 }
 
-fn listing_row(shown: Lesson, trial: Trial) -> List<Text> {
-  claim is_row_of(result, trial, shown.poles)
+fn listing_row(shown: Lesson, trial: Trial, decimals: TimeDecimals) -> List<Text> {
+  claim is_row_of(result, trial, shown.poles, decimals)
 
   attempt = trial.attempt
   [
     if shown.poles.has(attempt.pole) { "{attempt.pole}" } else { "{attempt.pole}*" },
     "{attempt.grip}",
-    attempt.timing.swing_seconds().to_fixed(1),
-    attempt.timing.release_seconds().to_fixed(1),
+    attempt.timing.swing_seconds().to_fixed(decimals),
+    attempt.timing.release_seconds().to_fixed(decimals),
     "{(trial.deepest_bend * 100.0).to_fixed(0)}%",
     height_cell(trial),
     trial.verdict.outcome.name,
@@ -82,7 +88,7 @@ fn pole_summary(shown: Lesson) -> Text {
 fn conclusion(shown: Lesson) -> Text {
   var lines: List<Text> = [
     "{shown.trials.size.with_noun("combination", "combinations")} tested. {setup(shown)}",
-    "Best: {account(shown.best)}",
+    "Best: {describe(shown, shown.best)}",
   ]
 
   for side in Side.all {
@@ -104,12 +110,12 @@ fn conclusion(shown: Lesson) -> Text {
   lines.join("\n") + "\n"
 }
 
-fn account(trial: Trial) -> Text {
-  "{trial.attempt.pole}, {technique(trial.attempt)}: {fate(trial)}."
+fn describe(shown: Lesson, trial: Trial) -> Text {
+  "{trial.attempt.pole}, {grip_and_timing(trial.attempt, shown.time_decimals())}: {fate(trial)}."
 }
 
 pub fn higher_line(shown: Lesson) -> Text? {
-  shown.higher.map(trial => "Higher, but not in the rack: {account(trial)}")
+  shown.higher.map(trial => "Higher, but not in the rack: {describe(shown, trial)}")
 }
 
 pub const no_contrast = "no such pole that was tried did worse."
@@ -124,9 +130,9 @@ pub fn pole_name(shown: Lesson, trial: Trial) -> Text {
   if shown.poles.has(pole) { "{pole}" } else { "{pole} (not in the rack)" }
 }
 
-pub fn technique(attempt: Attempt) -> Text {
-  swing = attempt.timing.swing_seconds().to_fixed(1)
-  release = attempt.timing.release_seconds().to_fixed(1)
+pub fn grip_and_timing(attempt: Attempt, decimals: TimeDecimals) -> Text {
+  swing = attempt.timing.swing_seconds().to_fixed(decimals)
+  release = attempt.timing.release_seconds().to_fixed(decimals)
   "grip {attempt.grip} m, swing at {swing} s, release at {release} s"
 }
 

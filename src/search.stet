@@ -1,84 +1,112 @@
 // Tries every grip and timing on every pole in the rack, and picks the best attempt.
 import parallel
+import ./choice { Choice }
 import ./motion { Vaulter }
-import ./rack { Pole }
+import ./rack { Meters, Pole }
 import ./technique { Timing }
 import ./vault { Attempt, BarHeight, Trial }
 
 pub const swing_times_ms = [0, 100, 200, 300]
 pub const release_times_ms = [800, 900, 1000, 1100, 1200, 1300, 1400]
 
-// The grips and timings that README.md promises. This is kept apart from the lists that the code
-// uses, so that a slip in those can't pass.
-pub spec fn is_combination(attempt: Attempt) -> Bool {
-  rack.is_grip_of(attempt.pole, attempt.grip) and is_offered(attempt.timing)
+// The grips and timings that README.md promises: the usual ones, and any that a choice names. This
+// is kept apart from the lists that the code uses, so that a slip in those can't pass.
+pub spec fn is_combination(attempt: Attempt, choices: [Choice]) -> Bool {
+  is_grip(attempt.pole, attempt.grip, choices)
+    and is_swing(attempt.timing.swing_ms, choices)
+    and is_release(attempt.timing.release_ms, choices)
 }
 
-spec fn is_offered(timing: Timing) -> Bool {
-  0 <= timing.swing_ms <= 300
-    and timing.swing_ms % 100 == 0
-    and 800 <= timing.release_ms <= 1400
-    and timing.release_ms % 100 == 0
+spec fn is_grip(pole: Pole, grip: Meters, choices: [Choice]) -> Bool {
+  rack.is_grip_of(pole, grip) or (grip <= pole.length and choices.any(named => named.grip == grip))
 }
 
-fn combinations(pole: Pole) -> List<Attempt> {
+spec fn is_swing(ms: Int, choices: [Choice]) -> Bool {
+  (0 <= ms <= 300 and ms % 100 == 0) or choices.any(named => named.timing?.swing_ms == ms)
+}
+
+spec fn is_release(ms: Int, choices: [Choice]) -> Bool {
+  (800 <= ms <= 1400 and ms % 100 == 0) or choices.any(named => named.timing?.release_ms == ms)
+}
+
+fn combinations(pole: Pole, choices: [Choice]) -> List<Attempt> {
   claim every attempt: Attempt {
-    result.has(attempt) == (attempt.pole == pole and is_combination(attempt))
+    result.has(attempt) == (attempt.pole == pole and is_combination(attempt, choices))
   }
 
-  pole.grips().flat_map(grip => timings().map(timing => Attempt { pole, grip, timing }))
+  grips(pole, choices)
+    .flat_map(grip => timings(choices).map(timing => Attempt { pole, grip, timing }))
 }
 
-fn timings() -> List<Timing> {
-  claim every timing: Timing { result.has(timing) == is_offered(timing) }
+fn grips(pole: Pole, choices: [Choice]) -> List<Meters> {
+  claim every grip: Meters { result.has(grip) == is_grip(pole, grip, choices) }
 
-  swing_times_ms.flat_map(swing_ms => release_times_ms.map(release_ms => Timing {
-    swing_ms,
-    release_ms,
-  }))
+  named = choices.filter_map(given => given.grip).filter(grip => grip <= pole.length)
+  merged(pole.grips(), named).reversed()
+}
+
+fn timings(choices: [Choice]) -> List<Timing> {
+  claim every timing: Timing {
+    result.has(timing)
+      == (is_swing(timing.swing_ms, choices) and is_release(timing.release_ms, choices))
+  }
+
+  swings = merged(swing_times_ms, choices.filter_map(given => given.timing?.swing_ms))
+  releases = merged(release_times_ms, choices.filter_map(given => given.timing?.release_ms))
+  swings.flat_map(swing_ms => releases.map(release_ms => Timing { swing_ms, release_ms }))
+}
+
+// Returns each of the values once, from the least to the greatest.
+fn merged<T: Ordered + Equal + Copy>(usual: [T], named: [T]) -> List<T> {
+  var values = (usual + named).sorted()
+  values.dedup()
+  values
 }
 
 // Each of the pole's combinations is among the trials.
-pub spec fn covers(trials: [Trial], pole: Pole) -> Bool {
+pub spec fn covers(trials: [Trial], pole: Pole, choices: [Choice]) -> Bool {
   every attempt: Attempt {
-    if attempt.pole == pole and is_combination(attempt) {
+    if attempt.pole == pole and is_combination(attempt, choices) {
       trials.any(trial => trial.attempt == attempt)
     }
   }
 }
 
 // The record of all that's been tested, in the order that it was asked for.
-pub type Search { pub readonly trials: List<Trial> = [] }
+pub type Search { pub readonly choices: List<Choice>, pub readonly trials: List<Trial> = [] }
   // No combination is listed twice.
   claim @trials.all_distinct(trial => trial.attempt)
 
   // Nothing is listed but the promised grips and timings.
-  claim every trial in @trials { is_combination(trial.attempt) }
+  claim every trial in @trials { is_combination(trial.attempt, @choices) }
 
   // A pole is never judged by only some of its grips and timings.
-  claim every trial in @trials { covers(@trials, trial.attempt.pole) }
+  claim every trial in @trials { covers(@trials, trial.attempt.pole, @choices) }
 
-pub fn Search.new() -> Search { Search {} }
+pub fn Search.new(choices: [Choice]) -> Search { Search { choices } }
 
 // Tests those of the poles' combinations that haven't been tested yet.
 pub fn Search.run(edit self, vaulter: Vaulter, poles: [Pole], bar_height: BarHeight) {
   // None is left out, and no earlier trial is lost.
   claim if succeeds {
-    every pole in poles { covers(@trials, pole) }
+    every pole in poles { covers(@trials, pole, @choices) }
   }
 
-  claim (old @trials).is_prefix_of(@trials)
+  claim (old @trials).is_prefix_of(@trials) and @choices == old @choices
 
   // Only these poles are added, and no trial gets another's verdict.
   claim every i in (old @trials).size..@trials.size {
     poles.has(@trials[i].attempt.pole) and vault.has_own_verdict(@trials[i], vaulter, bar_height)
   }
 
-  attempts = poles.flat_map(pole => combinations(pole))
+  attempts = poles.flat_map(pole => combinations(pole, @choices))
   untried = without_repeats(attempts, @trials.map(trial => trial.attempt))
-  prove every attempt in attempts { poles.has(attempt.pole) and is_combination(attempt) }
+  prove every attempt in attempts {
+    poles.has(attempt.pole) and is_combination(attempt, @choices)
+  }
+
   prove every attempt: Attempt {
-    if poles.has(attempt.pole) and is_combination(attempt) { attempts.has(attempt) }
+    if poles.has(attempt.pole) and is_combination(attempt, @choices) { attempts.has(attempt) }
   }
 
   @trials.append(parallel.map(untried, attempt => vault.try_attempt(vaulter, attempt, bar_height)))
@@ -103,14 +131,21 @@ fn without_repeats(attempts: [Attempt], tried: [Attempt]) -> List<Attempt> {
   untried
 }
 
-pub fn search_rack(vaulter: Vaulter, poles: [Pole], bar_height: BarHeight) -> Search {
+pub fn search_rack(
+  vaulter: Vaulter,
+  poles: [Pole],
+  bar_height: BarHeight,
+  choices: [Choice] = [],
+) -> Search {
+  claim if succeeds { result.choices == choices }
   claim if succeeds {
-    (every pole in poles { covers(result.trials, pole) }) and every trial in result.trials {
-      poles.has(trial.attempt.pole) and vault.has_own_verdict(trial, vaulter, bar_height)
-    }
+    (every pole in poles { covers(result.trials, pole, choices) })
+      and every trial in result.trials {
+        poles.has(trial.attempt.pole) and vault.has_own_verdict(trial, vaulter, bar_height)
+      }
   }
 
-  var search = Search()
+  var search = Search(choices)
   search.run(vaulter, poles, bar_height)
   search
 }

@@ -11,6 +11,20 @@ test "each grip and timing is tested once, even if the rack has a pole twice" {
   expect Set.of(trials.map(trial => trial.attempt)).size == trials.size
 }
 
+test "a named grip, swing or release takes its place on every pole that's long enough" {
+  choices = ["3.00/50,2.75,0.15,0.85", "2.80/70,2.75,0.1,0.85", "2.80/70,2.70"].filter_map(
+    text => Choice.read(text)
+  )
+  expect grips(Pole { length: 2.80, rating: 40 }, choices) == [2.80, 2.75, 2.70, 2.60]
+  expect grips(Pole { length: 2.75, rating: 40 }, choices) == [2.75, 2.70, 2.60]
+  expect grips(Pole { length: 2.74, rating: 40 }, choices) == [2.70, 2.60]
+
+  times = timings(choices).map(timing => (timing.swing_ms, timing.release_ms))
+  expect times == [0, 100, 150, 200, 300].flat_map(
+    swing => [800, 850, 900, 1000, 1100, 1200, 1300, 1400].map(release => (swing, release))
+  )
+}
+
 fn highest_on(rating: Rating) -> Meters {
   trials = search_rack(student, [Pole { length: 4.20, rating }], 4).trials
   best(trials)?.verdict.height else panic("some attempt gets across")
@@ -24,7 +38,7 @@ test "a stiffer pole isn't always better" {
 }
 
 fn trial(verdict: Verdict, peak_mm: Int) -> Trial {
-  attempt = combinations(Pole { length: 3, rating: 50 })[0]
+  attempt = combinations(Pole { length: 3, rating: 50 }, [])[0]
   Trial { attempt, verdict, deepest_bend: 0.0, peak_mm, drift: 0.0 }
 }
 

@@ -10,6 +10,17 @@ pub fn Timing.swing_seconds(self) -> F64 { F64(@swing_ms) / 1000.0 }
 
 pub fn Timing.release_seconds(self) -> F64 { F64(@release_ms) / 1000.0 }
 
+pub type TimeDecimals = Int where 1 <= it <= 2
+
+// Returns how many decimals it takes to write all of these times in seconds.
+pub fn decimals_for(timings: [Timing]) -> TimeDecimals {
+  if timings.all(timing => timing.swing_ms % 100 == 0 and timing.release_ms % 100 == 0) {
+    1
+  } else {
+    2
+  }
+}
+
 // `hip_bend` is the legs' angle less the trunk's. The trunk can only be steered against the pole,
 // so its angle counts for nothing before the swing or after the release.
 pub data Shape { trunk_angle: F64, hip_bend: F64, arm: Point }
