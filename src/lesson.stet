@@ -24,7 +24,8 @@ pub data Lesson {
   best: Trial,
   too_soft: Trial?,
   too_stiff: Trial?,
-  higher: Trial?,  // The best of the imagined poles' attempts that go higher than `best`.
+  higher: Trial?,       // The best of the imagined poles' attempts that go higher than `best`.
+  chosen: List<Trial>,  // The attempts that --show asks for, each once, in the order given.
 }
 
 pub fn prepare(
@@ -106,6 +107,18 @@ pub fn prepare(
     }
   }
 
+  // Each shown attempt is the best that's listed for one of the choices, every choice has such an
+  // attempt, and none is shown twice.
+  claim if succeeds {
+    (every trial in result.chosen {
+      any given in choices { is_best_for(given, trial, result.trials) }
+    })
+      and (every given in choices {
+        any trial in result.chosen { is_best_for(given, trial, result.trials) }
+      })
+      and result.chosen.all_distinct(trial => trial.attempt)
+  }
+
   // The report and the chart take these for the rack.
   claim if succeeds { is_rack_in_order(result.poles, rack_poles) }
 
@@ -135,7 +148,34 @@ pub fn prepare(
     too_soft: contrast(tested.trials, best, :soft),
     too_stiff: contrast(tested.trials, best, :stiff),
     higher: search.best(higher),
+    chosen: choose(tested.trials, choices),
   }
+}
+
+fn choose(trials: [Trial], choices: [Choice]) -> List<Trial> {
+  var chosen = List<Trial>()
+  for given in choices {
+    pick = search.best(trials.filter(trial => given.fits(trial.attempt)))
+      else panic("all that a choice names was searched")
+    if not chosen.any(earlier => earlier.attempt == pick.attempt) { chosen.push(pick) }
+  }
+
+  chosen
+}
+
+// It's a listed trial that fits the choice, and no listed one that fits it did better.
+spec fn is_best_for(given: Choice, pick: Trial, trials: [Trial]) -> Bool {
+  is_among(pick, trials) and has_all_named(pick.attempt, given) and every trial in trials {
+    if has_all_named(trial.attempt, given) {
+      not search.did_better(trial, pick) and search.is_no_loss(pick, trial)
+    }
+  }
+}
+
+spec fn has_all_named(attempt: Attempt, given: Choice) -> Bool {
+  attempt.pole == given.pole
+    and (if given.grip is some(grip) { attempt.grip == grip })
+    and if given.timing is some(timing) { attempt.timing == timing }
 }
 
 fn softest_first(rack_poles: [Pole]) -> List<Pole> {

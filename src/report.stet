@@ -1,5 +1,7 @@
-// The printed report: every trial, and then what they add up to.
+// The printed report: every trial, what they add up to, and an account of each chosen one.
 import unicode
+import ./account
+import ./film { Film }
 import ./lesson { Lesson, Side }
 import ./rack { Pole }
 import ./technique { TimeDecimals }
@@ -8,7 +10,8 @@ import ./vault { Attempt, Outcome, Trial }
 pub fn text(shown: Lesson) -> Text {
   claim result.starts_with(listing(shown))
 
-  [listing(shown), pole_summary(shown), conclusion(shown)].join("\n")
+  parts: List<Text> = [listing(shown), pole_summary(shown), conclusion(shown)]
+  (parts + shown.chosen.map(trial => full_account(shown, trial))).join("\n")
 }
 
 fn listing(shown: Lesson) -> Text {
@@ -88,7 +91,7 @@ fn pole_summary(shown: Lesson) -> Text {
 fn conclusion(shown: Lesson) -> Text {
   var lines: List<Text> = [
     "{shown.trials.size.with_noun("combination", "combinations")} tested. {setup(shown)}",
-    "Best: {describe(shown, shown.best)}",
+    "Best: {shown.best.attempt.pole}, {details(shown, shown.best)}",
   ]
 
   for side in Side.all {
@@ -110,12 +113,30 @@ fn conclusion(shown: Lesson) -> Text {
   lines.join("\n") + "\n"
 }
 
-fn describe(shown: Lesson, trial: Trial) -> Text {
-  "{trial.attempt.pole}, {grip_and_timing(trial.attempt, shown.time_decimals())}: {fate(trial)}."
+fn details(shown: Lesson, trial: Trial) -> Text {
+  "{grip_and_timing(trial.attempt, shown.time_decimals())}: {fate(trial)}."
+}
+
+fn full_account(shown: Lesson, trial: Trial) -> Text {
+  filmed = Film(shown.vaulter, trial)
+  var lines: List<Text> = ["Shown: {pole_name(shown, trial)}, {details(shown, trial)}"]
+  lines.append(account.remarks(filmed, shown.bar_height))
+  lines.push(unicode.format_table(account.energy_table(filmed), [
+    :left,
+    :right,
+    :right,
+    :right,
+    :right,
+    :right,
+    :right,
+  ]))
+  lines.join("\n")
 }
 
 pub fn higher_line(shown: Lesson) -> Text? {
-  shown.higher.map(trial => "Higher, but not in the rack: {describe(shown, trial)}")
+  shown.higher.map(
+    trial => "Higher, but not in the rack: {trial.attempt.pole}, {details(shown, trial)}"
+  )
 }
 
 pub const no_contrast = "no such pole that was tried did worse."
