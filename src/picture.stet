@@ -8,6 +8,7 @@ import ./lesson { Lesson, Side }
 import ./rack_chart
 import ./report
 import ./scene { View }
+import ./vault { Attempt, Trial }
 
 const style: Html = embed "style.html"
 
@@ -23,34 +24,79 @@ const note_height = 28
 
 const pause_ms = 500  // The last frame stays up this long before the loop starts again.
 
-pub fn draw(shown: Lesson) -> Text {
-  best = Film(shown.vaulter, shown.best)
-  soft = shown.too_soft.map(trial => Film(shown.vaulter, trial))
-  stiff = shown.too_stiff.map(trial => Film(shown.vaulter, trial))
-  films = [soft, some(best), stiff].filter_map(each_film => each_film)
-  view = View.around(films, shown.bar_height)
-  scale = Scale.around(films)
-  timeline = Timeline {
-    start_ms: -film.run_up_ms,
-    end_ms: (films.map(each_film => each_film.end_ms()).max() else best.end_ms()) + pause_ms,
-    still_ms: best.deepest_bend_ms(),
+// A panel with no film says that there's no such attempt.
+data Panel { heading: Text, film: Film? }
+
+fn Panel.of(shown: Lesson, prefix: Str, trial: Trial) -> Panel {
+  Panel { heading: "{prefix}{report.pole_name(shown, trial)}", film: Film(shown.vaulter, trial) }
+}
+
+fn side_panel(shown: Lesson, side: Side) -> Panel {
+  trial = shown.contrast(side) else return Panel { heading: side.title, film: none }
+  Panel.of(shown, "{side.title}: ", trial)
+}
+
+fn panels_of(shown: Lesson) -> List<Panel> {
+  // If she chose any attempts, the panels are just those, in order.
+  claim if not shown.chosen.is_empty() {
+    result.size == shown.chosen.size and every i, trial in shown.chosen {
+      result[i].film is some(filmed) and identical(filmed.trial, trial)
+    }
   }
 
-  var panels = List<Html>()
-  for column, (title, attempt) in [
-    (Side.soft.title, soft),
-    ("Best", best),
-    (Side.stiff.title, stiff),
-  ] {
-    contents = if attempt is some(filmed) {
-      panel(shown, title, filmed, view, scale, timeline)
+  if not shown.chosen.is_empty() { return shown.chosen.map(trial => Panel.of(shown, "", trial)) }
+  [side_panel(shown, :soft), Panel.of(shown, "Best: ", shown.best), side_panel(shown, :stiff)]
+}
+
+fn introduction(shown: Lesson) -> Text {
+  setup = report.setup(shown)
+  match shown.chosen.size {
+    0 =>
+      "{setup} The grip and the timing are the same in each attempt below. Only the pole differs."
+    1 => setup
+    else => "{setup} {differences(shown.chosen.map(trial => trial.attempt))}"
+  }
+}
+
+// The attempts can't all be the same.
+fn differences(attempts: [Attempt]) -> Text {
+  var names = List<Str>()
+  if attempts.any(attempt => attempt.pole != attempts[0].pole) { names.push("pole") }
+  if attempts.any(attempt => attempt.grip != attempts[0].grip) { names.push("grip") }
+  if attempts.any(attempt => attempt.timing != attempts[0].timing) { names.push("timing") }
+  match names {
+    [only] => "Only the {only} differs."
+    [first, second] => "Only the {first} and the {second} differ."
+    else => "The pole, the grip and the timing all differ."
+  }
+}
+
+pub fn draw(shown: Lesson) -> Text {
+  panels = panels_of(shown)
+  films = panels.filter_map(each_panel => each_panel.film)
+  view = View.around(films, shown.bar_height)
+  scale = Scale.around(films)
+  last_ms = films.map(each_film => each_film.end_ms()).max() else panic("there's a best trial")
+  timeline = Timeline {
+    start_ms: -film.run_up_ms,
+    end_ms: last_ms + pause_ms,
+    still_ms: Film(shown.vaulter, shown.chosen.first() else shown.best).deepest_bend_ms(),
+  }
+
+  // Fewer than three panels keep their size, and are centered.
+  left = (page_width + margin - panels.size * (scene.width + margin)) / 2
+  var cards = List<Html>()
+  for column, panel in panels {
+    contents = if panel.film is some(filmed) {
+      filled_panel(shown, filmed, view, scale, timeline)
     } else {
-      empty_panel(title)
+      empty_panel()
     }
 
-    panels.push("""
-      <g transform='translate({margin + column * (scene.width + margin)} {panels_top})'>
+    cards.push("""
+      <g transform='translate({left + column * (scene.width + margin)} {panels_top})'>
       <rect class='card' width='{scene.width}' height='{panel_height}' rx='8'/>
+      <text class='heading' x='14' y='25'>{panel.heading}</text>
       {contents}</g>
       """)
   }
@@ -68,8 +114,8 @@ pub fn draw(shown: Lesson) -> Text {
     {style}{scene.clip()}
     <rect class='page' width='{page_width}' height='{page_height}'/>
     <text class='title' x='{margin}' y='44'>Bending Toward the Bar</text>
-    <text class='plain' x='{margin}' y='70'>{report.setup(shown)} The grip and the timing are the same in each attempt below. Only the pole differs.</text>
-    {panels}{note}
+    <text class='plain' x='{margin}' y='70'>{introduction(shown)}</text>
+    {cards}{note}
     <g transform='translate({margin} {chart_top})'>
     <rect class='card' width='{page_width - 2 * margin}' height='{rack_chart.height(shown)}' rx='8'/>
     {rack_chart.draw(shown)}</g>
@@ -79,14 +125,7 @@ pub fn draw(shown: Lesson) -> Text {
   page.xml() + "\n"
 }
 
-fn panel(
-  shown: Lesson,
-  title: Str,
-  filmed: Film,
-  view: View,
-  scale: Scale,
-  timeline: Timeline,
-) -> Html {
+fn filled_panel(shown: Lesson, filmed: Film, view: View, scale: Scale, timeline: Timeline) -> Html {
   trial = filmed.trial
   var remarks = List<Html>()
   for index, remark in account.remarks(filmed, shown.bar_height) {
@@ -94,7 +133,6 @@ fn panel(
   }
 
   """
-    <text class='heading' x='14' y='25'>{title}: {report.pole_name(shown, trial)}</text>
     <text class='plain {trial.verdict.outcome.name}' font-weight='bold' x='14' y='45'>{report.fate(trial)}</text>
     <text class='small muted' x='14' y='63'>{report.grip_and_timing(trial.attempt, shown.time_decimals())}</text>
     {remarks}<g transform='translate(0 {header_height})'>{scene.draw(filmed, shown.bar_height, view, timeline)}</g>
@@ -117,9 +155,6 @@ fn energy_table(filmed: Film) -> Html {
   Html.join(parts)
 }
 
-fn empty_panel(title: Str) -> Html {
-  """
-    <text class='heading' x='14' y='25'>{title}</text>
-    <text class='plain muted' x='14' y='45'>{report.no_contrast}</text>
-    """
+fn empty_panel() -> Html {
+  "<text class='plain muted' x='14' y='45'>{report.no_contrast}</text>"
 }

@@ -1,3 +1,4 @@
+import ./choice { Choice }
 import ./motion { Vaulter }
 import ./rack { Meters, Pole, Rating }
 import ./vault { BarHeight }
@@ -123,4 +124,54 @@ test "the chart fits a pole that goes higher than the best" {
   expect svg.contains("<rect class='missed' x='110' width='600' ")
   expect svg.contains("<rect class='cleared' x='110' width='552.2' ")
   expect svg.contains("<path class='bar-level' d='M588.1 ")
+}
+
+fn picture_showing(choices: Str) -> Text {
+  junior = Vaulter { mass: 46.0, speed: 5.5, muscle_work: 460.0 }
+  poles: List<Pole> = [Pole { length: 2.90, rating: 55 }]
+  draw(lesson.prepare(junior, poles, 2.40, choices.words().filter_map(text => Choice.read(text))))
+}
+
+// Returns what's between each `start` and the next `end`.
+fn pieces(svg: Str, start: Str, end: Str) -> List<Text> {
+  svg.split_text(start).list()[1..].map(rest => copy rest.cut_text(end).0)
+}
+
+test "the panels are the shown attempts, in order, on one scale and clock" {
+  svg = picture_showing("2.90/62 2.90/55,2.60 4.50/20")
+  expect pieces(svg, "<text class='heading' x='14' y='25'>", "<") == [
+    "2.90/62 (not in the rack)",
+    "2.90/55",
+    "4.50/20 (not in the rack)",
+    "Each pole at its own best grip and timing",
+  ]
+
+  for (start, end) in [("transform='scale(", "'"), (" dur='", "'"), ("class='axis' d='", "'")] {
+    expect Set.of(pieces(svg, start, end)).size == 1
+  }
+
+  expect svg.contains(">Higher, but not in the rack: ") and svg.contains(">Energy: 696 J ")
+}
+
+test "fewer attempts leave no empty panel" {
+  (choices, places) = each(("2.90/55 2.90/55,2.90", "460"), ("2.90/55 2.90/55,2.60", "240 680"))
+  svg = picture_showing(choices)
+  cards = pieces(svg, "<g transform='translate(", ")")
+    .filter_map(place => place.strip_suffix(" 88").map(x => copy x))
+  expect cards.join(" ") == places and svg.count("class='crossbar'") == cards.size
+}
+
+test "the sentence above the panels says what differs, if there are several" {
+  (choices, sentence) = each(
+    ("", " The grip and the timing are the same in each attempt below. Only the pole differs."),
+    ("2.90/55", ""),
+    ("2.90/55 2.90/55,2.90", ""),
+    ("2.90/55,2.8,0,1 2.90/50,2.8,0,1", " Only the pole differs."),
+    ("2.90/55,2.8,0,1 2.90/55,2.7,0,1", " Only the grip differs."),
+    ("2.90/55,2.8,0,1 2.90/55,2.8,0.1,1", " Only the timing differs."),
+    ("2.90/55,2.8,0,1 2.90/55,2.8,0,0.9 2.90/55,2.7,0,1", " Only the grip and the timing differ."),
+    ("2.90/55,2.8,0,1 2.90/50,2.7,0,0.9", " The pole, the grip and the timing all differ."),
+  )
+
+  expect picture_showing(choices).contains(">Weight 46 kg, speed 5.5 m/s, bar 2.40 m.{sentence}<")
 }
