@@ -65,14 +65,35 @@ type Weight = Int where 20 <= it <= 200
 type Tenths = Int where 10 <= it <= 130
 type Joules = Int where 0 <= it <= 10_000
 
+type SwingHundredths = Int where 0 <= it <= 30
+type ReleaseHundredths = Int where 80 <= it <= 140
+
+// Any grip and timing that --show can name.
+pub data Named { above_lowest: u16, swing: SwingHundredths, release: ReleaseHundredths }
+
+pub fn Named.on(self, pole: Pole) -> Attempt {
+  Attempt {
+    pole,
+    grip: Meters.units(260 + Int(@above_lowest) % (pole.length.units - 259)),
+    timing: Timing { swing_ms: @swing * 10, release_ms: @release * 10 },
+  }
+}
+
 // These cover the whole of each range that the command line allows.
-pub data AnyJump { weight: Weight, speed: Tenths, work: Joules, pole: Pole, choice: u16 }
+pub data AnyJump {
+  weight: Weight,
+  speed: Tenths,
+  work: Joules,
+  pole: Pole,
+  choice: u16,
+  named: Named? = none,
+}
 
 pub fn AnyJump.jump(self) -> Jump {
   attempts = all_on(@pole)
   Jump {
     vaulter: Vaulter { mass: F64(@weight), speed: F64(@speed) / 10.0, muscle_work: F64(@work) },
-    attempt: attempts[Int(@choice) % attempts.size],
+    attempt: @named?.on(@pole) else attempts[Int(@choice) % attempts.size],
   }
 }
 

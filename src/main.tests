@@ -1,6 +1,6 @@
 // These tests run the real main on a simulated machine.
 import server/scenarios { read_file, run_command }
-import ./jumps
+import ./jumps { Named }
 import ./rack { Kilograms, Meters, Pole }
 import ./technique { Timing }
 import ./vault { Attempt }
@@ -643,8 +643,15 @@ type Tenths = Int where 30 <= it <= 80
 type LowBar = Meters where 1 <= it <= 3
 type SchoolWork = Int where 0 <= it <= 900
 
-// A line of the listing, without its bend.
-data Line { attempt: Attempt, is_imagined: Bool, height: Meters?, outcome: Text }
+// A line of the listing, without its bend. `swing` and `release` are as they're written.
+data Line {
+  attempt: Attempt,
+  is_imagined: Bool,
+  height: Meters?,
+  outcome: Text,
+  swing: Text,
+  release: Text,
+}
 
 fn read_line(line: Str) -> Line {
   [pole, grip, swing, release, _, height, outcome] = line.words().list() else panic("7 columns")
@@ -657,6 +664,8 @@ fn read_line(line: Str) -> Line {
     is_imagined: pole.ends_with("*"),
     height: Meters.read(height),
     outcome,
+    swing,
+    release,
   }
 }
 
@@ -681,8 +690,7 @@ fn Line.is_best_of(self, lines: [Line]) -> Bool {
 }
 
 fn Line.technique(self) -> Text {
-  (swing, release) = (@attempt.timing.swing_ms / 100, @attempt.timing.release_ms / 100)
-  "grip {@attempt.grip} m, swing at 0.{swing} s, release at {release / 10}.{release % 10} s"
+  "grip {@attempt.grip} m, swing at {@swing} s, release at {@release} s"
 }
 
 fn Line.fate(self) -> Text {
@@ -782,6 +790,7 @@ test "any report gives each combination one line with its own outcome, and sums 
     expect run.exit_code == 0 and run.stderr == ""
     (listing, some(summary)) = run.stdout.cut_text("\n\n") else panic("there's a summary")
     lines = listing.lines()[1..].map(line => read_line(line))
+    expect lines.all(line => line.swing.size == 3 and line.release.size == 3)
 
     rack_poles = Set.of(given).keys().sorted_by(pole => (stiffness(pole), pole.length))
     imagined =
@@ -817,5 +826,127 @@ test "the summary agrees with the listing when a higher attempt misses the bar" 
       summary,
       read_file("vault.svg") else panic("the picture was saved"),
     )
+  })
+}
+
+// A --show, on a pole of the rack or another, that names more or less of an attempt.
+type Detail = pole | grip | timing
+data Show { other_pole: ShortPole?, named: Named, detail: Detail }
+type Shows = List<Show> where 1 <= it.size <= 3
+
+fn Show.attempt(self, rack_pole: Pole) -> Attempt {
+  @named.on(
+    @other_pole.map(pole => Pole { length: pole.length, rating: pole.rating }) else rack_pole
+  )
+}
+
+// Returns the pole, the grip, the swing and the release, as far as they're named.
+fn named_parts(attempt: Attempt, detail: Detail) -> Text {
+  (swing, release) =
+    (F64(attempt.timing.swing_ms) / 1000.0, F64(attempt.timing.release_ms) / 1000.0)
+  match detail {
+    :pole => "{attempt.pole}"
+    :grip => "{attempt.pole},{attempt.grip}"
+    :timing => "{attempt.pole},{attempt.grip},{swing},{release}"
+  }
+}
+
+// Goes through every attempt that could be named, in the report's order, and keeps those to search.
+fn searched_on(pole: Pole, asked: [(Attempt, Detail)]) -> List<Attempt> {
+  grips = asked.filter(given => given.1 != :pole).map(given => given.0.grip.units)
+  timings = asked.filter(given => given.1 == :timing).map(given => given.0.timing)
+  var attempts = List<Attempt>()
+  for grip in reverse 260..=pole.length.units {
+    if grip % 10 != 0 and not grips.has(grip) { continue }
+    for swing_ms in 0..=300 by 10 {
+      if swing_ms % 100 != 0 and not timings.any(named => named.swing_ms == swing_ms) { continue }
+      for release_ms in 800..=1400 by 10 {
+        if release_ms % 100 == 0 or timings.any(named => named.release_ms == release_ms) {
+          attempts.push(Attempt {
+            pole,
+            grip: Meters.units(grip),
+            timing: Timing { swing_ms, release_ms },
+          })
+        }
+      }
+    }
+  }
+
+  attempts
+}
+
+// Returns the first of the lines that none did better than.
+fn first_best(lines: [Line], vaulter: Vaulter, bar_height: BarHeight) -> Line {
+  level = lines.filter(line => line.is_best_of(lines))
+  winner = level.max_by(
+    line => (
+      line.outcome != "overbent",
+      (vault.try_attempt(vaulter, line.attempt, bar_height) catch _ {
+        panic("it's listed")
+      }).peak_mm,
+    )
+  )
+  winner else panic("some line fits")
+}
+
+// Checks that a listed line, its account and its panel all say the same.
+fn expect_shown(line: Line, account: Str, panel: Str) {
+  name = "{line.attempt.pole}{if line.is_imagined { " (not in the rack)" } else { "" }}"
+  (first, some(rest)) = account.cut('\n') else panic("there's more than a line")
+  expect first == "Shown: {name}, {line.technique()}: {line.fate()}."
+  expect rest.starts_with(if line.outcome == "missed" { "Why: " } else { "Peak: " })
+
+  said = panel.split_text("</text>").map(cell => cell.cut_last('>').1 else "").join(" ")
+  (remarks, some(rows)) = rest.cut_text("moment") else panic("there's a table")
+  expect said.starts_with("{name} {line.fate()} {line.technique()} {remarks.replace("\n", " ")}")
+  expect said.contains("moment {rows.words().list().join(" ")} ")
+}
+
+test "any choices are searched in their places, and each shows the best line that fits it" (
+  weight: SchoolWeight,
+  speed: Tenths,
+  bar_height: LowBar,
+  drawn: ShortPole,
+  shows: Shows,
+) with scenarios {
+  set_time_limit(120s)
+  vaulter = Vaulter { mass: F64(weight), speed: F64(speed) / 10.0, muscle_work: F64(weight * 10) }
+  rack_pole = Pole { length: drawn.length, rating: drawn.rating }
+  asked = shows.map(show => (show.attempt(rack_pole), show.detail))
+  var arguments = "-w {weight} -s {vaulter.speed} -b {bar_height} {rack_pole}"
+  for (attempt, detail) in asked { arguments.add(" --show {named_parts(attempt, detail)}") }
+
+  with_tool(() => {
+    run = run_command(arguments)
+    expect run.exit_code == 0 and run.stderr == ""
+    parts = run.stdout.split_text("\n\n").list()
+    lines = parts[0].lines()[1..].map(line => read_line(line))
+
+    var poles = Set.of([rack_pole])
+    poles.extend(asked.map(given => given.0.pole))
+    poles.extend(lines.map(line => line.attempt.pole))
+    expect lines.map(line => line.attempt)
+      == poles.keys().flat_map(pole => searched_on(pole, asked))
+    needs_two = lines.any(
+      line => line.attempt.timing.swing_ms % 100 + line.attempt.timing.release_ms % 100 > 0
+    )
+    for line in lines {
+      expect line.is_imagined == (line.attempt.pole != rack_pole)
+      expect line.swing.size == line.release.size
+        and line.swing.size == (if needs_two { 4 } else { 3 })
+    }
+
+    var expected = List<Line>()
+    for (attempt, detail) in asked {
+      fitting =
+        lines.filter(line => named_parts(line.attempt, detail) == named_parts(attempt, detail))
+      expected.push_unique(first_best(fitting, vaulter, bar_height))
+    }
+
+    // The last card is the chart.
+    svg = read_file("vault.svg") else panic("the picture was saved")
+    cards = svg.split_text("<rect class='card'").list()[1..]
+    expect parts.size == 3 + expected.size and cards.size == expected.size + 1
+    for i, line in expected { expect_shown(line, parts[3 + i], cards[i]) }
   })
 }

@@ -32,3 +32,8 @@ for weight in 20 200; do
     done
   done
 done
+
+# Three choices can add three grips, three swings and three releases, and here two poles as well.
+check_run $((2 * 43 * 7 * 10)) -w 80 -s 9.5 -b 5 6.50/60 6.50/90 \
+  --show 6.50/60,6.49,0.01,0.81 --show 6.50/5,2.61,0.29,1.39 --show 6.50/500,4.55,0.15,1.05
+test "$(grep -c '^Shown: ' report)" -eq 3
