@@ -64,6 +64,11 @@ fn nearest(amount: F64) -> Int {
 
 // Returns the cells of a heading and four rows.
 pub fn energy_table(shown: Film) -> List<List<Text>> {
+  // After the run-up, each row has the five amounts of one and the same step of the flight.
+  claim result.size == 5 and gives(result[1], shown.run_up()) and every i in 2..5 {
+    any frame in shown.flight.frames { gives(result[i], frame.energy) }
+  }
+
   var heading: List<Text> = ["moment", "time"]
   for store in Store.all { heading.push(store.label.lower_ascii()) }
   [
@@ -75,12 +80,23 @@ pub fn energy_table(shown: Film) -> List<List<Text>> {
   ]
 }
 
+spec fn gives(row: [Text], energy: Energy) -> Bool {
+  row.size == 7
+    and row[2] == "{nearest(energy.motion)}"
+    and row[3] == "{nearest(energy.bend)}"
+    and row[4] == "{nearest(energy.height)}"
+    and row[5] == "{nearest(energy.muscle_left)}"
+    and row[6] == "{nearest(energy.lost)}"
+}
+
 fn step_row(moment: Str, shown: Film, step: Int) -> List<Text> {
   seconds = F64(step * vault.step_ms) / 1000.0
   energy_row(moment, seconds.to_fixed(3), shown.flight.frames[step].energy)
 }
 
 fn energy_row(moment: Str, time: Str, energy: Energy) -> List<Text> {
+  claim gives(result, energy)
+
   labels: List<Text> = [moment, time]
   labels + Store.all.map(store => "{nearest(store.amount(energy))}")
 }

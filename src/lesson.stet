@@ -107,17 +107,7 @@ pub fn prepare(
     }
   }
 
-  // Each shown attempt is the best that's listed for one of the choices, every choice has such an
-  // attempt, and none is shown twice.
-  claim if succeeds {
-    (every trial in result.chosen {
-      any given in choices { is_best_for(given, trial, result.trials) }
-    })
-      and (every given in choices {
-        any trial in result.chosen { is_best_for(given, trial, result.trials) }
-      })
-      and result.chosen.all_distinct(trial => trial.attempt)
-  }
+  claim if succeeds { is_chosen_from(result.chosen, result.trials, choices) }
 
   // The report and the chart take these for the rack.
   claim if succeeds { is_rack_in_order(result.poles, rack_poles) }
@@ -153,14 +143,32 @@ pub fn prepare(
 }
 
 fn choose(trials: [Trial], choices: [Choice]) -> List<Trial> {
+  proved require trials.all_distinct(trial => trial.attempt)
+  claim is_chosen_from(result, trials, choices)
+
   var chosen = List<Trial>()
-  for given in choices {
+  for at, given in choices {
+    invariant is_chosen_from(chosen, trials, choices[..at])
+
     pick = search.best(trials.filter(trial => given.fits(trial.attempt)))
       else panic("all that a choice names was searched")
     if not chosen.any(earlier => earlier.attempt == pick.attempt) { chosen.push(pick) }
   }
 
   chosen
+}
+
+// Each shown attempt is the best that's listed for one of the choices, every choice has such an
+// attempt, and none is shown twice.
+spec fn is_chosen_from(chosen: [Trial], trials: [Trial], choices: [Choice]) -> Bool {
+  opaque
+  (every pick in chosen {
+    any given in choices { is_best_for(given, pick, trials) }
+  })
+    and (every given in choices {
+      any pick in chosen { is_best_for(given, pick, trials) }
+    })
+    and chosen.all_distinct(pick => pick.attempt)
 }
 
 // It's a listed trial that fits the choice, and no listed one that fits it did better.

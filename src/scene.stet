@@ -189,7 +189,14 @@ fn knock_time_ms(shown: Film, bar_height: BarHeight, timeline: Timeline) -> Int?
     result is not none
   }
 
+  // A bar that she's said to have touched always falls.
   claim if account.reason(shown, bar_height) == :touched { result is not none }
+
+  // The pole never goes through a bar that isn't cleared, and leaves it standing.
+  claim if shown.trial.verdict.outcome != :cleared
+      and pole_knock_ms(shown, bar_center(bar_height), timeline) is some(touch_ms) {
+    result is some(ms) and ms <= touch_ms
+  }
 
   if shown.trial.verdict.outcome == :cleared { return none }
 

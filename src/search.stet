@@ -51,13 +51,18 @@ fn timings(choices: [Choice]) -> List<Timing> {
       == (is_swing(timing.swing_ms, choices) and is_release(timing.release_ms, choices))
   }
 
-  swings = merged(swing_times_ms, choices.filter_map(given => given.timing?.swing_ms))
-  releases = merged(release_times_ms, choices.filter_map(given => given.timing?.release_ms))
+  named = choices.filter_map(given => given.timing)
+  swings = merged(swing_times_ms, named.map(timing => timing.swing_ms))
+  releases = merged(release_times_ms, named.map(timing => timing.release_ms))
+  prove every ms: Int { swings.has(ms) == is_swing(ms, choices) }
+  prove every ms: Int { releases.has(ms) == is_release(ms, choices) }
   swings.flat_map(swing_ms => releases.map(release_ms => Timing { swing_ms, release_ms }))
 }
 
 // Returns each of the values once, from the least to the greatest.
 fn merged<T: Ordered + Equal + Copy>(usual: [T], named: [T]) -> List<T> {
+  claim every value: T { result.has(value) == (usual.has(value) or named.has(value)) }
+
   var values = (usual + named).sorted()
   values.dedup()
   values

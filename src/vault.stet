@@ -40,6 +40,11 @@ pub fn simulate_flight(vaulter: Vaulter, attempt: Attempt) -> Flight {
     }
   }
 
+  // With the unused work and the losses, that's all of the supply.
+  claim if succeeds {
+    every frame in result.frames { adds_up(frame.energy, supply) }
+  }
+
   // A pole is overbent exactly when its bend passes 35% at a step before the release, or at it.
   claim if succeeds {
     result.is_overbent == any step, frame in result.frames {
@@ -77,6 +82,7 @@ pub fn simulate_flight(vaulter: Vaulter, attempt: Attempt) -> Flight {
     }
 
     invariant every step, frame in frames { has_true_bend(frame, step, attempt) }
+    invariant every frame in frames { adds_up(frame.energy, supply) }
 
     now_ms = frames.size * step_ms
     held_bend = if is_holding { model.bend(state) } else { 0.0 }
@@ -96,11 +102,18 @@ pub fn simulate_flight(vaulter: Vaulter, attempt: Attempt) -> Flight {
     bend = if is_holding { held_bend } else { 0.0 }
     frame = Frame { posture: state.posture(), held_bend, bend, energy: model.energy(state, bend) }
     if not budget.allows(frame.energy) { fail Unbalanced { attempt } }
+    prove adds_up(frame.energy, supply)
     frames.push(frame)
 
     if is_overbent or has_landed(state) { return Flight { frames, is_overbent } }
     state = model.step(state, F64(now_ms) / 1000.0, F64(step_ms) / 1000.0, is_holding)
   }
+}
+
+spec fn adds_up(energy: Energy, supply: F64) -> Bool {
+  opaque
+  total = energy.motion + energy.bend + energy.height + energy.muscle_left + energy.lost
+  (total - supply).abs() <= supply * 0.001
 }
 
 // The step comes before the release, or is the release itself.
