@@ -81,6 +81,7 @@ pub fn simulate_flight(vaulter: Vaulter, attempt: Attempt) -> Flight {
       if is_on_pole(step, attempt) { not (shortening(frame.posture, attempt.grip) > 0.35) }
     }
 
+    // Each frame is checked as it's added. Without these, the prover needs a long search.
     invariant every step, frame in frames { has_true_bend(frame, step, attempt) }
     invariant every frame in frames { adds_up(frame.energy, supply) }
 
