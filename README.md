@@ -14,13 +14,42 @@ A pole is its length in meters and its weight rating in kilograms, so a 14-foot,
 the work that the vaulter adds after the take-off, and is 10 J per kg if it's left out.
 `--out FILE` names the picture.
 
+## Choosing what's shown
+Give `--show` up to three times, and the picture has those attempts in place of the usual three.
+
+| Option | Shows |
+|-|-|
+| `--show 4.20/70` | That pole's own best attempt. |
+| `--show 4.20/70,3.85` | Its best at that grip, which is from 2.60 m to the pole's length. |
+| `--show 4.20/70,3.85,0.1,0.85` | That grip, with the swing (0 to 0.3 s) and the release (0.8 to 1.4 s). |
+
+Numbers have at most two decimals. Choices that come to the same attempt are shown once. A grip or a
+time that isn't a usual one joins the search on every pole that's long enough, so it can give the
+best. A pole that isn't in the rack counts as an imagined one.
+
+The report then ends with an account of each shown attempt:
+
+    Shown: 4.20/70, grip 3.30 m, swing at 0.0 s, release at 0.8 s: missed, good for 3.62 m.
+    Why: she touched the bar.
+    Peak: center of mass 4.26 m high, 0.50 m beyond the bar.
+    moment         time  speed  bend  height  muscle  lost
+    run-up            -   2080     0       0     650     0
+    take-off      0.000   1779     0       0     650   301
+    deepest bend  0.302   1289   385     626       0   430
+    highest       0.994    236     0    2014       0   480
+
+Only a missed attempt has a "Why". The table has the five energy bars in joules, and the time in
+seconds from the take-off. `muscle` is the work that's still unused. With or without `--show`, each
+panel of the picture gives the same account of its own attempt.
+
 ## The report
-There's a line for each combination, and then a summary, which `| tail -20` shows by itself.
+There's a line for each combination, and then a summary, which `| tail -20` shows by itself. With
+`--show`, use `| tail -50`.
 
     pole     grip  swing  release  bend  clears  outcome
     4.20/70  3.80    0.1      0.8   28%    4.41  cleared
 
-The grips are 2.60 m, 2.70 m and so on, as far as the pole goes, so a 4.27 m pole's highest is
+The usual grips are 2.60 m, 2.70 m and so on, as far as the pole goes, so a 4.27 m pole's highest is
 4.20 m. The swing starts 0 to 0.3 s after the take-off, and the release comes at 0.8 to 1.4 s, in
 steps of 0.1 s. `bend` is the most that the distance from the pole's tip to the hand shrank.
 `clears` is the highest bar that the attempt would clear.
@@ -51,9 +80,9 @@ picture give the best of those as well:
 
     Higher, but not in the rack: 3.80/79, grip 3.50 m, swing at 0.1 s, release at 0.9 s: cleared, good for 3.89 m.
 
-In the picture, a cleared bar never moves. One that's missed by 10 cm or less, or only because of the
-pole, always falls. Any other bar falls if the vaulter hits it, and stays up if she passes well under
-it or never gets to it.
+In the picture, a cleared bar never moves. One that she's said to have touched, or that's missed by
+10 cm or less, or only because of the pole, always falls. Any other bar falls if the vaulter or the
+pole is drawn touching it, and otherwise stays up.
 
 It exits with 2 for a bad command line, 3 if it can't write its output, and 1 if the simulation
 breaks its energy tolerance. A missed bar isn't an error.
@@ -75,13 +104,15 @@ The proofs are about runs that finish. They take the simulated postures as given
 every 2 ms.
 
 ### Proved
-- **What's searched.** The vaulter, the bar and the rack are those on the command line. Every pole
-  of the rack, and every imagined one, is tried at each grip and timing that's given above, once,
-  and at no others. Each trial has the verdict on its own flight. Reading the command line's numbers
-  is only tested.
+- **What's searched.** The vaulter, the bar, the rack and the choices are those on the command line.
+  Every pole of the rack, and every named or imagined one, is tried once at each combination of the
+  usual and the named grips and times that fits on it, and at no others. Each trial has the verdict
+  on its own flight. Reading the command line's numbers, and the order of the trials, are only
+  tested.
 - **The listing** is a table with a heading and one row for each trial. A row has its own trial's
-  pole, grip, timing, height and outcome, and a `*` exactly when the pole isn't in the rack. Laying
-  the table out as lines, printing it, and the `bend` column are only tested.
+  pole, grip, timing, height and outcome, and a `*` exactly when the pole isn't in the rack. Its times
+  have two decimals exactly when some trial's need them. Laying the table out as lines, printing it,
+  and the `bend` column are only tested.
 - **Overbent.** An attempt is overbent exactly when the hand comes nearer to the box than 65% of the
   grip, at a step before the release or at the release.
 - **Riding the pole.** Any other attempt rides the pole into the bar exactly when, at one of those
@@ -109,20 +140,31 @@ every 2 ms.
 - **Higher.** An attempt is picked for this line exactly when some trial on an imagined pole is good
   for a greater height than the best. It's one of those trials, and none of them does better by the
   same order.
+- **Shown.** Each shown attempt is a listed trial that fits one of the choices, and no listed trial
+  that fits that choice did better. Every choice has one, none is shown twice, and the picture gets
+  one panel for each. That they're in the order given is only tested.
+- **Why.** An attempt has a reason exactly when it's missed, and it's the first that holds of riding
+  the pole, going over untouched, and touching the bar by the rule for a clearance. The last reason
+  is given if none of those holds.
+- **The energy table.** Each row after the run-up has the five amounts of a single step, each in its
+  own column. Which steps those are, the rounding, the run-up's figures and the peak are only tested.
 - **The drawn bar.** The picture never decides to knock down a cleared bar, and always does for one
-  that's missed by 10 cm or less, or missed though the whole body passed over. When it falls, what
-  other bars do, including a near miss by an attempt with no height, and drawing the fall are only
-  tested.
+  that's missed by 10 cm or less, missed though the whole body passed over, or said to be touched.
+  Any bar that isn't cleared is falling by the time that the pole is found to touch it. Finding that
+  touch, when else a bar falls, what other bars do, including a near miss by an attempt with no
+  height, and drawing the fall are only tested.
 
-The proofs about the best, too soft, too stiff and higher stop at the choice. That the report's
-summary and the picture's captions give those choices, and that the chart fits every pole, is only
-tested, by reading back the output of drawn command lines.
+The proofs about the best, too soft, too stiff, higher and shown stop at the choice. That the
+report's summary, its accounts and the picture's captions give those choices and agree with the
+listing, and that the chart fits every pole, is only tested, by reading back the output of drawn
+command lines.
 
 ### Checked as it runs
 At every step of every attempt, the energy of speed, bend and height is no more than the run-up plus
 the stated muscle work, and with the losses and the unused work it adds up to just that. The
 tolerance is 0.1%, and the report gives it in joules, beside the largest error. If the check fails,
-the program stops and gives no results. That it never fails is only tested.
+the program stops and gives no results. That it never fails is only tested. So is that a row of an
+energy table still adds up once it's rounded, which can move its sum by up to 2.5 J more.
 
 ### Only tested
 - That check uses the model's own figures. Tests work out the speed, bend and height energy again
