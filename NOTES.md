@@ -1,8 +1,8 @@
 # Notes
 
 ## Open questions
-- Riding the pole is judged by the bar's plane, at any height. So "she rode the pole into the bar" is
-  also said of a bar that's far above her and the pole, and that stays up in the picture. Should
+- Riding the pole is judged by the bar's plane, at any height. So "she rode the pole into the bar"
+  is also said of a bar that's far above her and the pole, and that stays up in the picture. Should
   that have other words?
 
 ## Rules that must always hold
@@ -37,13 +37,13 @@
 - Riding the pole into the bar is "missed", even if the center of mass never gets as far as the bar.
 - The very instant of the release counts, both for overbending and for riding the pole.
 - Any bar that isn't cleared falls when the pole is drawn touching it, unless it's already falling.
-  That's all of the pole, 6 cm thick, against the drawn bar, 10 cm thick, at any time in the picture,
-  even in the run-up or after the landing.
+  That's all of the pole, 6 cm thick, against the drawn bar, 10 cm thick, at any time in the
+  picture, even in the run-up or after the landing.
 - A bar that's missed only because of the pole, by its reach or by riding it, always falls. If the
   drawn pole never touches it, that's at the pole's last push.
-- Any other bar that isn't cleared falls when the drawn body first touches it. If that never happens,
-  it falls when the body is closest, so long as she's said to have touched it, or didn't ride the
-  pole and missed it by 10 cm or less.
+- Any other bar that isn't cleared falls when the drawn body first touches it. If that never
+  happens, it falls when the body is closest, so long as she's said to have touched it, or didn't
+  ride the pole and missed it by 10 cm or less.
 - A miss has the first of these reasons that holds: she rode the pole, her whole body went over
   untouched, she touched the bar, or not all of her got over. A touch is judged by the same squares
   as a clearance.
@@ -61,10 +61,11 @@
   clearing none, and an equal bar isn't higher. Only an imagined pole gets the "Higher" line.
 - Each imagined pole has 70% or 150% of the last one's rating, rounded down to a kilogram, starting
   from the best one's. They're listed last, as they were imagined, softer ones first.
-- A pole that `--show` names outside the rack counts as imagined. It's listed right after the rack's,
-  in the order given, and if it fails on one side, no more are imagined there.
-- A grip, swing or release that `--show` names is searched in every combination, on every pole that's
-  long enough. If a searched time needs two decimals, every swing and release is written with two.
+- A pole that `--show` names outside the rack counts as imagined. It's listed right after the
+  rack's, in the order given, and if it fails on one side, no more are imagined there.
+- A grip, swing or release that `--show` names is searched in every combination, on every pole
+  that's long enough. If a searched time needs two decimals, every swing and release is written with
+  two.
 - A number in `--show` is plain digits, with at most two after the point, so 3.850 is refused. A
   fourth `--show` is refused even if it repeats another. Choices that come to the same attempt are
   shown once, where first given.

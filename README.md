@@ -110,9 +110,9 @@ every 2 ms.
   on its own flight. Reading the command line's numbers, and the order of the trials, are only
   tested.
 - **The listing** is a table with a heading and one row for each trial. A row has its own trial's
-  pole, grip, timing, height and outcome, and a `*` exactly when the pole isn't in the rack. Its times
-  have two decimals exactly when some trial's need them. Laying the table out as lines, printing it,
-  and the `bend` column are only tested.
+  pole, grip, timing, height and outcome, and a `*` exactly when the pole isn't in the rack. Its
+  times have two decimals exactly when some trial's need them. Laying the table out as lines,
+  printing it, and the `bend` column are only tested.
 - **Overbent.** An attempt is overbent exactly when the hand comes nearer to the box than 65% of the
   grip, at a step before the release or at the release.
 - **Riding the pole.** Any other attempt rides the pole into the bar exactly when, at one of those
@@ -147,7 +147,8 @@ every 2 ms.
   the pole, going over untouched, and touching the bar by the rule for a clearance. The last reason
   is given if none of those holds.
 - **The energy table.** Each row after the run-up has the five amounts of a single step, each in its
-  own column. Which steps those are, the rounding, the run-up's figures and the peak are only tested.
+  own column. Which steps those are, the rounding, the run-up's figures and the peak are only
+  tested.
 - **The drawn bar.** The picture never decides to knock down a cleared bar, and always does for one
   that's missed by 10 cm or less, missed though the whole body passed over, or said to be touched.
   Any bar that isn't cleared is falling by the time that the pole is found to touch it. Finding that
