@@ -34,8 +34,12 @@ fn combinations(pole: Pole, choices: [Choice]) -> List<Attempt> {
     result.has(attempt) == (attempt.pole == pole and is_combination(attempt, choices))
   }
 
-  grips(pole, choices)
-    .flat_map(grip => timings(choices).map(timing => Attempt { pole, grip, timing }))
+  times = timings(choices)
+  prove every attempt: Attempt {
+    if is_combination(attempt, choices) { times.has(attempt.timing) }
+  }
+
+  grips(pole, choices).flat_map(grip => times.map(timing => Attempt { pole, grip, timing }))
 }
 
 fn grips(pole: Pole, choices: [Choice]) -> List<Meters> {
