@@ -1,9 +1,7 @@
 # Notes
 
 ## Open questions
-- Riding the pole is judged by the bar's plane, at any height. So "she rode the pole into the bar"
-  is also said of a bar that's far above her and the pole, and that stays up in the picture. Should
-  that have other words?
+None.
 
 ## Rules that must always hold
 1. Energy never grows beyond the run-up plus the vaulter's stated muscle work, within a tolerance
@@ -21,6 +19,7 @@
 8. Each row of an energy table adds up to the run-up plus the stated muscle work, within the
    tolerance and rounding.
 9. A bar that she's said to have touched always falls.
+10. A pole that's given by its label gets exactly the results of its rounded metric figures.
 
 ## Other rules
 - The body is judged by small squares that cover it, so coming within 8 cm of the bar can count as
@@ -30,7 +29,8 @@
 - Where the vaulter lands doesn't matter. By her first landing, each part has to have gone right
   over the bar, and not be back over the top. One that drifts back above the bar, and then goes over
   again, has gone over.
-- The pole is ridden into the bar if the hand reaches the bar's plane while the pole is still bent.
+- The pole is ridden into the bar if the hand reaches the bar's plane, at any height, while the pole
+  is still bent. The reason then reads "she rode the bent pole as far as the bar".
 - The bent pole's reach is the greatest height at which its center line, from the tip to the hand
   and shaped as it's drawn, is in the bar's plane at any step up to and including the release. The
   part above the hand, a straight pole, and one that's been let go change no outcome.
@@ -57,6 +57,10 @@
   each pole's own best, the shown attempts and the "Higher" one, and says what "did worse" means.
 - A pole that's in the rack twice is tested once. Poles are listed from the softest to the stiffest,
   by their rating times the square of their length.
+- A label and its rounded metric figures are one pole, so `--show 4.27/63.5` finds `14ft/140lb` in
+  the rack. If the label is given anywhere on the command line, the pole goes by it everywhere, even
+  where it was also given in metric, or would have been imagined.
+- A label's numbers can have leading zeros, and its inches can be `0in`. Neither is written back.
 - An imagined pole is never the best, even if it goes higher. Clearing some bar is higher than
   clearing none, and an equal bar isn't higher. Only an imagined pole gets the "Higher" line.
 - Each imagined pole has 70% or 150% of the last one's rating, rounded down to a kilogram, starting
