@@ -6,7 +6,7 @@ import ./rack { Meters }
 import ./vault { BarHeight, Frame, bar_x, bar_x_mm }
 
 pub table Reason | wording: Str {
-  rode_pole      | "she rode the pole into the bar"
+  rode_pole      | "she rode the bent pole as far as the bar"
   pole_reached   | "she got over, but the bent pole reached the bar"
   touched        | "she touched the bar"
   not_over       | "not all of her got over the bar"

@@ -584,7 +584,7 @@ test "each way of failing has its own account" with scenarios {
       highest       0.490    151   465     155      44   133
 
       Shown: 3.20/34, grip 2.60 m, swing at 0.3 s, release at 1.4 s: missed, and would at any height.
-      Why: she rode the pole into the bar.
+      Why: she rode the bent pole as far as the bar.
       Peak: center of mass 1.55 m high, 0.77 m beyond the bar.
       moment         time  speed  bend  height  muscle  lost
       run-up            -    507     0       0     440     0

@@ -28,7 +28,7 @@ check_report d2b7d8f33d03c779 -w 65 -s 8 -b 4.20 4.20/70 \
   --show 4.20/70,3.30 --show 4.20/70,3.80 --show 4.20/70,4.00
 check_report 5e28757be7a3d8e1 -w 48 -s 5.6 -b 2.75 2.90/54 3.05/54 --show 3.05/54,3.05
 check_report 0c0496ed234820d0 -w 44 -s 4.8 -b 2.05 3.20/34 --show 3.20/34,2.90,0,0.85
-check_report ebf5f9c3d0ca72b2 -w 44 -s 4.8 -b 2.05 3.20/34 \
+check_report ede9494ae2c6cc6c -w 44 -s 4.8 -b 2.05 3.20/34 \
   --show 3.20/34,3.00,0.1,1.2 --show 3.20/34,3.2,0,1.4 --show 3.20/34,2.6,0.3,1.4
 check_report 282778121034cefa -w 46 -s 5.5 -b 3.20 2.90/55 \
   --show 2.90/62 --show 2.90/55,2.70,0,0.8 --show 2.9/62,2.9
