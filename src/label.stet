@@ -52,3 +52,12 @@ pub GivenPole is FromText {
     GivenPole { metric: try Pole.read(text), label: none }
   }
 }
+
+// Returns the pole's label if it's among those given, and otherwise its metric figures.
+pub fn name(pole: Pole, labels: [Label]) -> Text {
+  if labels.first_where(label => label.metric() == pole) is some(label) {
+    "{label}"
+  } else {
+    "{pole}"
+  }
+}

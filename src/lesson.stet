@@ -1,6 +1,7 @@
 // The best attempt, beside the same grip and timing on a pole that's too soft and one that's too
 // stiff. Only the pole differs, so it alone explains what happens.
 import ./choice { Choice }
+import ./label { Label }
 import ./motion { Vaulter }
 import ./rack { Kilograms, Pole, Rating }
 import ./search { Search, is_no_higher }
@@ -14,7 +15,7 @@ pub table Side | title: Str  | what_if_percent: Int {
   stiff        | "Too stiff" | 150
 }
 
-pub type Rack = List<Pole> where it.size > 0, "at least one pole is needed"
+pub type Rack = List<Pole> where it.size > 0
 
 pub data Lesson {
   vaulter: Vaulter,
@@ -24,8 +25,9 @@ pub data Lesson {
   best: Trial,
   too_soft: Trial?,
   too_stiff: Trial?,
-  higher: Trial?,       // The best of the imagined poles' attempts that go higher than `best`.
-  chosen: List<Trial>,  // The attempts that --show asks for, each once, in the order given.
+  higher: Trial?,            // The best of the imagined poles' attempts that go higher than `best`.
+  chosen: List<Trial>,       // The attempts that --show asks for, each once, in the order given.
+  labels: List<Label> = [],  // These only name poles, so they're added after the search.
 }
 
 pub fn prepare(
@@ -273,6 +275,8 @@ fn contrast(trials: [Trial], best: Trial, side: Side) -> Trial? {
   )
   candidates.max_by(trial => (trial.verdict.outcome != :cleared, side.distance(trial, best)))
 }
+
+pub fn Lesson.name(self, pole: Pole) -> Text { label.name(pole, @labels) }
 
 pub fn Lesson.time_decimals(self) -> TimeDecimals {
   technique.decimals_for(@trials.map(trial => trial.attempt.timing))

@@ -2,7 +2,8 @@ import cli
 import io
 import system
 import ./choice { Choices }
-import ./lesson { Rack }
+import ./label { GivenPole }
+import ./lesson { Lesson }
 import ./motion { Mass, Speed, Vaulter, Work }
 import ./picture
 import ./report
@@ -11,10 +12,13 @@ import ./vault { BarHeight }
 
 const default_work_per_kg = 10.0
 
+type GivenRack = List<GivenPole> where it.size > 0, "at least one pole is needed"
+
 // Finds the best pole, grip and timing for a pole vaulter, and animates it as an SVG. Give each
-// POLE as its length in meters and its weight rating in kilograms, such as 4.20/65.
+// POLE as its length in meters and its weight rating in kilograms, such as 4.20/65, or as its
+// label in feet and pounds, such as 14ft/140lb or 13ft6in/135lb.
 data Options {
-  poles: Rack,
+  poles: GivenRack,
   weight: Mass,        // the vaulter's weight
   speed: Speed,        // the speed at the end of the run-up
   bar: BarHeight,      // the bar's height
@@ -41,7 +45,7 @@ fn main() -> u8 {
       given.mass == asked.weight
         and given.speed == asked.speed
         and identical(given.muscle_work, asked.muscle_work else (10.0 * asked.weight))
-        and poles == asked.poles
+        and poles == asked.poles.map(pole => pole.metric)
         and bar_height == asked.bar
         and choices == asked.show
     }
@@ -49,11 +53,15 @@ fn main() -> u8 {
 
   // The report and the picture are both of that lesson.
   claim before report.text(reported) {
-    any lesson.prepare(_, _, _, _) returned prepared { identical(reported, prepared) }
+    any lesson.prepare(_, _, _, _) returned prepared {
+      identical(Lesson { ..reported, labels: prepared.labels }, prepared)
+    }
   }
 
   claim before picture.draw(drawn) {
-    any lesson.prepare(_, _, _, _) returned prepared { identical(drawn, prepared) }
+    any lesson.prepare(_, _, _, _) returned prepared {
+      identical(Lesson { ..drawn, labels: prepared.labels }, prepared)
+    }
   }
 
   options = cli.read<Options>("vault") catch e { return cli.report(e) }
@@ -63,12 +71,17 @@ fn main() -> u8 {
     muscle_work: options.muscle_work else default_work_per_kg * options.weight,
   }
 
-  shown = lesson.prepare(vaulter, options.poles, options.bar, options.show) catch e {
+  rack_poles = options.poles.map(pole => pole.metric)
+  labels = options.poles.filter_map(pole => pole.label)
+  searched = lesson.prepare(vaulter, rack_poles, options.bar, options.show) catch e {
     decimals = technique.decimals_for(options.show.filter_map(given => given.timing))
-    where_it_was =
-      system.unquoted_line("{e.attempt.pole}, {report.grip_and_timing(e.attempt, decimals)}")
+    where_it_was = system.unquoted_line(
+      "{label.name(e.attempt.pole, labels)}, {report.grip_and_timing(e.attempt, decimals)}"
+    )
     return io.report(1, "vault: the simulation broke its energy tolerance on {where_it_was}")
   }
+
+  shown = Lesson { ..searched, labels }
 
   // The picture is saved first, so that piping the report into `head` can't lose it.
   out: Path = if options.out is some(file) { file.path() } else { "vault.svg" }

@@ -65,6 +65,9 @@ test "a bad command line is refused, with the reason" with scenarios {
   (arguments, reason) = each(
     ("-w 65 -s 8 -b 4", "pole"),
     ("-w 65 -s 8 -b 4 14/140", "LENGTH/RATING"),
+    ("-w 46 -s 5.5 -b 2.00 8ft6in/100lb", "POLE has to be"),
+    ("-w 65 -s 8 -b 4.20 14ft/63.5", "POLE has to be"),
+    ("-w 65 -s 8 -b 4.20 13ft12in/140lb", "POLE has to be"),
     ("-w 19 -s 8 -b 4 4/65", "20 to 200 kg"),
     ("-w nan -s 8 -b 4 4/65", "has to be a number"),
     ("-w 65 -s 0 -b 4 4/65", "1 to 13 m/s"),
@@ -631,6 +634,66 @@ test "a named pole is marked as not in the rack, and a repeated attempt is shown
       highest       0.806    277     0     771       0   108
       """,
   )
+}
+
+test "labeled poles are sorted by their metric figures, and named by their labels" with scenarios {
+  expect_report(
+    "-w 48 -s 5.6 -b 2.50 10ft6in/150lb 10ft/80lb 10ft/120lb",
+    [("10ft/80lb", 140), ("10ft/120lb", 140), ("10ft6in/150lb", 196)],
+    """
+      pole           cleared  missed  stalled  overbent  highest  at grip
+      10ft/80lb            0     133        0         7        -        -
+      10ft/120lb           7     133        0         0     2.74     3.00
+      10ft6in/150lb        3     141       52         0     2.73     3.10
+
+      476 combinations tested. Weight 48 kg, speed 5.6 m/s, bar 2.50 m.
+      Best: 10ft/120lb, grip 3.00 m, swing at 0.0 s, release at 0.9 s: cleared, good for 2.74 m.
+      Too soft: 10ft/80lb, with the same grip and timing: overbent.
+      Too stiff: 10ft6in/150lb, with the same grip and timing: stalled short of the bar.
+      Energy: 753 J from the run-up and up to 480 J from muscles. Tolerance 1.233 J, largest error 0.059 J.
+      """,
+  )
+}
+
+test "poles that are imagined from a labeled one are in metric" with scenarios {
+  expect_report(
+    "-w 46 -s 5.5 -b 2.00 9ft6in/120lb",
+    [("9ft6in/120lb", 112), ("2.90/38*", 112), ("2.90/81*", 112)],
+    """
+      pole          cleared  missed  stalled  overbent  highest  at grip
+      9ft6in/120lb        4     108        0         0     2.31     2.90
+
+      336 combinations tested. Weight 46 kg, speed 5.5 m/s, bar 2.00 m.
+      Best: 9ft6in/120lb, grip 2.90 m, swing at 0.0 s, release at 1.0 s: cleared, good for 2.31 m.
+      Too soft: 2.90/38 (not in the rack), with the same grip and timing: missed, and would at any height.
+      Too stiff: 2.90/81 (not in the rack), with the same grip and timing: missed, and would at any height.
+      A pole that's listed with * isn't in the rack, and was only tried for comparison.
+      Energy: 696 J from the run-up and up to 460 J from muscles. Tolerance 1.156 J, largest error 0.038 J.
+      """,
+  )
+}
+
+test "the help and a bad pole's message give both forms" with scenarios {
+  arguments = each("--help", "-w 65 -s 8 -b 4 13.5ft/135lb")
+  with_tool(() => {
+    run = run_command(arguments)
+    said = run.stdout + run.stderr
+    expect said.contains("0/65") and said.contains("14ft/140lb or 13ft6in/135lb")
+  })
+}
+
+test "the picture names a pole by its label" with scenarios {
+  with_tool(() => {
+    expect run_command("-w 48 -s 5.6 -b 2.50 10ft6in/150lb 3.05/36.3 10ft/120lb").exit_code == 0
+    svg = read_file("vault.svg") else panic("the picture was saved")
+    for (title, pole) in [
+      ("Too soft", "3.05/36.3"),
+      ("Best", "10ft/120lb"),
+      ("Too stiff", "10ft6in/150lb"),
+    ] {
+      expect svg.contains(">{title}: {pole}<") and svg.contains(">{pole}<")
+    }
+  })
 }
 
 // Short poles have few grips, which keeps each run quick.

@@ -26,7 +26,7 @@ pub fn draw(shown: Lesson) -> Html {
   for index, pole in shown.poles {
     rows.push("""
       <g transform='translate(0 {rows_top + row_height * index})'>
-      <text class='plain' x='14' y='14'>{pole}</text>{highest(shown, pole, per_meter)}{outcomes(shown, pole)}
+      <text class='plain' x='14' y='14'>{shown.name(pole)}</text>{highest(shown, pole, per_meter)}{outcomes(shown, pole)}
       </g>
       """)
   }

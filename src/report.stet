@@ -3,7 +3,6 @@ import unicode
 import ./account
 import ./film { Film }
 import ./lesson { Lesson, Side }
-import ./rack { Pole }
 import ./technique { TimeDecimals }
 import ./vault { Attempt, Outcome, Trial }
 
@@ -22,7 +21,7 @@ fn listing(shown: Lesson) -> Text {
   // The table has a heading, then one row for each trial, and nothing else.
   claim any unicode.format_table(rows, _) returned laid_out {
     result == laid_out and rows.size == shown.trials.size + 1 and every i, trial in shown.trials {
-      is_row_of(rows[i + 1], trial, shown.poles, if needs_two { 2 } else { 1 })
+      is_row_of(rows[i + 1], trial, shown, if needs_two { 2 } else { 1 })
     }
   }
 
@@ -33,10 +32,11 @@ fn listing(shown: Lesson) -> Text {
 }
 
 // The row names the trial's own combination, height and outcome, and has a * if it's imagined.
-spec fn is_row_of(row: [Text], trial: Trial, rack_poles: [Pole], decimals: TimeDecimals) -> Bool {
+spec fn is_row_of(row: [Text], trial: Trial, shown: Lesson, decimals: TimeDecimals) -> Bool {
   attempt = trial.attempt
+  name = shown.name(attempt.pole)
   row.size == 7
-    and row[0] == (if rack_poles.has(attempt.pole) { "{attempt.pole}" } else { "{attempt.pole}*" })
+    and row[0] == (if shown.poles.has(attempt.pole) { name } else { "{name}*" })
     and row[1] == "{attempt.grip}"
     and row[2] == (F64(attempt.timing.swing_ms) / 1000.0).to_fixed(decimals)
     and row[3] == (F64(attempt.timing.release_ms) / 1000.0).to_fixed(decimals)
@@ -50,11 +50,12 @@ spec fn is_row_of(row: [Text], trial: Trial, rack_poles: [Pole], decimals: TimeD
 }
 
 fn listing_row(shown: Lesson, trial: Trial, decimals: TimeDecimals) -> List<Text> {
-  claim is_row_of(result, trial, shown.poles, decimals)
+  claim is_row_of(result, trial, shown, decimals)
 
   attempt = trial.attempt
+  name = shown.name(attempt.pole)
   [
-    if shown.poles.has(attempt.pole) { "{attempt.pole}" } else { "{attempt.pole}*" },
+    if shown.poles.has(attempt.pole) { name } else { "{name}*" },
     "{attempt.grip}",
     attempt.timing.swing_seconds().to_fixed(decimals),
     attempt.timing.release_seconds().to_fixed(decimals),
@@ -75,7 +76,7 @@ fn pole_summary(shown: Lesson) -> Text {
   for pole in shown.poles {
     trials = shown.trials_on(pole)
     best = shown.best_on(pole)
-    var row: List<Text> = ["{pole}"]
+    var row: List<Text> = [shown.name(pole)]
     for outcome in Outcome.all {
       row.push("{trials.count(trial => trial.verdict.outcome == outcome)}")
     }
@@ -91,7 +92,7 @@ fn pole_summary(shown: Lesson) -> Text {
 fn conclusion(shown: Lesson) -> Text {
   var lines: List<Text> = [
     "{shown.trials.size.with_noun("combination", "combinations")} tested. {setup(shown)}",
-    "Best: {shown.best.attempt.pole}, {details(shown, shown.best)}",
+    "Best: {shown.name(shown.best.attempt.pole)}, {details(shown, shown.best)}",
   ]
 
   for side in Side.all {
@@ -135,7 +136,7 @@ fn full_account(shown: Lesson, trial: Trial) -> Text {
 
 pub fn higher_line(shown: Lesson) -> Text? {
   shown.higher.map(
-    trial => "Higher, but not in the rack: {trial.attempt.pole}, {details(shown, trial)}"
+    trial => "Higher, but not in the rack: {shown.name(trial.attempt.pole)}, {details(shown, trial)}"
   )
 }
 
@@ -147,8 +148,8 @@ pub fn setup(shown: Lesson) -> Text {
 }
 
 pub fn pole_name(shown: Lesson, trial: Trial) -> Text {
-  pole = trial.attempt.pole
-  if shown.poles.has(pole) { "{pole}" } else { "{pole} (not in the rack)" }
+  name = shown.name(trial.attempt.pole)
+  if shown.poles.has(trial.attempt.pole) { name } else { "{name} (not in the rack)" }
 }
 
 pub fn grip_and_timing(attempt: Attempt, decimals: TimeDecimals) -> Text {

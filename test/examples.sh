@@ -32,3 +32,5 @@ check_report ede9494ae2c6cc6c -w 44 -s 4.8 -b 2.05 3.20/34 \
   --show 3.20/34,3.00,0.1,1.2 --show 3.20/34,3.2,0,1.4 --show 3.20/34,2.6,0.3,1.4
 check_report 282778121034cefa -w 46 -s 5.5 -b 3.20 2.90/55 \
   --show 2.90/62 --show 2.90/55,2.70,0,0.8 --show 2.9/62,2.9
+check_report ee9a24e086c0d1ed -w 48 -s 5.6 -b 2.50 10ft6in/150lb 10ft/80lb 10ft/120lb
+check_report 2805d63feb850bf0 -w 46 -s 5.5 -b 2.00 9ft6in/120lb
