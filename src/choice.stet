@@ -1,11 +1,15 @@
 // What one --show asks for: a pole, perhaps a grip, and then perhaps a timing too.
+import ./label { GivenPole }
 import ./rack { Meters, Pole }
 import ./technique { Timing }
 import ./vault { Attempt }
 
 pub data Choice { pole: Pole, grip: Meters? = none, timing: Timing? = none }
 
-pub type Choices = List<Choice> where it.size <= 3, "can be given at most three times"
+// The same as the command line gives it, where the pole may have a label.
+pub data GivenChoice { pole: GivenPole, grip: Meters? = none, timing: Timing? = none }
+
+pub type Choices = List<GivenChoice> where it.size <= 3, "can be given at most three times"
 
 type Seconds = Decimal(2)
 
@@ -14,7 +18,11 @@ pub fn Choice.fits(self, attempt: Attempt) -> Bool {
     == Attempt { pole: @pole, grip: @grip else attempt.grip, timing: @timing else attempt.timing }
 }
 
-pub Choice is Shown {
+pub fn GivenChoice.metric(self) -> Choice {
+  Choice { pole: @pole.metric, grip: @grip, timing: @timing }
+}
+
+pub GivenChoice is Shown {
   fn text(self) -> Text {
     var parts: List<Text> = ["{@pole}"]
     if @grip is some(grip) { parts.push("{grip}") }
@@ -26,20 +34,21 @@ pub Choice is Shown {
   }
 }
 
-pub Choice is FromText {
-  misfit = "has to be POLE, POLE,GRIP or POLE,GRIP,SWING,RELEASE, such as 4.20/70,3.85,0.1,0.85, with a grip from 2.60 m to the pole's length, a swing from 0 to 0.3 s, a release from 0.8 to 1.4 s, and at most two decimals"
+pub GivenChoice is FromText {
+  misfit = "has to be POLE, POLE,GRIP or POLE,GRIP,SWING,RELEASE, such as 4.20/70,3.85,0.1,0.85, with a pole in meters and kilograms or labeled as in 14ft/140lb or 13ft6in/135lb, a grip from 2.60 m to the pole's length, a swing from 0 to 0.3 s, a release from 0.8 to 1.4 s, and at most two decimals"
 
-  fn read(text: Str) -> Choice? {
+  fn read(text: Str) -> GivenChoice? {
     parts = text.split(',').list()
-    if not parts.all(part => part.split('/').all(number => is_plain(number))) { return none }
+    pole = try GivenPole.read(parts[0])
+    metric_parts = if pole.label is none { parts[..] } else { parts[1..] }
+    if not metric_parts.all(part => part.split('/').all(number => is_plain(number))) { return none }
 
-    pole = try Pole.read(parts[0])
     match parts[1..] {
-      [] => Choice { pole }
-      [grip] => Choice { pole, grip: try read_grip(grip, pole) }
-      [grip, swing, release] => Choice {
+      [] => GivenChoice { pole }
+      [grip] => GivenChoice { pole, grip: try read_grip(grip, pole.metric) }
+      [grip, swing, release] => GivenChoice {
         pole,
-        grip: try read_grip(grip, pole),
+        grip: try read_grip(grip, pole.metric),
         timing: try read_timing(swing, release),
       }
       else => none

@@ -1,14 +1,27 @@
 const pole = Pole { length: 4.20, rating: 70 }
 
-expect Choice.read("4.2/70") == Choice { pole }
-expect Choice.read("4.20/70,3.85") == Choice { pole, grip: 3.85 }
+fn read(text: Str) -> Choice? { GivenChoice.read(text)?.metric() }
 
-expect Choice.read("4.20/70,3.85,0.1,0.85")
+expect read("4.2/70") == Choice { pole }
+expect read("4.20/70,3.85") == Choice { pole, grip: 3.85 }
+
+expect read("4.20/70,3.85,0.1,0.85")
   == Choice { pole, grip: 3.85, timing: Timing { swing_ms: 100, release_ms: 850 } }
 
+expect read("14ft7in/150lb,4.45,0.1,0.85") is some(chosen)
+  and chosen == read("4.45/68,4.45,0.1,0.85")
+
 test "the ends of each range are allowed, and read back from what they print" {
-  text = each("4.20/70", "4.20/63.5,2.60", "4.27/70,4.27,0.00,0.80", "2.60/5,2.60,0.30,1.40")
-  expect Choice.read(text) is some(chosen) and "{chosen}" == text
+  text = each(
+    "4.20/70",
+    "4.20/63.5,2.60",
+    "4.27/70,4.27,0.00,0.80",
+    "2.60/5,2.60,0.30,1.40",
+    "14ft/140lb",
+    "10ft5in/110lb,3.18",
+    "8ft7in/11lb,2.60,0.30,1.40",
+  )
+  expect GivenChoice.read(text) is some(chosen) and "{chosen}" == text
 }
 
 test "anything else is refused" {
@@ -38,8 +51,15 @@ test "anything else is refused" {
     "4.20/70,3.85,0.9,0.1",
     "4.20/70,3.85,0.1,99999999999999999",
     "4.20/70,3.85,.,1",
+    "8ft6in/100lb",
+    "14ft/63.5",
+    "14ft/140lb,",
+    "14ft/140lb,13ft",
+    "14ft/140lb,3.850",
+    "14ft/140lb,3.85,+0.1,0.9",
+    "10ft5in/110lb,3.19",
   )
-  expect Choice.read(text) is none
+  expect GivenChoice.read(text) is none
 }
 
 test "an attempt fits a choice if it has all that's named" {

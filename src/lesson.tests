@@ -76,7 +76,7 @@ test "there's nothing stiffer than the stiffest rating" {
 }
 
 fn choices_of(texts: Str) -> List<Choice> {
-  texts.words().map(text => Choice.read(text) else panic("it's a choice"))
+  texts.words().map(text => choice.GivenChoice.read(text)?.metric() else panic("it's a choice"))
 }
 
 fn listed_poles(lesson: Lesson) -> Text {

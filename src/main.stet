@@ -47,7 +47,7 @@ fn main() -> u8 {
         and identical(given.muscle_work, asked.muscle_work else (10.0 * asked.weight))
         and poles == asked.poles.map(pole => pole.metric)
         and bar_height == asked.bar
-        and choices == asked.show
+        and choices == asked.show.map(chosen => chosen.metric())
     }
   }
 
@@ -72,9 +72,10 @@ fn main() -> u8 {
   }
 
   rack_poles = options.poles.map(pole => pole.metric)
-  labels = options.poles.filter_map(pole => pole.label)
-  searched = lesson.prepare(vaulter, rack_poles, options.bar, options.show) catch e {
-    decimals = technique.decimals_for(options.show.filter_map(given => given.timing))
+  choices = options.show.map(chosen => chosen.metric())
+  labels = (options.poles + options.show.map(chosen => chosen.pole)).filter_map(pole => pole.label)
+  searched = lesson.prepare(vaulter, rack_poles, options.bar, choices) catch e {
+    decimals = technique.decimals_for(choices.filter_map(given => given.timing))
     where_it_was = system.unquoted_line(
       "{label.name(e.attempt.pole, labels)}, {report.grip_and_timing(e.attempt, decimals)}"
     )

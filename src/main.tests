@@ -76,6 +76,7 @@ test "a bad command line is refused, with the reason" with scenarios {
     ("-w 65 -s 8 4/65", "--bar is needed"),
     ("-w 46 -s 5.5 -b 2.00 2.90/55 3.20/55 --show 2.90/55,2.91", "--show has to be POLE"),
     ("-w 46 -s 5.5 -b 2.00 2.90/55 --show 2.90/55,2.90,0.1", "--show has to be POLE"),
+    ("-w 48 -s 5.6 -b 2.50 10ft/120lb --show 10ft/120lb,3.06", "--show has to be POLE"),
     ("-w 46 -s 5.5 -b 2.00 2.90/55 --show", "--show needs a value"),
     (
       "-w 46 -s 5.5 -b 2.00 2.90/55 --show 2.90/55,2.60 --show 2.90/55,2.70 --show 2.90/55,2.80 --show 2.90/55,2.90",
@@ -673,12 +674,112 @@ test "poles that are imagined from a labeled one are in metric" with scenarios {
   )
 }
 
+test "a labeled pole can be gripped at its rounded length, beside a metric one" with scenarios {
+  expect_report(
+    "-w 50 -s 5.8 -b 2.60 10ft0in/130lb 3.05/58 10ft5in/110lb --show 10ft5in/110lb,3.18",
+    [("10ft5in/110lb", 196), ("3.05/58", 140), ("10ft/130lb", 140), ("3.05/88*", 140)],
+    """
+      pole           cleared  missed  stalled  overbent  highest  at grip
+      10ft5in/110lb        4     185        7         0     2.64     3.18
+      3.05/58              2     131        7         0     2.69     3.00
+      10ft/130lb           3     130        7         0     2.73     3.00
+
+      616 combinations tested. Weight 50 kg, speed 5.8 m/s, bar 2.60 m.
+      Best: 10ft/130lb, grip 3.00 m, swing at 0.0 s, release at 0.9 s: cleared, good for 2.73 m.
+      Too soft: 10ft5in/110lb, with the same grip and timing: missed, good for 2.40 m.
+      Too stiff: 3.05/88 (not in the rack), with the same grip and timing: stalled short of the bar.
+      A pole that's listed with * isn't in the rack, and was only tried for comparison.
+      Energy: 841 J from the run-up and up to 500 J from muscles. Tolerance 1.341 J, largest error 0.063 J.
+
+      Shown: 10ft5in/110lb, grip 3.18 m, swing at 0.0 s, release at 1.1 s: cleared, good for 2.64 m.
+      Peak: center of mass 2.96 m high, 0.12 m before the bar.
+      moment         time  speed  bend  height  muscle  lost
+      run-up            -    841     0       0     500     0
+      take-off      0.000    759     0       0     500    82
+      deepest bend  0.508    219   557     397       0   169
+      highest       1.084    144     0     910       0   287
+      """,
+  )
+}
+
+test "a labeled pole outside the rack keeps its label" with scenarios {
+  expect_report(
+    "-w 46 -s 5.5 -b 2.60 8ft7in/120lb --show 10ft/115lb --show 8ft7in/120lb,2.62,0.1,0.9",
+    [
+      ("8ft7in/120lb", 56),
+      ("10ft/115lb*", 168),
+      ("2.62/38*", 56),
+      ("2.62/81*", 56),
+      ("2.62/121*", 56),
+      ("2.62/181*", 56),
+      ("2.62/271*", 56),
+      ("2.62/406*", 56),
+    ],
+    """
+      pole          cleared  missed  stalled  overbent  highest  at grip
+      8ft7in/120lb        0      56        0         0        -        -
+
+      560 combinations tested. Weight 46 kg, speed 5.5 m/s, bar 2.60 m.
+      Best: 8ft7in/120lb, grip 2.62 m, swing at 0.0 s, release at 0.8 s: missed, and would at any height.
+      Too soft: 2.62/38 (not in the rack), with the same grip and timing: missed, and would at any height.
+      Too stiff: no such pole that was tried did worse.
+      Higher, but not in the rack: 10ft/115lb, grip 3.00 m, swing at 0.0 s, release at 1.1 s: cleared, good for 2.80 m.
+      A pole that's listed with * isn't in the rack, and was only tried for comparison.
+      Energy: 696 J from the run-up and up to 460 J from muscles. Tolerance 1.156 J, largest error 0.039 J.
+
+      Shown: 10ft/115lb (not in the rack), grip 3.00 m, swing at 0.0 s, release at 1.1 s: cleared, good for 2.80 m.
+      Peak: center of mass 3.06 m high, 0.13 m before the bar.
+      moment         time  speed  bend  height  muscle  lost
+      run-up            -    696     0       0     460     0
+      take-off      0.000    628     0       0     460    68
+      deepest bend  0.442    306   368     367       0   115
+      highest       0.988     95     0     885       0   176
+
+      Shown: 8ft7in/120lb, grip 2.62 m, swing at 0.1 s, release at 0.9 s: missed, and would at any height.
+      Why: she rode the bent pole as far as the bar.
+      Peak: center of mass 2.08 m high, 1.53 m beyond the bar.
+      moment         time  speed  bend  height  muscle  lost
+      run-up            -    696     0       0     460     0
+      take-off      0.000    628     0       0     460    68
+      deepest bend  0.340    683   118     209      76    69
+      highest       0.702    643     0     443       0    70
+      """,
+  )
+}
+
+test "a pole that's given in both forms is tested once, and goes by its label" with scenarios {
+  both = each(
+    "9ft6in/120lb 2.90/54.4 --show 9ft6in/120lb",
+    "2.90/54.4 09ft06in/120lb --show 2.90/54.4",
+    "9ft6in/120lb --show 2.90/54.4",
+    "2.90/54.4 --show 9ft6in/120lb",
+    "2.90/54.4 --show 2.90/54.4 --show 9ft6in/120lb",
+  )
+
+  with_tool(() => {
+    expected = run_command("-w 46 -s 5.5 -b 2.00 9ft6in/120lb --show 9ft6in/120lb").stdout
+    expect expected.contains("\n336 combinations") and expected.contains("\nShown: 9ft6in/120lb, ")
+    svg = read_file("vault.svg")
+    expect run_command("-w 46 -s 5.5 -b 2.00 {both}").stdout == expected
+    expect read_file("vault.svg") == svg
+  })
+}
+
+test "a labeled pole that would have been imagined is listed once, by its label" with scenarios {
+  with_tool(() => {
+    expect run_command("-w 46 -s 5.5 -b 2.00 2.90/49").stdout.count("\n2.90/34* ") == 112
+    printed = run_command("-w 46 -s 5.5 -b 2.00 2.90/49 --show 9ft6in/75lb").stdout
+    expect printed.count("\n9ft6in/75lb* ") == 112 and not printed.contains("2.90/34")
+  })
+}
+
 test "the help and a bad pole's message give both forms" with scenarios {
-  arguments = each("--help", "-w 65 -s 8 -b 4 13.5ft/135lb")
+  arguments =
+    each("--help", "-w 65 -s 8 -b 4 13.5ft/135lb", "-w 65 -s 8 -b 4 4/65 --show 14ft/63.5")
   with_tool(() => {
     run = run_command(arguments)
     said = run.stdout + run.stderr
-    expect said.contains("0/65") and said.contains("14ft/140lb or 13ft6in/135lb")
+    expect said.contains("kilograms") and said.contains("14ft/140lb or 13ft6in/135lb")
   })
 }
 

@@ -1,4 +1,4 @@
-import ./choice { Choice }
+import ./choice { GivenChoice }
 import ./motion { Vaulter }
 import ./rack { Meters, Pole, Rating }
 import ./vault { BarHeight }
@@ -129,7 +129,14 @@ test "the chart fits a pole that goes higher than the best" {
 fn picture_showing(choices: Str) -> Text {
   junior = Vaulter { mass: 46.0, speed: 5.5, muscle_work: 460.0 }
   poles: List<Pole> = [Pole { length: 2.90, rating: 55 }]
-  draw(lesson.prepare(junior, poles, 2.40, choices.words().filter_map(text => Choice.read(text))))
+  draw(
+    lesson.prepare(
+      junior,
+      poles,
+      2.40,
+      choices.words().filter_map(text => GivenChoice.read(text)?.metric()),
+    )
+  )
 }
 
 // Returns what's between each `start` and the next `end`.

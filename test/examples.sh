@@ -34,3 +34,7 @@ check_report 282778121034cefa -w 46 -s 5.5 -b 3.20 2.90/55 \
   --show 2.90/62 --show 2.90/55,2.70,0,0.8 --show 2.9/62,2.9
 check_report ee9a24e086c0d1ed -w 48 -s 5.6 -b 2.50 10ft6in/150lb 10ft/80lb 10ft/120lb
 check_report 2805d63feb850bf0 -w 46 -s 5.5 -b 2.00 9ft6in/120lb
+check_report 6a351331b16fe841 -w 50 -s 5.8 -b 2.60 10ft0in/130lb 3.05/58 10ft5in/110lb \
+  --show 10ft5in/110lb,3.18
+check_report 08459a4847eb6ddb -w 46 -s 5.5 -b 2.60 8ft7in/120lb \
+  --show 10ft/115lb --show 8ft7in/120lb,2.62,0.1,0.9
