@@ -747,6 +747,25 @@ test "a labeled pole outside the rack keeps its label" with scenarios {
   )
 }
 
+test "the chart makes room if a pole of the rack has a label" with scenarios {
+  (poles, left, width, bar_x) = each(
+    ("9ft6in/120lb", "140", "570", "633.5"),
+    ("2.90/54.4 --show 9ft6in/120lb", "140", "570", "633.5"),
+    ("2.90/54.4 --show 9ft6in/75lb", "110", "600", "629.5"),
+  )
+
+  with_tool(() => {
+    expect run_command("-w 46 -s 5.5 -b 2.00 2.60/5 {poles}").exit_code == 0
+    svg = read_file("vault.svg") else panic("the picture was saved")
+    expect svg.contains(" x='{left}' y='14'>clears no bar<")
+
+    // 2.31 m fills what's left, and the 2 m bar is drawn to that scale.
+    expect svg.contains("<rect class='cleared' x='{left}' width='{width}' ")
+    expect svg.contains("<path class='bar-level' d='M{bar_x} ")
+    expect svg.contains(" x='720' y='14'>2.31 m, ")
+  })
+}
+
 test "a pole that's given in both forms is tested once, and goes by its label" with scenarios {
   both = each(
     "9ft6in/120lb 2.90/54.4 --show 9ft6in/120lb",

@@ -8,25 +8,34 @@ import ./vault { Outcome }
 const rows_top = 62
 const row_height = 24
 
-const heights_left = 110.0
-const heights_width = 600.0
+const heights_right = 710.0
 const outcomes_left = 880.0
 const outcomes_width = 406.0
 
 pub fn height(shown: Lesson) -> Int { rows_top + row_height * shown.poles.size + 14 }
 
+// The poles' names end before this. A label can be as long as 20ft11in/1102lb.
+fn heights_left(shown: Lesson) -> F64 {
+  if shown.labels.any(label => label.metric() is some(pole) and shown.poles.has(pole)) {
+    140.0
+  } else {
+    110.0
+  }
+}
+
 pub fn draw(shown: Lesson) -> Html {
   // A pole that misses the bar can go higher than the best.
   heights = shown.poles.filter_map(pole => shown.best_on(pole).verdict.height)
   tallest = max(shown.bar_height, heights.max() else shown.bar_height)
-  per_meter = heights_width / rack.to_float(tallest)
-  bar_x = number(heights_left + rack.to_float(shown.bar_height) * per_meter)
+  left = heights_left(shown)
+  per_meter = (heights_right - left) / rack.to_float(tallest)
+  bar_x = number(left + rack.to_float(shown.bar_height) * per_meter)
 
   var rows = List<Html>()
   for index, pole in shown.poles {
     rows.push("""
       <g transform='translate(0 {rows_top + row_height * index})'>
-      <text class='plain' x='14' y='14'>{shown.name(pole)}</text>{highest(shown, pole, per_meter)}{outcomes(shown, pole)}
+      <text class='plain' x='14' y='14'>{shown.name(pole)}</text>{highest(shown, pole, left, per_meter)}{outcomes(shown, pole)}
       </g>
       """)
   }
@@ -50,14 +59,14 @@ pub fn draw(shown: Lesson) -> Html {
     """
 }
 
-fn highest(shown: Lesson, pole: Pole, per_meter: F64) -> Html {
+fn highest(shown: Lesson, pole: Pole, left: F64, per_meter: F64) -> Html {
   best = shown.best_on(pole)
   cleared = best.verdict.height
-    else return "<text class='small muted' x='{heights_left}' y='14'>clears no bar</text>"
+    else return "<text class='small muted' x='{left}' y='14'>clears no bar</text>"
   weight = if pole == shown.best.attempt.pole { "bold" } else { "normal" }
   """
-    <rect class='{best.verdict.outcome.name}' x='{heights_left}' width='{number(rack.to_float(cleared) * per_meter)}' height='18' rx='2'/>
-    <text class='small' font-weight='{weight}' x='{heights_left + heights_width + 10.0}' y='14'>{cleared} m, grip {best.attempt.grip} m</text>
+    <rect class='{best.verdict.outcome.name}' x='{left}' width='{number(rack.to_float(cleared) * per_meter)}' height='18' rx='2'/>
+    <text class='small' font-weight='{weight}' x='{heights_right + 10.0}' y='14'>{cleared} m, grip {best.attempt.grip} m</text>
     """
 }
 
