@@ -1133,3 +1133,55 @@ test "any choices are searched in their places, and each shows the best line tha
     for i, line in expected { expect_shown(line, parts[3 + i], cards[i]) }
   })
 }
+
+// These are 8ft7in to 9ft8in, which have few grips.
+type ShortInches = Int where 103 <= it <= 116
+type SchoolPounds = Int where 30 <= it <= 290
+data ShortLabel { inches: ShortInches, pounds: SchoolPounds }
+
+fn ShortLabel.written(self) -> Text {
+  "{@inches / 12}ft{@inches % 12}in/{@pounds}lb".replace("ft0in", "ft")
+}
+
+fn ShortLabel.in_metric(self) -> Text {
+  length = Meters.units((@inches * 254 + 50) / 100)
+  rating = Kilograms.units((@pounds * 45_359_237 + 5_000_000) / 10_000_000)
+  "{Pole { length, rating }}"
+}
+
+// Returns the report and the picture as words, with each of the poles renamed. The chart's bars are
+// left out, since they move to make room for labels.
+fn output_words(arguments: Str, names: Map<Text, Text>) -> List<Text> {
+  run = run_command(arguments)
+  expect run.exit_code == 0 and run.stderr == ""
+  svg = read_file("vault.svg") else panic("the picture was saved")
+  (panels, some(chart)) = svg.cut_text("softest first") else panic("there's a chart")
+  captions = chart.split('<').map(element => element.cut('>').1 else "").join(" ")
+
+  var spaced = "{run.stdout} {panels} {captions}"
+  for mark in ["<", ">", ",", "*"] { spaced = spaced.replace(mark, " {mark} ") }
+  spaced.words().map(word => copy (names.get(word) else word))
+}
+
+test "any labels give the output of their metric figures, with only the names changed" (
+  weight: SchoolWeight,
+  speed: Tenths,
+  bar_height: LowBar,
+  first: ShortLabel,
+  second: ShortLabel,
+  shown: ShortLabel?,
+) with scenarios {
+  set_time_limit(120s)
+  var labeled = "-w {weight} -s {F64(speed) / 10.0} -b {bar_height}", metric = copy labeled
+  var names = Map<Text, Text>()
+  for (option, drawn) in [("", some(first)), ("", some(second)), ("--show", shown)] {
+    pole = drawn else continue
+    labeled.add(" {option} {pole.written()}")
+    metric.add(" {option} {pole.in_metric()}")
+    names[pole.in_metric()] = pole.written()
+  }
+
+  with_tool(() => {
+    expect output_words(labeled, Map()) == output_words(metric, names)
+  })
+}

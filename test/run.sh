@@ -8,7 +8,7 @@ check_run() {
   expected=$1
   shift
   "$PROGRAM" "$@" > report
-  grep -E '^[0-9./]+ .* (cleared|missed|stalled|overbent)$' report > listing
+  grep -E '^[0-9a-z./]+ .* (cleared|missed|stalled|overbent)$' report > listing
   test "$(wc -l < listing)" -eq "$expected"
   test "$(awk '{ print $1, $2, $3, $4 }' listing | sort -u | wc -l)" -eq "$expected"
   awk '/^Energy:/ { fits = $(NF - 1) <= $(NF - 5) } END { exit !fits }' report
@@ -19,6 +19,10 @@ check_run() {
 
 # The longest pole has 40 grips, and each grip has 28 timings.
 check_run $((30 * 40 * 28)) -w 80 -s 9.5 -b 5 $(seq -f '6.50/%g' 10 5 155)
+
+# The longest label comes to that length too. The last pole is the first one again, in metric.
+check_run $((10 * 40 * 28)) -w 80 -s 9.5 -b 5 $(seq -f '21ft4in/%glb' 11 121 1102) 6.50/5
+test "$(grep -c '^21ft4in/' listing)" -eq $((10 * 40 * 28))
 
 # Every stiffer pole goes higher than this one, so eleven are imagined before the ratings run out.
 check_run $((40 * 28)) -w 200 -s 13 -b 1 6.50/5
