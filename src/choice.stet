@@ -19,6 +19,9 @@ pub fn Choice.fits(self, attempt: Attempt) -> Bool {
 }
 
 pub fn GivenChoice.metric(self) -> Choice {
+  // main's claim about what's searched relies on this.
+  claim result.pole == @pole.metric and result.grip == @grip and result.timing == @timing
+
   Choice { pole: @pole.metric, grip: @grip, timing: @timing }
 }
 

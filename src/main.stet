@@ -2,7 +2,7 @@ import cli
 import io
 import system
 import ./choice { Choices }
-import ./label { GivenPole }
+import ./label { GivenPole, Label }
 import ./lesson { Lesson }
 import ./motion { Mass, Speed, Vaulter, Work }
 import ./picture
@@ -40,6 +40,7 @@ Options is cli.Cli {
 
 fn main() -> u8 {
   // The lesson is for the vaulter, the rack, the bar and the choices that were asked for.
+  // It only gets their metric figures, so a label can't change a result.
   claim before lesson.prepare(given, poles, bar_height, choices) {
     any cli.read<Options>(_, _, _, _, _) returned asked {
       given.mass == asked.weight
@@ -62,6 +63,15 @@ fn main() -> u8 {
     any lesson.prepare(_, _, _, _) returned prepared {
       identical(Lesson { ..drawn, labels: prepared.labels }, prepared)
     }
+  }
+
+  // Both name its poles by the labels on the command line.
+  claim before report.text(reported) {
+    any cli.read<Options>(_, _, _, _, _) returned asked { has_given_labels(reported, asked) }
+  }
+
+  claim before picture.draw(drawn) {
+    any cli.read<Options>(_, _, _, _, _) returned asked { has_given_labels(drawn, asked) }
   }
 
   options = cli.read<Options>("vault") catch e { return cli.report(e) }
@@ -96,4 +106,12 @@ fn main() -> u8 {
   }
 
   0
+}
+
+spec fn has_given_labels(shown: Lesson, asked: Options) -> Bool {
+  every given: Label {
+    shown.labels.has(given)
+      == (asked.poles.any(pole => pole.label == given)
+        or asked.show.any(chosen => chosen.pole.label == given))
+  }
 }
