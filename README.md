@@ -9,10 +9,19 @@ best attempt beside a too-soft and a too-stiff one, with moving energy bars.
 
 Then open vault.svg in a browser. It plays at a third of real speed.
 
-A pole is its length in meters and its weight rating in kilograms, so a 14-foot, 140-pound pole is
-`4.27/63.5`. The weight is in kg, the speed in m/s and the bar in m. `--muscle-work JOULES` limits
-the work that the vaulter adds after the take-off, and is 10 J per kg if it's left out.
-`--out FILE` names the picture.
+A pole is its length in meters and its weight rating in kilograms, or its label in feet and pounds.
+The weight is in kg, the speed in m/s and the bar in m. `--muscle-work JOULES` limits the work that
+the vaulter adds after the take-off, and is 10 J per kg if it's left out. `--out FILE` names the
+picture.
+
+## Poles in feet and pounds
+In the rack or in `--show`, a pole can be `14ft/140lb` or `13ft6in/135lb`, in whole numbers and
+lower case, with 0 to 11 inches. A rack can have both forms.
+
+The length is rounded to the centimeter, a half going up, and the rating to the tenth of a kilogram.
+So `14ft/140lb` is the same pole as `4.27/63.5`, and gets the same results. The limits apply to those
+figures, which allows 8ft7in to 21ft4in, and 11 to 1,102 lb. The report and the picture name the pole
+by its label. Grips, heights and the poles that the program imagines stay metric.
 
 ## Choosing what's shown
 Give `--show` up to three times, and the picture has those attempts in place of the usual three.
@@ -109,6 +118,12 @@ every 2 ms.
   usual and the named grips and times that fits on it, and at no others. Each trial has the verdict
   on its own flight. Reading the command line's numbers, and the order of the trials, are only
   tested.
+- **Labels.** A label's figures are the nearest centimeter, a half going up, and the nearest tenth
+  of a kilogram. It has them exactly when it's within the limits above, and no two labels have the
+  same ones. The search is given only those figures, and the report and the picture get its results
+  unchanged. The listing names a pole by its label if the command line has one for it, and otherwise
+  in metric. Reading and spelling a label, the names in the rest of the report and in the picture,
+  and the chart's room for them, are only tested.
 - **The listing** is a table with a heading and one row for each trial. A row has its own trial's
   pole, grip, timing, height and outcome, and a `*` exactly when the pole isn't in the rack. Its
   times have two decimals exactly when some trial's need them. Laying the table out as lines,
