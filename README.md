@@ -19,9 +19,9 @@ In the rack or in `--show`, a pole can be `14ft/140lb` or `13ft6in/135lb`, in wh
 lower case, with 0 to 11 inches. A rack can have both forms.
 
 The length is rounded to the centimeter, a half going up, and the rating to the tenth of a kilogram.
-So `14ft/140lb` is the same pole as `4.27/63.5`, and gets the same results. The limits apply to those
-figures, which allows 8ft7in to 21ft4in, and 11 to 1,102 lb. The report and the picture name the pole
-by its label. Grips, heights and the poles that the program imagines stay metric.
+So `14ft/140lb` is the same pole as `4.27/63.5`, and gets the same results. The limits apply to
+those figures, which allows 8ft7in to 21ft4in, and 11 to 1,102 lb. The report and the picture name
+the pole by its label. Grips, heights and the poles that the program imagines stay metric.
 
 ## Choosing what's shown
 Give `--show` up to three times, and the picture has those attempts in place of the usual three.
