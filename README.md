@@ -66,7 +66,7 @@ steps of 0.1 s. `bend` is the most that the distance from the pole's tip to the 
 | Outcome | Meaning |
 |-|-|
 | overbent | The bend passed 35%, which ends the attempt. |
-| cleared | The legs, trunk, head and arms all went over the bar untouched, and the pole stayed out of it. |
+| cleared | The legs, trunk, head and arms all went over the bar untouched, and it's above the bent pole's reach. |
 | stalled | The center of mass came down without getting as far as the bar. |
 | missed | Anything else: hitting the bar, passing under it, or bending or riding the pole into it. |
 
@@ -110,70 +110,75 @@ It's for teaching, and not for choosing a real pole or judging whether one is sa
 
 ## What's proved, and what's tested
 The proofs are about runs that finish. They take the simulated postures as given, and look at them
-every 2 ms.
+every 2 ms. Finding the hand from a posture, and deciding when she has landed, are only tested.
 
 ### Proved
-- **What's searched.** The vaulter, the bar, the rack and the choices are those on the command line.
-  Every pole of the rack, and every named or imagined one, is tried once at each combination of the
-  usual and the named grips and times that fits on it, and at no others. Each trial has the verdict
-  on its own flight. Reading the command line's numbers, and the order of the trials, are only
-  tested.
-- **Labels.** A label's figures are the nearest centimeter, a half going up, and the nearest tenth
-  of a kilogram. It has them exactly when it's within the limits above, and no two labels have the
-  same ones. The search is given only those figures, and the report and the picture get its results
-  unchanged. The listing names a pole by its label if the command line has one for it, and otherwise
-  in metric. Reading and spelling a label, the names in the rest of the report and in the picture,
-  and the chart's room for them, are only tested.
-- **The listing** is a table with a heading and one row for each trial. A row has its own trial's
-  pole, grip, timing, height and outcome, and a `*` exactly when the pole isn't in the rack. Its
-  times have two decimals exactly when some trial's need them. Laying the table out as lines,
-  printing it, and the `bend` column are only tested.
+The search:
+- **What's searched.** The vaulter, the bar, the rack and the choices are those that were read from
+  the command line. Every pole, in the rack or not, is tried once at each usual or named grip and
+  timing that fits on it, and at no others. Each trial is judged on its own flight. Reading the
+  command line, and the order of the trials, are only tested.
+- **Labels.** A label comes to the nearest centimeter, a half going up, and the nearest tenth of a
+  kilogram. It has such figures exactly when it's within the limits above, and no two labels have
+  the same ones. The search gets only those figures, so a label can't change a result. Reading a
+  label, and that the report and the picture name the pole by it, are only tested.
+- **The listing** has a heading and one row for each trial. A row has its own trial's grip, timing,
+  height and outcome, and a `*` exactly when the pole isn't in the rack. Its times have two decimals
+  exactly when some trial's need them. The pole's name, the `bend` column, and laying out and
+  printing the table are only tested.
+
+How an attempt is judged:
 - **Overbent.** An attempt is overbent exactly when the hand comes nearer to the box than 65% of the
-  grip, at a step before the release or at the release.
-- **Riding the pole.** Any other attempt rides the pole into the bar exactly when, at one of those
-  steps, the pole is bent and the hand has reached the bar's plane. For both of these faults,
-  finding the hand from the posture is only tested.
-- **Cleared.** An attempt is cleared exactly when it has neither fault, the bar is above the mat and
-  the bent pole's reach, and every patch of the body's outline starts before the bar, goes over it
-  once more than it comes back over, and never touches it. Its height is the highest bar, to the
-  centimeter, that it would clear by that rule. That the outline covers the body, and how closely,
-  is only tested.
-- **The pole's reach** is the highest of its crossings of the bar's plane, over every step up to and
-  including the release at which it's bent. Finding where a bent pole crosses the plane, and that
-  this is where the picture draws it, are only tested.
-- **Stalled.** An attempt is stalled exactly when it has neither fault, would clear no bar, and its
-  center of mass never gets to the bar. When a flight counts as landed is only tested.
-- **The best** is a trial on a pole of the rack. If any trial on the rack clears the bar, it's the
-  highest of those that do, and otherwise none goes higher. None does better by the order in
-  NOTES.md, and no trial on a pole does better than that pole's own best. Measuring how high it rose
-  is only tested. That a full tie goes to the first trial is proved of the function that picks, but
-  not of the list that it's given.
-- **Too soft and too stiff.** Each is a listed trial on a softer or a stiffer pole than the best, as
-  its name says, which did worse with the same grip and timing. No combination on its pole clears a
-  higher bar than the best. A side is only empty if no listed trial fits. Which poles are imagined,
-  and which is picked if several fit, are only tested.
+  grip, up to and including the release.
+- **Riding the pole.** Any other attempt rides the pole into the bar exactly when, in that same
+  time, the hand reaches the bar's plane while the pole is bent.
+- **The pole's reach** is the highest place at which the bent pole's center line crosses the bar's
+  plane, in that same time. Finding each crossing, and that the picture draws it there, are only
+  tested. Thickness doesn't count, and nor does a straight pole, one that's been let go, or the part
+  above the hand. So the picture can show the pole going through a cleared bar.
+- **Cleared.** An attempt is cleared exactly when the pole is neither overbent nor ridden, the bar
+  is above the mat and the pole's reach, and the whole body goes over it. The body is judged as
+  small squares. Each has to start before the bar, never touch it, and go over it once more than it
+  comes back. The attempt's height is the highest bar, to the centimeter, that it would clear by
+  that rule. That the squares cover the body, and how closely, is only tested.
+- **Stalled.** An attempt is stalled exactly when the pole is neither overbent nor ridden, it would
+  clear no bar, and the center of mass never gets to the bar.
+
+Which attempts are picked, where "better" and "worse" go by the order in NOTES.md:
+- **The best** is a trial on a pole of the rack, and none on the rack did better. So if any of them
+  clears the bar, it's the highest of those that do, and otherwise none goes higher. No trial on a
+  pole did better than that pole's own best.
+- **Too soft and too stiff.** Each is a listed trial that did worse than the best with the same grip
+  and timing, on a softer or a stiffer pole. That pole clears no higher a bar than the best at any
+  grip and timing. A side is only empty if no listed trial fits. This doesn't say why the pole did
+  worse: it may still clear the bar, and a "too stiff" one may even have overbent. Which poles are
+  imagined, and which is picked if several fit, are only tested.
 - **Higher.** An attempt is picked for this line exactly when some trial on an imagined pole is good
-  for a greater height than the best. It's one of those trials, and none of them does better by the
-  same order.
+  for a greater height than the best. It's one of those trials, and none of them did better.
 - **Shown.** Each shown attempt is a listed trial that fits one of the choices, and no listed trial
   that fits that choice did better. Every choice has one, none is shown twice, and the picture gets
   one panel for each. That they're in the order given is only tested.
-- **Why.** An attempt has a reason exactly when it's missed, and it's the first that holds of riding
-  the pole, going over untouched, and touching the bar by the rule for a clearance. The last reason
-  is given if none of those holds.
-- **The energy table.** Each row after the run-up has the five amounts of a single step, each in its
-  own column. Which steps those are, the rounding, the run-up's figures and the peak are only
-  tested.
-- **The drawn bar.** The picture never decides to knock down a cleared bar, and always does for one
-  that's missed by 10 cm or less, missed though the whole body passed over, or said to be touched.
-  Any bar that isn't cleared is falling by the time that the pole is found to touch it. Finding that
-  touch, when else a bar falls, what other bars do, including a near miss by an attempt with no
-  height, and drawing the fall are only tested.
 
-The proofs about the best, too soft, too stiff, higher and shown stop at the choice. That the
-report's summary, its accounts and the picture's captions give those choices and agree with the
-listing, and that the chart fits every pole, is only tested, by reading back the output of drawn
-command lines.
+For all four, the two tie-breaks are only partly proved: measuring how high she rose, and that a
+full tie goes to the first that's listed, are only tested. These proofs also stop at the pick. That
+the summary, the accounts and the captions give those picks and agree with the listing, and that the
+chart fits every pole, is only tested, by reading back the output of random command lines.
+
+What's said and drawn of an attempt:
+- **Why.** An attempt has a reason exactly when it's missed. It's the first of these that holds: she
+  rode the pole, she went over untouched, she touched the bar, or else not all of her got over. The
+  words that are printed for each are only tested.
+- **The energy table.** Each row after the run-up has the five amounts of a single step, in the
+  order speed, bend, height, muscle and lost. Which steps those are, the headings, the rounding, the
+  run-up's figures and the peak are only tested.
+- **The drawn bar.** The picture never decides to knock down a cleared bar. It always does if the
+  attempt is missed and good for a height within 10 cm of the bar, if it's missed though the whole
+  body went over, or if she's said to have touched the bar. A bar that isn't cleared is falling by
+  the time that the pole is found to touch it. Finding that touch, whether and when a bar falls
+  otherwise, and drawing the fall are only tested.
+
+For these three, the attempt is simulated again. That this gives the flight that was judged, and
+that it's set against the same bar, is only tested.
 
 ### Checked as it runs
 At every step of every attempt, the energy of speed, bend and height is no more than the run-up plus
