@@ -41,6 +41,7 @@ No rule in NOTES.md is broken by these, so they aren't counted as bugs.
 3. **A pole can be "Too soft" though it clears the bar.** `-w 46 -s 5.5 -b 2 2.9/55 3/60` says "Too
    soft: 2.90/55, with the same grip and timing: missed, good for 2.48 m", at a 2.00 m bar. The
    summary above it has that pole clearing the bar five times. Is that the contrast that she wants?
-4. **The vaulter often leaves the picture,** which may end 2 m beyond the bar. In
-   `-w 83 -s 9.8 -b 5.07 4.76/68`, the too-soft attempt peaks 3.74 m beyond it, so its peak and its
-   landing aren't seen. No document mentions this. Should the view be wider?
+4. **The vaulter often leaves the picture.** In `-w 83 -s 9.8 -b 5.07 4.76/68`, the view ends 2.6 m
+   beyond the bar. The best peaks 2.71 m beyond it, and the too-soft attempt 3.74 m, so she's at or
+   past the edge by then, and neither landing is seen. No document mentions this. Should the view be
+   wider?
