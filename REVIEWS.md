@@ -45,3 +45,61 @@ No rule in NOTES.md is broken by these, so they aren't counted as bugs.
    beyond the bar. The best peaks 2.71 m beyond it, and the too-soft attempt 3.74 m, so she's at or
    past the edge by then, and neither landing is seen. No document mentions this. Should the view be
    wider?
+
+## 2027-01-09, second review, at 0064fbd
+
+### What was tried
+- About 6,800 random command lines, with each caption checked against the listing, or each panel
+  against its drawing. 4,000 were slow run-ups on short poles at low bars. None crashed.
+- The gaps that README.md and NOTES.md name: a straight or dropped pole, the part above the hand, the
+  mat, the landing, and understated heights. None of 945 heights was found to be 25 cm too low.
+- On 100 racks, changing one thing: the rack's order, the bar, an added `--show`, and doubling both
+  the weight and the ratings. Nothing changed that shouldn't.
+- A rack of 400 poles (22 s, 93 MB), one core against four, six runs saving one file at once, `--out`
+  to a pipe, repeated options, and a full or closed standard output. All were fine.
+
+### Bugs
+**1. Poles that clear the bar are called "Too soft" and "Too stiff", beside a best that never does.**
+
+    tmp/main -w 65 -s 5.2 -b 1.87 2.99/83
+
+    Best: 2.99/83, grip 2.90 m, swing at 0.1 s, release at 1.0 s: missed, good for 2.54 m.
+    Too soft: 2.99/58 (not in the rack), with the same grip and timing: missed, and would at any height.
+    Too stiff: 2.99/124 (not in the rack), with the same grip and timing: missed, good for 0.88 m.
+
+The listing has 2.99/58 clearing this bar four times and 2.99/124 twice, while 2.99/83 misses it in
+all 112 attempts. Neither should be shown as the wrong pole: by the order in NOTES.md both are better
+than the best, and either one becomes the best if it's added to the rack. Yet nothing after the
+listing, or in the picture, says that any pole cleared. Rule 5 is met only at the best one's grip and
+timing. Unlike point 3 above, the best here is the only pole that can't clear the bar.
+`-w 46 -s 4.3 -b 1.48 2.86/50` does the same with 2.86/75. There were 23 such captions in the 4,000
+slow runs, and none in 2,200 others.
+
+**2. "No such pole that was tried did worse" is said when one did.**
+
+    tmp/main -w 65 -s 5.2 -b 1.87 2.99/58 2.99/83
+
+    Best: 2.99/58, grip 2.90 m, swing at 0.0 s, release at 1.0 s: cleared, good for 1.94 m.
+    Too stiff: no such pole that was tried did worse.
+
+The rack's stiffer pole misses the bar in all 112 attempts, so by the order in NOTES.md it did worse
+at every grip and timing. The side is rightly empty, since that pole is good for 2.54 m, but the
+report and the picture should give a true reason. A milder form is common, in 62 of 1,000 runs:
+`-w 77 -s 7.4 -b 3.77 3.87/69` has the same sentence, though all four stiffer poles stall with the
+best one's grip and timing. They only do better with others.
+
+### For the owner to decide
+1. **The best can clear by holding the pole through the bar.** In `-w 81 -s 9.4 -b 4.18 4.99/74`, the
+   rack's only clearance has "release at 1.4 s". By then her hand is 1 m beyond the bar, so a pole
+   that she still held would have swept it off. A straight pole doesn't count, and the picture shows
+   her letting go at 0.7 s, under that caption. 39 of 593 cleared bests were like this. Should it be
+   a miss, or should the caption give the time at which she's drawn letting go?
+2. **A clean vault is a miss if a foot lands while a hand is still above the bar.** In
+   `-w 55 -s 6.8 -b 1.87 4.02/57 3.87/73`, the too-stiff attempt goes over untouched and the bar stays
+   up. As her foot meets the mat, her hand is 0.7 m above the bar and only 4 cm past it. That's
+   "missed, and would at any height". It follows NOTES.md, but a class would see a clearance.
+3. **"Too stiff" can have the very result of the best.** `-w 43 -s 5.4 -b 1.62 3.66/44 3.66/51` gives
+   "cleared, good for 2.09 m" for both the best and "Too stiff: 3.66/384". Only the tie-break parts
+   them. Should a tie count as doing worse?
+4. **The picture can't be piped.** `--out /dev/stdout` exits with 0, but the report follows the SVG
+   in the same stream, so it isn't valid XML. Should that be refused, or the report go elsewhere?
