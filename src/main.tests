@@ -215,6 +215,35 @@ test "a side stays empty if the ratings run out before a pole can be shown" with
   )
 }
 
+test "an empty side says that a pole there went higher, though it misses the bar" with scenarios {
+  expect_report(
+    "-w 65 -s 5.2 -b 1.87 2.99/58 2.99/83",
+    [
+      ("2.99/58", 112),
+      ("2.99/83", 112),
+      ("2.99/40*", 112),
+      ("2.99/87*", 112),
+      ("2.99/130*", 112),
+      ("2.99/195*", 112),
+      ("2.99/292*", 112),
+      ("2.99/438*", 112),
+    ],
+    """
+      pole     cleared  missed  stalled  overbent  highest  at grip
+      2.99/58        4     108        0         0     1.94     2.90
+      2.99/83        0     112        0         0     2.54     2.90
+
+      896 combinations tested. Weight 65 kg, speed 5.2 m/s, bar 1.87 m.
+      Best: 2.99/58, grip 2.90 m, swing at 0.0 s, release at 1.0 s: cleared, good for 1.94 m.
+      Too soft: 2.99/40 (not in the rack), with the same grip and timing: overbent.
+      Too stiff: no fair example was found. A stiffer pole was good for a greater height.
+      Higher, but not in the rack: 2.99/130, grip 2.80 m, swing at 0.0 s, release at 1.2 s: cleared, good for 2.22 m.
+      A pole that's listed with * isn't in the rack, and was only tried for comparison.
+      Energy: 879 J from the run-up and up to 650 J from muscles. Tolerance 1.529 J, largest error 0.052 J.
+      """,
+  )
+}
+
 test "there's no line about a higher pole if no imagined one goes higher" with scenarios {
   expect_report(
     "-w 35 -s 5 -b 1.80 2.60/130",
