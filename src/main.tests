@@ -954,9 +954,22 @@ fn expect_summary_agrees(lines: [Line], rack_poles: [Pole], summary: Str, svg: S
     expect above.any(line => line.account() == account and line.is_best_of(above))
   }
 
-  for (title, direction) in [("Too soft", -1), ("Too stiff", 1)] {
+  for (title, direction, word) in [("Too soft", -1, "softer"), ("Too stiff", 1, "stiffer")] {
     said = after(summary, title) else panic("each side has a line")
-    if said == "no such pole that was tried did worse." { continue }
+    on_side = lines.filter(
+      line => (stiffness(line.attempt.pole) - stiffness(best.attempt.pole)).sign() == direction
+    )
+    if said.starts_with("no ") {
+      var reason = "no fair example was found."
+      if highest(on_side) > best.centimeters() {
+        reason.add(" A {word} pole was good for a greater height.")
+      }
+
+      expect said == reason
+      panel = svg.cut_text(">{title}</text>").1 else panic("the picture has that panel")
+      expect captions_in(panel.cut_text("</g>").0) == "{reason} "
+      continue
+    }
 
     pole = Pole.read(said.cut(',').0.cut(' ').0) else panic("it names a pole")
     own = lines.filter(line => line.attempt.pole == pole)
@@ -964,10 +977,15 @@ fn expect_summary_agrees(lines: [Line], rack_poles: [Pole], summary: Str, svg: S
       else panic("it's listed")
     name = if shown.is_imagined { "{pole} (not in the rack)" } else { "{pole}" }
     expect said == "{name}, with the same grip and timing: {shown.fate()}."
-    expect (stiffness(pole) - stiffness(best.attempt.pole)).sign() == direction
+    expect on_side.has(shown)
     expect highest(own) <= best.centimeters()
     expect_panel(svg, "{title}: {name}", shown)
   }
+}
+
+// Returns the words of a part of the picture, with a space after each caption.
+fn captions_in(svg: Str) -> Text {
+  svg.split_text("</text>").map(cell => cell.cut_last('>').1 else "").join(" ")
 }
 
 fn expect_panel(svg: Str, heading: Str, shown: Line) {
@@ -1020,15 +1038,7 @@ test "any report gives each combination one line with its own outcome, and sums 
   })
 }
 
-// Few drawn command lines have an attempt that misses a bar below its height.
-test "the summary agrees with the listing when a higher attempt misses the bar" with scenarios {
-  (setup, poles) = each(
-    ("-w 46 -s 5.5 -b 2.00", "2.90/55"),
-    ("-w 49 -s 4.9 -b 1.75", "2.80/62 2.80/66"),
-    ("-w 45 -s 5.2 -b 2.10", "3.00/37 3.00/43"),
-    ("-w 59 -s 5.2 -b 2.30", "3.00/54 3.00/59"),
-  )
-
+fn expect_rack_agrees(setup: Str, poles: Str) {
   with_tool(() => {
     run = run_command("{setup} {poles}")
     (listing, some(summary)) = run.stdout.cut_text("\n\n") else panic("there's a summary")
@@ -1038,6 +1048,37 @@ test "the summary agrees with the listing when a higher attempt misses the bar" 
       summary,
       read_file("vault.svg") else panic("the picture was saved"),
     )
+  })
+}
+
+// Few drawn command lines have an attempt that misses a bar below its height.
+test "the summary agrees with the listing when a higher attempt misses the bar" with scenarios {
+  (setup, poles) = each(
+    ("-w 46 -s 5.5 -b 2.00", "2.90/55"),
+    ("-w 49 -s 4.9 -b 1.75", "2.80/62 2.80/66"),
+    ("-w 45 -s 5.2 -b 2.10", "3.00/37 3.00/43"),
+    ("-w 59 -s 5.2 -b 2.30", "3.00/54 3.00/59"),
+  )
+
+  expect_rack_agrees(setup, poles)
+}
+
+test "an empty side's reason agrees with the listing" with scenarios {
+  (setup, poles) = each(
+    ("-w 65 -s 5.2 -b 1.87", "2.99/58 2.99/83"),
+    ("-w 35 -s 4.2 -b 1.80", "2.60/100"),
+    // Only a softer pole goes higher, so the empty stiff side says nothing of it.
+    ("-w 46 -s 5.5 -b 2.60", "2.90/350"),
+    ("-w 20 -s 5 -b 2.00", "6.50/7"),
+  )
+
+  expect_rack_agrees(setup, poles)
+}
+
+test "the soft side can say that a softer pole went higher" with scenarios {
+  with_tool(() => {
+    expect after(run_command("-w 20 -s 5 -b 2 6.50/7 --show 3.00/22").stdout, "Too soft")
+      == "no fair example was found. A softer pole was good for a greater height."
   })
 }
 
@@ -1108,7 +1149,7 @@ fn expect_shown(line: Line, account: Str, panel: Str) {
   expect first == "Shown: {name}, {line.technique()}: {line.fate()}."
   expect rest.starts_with(if line.outcome == "missed" { "Why: " } else { "Peak: " })
 
-  said = panel.split_text("</text>").map(cell => cell.cut_last('>').1 else "").join(" ")
+  said = captions_in(panel)
   (remarks, some(rows)) = rest.cut_text("moment") else panic("there's a table")
   expect said.starts_with("{name} {line.fate()} {line.technique()} {remarks.replace("\n", " ")}")
   expect said.contains("moment {rows.words().list().join(" ")} ")
