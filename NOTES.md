@@ -73,9 +73,11 @@ None.
 - A number in `--show` is plain digits, with at most two after the point, so 3.850 is refused. A
   fourth `--show` is refused even if it repeats another. Choices that come to the same attempt are
   shown once, where first given.
-- Without `--show`, if no softer or no stiffer pole does worse, that side's panel says so and stays
-  empty. With it, there are only the shown attempts' panels, and the sentence above them names just
-  what differs. The swing and the release together are the timing.
+- Without `--show`, a side with no fair example has an empty panel, with the report's words for it.
+  With it, there are only the shown attempts' panels, and the sentence above them names just what
+  differs. The swing and the release together are the timing.
+- The pole that an empty side calls "good for a greater height" can be in the rack or not, and too
+  short for the best one's grip. A pole that's exactly as stiff as the best's is on neither side.
 - Muscle work counts only what the muscles put in. What they absorb is lost, and isn't refunded.
 - Height energy counts from the take-off, so its bar goes below zero in a fall to the runway.
 - If the pole has straightened for good before the release, the picture shows the hands leaving it

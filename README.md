@@ -89,6 +89,10 @@ picture give the best of those as well:
 
     Higher, but not in the rack: 3.80/79, grip 3.50 m, swing at 0.1 s, release at 0.9 s: cleared, good for 3.89 m.
 
+A side with no pole left to show says "no fair example was found." If any listed attempt on a pole
+on that side is good for a greater height than the best, it adds "A stiffer pole was good for a
+greater height.", or "A softer pole" for the soft side.
+
 In the picture, a cleared bar never moves. One that she's said to have touched, or that's missed by
 10 cm or less, or only because of the pole, always falls. Any other bar falls if the vaulter or the
 pole is drawn touching it, and otherwise stays up.

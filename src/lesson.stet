@@ -10,9 +10,9 @@ import ./vault { Attempt, BarHeight, Trial }
 
 // If the rack has no pole that fails on a side, the best pole's rating is scaled by this percent,
 // again and again, until a pole fails that goes no higher than the best at any grip and timing.
-pub table Side | title: Str  | what_if_percent: Int {
-  soft         | "Too soft"  | 70
-  stiff        | "Too stiff" | 150
+pub table Side | title: Str  | comparative: Str | what_if_percent: Int {
+  soft         | "Too soft"  | "softer"         | 70
+  stiff        | "Too stiff" | "stiffer"        | 150
 }
 
 pub type Rack = List<Pole> where it.size > 0
@@ -302,4 +302,17 @@ pub fn Lesson.contrast(self, side: Side) -> Trial? {
     :soft => @too_soft
     :stiff => @too_stiff
   }
+}
+
+// Returns whether any trial on that side of the best's pole is good for a greater height.
+pub fn Lesson.goes_higher_on(self, side: Side) -> Bool {
+  spec best_pole = @best.attempt.pole
+  claim result == any trial in @trials {
+    not is_no_higher(trial, @best) and match side {
+      :soft => is_softer(trial.attempt.pole, best_pole)
+      :stiff => is_softer(best_pole, trial.attempt.pole)
+    }
+  }
+
+  search.higher_than(@trials, @best).any(trial => side.distance(trial, @best) > 0)
 }

@@ -207,7 +207,7 @@ test "a side stays empty if the ratings run out before a pole can be shown" with
       140 combinations tested. Weight 35 kg, speed 4.2 m/s, bar 1.80 m.
       Best: 2.60/100, grip 2.60 m, swing at 0.0 s, release at 0.9 s: missed, good for 1.12 m.
       Too soft: 2.60/70 (not in the rack), with the same grip and timing: missed, good for 1.03 m.
-      Too stiff: no such pole that was tried did worse.
+      Too stiff: no fair example was found. A stiffer pole was good for a greater height.
       Higher, but not in the rack: 2.60/337, grip 2.60 m, swing at 0.0 s, release at 0.9 s: missed, good for 1.17 m.
       A pole that's listed with * isn't in the rack, and was only tried for comparison.
       Energy: 309 J from the run-up and up to 350 J from muscles. Tolerance 0.659 J, largest error 0.014 J.
@@ -447,7 +447,7 @@ test "an attempt that's ridden into the bar at the release isn't the best" with 
       1,568 combinations tested. Weight 48 kg, speed 6.2 m/s, bar 1.85 m.
       Best: 3.20/39, grip 2.70 m, swing at 0.0 s, release at 0.8 s: missed, good for 0.76 m.
       Too soft: 3.20/27 (not in the rack), with the same grip and timing: missed, and would at any height.
-      Too stiff: no such pole that was tried did worse.
+      Too stiff: no fair example was found. A stiffer pole was good for a greater height.
       Higher, but not in the rack: 3.20/58, grip 3.20 m, swing at 0.0 s, release at 1.2 s: cleared, good for 3.07 m.
       A pole that's listed with * isn't in the rack, and was only tried for comparison.
       Energy: 923 J from the run-up and up to 480 J from muscles. Tolerance 1.403 J, largest error 0.065 J.
@@ -751,7 +751,7 @@ test "a labeled pole outside the rack keeps its label" with scenarios {
       560 combinations tested. Weight 46 kg, speed 5.5 m/s, bar 2.60 m.
       Best: 8ft7in/120lb, grip 2.62 m, swing at 0.0 s, release at 0.8 s: missed, and would at any height.
       Too soft: 2.62/38 (not in the rack), with the same grip and timing: missed, and would at any height.
-      Too stiff: no such pole that was tried did worse.
+      Too stiff: no fair example was found. A stiffer pole was good for a greater height.
       Higher, but not in the rack: 10ft/115lb, grip 3.00 m, swing at 0.0 s, release at 1.1 s: cleared, good for 2.80 m.
       A pole that's listed with * isn't in the rack, and was only tried for comparison.
       Energy: 696 J from the run-up and up to 460 J from muscles. Tolerance 1.156 J, largest error 0.039 J.

@@ -24,15 +24,16 @@ const note_height = 28
 
 const pause_ms = 500  // The last frame stays up this long before the loop starts again.
 
-// A panel with no film says that there's no such attempt.
-data Panel { heading: Text, film: Film? }
+// A panel with no film has the sentences of `excuse` in its place.
+data Panel { heading: Text, film: Film?, excuse: List<Text> = [] }
 
 fn Panel.of(shown: Lesson, prefix: Str, trial: Trial) -> Panel {
   Panel { heading: "{prefix}{report.pole_name(shown, trial)}", film: Film(shown.vaulter, trial) }
 }
 
 fn side_panel(shown: Lesson, side: Side) -> Panel {
-  trial = shown.contrast(side) else return Panel { heading: side.title, film: none }
+  trial = shown.contrast(side)
+    else return Panel { heading: side.title, film: none, excuse: report.no_contrast(shown, side) }
   Panel.of(shown, "{side.title}: ", trial)
 }
 
@@ -90,7 +91,7 @@ pub fn draw(shown: Lesson) -> Text {
     contents = if panel.film is some(filmed) {
       filled_panel(shown, filmed, view, scale, timeline)
     } else {
-      empty_panel()
+      empty_panel(panel.excuse)
     }
 
     cards.push("""
@@ -155,6 +156,11 @@ fn energy_table(filmed: Film) -> Html {
   Html.join(parts)
 }
 
-fn empty_panel() -> Html {
-  "<text class='plain muted' x='14' y='45'>{report.no_contrast}</text>"
+fn empty_panel(sentences: [Text]) -> Html {
+  var lines = List<Html>()
+  for index, sentence in sentences {
+    lines.push("<text class='plain muted' x='14' y='{45 + line_height * index}'>{sentence}</text>")
+  }
+
+  Html.join(lines)
 }

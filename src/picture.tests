@@ -76,7 +76,9 @@ test "each panel has its own peak and energy table" {
   )
 }
 
-test "a side with no example says so" { expect picture_of(500, 4).contains(report.no_contrast) }
+test "a side with no example says so" {
+  expect picture_of(500, 4).contains(">no fair example was found.<")
+}
 
 test "the chart shows only the rack, and a higher pole is only named if there is one" {
   expect not picture_of(65, 4).contains("Higher")

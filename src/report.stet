@@ -100,7 +100,7 @@ fn conclusion(shown: Lesson) -> Text {
       if shown.contrast(side) is some(trial) {
         "{side.title}: {pole_name(shown, trial)}, with the same grip and timing: {fate(trial)}."
       } else {
-        "{side.title}: {no_contrast}"
+        "{side.title}: {no_contrast(shown, side).join(" ")}"
       }
     )
   }
@@ -140,7 +140,15 @@ pub fn higher_line(shown: Lesson) -> Text? {
   )
 }
 
-pub const no_contrast = "no such pole that was tried did worse."
+// Returns the sentences for a side that has no example.
+pub fn no_contrast(shown: Lesson, side: Side) -> List<Text> {
+  var sentences: List<Text> = ["no fair example was found."]
+  if shown.goes_higher_on(side) {
+    sentences.push("A {side.comparative} pole was good for a greater height.")
+  }
+
+  sentences
+}
 
 pub fn setup(shown: Lesson) -> Text {
   vaulter = shown.vaulter

@@ -15,14 +15,14 @@ check_report() {
 
 check_report 073ec7ea025d3672 -w 35 -s 5 -b 1.80 2.60/100
 check_report ce03159a3795e4f6 -w 55 -s 3.4 -b 1.80 2.70/60
-check_report 4438eacbdb409093 -w 35 -s 4.2 -b 1.80 2.60/100
+check_report 33c0f878f82bb617 -w 35 -s 4.2 -b 1.80 2.60/100
 check_report 39a2c5f255ab7486 -w 35 -s 5 -b 1.80 2.60/130
 check_report b57068cecc289f28 -w 35 -s 5 -b 1.80 2.60/20 2.60/60 2.60/200
 check_report 694b91a588d5984b -w 66 -s 7.1 -b 3.70 3.80/64
 check_report 7e0b75e05d47b85a -w 46 -s 5.5 -b 2.00 2.90/55
 check_report 602265481cc97bf2 -w 46 -s 5.5 -b 2.45 2.90/55
 check_report 682efc77d64f49f0 -w 44 -s 4.8 -b 2.05 3.20/34
-check_report c717cf4547864c5e -w 48 -s 6.2 -b 1.85 3.20/39
+check_report 39e2c4e33500c68b -w 48 -s 6.2 -b 1.85 3.20/39
 check_report 5e74221dae6d8daf -w 39 -s 4.9 -b 2.40 3.05/53
 check_report d2b7d8f33d03c779 -w 65 -s 8 -b 4.20 4.20/70 \
   --show 4.20/70,3.30 --show 4.20/70,3.80 --show 4.20/70,4.00
@@ -36,5 +36,6 @@ check_report ee9a24e086c0d1ed -w 48 -s 5.6 -b 2.50 10ft6in/150lb 10ft/80lb 10ft/
 check_report 2805d63feb850bf0 -w 46 -s 5.5 -b 2.00 9ft6in/120lb
 check_report 6a351331b16fe841 -w 50 -s 5.8 -b 2.60 10ft0in/130lb 3.05/58 10ft5in/110lb \
   --show 10ft5in/110lb,3.18
-check_report 08459a4847eb6ddb -w 46 -s 5.5 -b 2.60 8ft7in/120lb \
+check_report ac52c01d00f1117d -w 46 -s 5.5 -b 2.60 8ft7in/120lb \
   --show 10ft/115lb --show 8ft7in/120lb,2.62,0.1,0.9
+check_report 27e48f8c7bc93dbf -w 65 -s 5.2 -b 1.87 2.99/58 2.99/83
