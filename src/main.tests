@@ -474,6 +474,61 @@ test "an imagined pole can clear a bar that the rack misses" with scenarios {
   )
 }
 
+test "poles that clear a bar which the best misses are passed over, and the best clearance is given"
+    with scenarios {
+  expect_report(
+    "-w 65 -s 5.2 -b 1.87 2.99/83",
+    [
+      ("2.99/83", 112),
+      ("2.99/58*", 112),
+      ("2.99/40*", 112),
+      ("2.99/124*", 112),
+      ("2.99/186*", 112),
+      ("2.99/279*", 112),
+      ("2.99/418*", 112),
+    ],
+    """
+      pole     cleared  missed  stalled  overbent  highest  at grip
+      2.99/83        0     112        0         0     2.54     2.90
+
+      784 combinations tested. Weight 65 kg, speed 5.2 m/s, bar 1.87 m.
+      Best: 2.99/83, grip 2.90 m, swing at 0.1 s, release at 1.0 s: missed, good for 2.54 m.
+      Too soft: 2.99/40 (not in the rack), with the same grip and timing: overbent.
+      Too stiff: no fair example was found.
+      Clears the bar, but not in the rack: 2.99/124, grip 2.80 m, swing at 0.0 s, release at 1.2 s: cleared, good for 2.25 m.
+      A pole that's listed with * isn't in the rack, and was only tried for comparison.
+      Energy: 879 J from the run-up and up to 650 J from muscles. Tolerance 1.529 J, largest error 0.046 J.
+      """,
+  )
+}
+
+test "so is a pole that clears it far below the best one's height" with scenarios {
+  expect_report(
+    "-w 46 -s 4.3 -b 1.48 2.86/50",
+    [
+      ("2.86/50", 84),
+      ("2.86/35*", 84),
+      ("2.86/75*", 84),
+      ("2.86/112*", 84),
+      ("2.86/168*", 84),
+      ("2.86/252*", 84),
+      ("2.86/378*", 84),
+    ],
+    """
+      pole     cleared  missed  stalled  overbent  highest  at grip
+      2.86/50        0      77        7         0     2.36     2.80
+
+      588 combinations tested. Weight 46 kg, speed 4.3 m/s, bar 1.48 m.
+      Best: 2.86/50, grip 2.80 m, swing at 0.1 s, release at 1.1 s: missed, good for 2.36 m.
+      Too soft: 2.86/35 (not in the rack), with the same grip and timing: overbent.
+      Too stiff: no fair example was found.
+      Clears the bar, but not in the rack: 2.86/252, grip 2.70 m, swing at 0.0 s, release at 1.4 s: cleared, good for 1.71 m.
+      A pole that's listed with * isn't in the rack, and was only tried for comparison.
+      Energy: 425 J from the run-up and up to 460 J from muscles. Tolerance 0.885 J, largest error 0.033 J.
+      """,
+  )
+}
+
 test "a named time is searched on every pole, can be the best, and gives every time two decimals"
     with scenarios {
   with_tool(() => {
