@@ -222,10 +222,14 @@ spec fn is_fair_contrast(other: Trial, best: Trial, trials: [Trial], choices: [C
     and never_beats(other.attempt.pole, best, trials, choices)
 }
 
-// The pole was tried at every grip and timing, and never cleared a higher bar than the best did.
+// The pole was tried at every grip and timing. It never cleared a higher bar than the best did, and
+// it only cleared the given one if the best did too.
 spec fn never_beats(pole: Pole, best: Trial, trials: [Trial], choices: [Choice]) -> Bool {
   search.covers(trials, pole, choices) and every trial in trials {
-    if trial.attempt.pole == pole { is_no_higher(trial, best) }
+    if trial.attempt.pole == pole {
+      is_no_higher(trial, best)
+        and if trial.verdict.outcome == :cleared { best.verdict.outcome == :cleared }
+    }
   }
 }
 

@@ -1009,6 +1009,22 @@ fn expect_summary_agrees(lines: [Line], rack_poles: [Pole], summary: Str, svg: S
     expect above.any(line => line.account() == account and line.is_best_of(above))
   }
 
+  // If the best misses a bar that was cleared, exactly one line gives the best of those clearances.
+  clearing = after(summary, "Clears the bar, but not in the rack")
+  cleared = lines.filter(line => line.outcome == "cleared")
+  if best.outcome == "cleared" or cleared.is_empty() {
+    expect clearing is none
+  } else {
+    expect clearing != higher
+    expect cleared.any(line => line.account() == (clearing else higher) and line.is_best_of(lines))
+  }
+
+  for line in summary.lines().filter(line => line.contains(", but not in the rack: ")) {
+    expect svg.contains(">{line}<")
+  }
+
+  expect svg.count(", but not in the rack: ") == summary.count(", but not in the rack: ")
+
   for (title, direction, word) in [("Too soft", -1, "softer"), ("Too stiff", 1, "stiffer")] {
     said = after(summary, title) else panic("each side has a line")
     on_side = lines.filter(
@@ -1034,6 +1050,7 @@ fn expect_summary_agrees(lines: [Line], rack_poles: [Pole], summary: Str, svg: S
     expect said == "{name}, with the same grip and timing: {shown.fate()}."
     expect on_side.has(shown)
     expect highest(own) <= best.centimeters()
+    expect best.outcome == "cleared" or own.all(line => line.outcome != "cleared")
     expect_panel(svg, "{title}: {name}", shown)
   }
 }
@@ -1113,6 +1130,18 @@ test "the summary agrees with the listing when a higher attempt misses the bar" 
     ("-w 49 -s 4.9 -b 1.75", "2.80/62 2.80/66"),
     ("-w 45 -s 5.2 -b 2.10", "3.00/37 3.00/43"),
     ("-w 59 -s 5.2 -b 2.30", "3.00/54 3.00/59"),
+  )
+
+  expect_rack_agrees(setup, poles)
+}
+
+// Few have a best that misses a bar which an imagined pole clears, either.
+test "the summary agrees with the listing when only imagined poles clear the bar" with scenarios {
+  (setup, poles) = each(
+    ("-w 65 -s 5.2 -b 1.87", "2.99/83"),
+    ("-w 65 -s 5.2 -b 1.87", "2.99/83 2.99/84"),
+    ("-w 46 -s 4.3 -b 1.48", "2.86/50"),
+    ("-w 39 -s 4.9 -b 2.40", "3.05/53"),
   )
 
   expect_rack_agrees(setup, poles)
