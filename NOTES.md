@@ -12,7 +12,8 @@ None.
 4. If any attempt on the rack clears the bar, the best is the highest of those that do. Otherwise
    none on the rack goes higher than the best.
 5. A pole is only called too soft or too stiff if it did worse than the best one, and cleared no
-   higher a bar at any grip and timing.
+   higher a bar at any grip and timing. A pole that clears a bar which the best misses is never
+   called either.
 6. The picture never knocks down a bar that it says was cleared.
 7. Each shown attempt is a listed one that fits its `--show`, and no listed attempt that fits it did
    better. Its row, its account and its panel agree.
@@ -54,7 +55,8 @@ None.
 - An attempt that clears the given bar comes before any that doesn't, and then the one that's good
   for the greater height. If neither has a height, one that doesn't overbend comes first. A tie goes
   to the one that rises higher, and then to the first that's listed. This one order picks the best,
-  each pole's own best, the shown attempts and the "Higher" one, and says what "did worse" means.
+  each pole's own best, the shown attempts and the "Higher" and "Clears the bar" ones, and says what
+  "did worse" means.
 - A pole that's in the rack twice is tested once. Poles are listed from the softest to the stiffest,
   by their rating times the square of their length.
 - A label and its rounded metric figures are one pole, so `--show 4.27/63.5` finds `14ft/140lb` in

@@ -89,6 +89,11 @@ picture give the best of those as well:
 
     Higher, but not in the rack: 3.80/79, grip 3.50 m, swing at 0.1 s, release at 0.9 s: cleared, good for 3.89 m.
 
+When the best doesn't clear the bar, a pole with any attempt that does is passed over too. The best
+attempt that clears gets a line after any "Higher" line, unless that gives the same attempt:
+
+    Clears the bar, but not in the rack: 2.99/124, grip 2.80 m, swing at 0.0 s, release at 1.2 s: cleared, good for 2.25 m.
+
 A side with no pole left to show says "no fair example was found." If any listed attempt on a pole
 on that side is good for a greater height than the best, it adds "A stiffer pole was good for a
 greater height.", or "A softer pole" for the soft side.

@@ -9,7 +9,7 @@ import ./technique { TimeDecimals }
 import ./vault { Attempt, BarHeight, Trial }
 
 // If the rack has no pole that fails on a side, the best pole's rating is scaled by this percent,
-// again and again, until a pole fails that goes no higher than the best at any grip and timing.
+// again and again, until one fails that's a fair example.
 pub table Side | title: Str  | comparative: Str | what_if_percent: Int {
   soft         | "Too soft"  | "softer"         | 70
   stiff        | "Too stiff" | "stiffer"        | 150
@@ -253,6 +253,12 @@ fn Side.distance(self, trial: Trial, best: Trial) -> Int {
   }
 }
 
+// The trial goes higher than the best, or clears a bar that the best misses.
+fn outdoes(trial: Trial, best: Trial) -> Bool {
+  search.goes_higher(trial, best)
+    or (trial.verdict.outcome == :cleared and best.verdict.outcome != :cleared)
+}
+
 // Returns the plainest example of a pole that's wrong on one side.
 fn contrast(trials: [Trial], best: Trial, side: Side) -> Trial? {
   claim if result is some(other) {
@@ -270,12 +276,12 @@ fn contrast(trials: [Trial], best: Trial, side: Side) -> Trial? {
     best.verdict.height is some(top) and height <= top
   }
 
-  higher = search.higher_than(trials, best)
+  stronger = trials.filter(trial => outdoes(trial, best))
   candidates = trials.filter(
     trial => trial.attempt == Attempt { ..best.attempt, pole: trial.attempt.pole }
       and side.distance(trial, best) > 0
       and search.rank(trial) < search.rank(best)
-      and not higher.any(better => better.attempt.pole == trial.attempt.pole)
+      and not stronger.any(better => better.attempt.pole == trial.attempt.pole)
   )
   candidates.max_by(trial => (trial.verdict.outcome != :cleared, side.distance(trial, best)))
 }
@@ -306,6 +312,21 @@ pub fn Lesson.contrast(self, side: Side) -> Trial? {
     :soft => @too_soft
     :stiff => @too_stiff
   }
+}
+
+// Returns the best of the attempts that clear a bar which the rack's best misses.
+pub fn Lesson.clearing(self) -> Trial? {
+  claim (result is not none)
+    == (@best.verdict.outcome != :cleared
+      and @trials.any(trial => trial.verdict.outcome == :cleared))
+  claim if result is some(pick) {
+    is_among(pick, @trials)
+      and pick.verdict.outcome == :cleared
+      and every trial in @trials { not search.did_better(trial, pick) }
+  }
+
+  if @best.verdict.outcome == :cleared { return none }
+  search.best(@trials.filter(trial => trial.verdict.outcome == :cleared))
 }
 
 // Returns whether any trial on that side of the best's pole is good for a greater height.

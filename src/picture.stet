@@ -102,9 +102,11 @@ pub fn draw(shown: Lesson) -> Text {
       """)
   }
 
-  var note: Html = "", chart_top = panels_bottom + margin
-  if report.higher_line(shown) is some(line) {
-    note = "<text class='plain' font-weight='bold' x='{margin}' y='{chart_top + 9}'>{line}</text>"
+  var notes = List<Html>(), chart_top = panels_bottom + margin
+  for line in report.beyond_the_rack(shown) {
+    notes.push(
+      "<text class='plain' font-weight='bold' x='{margin}' y='{chart_top + 9}'>{line}</text>"
+    )
     chart_top += note_height
   }
 
@@ -116,7 +118,7 @@ pub fn draw(shown: Lesson) -> Text {
     <rect class='page' width='{page_width}' height='{page_height}'/>
     <text class='title' x='{margin}' y='44'>Bending Toward the Bar</text>
     <text class='plain' x='{margin}' y='70'>{introduction(shown)}</text>
-    {cards}{note}
+    {cards}{notes}
     <g transform='translate({margin} {chart_top})'>
     <rect class='card' width='{page_width - 2 * margin}' height='{rack_chart.height(shown)}' rx='8'/>
     {rack_chart.draw(shown)}</g>

@@ -1,4 +1,4 @@
-import ./choice { GivenChoice }
+import ./choice { Choice, GivenChoice }
 import ./motion { Vaulter }
 import ./rack { Meters, Pole, Rating }
 import ./vault { BarHeight }
@@ -84,6 +84,15 @@ test "the chart shows only the rack, and a higher pole is only named if there is
   expect not picture_of(65, 4).contains("Higher")
   chart = picture_of(100, 4).cut_text("Each pole at its own best").1 else panic("there's a chart")
   expect chart.contains(">4.20/100<") and chart.count("4.20/") == 1
+}
+
+test "a higher attempt and one that clears the bar each have a row above the chart" {
+  vaulter = Vaulter { mass: 65.0, speed: 5.2, muscle_work: 650.0 }
+  named = Choice { pole: Pole { length: 2.99, rating: 84 } }
+  svg = draw(lesson.prepare(vaulter, [Pole { length: 2.99, rating: 83 }], 1.87, [named]))
+  expect svg.contains(" y='841'>Higher, but not in the rack: 2.99/84, ")
+  expect svg.contains(" y='869'>Clears the bar, but not in the rack: 2.99/124, ")
+  expect svg.contains("<g transform='translate(20 888)'>")
 }
 
 // Returns the height of an energy bar in the best attempt's panel, at each sample.

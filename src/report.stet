@@ -105,7 +105,7 @@ fn conclusion(shown: Lesson) -> Text {
     )
   }
 
-  if higher_line(shown) is some(line) { lines.push(line) }
+  lines.append(beyond_the_rack(shown))
   if shown.trials.any(trial => not shown.poles.has(trial.attempt.pole)) {
     lines.push("A pole that's listed with * isn't in the rack, and was only tried for comparison.")
   }
@@ -134,10 +134,19 @@ fn full_account(shown: Lesson, trial: Trial) -> Text {
   lines.join("\n")
 }
 
-pub fn higher_line(shown: Lesson) -> Text? {
-  shown.higher.map(
-    trial => "Higher, but not in the rack: {shown.name(trial.attempt.pole)}, {details(shown, trial)}"
-  )
+// Returns a line for each way in which an imagined pole outdid the best, but no attempt twice.
+pub fn beyond_the_rack(shown: Lesson) -> List<Text> {
+  var lines = List<Text>()
+  if shown.higher is some(trial) { lines.push(imagined_line(shown, "Higher", trial)) }
+  if shown.clearing() is some(trial) and shown.higher?.attempt != trial.attempt {
+    lines.push(imagined_line(shown, "Clears the bar", trial))
+  }
+
+  lines
+}
+
+fn imagined_line(shown: Lesson, title: Str, trial: Trial) -> Text {
+  "{title}, but not in the rack: {shown.name(trial.attempt.pole)}, {details(shown, trial)}"
 }
 
 // Returns the sentences for a side that has no example.

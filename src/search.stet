@@ -173,7 +173,7 @@ pub fn rank(trial: Trial) -> (Bool, Bool, Int, Bool, Int) {
 }
 
 // Clearing some bar is higher than clearing none.
-fn goes_higher(trial: Trial, other: Trial) -> Bool {
+pub fn goes_higher(trial: Trial, other: Trial) -> Bool {
   height = trial.verdict.height else return false
   other_height = other.verdict.height else return true
   height > other_height

@@ -39,3 +39,5 @@ check_report 6a351331b16fe841 -w 50 -s 5.8 -b 2.60 10ft0in/130lb 3.05/58 10ft5in
 check_report ac52c01d00f1117d -w 46 -s 5.5 -b 2.60 8ft7in/120lb \
   --show 10ft/115lb --show 8ft7in/120lb,2.62,0.1,0.9
 check_report 27e48f8c7bc93dbf -w 65 -s 5.2 -b 1.87 2.99/58 2.99/83
+check_report 9b515a15e10848db -w 65 -s 5.2 -b 1.87 2.99/83
+check_report def25f7e8035a2d8 -w 46 -s 4.3 -b 1.48 2.86/50
