@@ -529,6 +529,64 @@ test "so is a pole that clears it far below the best one's height" with scenario
   )
 }
 
+test "a stiffer pole of the rack that overbends isn't too stiff" with scenarios {
+  expect_report(
+    "-w 100 -s 3.7 -b 1.8 10ft/90lb 10ft/110lb",
+    [
+      ("10ft/90lb", 140),
+      ("10ft/110lb", 140),
+      ("3.05/28*", 140),
+      ("3.05/61*", 140),
+      ("3.05/91*", 140),
+      ("3.05/136*", 140),
+      ("3.05/204*", 140),
+      ("3.05/306*", 140),
+      ("3.05/459*", 140),
+    ],
+    """
+      pole        cleared  missed  stalled  overbent  highest  at grip
+      10ft/90lb         0       0       87        53        -        -
+      10ft/110lb        0       0       56        84        -        -
+
+      1,260 combinations tested. Weight 100 kg, speed 3.7 m/s, bar 1.80 m.
+      Best: 10ft/90lb, grip 2.60 m, swing at 0.0 s, release at 1.4 s: stalled short of the bar.
+      Too soft: 3.05/28 (not in the rack), with the same grip and timing: stalled short of the bar.
+      Too stiff: no fair example was found. A stiffer pole was good for a greater height.
+      Higher, but not in the rack: 3.05/306, grip 2.60 m, swing at 0.0 s, release at 1.4 s: missed, good for 1.19 m.
+      A pole that's listed with * isn't in the rack, and was only tried for comparison.
+      Energy: 684 J from the run-up and up to 1000 J from muscles. Tolerance 1.685 J, largest error 0.083 J.
+      """,
+  )
+}
+
+test "nor is an imagined one" with scenarios {
+  expect_report(
+    "-w 94 -s 3.5 -b 1.3 10ft/70lb",
+    [
+      ("10ft/70lb", 140),
+      ("3.05/22*", 140),
+      ("3.05/47*", 140),
+      ("3.05/70*", 140),
+      ("3.05/105*", 140),
+      ("3.05/157*", 140),
+      ("3.05/235*", 140),
+      ("3.05/352*", 140),
+    ],
+    """
+      pole       cleared  missed  stalled  overbent  highest  at grip
+      10ft/70lb        0       0       97        43        -        -
+
+      1,120 combinations tested. Weight 94 kg, speed 3.5 m/s, bar 1.30 m.
+      Best: 10ft/70lb, grip 2.60 m, swing at 0.0 s, release at 0.8 s: stalled short of the bar.
+      Too soft: 3.05/22 (not in the rack), with the same grip and timing: stalled short of the bar.
+      Too stiff: no fair example was found. A stiffer pole was good for a greater height.
+      Higher, but not in the rack: 3.05/70, grip 2.60 m, swing at 0.0 s, release at 0.8 s: missed, good for 0.95 m.
+      A pole that's listed with * isn't in the rack, and was only tried for comparison.
+      Energy: 576 J from the run-up and up to 940 J from muscles. Tolerance 1.516 J, largest error 0.092 J.
+      """,
+  )
+}
+
 test "a named time is searched on every pole, can be the best, and gives every time two decimals"
     with scenarios {
   with_tool(() => {
