@@ -77,6 +77,7 @@ pub fn prepare(
   claim if succeeds and result.too_stiff is some(stiff) {
     is_fair_contrast(stiff, result.best, result.trials, choices)
       and is_softer(result.best.attempt.pole, stiff.attempt.pole)
+      and stiff.verdict.outcome != :overbent
   }
 
   // A side is only left empty if no trial could have been shown there.
@@ -84,9 +85,10 @@ pub fn prepare(
     every trial in result.trials {
       if is_fair_contrast(trial, result.best, result.trials, choices) {
         (if is_softer(trial.attempt.pole, result.best.attempt.pole) { result.too_soft is not none })
-          and (if is_softer(result.best.attempt.pole, trial.attempt.pole) {
-            result.too_stiff is not none
-          })
+          and (if is_softer(result.best.attempt.pole, trial.attempt.pole)
+              and trial.verdict.outcome != :overbent {
+                result.too_stiff is not none
+              })
       }
     }
   }

@@ -1109,6 +1109,7 @@ fn expect_summary_agrees(lines: [Line], rack_poles: [Pole], summary: Str, svg: S
     expect on_side.has(shown)
     expect highest(own) <= best.centimeters()
     expect best.outcome == "cleared" or own.all(line => line.outcome != "cleared")
+    expect title == "Too soft" or shown.outcome != "overbent"
     expect_panel(svg, "{title}: {name}", shown)
   }
 }
