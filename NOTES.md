@@ -1,7 +1,9 @@
 # Notes
 
 ## Open questions
-None.
+- Should exactly half a joule go to the even number? One of the owner's cases writes a run-up of
+  684.5 J as 684 J, and others write 437.5 J as 438 J, though no ticket gives a rule. So every whole
+  number of joules is rounded that way.
 
 ## Rules that must always hold
 1. Energy never grows beyond the run-up plus the vaulter's stated muscle work, within a tolerance

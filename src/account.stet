@@ -57,9 +57,9 @@ fn first_with_most(shown: Film, amount: fn(Frame) -> F64) -> Int {
   shown.flight.frames.find_max_by(amount) else panic("there's a take-off")
 }
 
-// An Int has no -0.
-fn nearest(amount: F64) -> Int {
-  amount.round().to_int() else panic("the energy budget limits it")
+// An exact half goes to the even number. An Int has no -0.
+pub fn nearest(amount: F64) -> Int {
+  amount.round_half_even().to_int() else panic("the energy budget limits it")
 }
 
 // Returns the cells of a heading and four rows.

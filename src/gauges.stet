@@ -1,6 +1,7 @@
 // Draws an attempt's energy as moving bars, beside a chart of the same amounts over time.
 import markup
 import vectors { vec2 }
+import ./account
 import ./animation { Timeline, line, number }
 import ./body { Point }
 import ./energy { Store }
@@ -84,7 +85,7 @@ fn axes(supply: F64, scale: Scale, timeline: Timeline) -> Html {
   }
 
   """
-    <text class='tiny muted' x='{bars_left}' y='{number(scale.y(supply) - 6.0)}'>The five bars add up to {supply.to_fixed(0)} J: run-up plus muscle</text>
+    <text class='tiny muted' x='{bars_left}' y='{number(scale.y(supply) - 6.0)}'>The five bars add up to {account.nearest(supply)} J: run-up plus muscle</text>
     <path class='limit' d='M{bars_left} {number(scale.y(supply))}H{chart_right}'/>
     <path class='axis' d='M{bars_left} {number(scale.y(0.0))}H{chart_right}'/>
     {ticks}

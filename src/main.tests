@@ -61,6 +61,15 @@ test "the stated muscle work sets the budget" with scenarios {
   })
 }
 
+test "half a joule is rounded to the even one, wherever it's written" with scenarios {
+  with_tool(() => {
+    printed = run_command("-w 100 -s 3.7 -b 1.8 2.60/100 --show 2.60/100").stdout
+    expect printed.contains("\nEnergy: 684 J from the run-up")
+    expect printed.contains("\nrun-up            -    684 ")
+    expect read_file("vault.svg") is some(svg) and svg.contains(" add up to 1684 J")
+  })
+}
+
 test "a bad command line is refused, with the reason" with scenarios {
   (arguments, reason) = each(
     ("-w 65 -s 8 -b 4", "pole"),

@@ -187,7 +187,7 @@ pub fn fate(trial: Trial) -> Text {
 pub fn energy_check(shown: Lesson) -> Text {
   vaulter = shown.vaulter
   drift = shown.trials.map(trial => trial.drift).max() else panic("there's a best trial")
-  "Energy: {vaulter.run_up_energy().to_fixed(0)} J from the run-up"
-    + " and up to {vaulter.muscle_work.to_fixed(0)} J from muscles."
+  "Energy: {account.nearest(vaulter.run_up_energy())} J from the run-up"
+    + " and up to {account.nearest(vaulter.muscle_work)} J from muscles."
     + " Tolerance {vaulter.budget().tolerance.to_fixed(3)} J, largest error {drift.to_fixed(3)} J."
 }
