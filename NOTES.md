@@ -15,7 +15,7 @@
    none on the rack goes higher than the best.
 5. A pole is only called too soft or too stiff if it did worse than the best one, and cleared no
    higher a bar at any grip and timing. A pole that clears a bar which the best misses is never
-   called either.
+   called either, and an overbent attempt is never too stiff.
 6. The picture never knocks down a bar that it says was cleared.
 7. Each shown attempt is a listed one that fits its `--show`, and no listed attempt that fits it did
    better. Its row, its account and its panel agree.

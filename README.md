@@ -94,6 +94,9 @@ attempt that clears gets a line after any "Higher" line, unless that gives the s
 
     Clears the bar, but not in the rack: 2.99/124, grip 2.80 m, swing at 0.0 s, release at 1.2 s: cleared, good for 2.25 m.
 
+An overbent attempt is never the too-stiff one. It's passed over, and stiffer poles are imagined
+until one fails some other way or the ratings run out.
+
 A side with no pole left to show says "no fair example was found." If any listed attempt on a pole
 on that side is good for a greater height than the best, it adds "A stiffer pole was good for a
 greater height.", or "A softer pole" for the soft side.

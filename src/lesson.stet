@@ -261,7 +261,8 @@ fn outdoes(trial: Trial, best: Trial) -> Bool {
     or (trial.verdict.outcome == :cleared and best.verdict.outcome != :cleared)
 }
 
-// Returns the plainest example of a pole that's wrong on one side.
+// Returns the plainest example of a pole that's wrong on one side. A pole overbends by being too
+// soft, so that's no example of a stiff one.
 fn contrast(trials: [Trial], best: Trial, side: Side) -> Trial? {
   claim if result is some(other) {
     other.attempt.grip == best.attempt.grip
@@ -283,6 +284,7 @@ fn contrast(trials: [Trial], best: Trial, side: Side) -> Trial? {
     trial => trial.attempt == Attempt { ..best.attempt, pole: trial.attempt.pole }
       and side.distance(trial, best) > 0
       and search.rank(trial) < search.rank(best)
+      and (side == :soft or trial.verdict.outcome != :overbent)
       and not stronger.any(better => better.attempt.pole == trial.attempt.pole)
   )
   candidates.max_by(trial => (trial.verdict.outcome != :cleared, side.distance(trial, best)))

@@ -41,3 +41,5 @@ check_report ac52c01d00f1117d -w 46 -s 5.5 -b 2.60 8ft7in/120lb \
 check_report 27e48f8c7bc93dbf -w 65 -s 5.2 -b 1.87 2.99/58 2.99/83
 check_report 9b515a15e10848db -w 65 -s 5.2 -b 1.87 2.99/83
 check_report def25f7e8035a2d8 -w 46 -s 4.3 -b 1.48 2.86/50
+check_report 29ec2a90f859763a -w 100 -s 3.7 -b 1.8 10ft/90lb 10ft/110lb
+check_report 53408567a0a8a4f1 -w 94 -s 3.5 -b 1.3 10ft/70lb
