@@ -193,3 +193,39 @@ test "the sentence above the panels says what differs, if there are several" {
 
   expect picture_showing(choices).contains(">Weight 46 kg, speed 5.5 m/s, bar 2.40 m.{sentence}<")
 }
+
+fn numbers_in(text: Str) -> List<F64> {
+  text.split_in(separators).filter_map(word => word.to_float())
+}
+
+const separators = ascii_set(" MZ()")
+
+// Reads each panel back. From the take-off on, all of her has to be inside it, and if she lands on
+// the mat, that has to reach as far as she does.
+fn expect_all_in_view(svg: Str) {
+  placements = pieces(svg, "transform='scale(", "'")
+  expect Set.of(placements).size == 1
+    and svg.contains("<rect width='420' height='340'/></clipPath>")
+  [scale, shift_x, shift_y] = numbers_in(placements[0]) else panic("it's scaled and moved")
+  for panel, mat in pieces(svg, "<path class='mat' d='", "'") {
+    for part in ["legs", "trunk", "head", "arms"] {
+      radius = numbers_in(pieces(svg, ".{part} \{", "}")[0])[0] / 2.0
+
+      // The first 20 samples are the run-up, and the last is after the landing.
+      samples = shapes(svg, panel, part)[20..].map(shape => numbers_in(shape))
+      for point in samples.join([]).chunks(2) {
+        expect radius <= point[0] + shift_x <= 420.0 / scale - radius
+        expect radius <= point[1] + shift_y <= 340.0 / scale - radius
+      }
+
+      for point in samples[samples.size - 1].chunks(2) {
+        expect point[0] + radius <= numbers_in(mat)[2]
+      }
+    }
+  }
+}
+
+test "a soft pole throws her a long way, but not out of the picture" {
+  vaulter = Vaulter { mass: 62.0, speed: 6.7, muscle_work: 620.0 }
+  expect_all_in_view(draw(lesson.prepare(vaulter, [Pole { length: 3.50, rating: 78 }], 2.84)))
+}
