@@ -1,4 +1,5 @@
 import ./choice { Choice, GivenChoice }
+import ./jumps { AnyJump, Jump }
 import ./motion { Vaulter }
 import ./rack { Meters, Pole, Rating }
 import ./vault { BarHeight }
@@ -228,4 +229,41 @@ fn expect_all_in_view(svg: Str) {
 test "a soft pole throws her a long way, but not out of the picture" {
   vaulter = Vaulter { mass: 62.0, speed: 6.7, muscle_work: 620.0 }
   expect_all_in_view(draw(lesson.prepare(vaulter, [Pole { length: 3.50, rating: 78 }], 2.84)))
+}
+
+// Draws just these attempts, all by the first one's vaulter, without a search.
+fn picture_of_jumps(given: [Jump], bar_height: BarHeight) -> Text {
+  vaulter = given[0].vaulter
+  trials = given.map(jump => vault.try_attempt(vaulter, jump.attempt, bar_height))
+  draw(Lesson {
+    vaulter,
+    bar_height,
+    poles: [],
+    trials,
+    best: trials[0],
+    too_soft: none,
+    too_stiff: none,
+    higher: none,
+    chosen: trials,
+  })
+}
+
+type AnyJumps = List<AnyJump> where 1 <= it.size <= 3
+
+test "any attempts are wholly in view" (drawn: AnyJumps, bar_height: BarHeight) {
+  set_time_limit(120s)
+  expect_all_in_view(picture_of_jumps(drawn.map(any_jump => any_jump.jump()), bar_height))
+}
+
+test "so are school attempts" (first: u64, second: u64, bar_height: BarHeight) {
+  set_time_limit(120s)
+  expect_all_in_view(
+    picture_of_jumps([jumps.school_jump(first), jumps.school_jump(second)], bar_height)
+  )
+}
+
+test "so is the fastest vaulter, who lands far beyond the usual mat" {
+  svg = picture_of_jumps([jumps.listed(200.0, 13.0, "2.60/100", 2.60, (300, 1400))], 1)
+  expect_all_in_view(svg)
+  expect numbers_in(pieces(svg, "<path class='mat' d='", "'")[0])[2] > 800.0
 }
