@@ -23,6 +23,7 @@
    tolerance and rounding.
 9. A bar that she's said to have touched always falls.
 10. A pole that's given by its label gets exactly the results of its rounded metric figures.
+11. From the take-off on, every panel shows all of the vaulter.
 
 ## Other rules
 - The body is judged by small squares that cover it, so coming within 8 cm of the bar can count as
@@ -83,6 +84,9 @@
 - The pole that an empty side calls "good for a greater height" can be in the rack or not, and too
   short for the best one's grip. A pole that's exactly as stiff as the best's is on neither side.
 - Muscle work counts only what the muscles put in. What they absorb is lost, and isn't refunded.
+- The view is centered on the take-off and the bar. To keep her in, it first slides sideways, and
+  only then grows, until she's 2 cm from its edge. The run-up and the pole can be out of view.
+- The drawn mat is 5 m long, or as long as it takes to reach under her in every panel.
 - Height energy counts from the take-off, so its bar goes below zero in a fall to the runway.
 - If the pole has straightened for good before the release, the picture shows the hands leaving it
   then.

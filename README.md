@@ -101,6 +101,9 @@ A side with no pole left to show says "no fair example was found." If any listed
 on that side is good for a greater height than the best, it adds "A stiffer pole was good for a
 greater height.", or "A softer pole" for the soft side.
 
+The panels share one view, which grows as far as it has to so that all of her stays in it, from the
+take-off to the end of each attempt. The mat reaches under any landing on it.
+
 In the picture, a cleared bar never moves. One that she's said to have touched, or that's missed by
 10 cm or less, or only because of the pole, always falls. Any other bar falls if the vaulter or the
 pole is drawn touching it, and otherwise stays up.

@@ -267,3 +267,17 @@ test "so is the fastest vaulter, who lands far beyond the usual mat" {
   expect_all_in_view(svg)
   expect numbers_in(pieces(svg, "<path class='mat' d='", "'")[0])[2] > 800.0
 }
+
+test "the view is only as large as she needs" {
+  // She's well inside this one, which is just high enough for her peak.
+  expect picture_of(65, 4).contains("'scale(0.56198) translate(467.4 560)'")
+
+  // This one starts 1 m before the take-off, and ends where she lands.
+  svg = picture_of_jumps([jumps.listed(62.0, 6.7, "3.50/54", 3.30, (100, 900))], 2.84)
+  [scale, shift_x, _] =
+    numbers_in(pieces(svg, "transform='scale(", "'")[0]) else panic("it's placed")
+  takeoff_x = numbers_in(pieces(svg, "<path class='track' d='", "'")[0])[0]
+  foot_x = numbers_in(shapes(svg, 0, "legs").last() else panic("it has samples"))[0]
+  expect (takeoff_x + shift_x).is_near(100.0, 0.2)
+    and (foot_x + shift_x).is_near(420.0 / scale, 11.0)
+}

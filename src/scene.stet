@@ -15,14 +15,15 @@ pub const width = 420
 pub const height = 340
 
 const ground_depth = 0.45
-const mat_length = 5.0
+const least_mat_length = 5.0
+const body_margin = 0.02  // The drawing is rounded, so she needs a little room at an edge.
 const bar_radius = 0.05   // This is larger than life, so it hangs from the bar's true top.
 const pole_radius = 0.03  // As style.html draws it.
 const near_miss: Meters = 0.10
 const ghost_spacing_ms = 250
 
 // The part of the world that's in view, in meters. Scenes share one, so that they can be compared.
-pub data View { left: F64, width: F64, height: F64 }
+pub data View { left: F64, bottom: F64, width: F64, height: F64, mat_end: F64 }
 
 pub fn View.around(films: [Film], bar_height: BarHeight) -> View {
   var left = 0.0, top = rack.to_float(bar_height) + 0.5
@@ -32,10 +33,38 @@ pub fn View.around(films: [Film], bar_height: BarHeight) -> View {
     top = max(top, rack.to_float(shown.trial.attempt.pole.length))
   }
 
-  aspect = F64(width) / F64(height)
   right = bar_x + 2.0
-  span = max(right - left, (top + ground_depth) * aspect)
-  View { left: (left + right - span) / 2.0, width: span, height: span / aspect }
+  (body_low, body_high) = body_bounds(films)
+  low = vec2(left, -ground_depth).min(body_low)
+  high = vec2(right, top).max(body_high)
+  aspect = F64(width) / F64(height)
+  span = max(high.x - low.x, (high.y - low.y) * aspect)
+
+  // It's centered on the take-off and the bar, unless that would leave some of her out.
+  centered = (left + right - span) / 2.0
+  View {
+    left: min(max(centered, high.x - span), low.x),
+    bottom: low.y,
+    width: span,
+    height: span / aspect,
+    mat_end: max(mat.x + least_mat_length, body_high.x),
+  }
+}
+
+// Returns the corners of a rectangle that holds all of her, from each take-off on.
+fn body_bounds(films: [Film]) -> (Point, Point) {
+  var low = films[0].frame(0).posture.center, high = low
+  for shown in films {
+    for frame in shown.flight.frames {
+      for limb in frame.posture.joints().limbs() {
+        room = vec2(1.0, 1.0) * (limb.radius + body_margin)
+        low = low.min(limb.from.min(limb.to) - room)
+        high = high.max(limb.from.max(limb.to) + room)
+      }
+    }
+  }
+
+  (low, high)
 }
 
 fn drawn(points: [Point]) -> List<Point> { points.map(point => vec2(point.x, -point.y) * 100.0) }
@@ -46,7 +75,7 @@ pub fn clip() -> Html {
 }
 
 pub fn draw(shown: Film, bar_height: BarHeight, view: View, timeline: Timeline) -> Html {
-  corner = drawn([vec2(view.left, view.height - ground_depth)])[0]
+  corner = drawn([vec2(view.left, view.bottom + view.height)])[0]
   scale = (F64(width) / (view.width * 100.0)).to_fixed(5)
   parts: List<Html> = [
     backdrop(view, bar_height),
@@ -71,7 +100,7 @@ fn backdrop(view: View, bar_height: BarHeight) -> Html {
   font_size = number(view.width * 2.6)
   var parts: List<Html> = [rectangle("sky", vec2(left, 0.0), vec2(right, view.height))]
   var meters = 1.0
-  while meters < view.height - ground_depth - 0.3 {
+  while meters < view.bottom + view.height - 0.3 {
     parts.push("""
       <path class='grid' d='{line(drawn([vec2(left, meters), vec2(right, meters)]))}'/>
       <text class='muted' x='{number(left * 100.0 + 10.0)}' y='{number(-meters * 100.0 - 6.0)}' font-size='{font_size}'>{meters} m</text>
@@ -80,8 +109,8 @@ fn backdrop(view: View, bar_height: BarHeight) -> Html {
   }
 
   top = rack.to_float(bar_height)
-  parts.push(rectangle("runway", vec2(left, -ground_depth), vec2(right, 0.0)))
-  parts.push(rectangle("mat", vec2(mat.x, 0.0), vec2(mat.x + mat_length, mat.y)))
+  parts.push(rectangle("runway", vec2(left, view.bottom), vec2(right, 0.0)))
+  parts.push(rectangle("mat", vec2(mat.x, 0.0), vec2(view.mat_end, mat.y)))
   parts.push("""
     <path class='box' d='{line(drawn([vec2(-0.9, 0.0), box, vec2(0.08, box.y), vec2(0.14, 0.0)]))}Z'/>
     <path class='standard' d='{line(drawn([vec2(bar_x, mat.y), vec2(bar_x, top - bar_radius)]))}'/>
