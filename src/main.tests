@@ -788,6 +788,34 @@ test "a named pole is marked as not in the rack, and a repeated attempt is shown
   )
 }
 
+test "an account says when she let go, if that's before the release" with scenarios {
+  expect_report(
+    "-w 81 -s 9.4 -b 4.18 4.99/74 --show 4.99/74",
+    [("4.99/74", 672), ("4.99/51*", 672), ("4.99/111*", 672), ("4.99/166*", 672)],
+    """
+      pole     cleared  missed  stalled  overbent  highest  at grip
+      4.99/74        1     551        0       120     4.18     4.00
+
+      2,688 combinations tested. Weight 81 kg, speed 9.4 m/s, bar 4.18 m.
+      Best: 4.99/74, grip 4.00 m, swing at 0.0 s, release at 1.4 s: cleared, good for 4.18 m.
+      Too soft: 4.99/51 (not in the rack), with the same grip and timing: missed, and would at any height.
+      Too stiff: 4.99/166 (not in the rack), with the same grip and timing: stalled short of the bar.
+      Higher, but not in the rack: 4.99/111, grip 3.80 m, swing at 0.1 s, release at 0.8 s: cleared, good for 4.71 m.
+      A pole that's listed with * isn't in the rack, and was only tried for comparison.
+      Energy: 3579 J from the run-up and up to 810 J from muscles. Tolerance 4.389 J, largest error 0.185 J.
+
+      Shown: 4.99/74, grip 4.00 m, swing at 0.0 s, release at 1.4 s: cleared, good for 4.18 m.
+      Let go: at 0.682 s, when the pole had straightened.
+      Peak: center of mass 5.29 m high, 0.98 m beyond the bar.
+      moment         time  speed  bend  height  muscle  lost
+      run-up            -   3579     0       0     810     0
+      take-off      0.000   3136     0       0     810   443
+      deepest bend  0.382   1368  1230     927     208   655
+      highest       1.254    330     0    3331       6   722
+      """,
+  )
+}
+
 test "labeled poles are sorted by their metric figures, and named by their labels" with scenarios {
   expect_report(
     "-w 48 -s 5.6 -b 2.50 10ft6in/150lb 10ft/80lb 10ft/120lb",
