@@ -1,6 +1,7 @@
 import vectors { vec2 }
 import ./jumps { AnyJump, Jump }
 import ./rack { Meters }
+import ./spring
 
 test "a miss has the first reason that holds, and no other outcome has one" {
   (weight, speed, centimeters, pole, grip, timing_ms, expected) = each(
@@ -107,3 +108,48 @@ test "any attempt's table adds up, and its peak is where its highest row is" (dr
 }
 
 test "so does a school attempt's" (seed: u64) { expect_true_figures(jumps.school_jump(seed)) }
+
+// Finds when the pole is straight for good by the second version of the geometry. Both the account
+// and the drawing have to agree with that.
+fn expect_true_let_go(jump: Jump) {
+  shown = jump.film(3)
+  release_ms = jump.attempt.timing.release_ms
+  var straight_ms = 0
+  for ms in 0..=min(release_ms, shown.end_ms()) by 2 {
+    if jumps.chord(shown.frame(ms).posture).length() < rack.to_float(jump.attempt.grip) {
+      straight_ms = ms + 2
+    }
+  }
+
+  for ms in 0..=shown.end_ms() by 2 {
+    shot = shown.shot(ms)
+    is_in_hand = (shot.pole[spring.pole_segments] - shot.joints.hand).length() < 1e-9
+    if ms != straight_ms { expect is_in_hand == (ms < straight_ms) }
+  }
+
+  said = remarks(shown, 3).filter(line => not line.starts_with("Why: "))
+  if straight_ms < release_ms and straight_ms <= shown.end_ms() {
+    time = "{straight_ms / 1000}.{(straight_ms % 1000).zero_pad(3)}"
+    expect said.size == 2 and said[0] == "Let go: at {time} s, when the pole had straightened."
+  } else {
+    expect said.size == 1
+  }
+}
+
+test "any attempt's account says when she's drawn letting go early, and only then" (
+  drawn: AnyJump,
+) {
+  expect_true_let_go(drawn.jump())
+}
+
+test "a school attempt's account says that too" (seed: u64) {
+  expect_true_let_go(jumps.school_jump(seed))
+}
+
+test "she holds on to a straight pole that bends again at the very instant of the release" {
+  jump = jumps.school_jump(u64(each(3234, 4347, 8907)))
+  frames = jump.flight().frames
+  step = jump.attempt.timing.release_ms / 2
+  expect frames[step - 1].held_bend == 0.0 and frames[step].held_bend > 0.0
+  expect_true_let_go(jump)
+}
