@@ -89,7 +89,8 @@
 - The drawn mat is 5 m long, or as long as it takes to reach under her in every panel.
 - Height energy counts from the take-off, so its bar goes below zero in a fall to the runway.
 - If the pole has straightened for good before the release, the picture shows the hands leaving it
-  then.
+  then. One that's bent again at the very instant of the release hasn't, so she holds on to it, and
+  there's no "Let go" line.
 - The weight has to be 20 to 200 kg, the speed 1 to 13 m/s, the bar 1 to 10 m and the muscle work 0
   to 10,000 J. A pole has to be 2.60 to 6.50 m long, and rated 5 to 500 kg.
 - An existing picture of the same name is replaced.

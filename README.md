@@ -40,6 +40,7 @@ The report then ends with an account of each shown attempt:
 
     Shown: 4.20/70, grip 3.30 m, swing at 0.0 s, release at 0.8 s: missed, good for 3.62 m.
     Why: she touched the bar.
+    Let go: at 0.452 s, when the pole had straightened.
     Peak: center of mass 4.26 m high, 0.50 m beyond the bar.
     moment         time  speed  bend  height  muscle  lost
     run-up            -   2080     0       0     650     0
@@ -47,9 +48,13 @@ The report then ends with an account of each shown attempt:
     deepest bend  0.302   1289   385     626       0   430
     highest       0.994    236     0    2014       0   480
 
-Only a missed attempt has a "Why". The table has the five energy bars in joules, and the time in
-seconds from the take-off. `muscle` is the work that's still unused. With or without `--show`, each
-panel of the picture gives the same account of its own attempt.
+Only a missed attempt has a "Why". "Let go" is when she's drawn leaving the pole, which is the first
+2 ms step from which it stays straight. There's no such line if that's at the release or later, or
+if the attempt ends with the pole bent.
+
+The table has the five energy bars in joules, and the time in seconds from the take-off. `muscle` is
+the work that's still unused. With or without `--show`, each panel of the picture gives the same
+account of its own attempt.
 
 ## The report
 There's a line for each combination, and then a summary, which `| tail -20` shows by itself. With

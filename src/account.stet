@@ -40,9 +40,15 @@ pub fn reason(shown: Film, bar_height: BarHeight) -> Reason? {
 pub fn remarks(shown: Film, bar_height: BarHeight) -> List<Text> {
   var lines = List<Text>()
   if reason(shown, bar_height) is some(given) { lines.push("Why: {given.wording}.") }
+  if shown.lets_go_early() {
+    lines.push("Let go: at {seconds(shown.let_go_ms)} s, when the pole had straightened.")
+  }
+
   lines.push("Peak: {peak(shown)}.")
   lines
 }
+
+fn seconds(ms: Int) -> Text { (F64(ms) / 1000.0).to_fixed(3) }
 
 fn peak(shown: Film) -> Text {
   center =
@@ -90,8 +96,7 @@ spec fn gives(row: [Text], energy: Energy) -> Bool {
 }
 
 fn step_row(moment: Str, shown: Film, step: Int) -> List<Text> {
-  seconds = F64(step * vault.step_ms) / 1000.0
-  energy_row(moment, seconds.to_fixed(3), shown.flight.frames[step].energy)
+  energy_row(moment, seconds(step * vault.step_ms), shown.flight.frames[step].energy)
 }
 
 fn energy_row(moment: Str, time: Str, energy: Energy) -> List<Text> {

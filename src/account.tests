@@ -53,8 +53,11 @@ fn table_lines(shown: Film) -> List<Text> { energy_table(shown).map(row => row.j
 
 test "an account gives the reason, the peak, and the energy at four moments" {
   shown = jumps.listed(65.0, 8.0, "4.20/70", 4.00, (200, 1100)).film(4.20)
-  expect remarks(shown, 4.20)
-    == ["Why: she touched the bar.", "Peak: center of mass 4.76 m high, 0.46 m before the bar."]
+  expect remarks(shown, 4.20) == [
+    "Why: she touched the bar.",
+    "Let go: at 0.964 s, when the pole had straightened.",
+    "Peak: center of mass 4.76 m high, 0.46 m before the bar.",
+  ]
   expect table_lines(shown) == [
     "moment time speed bend height muscle lost",
     "run-up - 2080 0 0 650 0",

@@ -20,12 +20,30 @@ pub data Film { vaulter: Vaulter, trial: Trial, flight: Flight, let_go_ms: Int }
 pub data Shot { joints: Joints, legs: List<Point>, pole: List<Point>, energy: Energy }
 
 pub fn Film.new(vaulter: Vaulter, trial: Trial) -> Film {
+  // Before the release, she's off the pole at just those steps from which it stays straight.
+  claim every step in 0..result.flight.frames.size {
+    if step * 2 < trial.attempt.timing.release_ms {
+      (result.let_go_ms <= step * 2) == every later in step..result.flight.frames.size {
+        not (result.flight.frames[later].held_bend > 0.0)
+      }
+    }
+  }
+
   flight = vault.simulate_flight(vaulter, trial.attempt) catch _ {
     panic("the search has already simulated this attempt")
   }
 
-  last_push = flight.frames.find_last_where(frame => frame.bend > 0.0) else 0
-  Film { vaulter, trial, flight, let_go_ms: (last_push + 1) * vault.step_ms }
+  last_bent = flight.frames.find_last_where(frame => frame.held_bend > 0.0) else -1
+  straight_ms = (last_bent + 1) * vault.step_ms
+
+  // She never lets go of a pole that overbends, even at the release.
+  release_ms = trial.attempt.timing.release_ms
+  let_go_ms = if flight.is_overbent { straight_ms } else { min(straight_ms, release_ms) }
+  Film { vaulter, trial, flight, let_go_ms }
+}
+
+pub fn Film.lets_go_early(self) -> Bool {
+  @let_go_ms < @trial.attempt.timing.release_ms and @let_go_ms <= @end_ms()
 }
 
 pub fn Film.end_ms(self) -> Int { (@flight.frames.size - 1) * vault.step_ms }

@@ -626,6 +626,7 @@ test "three grips on one pole are shown in the order given" with scenarios {
 
       Shown: 4.20/70, grip 3.30 m, swing at 0.0 s, release at 0.8 s: missed, good for 3.62 m.
       Why: she touched the bar.
+      Let go: at 0.452 s, when the pole had straightened.
       Peak: center of mass 4.26 m high, 0.50 m beyond the bar.
       moment         time  speed  bend  height  muscle  lost
       run-up            -   2080     0       0     650     0
@@ -634,6 +635,7 @@ test "three grips on one pole are shown in the order given" with scenarios {
       highest       0.994    236     0    2014       0   480
 
       Shown: 4.20/70, grip 3.80 m, swing at 0.1 s, release at 0.8 s: cleared, good for 4.41 m.
+      Let go: at 0.768 s, when the pole had straightened.
       Peak: center of mass 4.72 m high, 0.12 m before the bar.
       moment         time  speed  bend  height  muscle  lost
       run-up            -   2080     0       0     650     0
@@ -643,6 +645,7 @@ test "three grips on one pole are shown in the order given" with scenarios {
 
       Shown: 4.20/70, grip 4.00 m, swing at 0.2 s, release at 1.1 s: missed, good for 2.24 m.
       Why: she touched the bar.
+      Let go: at 0.964 s, when the pole had straightened.
       Peak: center of mass 4.76 m high, 0.46 m before the bar.
       moment         time  speed  bend  height  muscle  lost
       run-up            -   2080     0       0     650     0
@@ -670,6 +673,7 @@ test "a named grip can give the best" with scenarios {
       Energy: 753 J from the run-up and up to 480 J from muscles. Tolerance 1.233 J, largest error 0.046 J.
 
       Shown: 3.05/54, grip 3.05 m, swing at 0.0 s, release at 1.1 s: cleared, good for 2.78 m.
+      Let go: at 0.702 s, when the pole had straightened.
       Peak: center of mass 3.05 m high, 0.14 m before the bar.
       moment         time  speed  bend  height  muscle  lost
       run-up            -    753     0       0     480     0
@@ -696,6 +700,7 @@ test "a named release is shown with two decimals" with scenarios {
       Energy: 507 J from the run-up and up to 440 J from muscles. Tolerance 0.947 J, largest error 0.034 J.
 
       Shown: 3.20/34, grip 2.90 m, swing at 0.00 s, release at 0.85 s: cleared, good for 2.28 m.
+      Let go: at 0.832 s, when the pole had straightened.
       Peak: center of mass 2.59 m high, 0.04 m before the bar.
       moment         time  speed  bend  height  muscle  lost
       run-up            -    507     0       0     440     0
@@ -740,6 +745,7 @@ test "each way of failing has its own account" with scenarios {
 
       Shown: 3.20/34, grip 2.60 m, swing at 0.3 s, release at 1.4 s: missed, and would at any height.
       Why: she rode the bent pole as far as the bar.
+      Let go: at 0.566 s, when the pole had straightened.
       Peak: center of mass 1.55 m high, 0.77 m beyond the bar.
       moment         time  speed  bend  height  muscle  lost
       run-up            -    507     0       0     440     0
@@ -769,6 +775,7 @@ test "a named pole is marked as not in the rack, and a repeated attempt is shown
 
       Shown: 2.90/62 (not in the rack), grip 2.90 m, swing at 0.0 s, release at 0.8 s: missed, good for 2.79 m.
       Why: she touched the bar.
+      Let go: at 0.548 s, when the pole had straightened.
       Peak: center of mass 3.14 m high, 0.00 m beyond the bar.
       moment         time  speed  bend  height  muscle  lost
       run-up            -    696     0       0     460     0
@@ -778,6 +785,7 @@ test "a named pole is marked as not in the rack, and a repeated attempt is shown
 
       Shown: 2.90/55, grip 2.70 m, swing at 0.0 s, release at 0.8 s: missed, good for 0.93 m.
       Why: not all of her got over the bar.
+      Let go: at 0.456 s, when the pole had straightened.
       Peak: center of mass 2.81 m high, 1.00 m beyond the bar.
       moment         time  speed  bend  height  muscle  lost
       run-up            -    696     0       0     460     0
@@ -812,6 +820,82 @@ test "an account says when she let go, if that's before the release" with scenar
       take-off      0.000   3136     0       0     810   443
       deepest bend  0.382   1368  1230     927     208   655
       highest       1.254    330     0    3331       6   722
+      """,
+  )
+}
+
+test "a named pole can be the higher one, beside another that clears the bar" with scenarios {
+  expect_report(
+    "-w 65 -s 5.2 -b 1.87 2.99/83 --show 2.99/84",
+    [
+      ("2.99/83", 112),
+      ("2.99/84*", 112),
+      ("2.99/58*", 112),
+      ("2.99/40*", 112),
+      ("2.99/124*", 112),
+      ("2.99/186*", 112),
+      ("2.99/279*", 112),
+      ("2.99/418*", 112),
+    ],
+    """
+      pole     cleared  missed  stalled  overbent  highest  at grip
+      2.99/83        0     112        0         0     2.54     2.90
+
+      896 combinations tested. Weight 65 kg, speed 5.2 m/s, bar 1.87 m.
+      Best: 2.99/83, grip 2.90 m, swing at 0.1 s, release at 1.0 s: missed, good for 2.54 m.
+      Too soft: 2.99/40 (not in the rack), with the same grip and timing: overbent.
+      Too stiff: no fair example was found. A stiffer pole was good for a greater height.
+      Higher, but not in the rack: 2.99/84, grip 2.90 m, swing at 0.1 s, release at 1.0 s: missed, good for 2.58 m.
+      Clears the bar, but not in the rack: 2.99/124, grip 2.80 m, swing at 0.0 s, release at 1.2 s: cleared, good for 2.25 m.
+      A pole that's listed with * isn't in the rack, and was only tried for comparison.
+      Energy: 879 J from the run-up and up to 650 J from muscles. Tolerance 1.529 J, largest error 0.046 J.
+
+      Shown: 2.99/84 (not in the rack), grip 2.90 m, swing at 0.1 s, release at 1.0 s: missed, good for 2.58 m.
+      Why: she touched the bar.
+      Let go: at 0.614 s, when the pole had straightened.
+      Peak: center of mass 3.08 m high, 0.13 m beyond the bar.
+      moment         time  speed  bend  height  muscle  lost
+      run-up            -    879     0       0     650     0
+      take-off      0.000    789     0       0     650    90
+      deepest bend  0.426    551   415     459       0   104
+      highest       0.980    126     0    1263       0   140
+      """,
+  )
+}
+
+test "the best clearance isn't given twice if it's the higher attempt" with scenarios {
+  expect_report(
+    "-w 65 -s 5.2 -b 1.87 2.99/83 --show 2.99/90",
+    [
+      ("2.99/83", 112),
+      ("2.99/90*", 112),
+      ("2.99/58*", 112),
+      ("2.99/40*", 112),
+      ("2.99/124*", 112),
+      ("2.99/186*", 112),
+      ("2.99/279*", 112),
+      ("2.99/418*", 112),
+    ],
+    """
+      pole     cleared  missed  stalled  overbent  highest  at grip
+      2.99/83        0     112        0         0     2.54     2.90
+
+      896 combinations tested. Weight 65 kg, speed 5.2 m/s, bar 1.87 m.
+      Best: 2.99/83, grip 2.90 m, swing at 0.1 s, release at 1.0 s: missed, good for 2.54 m.
+      Too soft: 2.99/40 (not in the rack), with the same grip and timing: overbent.
+      Too stiff: no fair example was found. A stiffer pole was good for a greater height.
+      Higher, but not in the rack: 2.99/90, grip 2.90 m, swing at 0.1 s, release at 0.9 s: cleared, good for 2.70 m.
+      A pole that's listed with * isn't in the rack, and was only tried for comparison.
+      Energy: 879 J from the run-up and up to 650 J from muscles. Tolerance 1.529 J, largest error 0.046 J.
+
+      Shown: 2.99/90 (not in the rack), grip 2.90 m, swing at 0.1 s, release at 0.9 s: cleared, good for 2.70 m.
+      Let go: at 0.580 s, when the pole had straightened.
+      Peak: center of mass 3.12 m high, 0.03 m before the bar.
+      moment         time  speed  bend  height  muscle  lost
+      run-up            -    879     0       0     650     0
+      take-off      0.000    784     0       0     650    95
+      deepest bend  0.412    567   390     463       0   108
+      highest       0.964    105     0    1288       0   136
       """,
   )
 }
@@ -871,6 +955,7 @@ test "a labeled pole can be gripped at its rounded length, beside a metric one" 
       Energy: 841 J from the run-up and up to 500 J from muscles. Tolerance 1.341 J, largest error 0.063 J.
 
       Shown: 10ft5in/110lb, grip 3.18 m, swing at 0.0 s, release at 1.1 s: cleared, good for 2.64 m.
+      Let go: at 0.830 s, when the pole had straightened.
       Peak: center of mass 2.96 m high, 0.12 m before the bar.
       moment         time  speed  bend  height  muscle  lost
       run-up            -    841     0       0     500     0
@@ -907,6 +992,7 @@ test "a labeled pole outside the rack keeps its label" with scenarios {
       Energy: 696 J from the run-up and up to 460 J from muscles. Tolerance 1.156 J, largest error 0.039 J.
 
       Shown: 10ft/115lb (not in the rack), grip 3.00 m, swing at 0.0 s, release at 1.1 s: cleared, good for 2.80 m.
+      Let go: at 0.664 s, when the pole had straightened.
       Peak: center of mass 3.06 m high, 0.13 m before the bar.
       moment         time  speed  bend  height  muscle  lost
       run-up            -    696     0       0     460     0
@@ -916,6 +1002,7 @@ test "a labeled pole outside the rack keeps its label" with scenarios {
 
       Shown: 8ft7in/120lb, grip 2.62 m, swing at 0.1 s, release at 0.9 s: missed, and would at any height.
       Why: she rode the bent pole as far as the bar.
+      Let go: at 0.492 s, when the pole had straightened.
       Peak: center of mass 2.08 m high, 1.53 m beyond the bar.
       moment         time  speed  bend  height  muscle  lost
       run-up            -    696     0       0     460     0
@@ -1327,7 +1414,9 @@ fn expect_shown(line: Line, account: Str, panel: Str) {
   name = "{line.attempt.pole}{if line.is_imagined { " (not in the rack)" } else { "" }}"
   (first, some(rest)) = account.cut('\n') else panic("there's more than a line")
   expect first == "Shown: {name}, {line.technique()}: {line.fate()}."
-  expect rest.starts_with(if line.outcome == "missed" { "Why: " } else { "Peak: " })
+  titles = rest.cut_text("moment").0.lines().map(remark => remark.cut(':').0).join(", ")
+  why = if line.outcome == "missed" { "Why, " } else { "" }
+  expect titles == "{why}Peak" or titles == "{why}Let go, Peak"
 
   said = captions_in(panel)
   (remarks, some(rows)) = rest.cut_text("moment") else panic("there's a table")

@@ -16,6 +16,7 @@ const margin = 20
 const page_width = 3 * scene.width + 4 * margin
 const panels_top = 88
 const header_height = 110
+const caption_spacing = 15  // This leaves the header room for all three remarks.
 const table_top = header_height + scene.height + gauges.height
 const line_height = 18
 const panel_height = table_top + 5 * line_height + 14
@@ -132,12 +133,12 @@ fn filled_panel(shown: Lesson, filmed: Film, view: View, scale: Scale, timeline:
   trial = filmed.trial
   var remarks = List<Html>()
   for index, remark in account.remarks(filmed, shown.bar_height) {
-    remarks.push("<text class='small' x='14' y='{81 + line_height * index}'>{remark}</text>\n")
+    remarks.push("<text class='small' x='14' y='{75 + caption_spacing * index}'>{remark}</text>\n")
   }
 
   """
     <text class='plain {trial.verdict.outcome.name}' font-weight='bold' x='14' y='45'>{report.fate(trial)}</text>
-    <text class='small muted' x='14' y='63'>{report.grip_and_timing(trial.attempt, shown.time_decimals())}</text>
+    <text class='small muted' x='14' y='60'>{report.grip_and_timing(trial.attempt, shown.time_decimals())}</text>
     {remarks}<g transform='translate(0 {header_height})'>{scene.draw(filmed, shown.bar_height, view, timeline)}</g>
     <g transform='translate(0 {header_height + scene.height})'>{gauges.draw(filmed, scale, timeline)}</g>
     <g transform='translate(0 {table_top})'>{energy_table(filmed)}</g>

@@ -77,6 +77,16 @@ test "each panel has its own peak and energy table" {
   )
 }
 
+test "a panel has room for all three remarks above its scene" {
+  svg = picture_of_jumps([jumps.listed(65.0, 8.0, "4.20/70", 3.30, (0, 800))], 4.20)
+  expect svg.contains("""
+    <text class='small' x='14' y='75'>Why: she touched the bar.</text>
+    <text class='small' x='14' y='90'>Let go: at 0.452 s, when the pole had straightened.</text>
+    <text class='small' x='14' y='105'>Peak: center of mass 4.26 m high, 0.50 m beyond the bar.</text>
+    <g transform='translate(0 110)'>
+    """)
+}
+
 test "a side with no example says so" {
   expect picture_of(500, 4).contains(">no fair example was found.<")
 }

@@ -24,22 +24,25 @@ check_report 602265481cc97bf2 -w 46 -s 5.5 -b 2.45 2.90/55
 check_report 682efc77d64f49f0 -w 44 -s 4.8 -b 2.05 3.20/34
 check_report 39e2c4e33500c68b -w 48 -s 6.2 -b 1.85 3.20/39
 check_report 5e74221dae6d8daf -w 39 -s 4.9 -b 2.40 3.05/53
-check_report d2b7d8f33d03c779 -w 65 -s 8 -b 4.20 4.20/70 \
+check_report 44a52c07e804b7a2 -w 65 -s 8 -b 4.20 4.20/70 \
   --show 4.20/70,3.30 --show 4.20/70,3.80 --show 4.20/70,4.00
-check_report 5e28757be7a3d8e1 -w 48 -s 5.6 -b 2.75 2.90/54 3.05/54 --show 3.05/54,3.05
-check_report 0c0496ed234820d0 -w 44 -s 4.8 -b 2.05 3.20/34 --show 3.20/34,2.90,0,0.85
-check_report ede9494ae2c6cc6c -w 44 -s 4.8 -b 2.05 3.20/34 \
+check_report 97976036b1848f39 -w 48 -s 5.6 -b 2.75 2.90/54 3.05/54 --show 3.05/54,3.05
+check_report 419a7fd39913e0c5 -w 44 -s 4.8 -b 2.05 3.20/34 --show 3.20/34,2.90,0,0.85
+check_report c07e1903092ea836 -w 44 -s 4.8 -b 2.05 3.20/34 \
   --show 3.20/34,3.00,0.1,1.2 --show 3.20/34,3.2,0,1.4 --show 3.20/34,2.6,0.3,1.4
-check_report 282778121034cefa -w 46 -s 5.5 -b 3.20 2.90/55 \
+check_report cf477855528860e7 -w 46 -s 5.5 -b 3.20 2.90/55 \
   --show 2.90/62 --show 2.90/55,2.70,0,0.8 --show 2.9/62,2.9
 check_report ee9a24e086c0d1ed -w 48 -s 5.6 -b 2.50 10ft6in/150lb 10ft/80lb 10ft/120lb
 check_report 2805d63feb850bf0 -w 46 -s 5.5 -b 2.00 9ft6in/120lb
-check_report 6a351331b16fe841 -w 50 -s 5.8 -b 2.60 10ft0in/130lb 3.05/58 10ft5in/110lb \
+check_report 0cd1bbe46181ceb1 -w 50 -s 5.8 -b 2.60 10ft0in/130lb 3.05/58 10ft5in/110lb \
   --show 10ft5in/110lb,3.18
-check_report ac52c01d00f1117d -w 46 -s 5.5 -b 2.60 8ft7in/120lb \
+check_report f043b5c62e96d442 -w 46 -s 5.5 -b 2.60 8ft7in/120lb \
   --show 10ft/115lb --show 8ft7in/120lb,2.62,0.1,0.9
 check_report 27e48f8c7bc93dbf -w 65 -s 5.2 -b 1.87 2.99/58 2.99/83
 check_report 9b515a15e10848db -w 65 -s 5.2 -b 1.87 2.99/83
 check_report def25f7e8035a2d8 -w 46 -s 4.3 -b 1.48 2.86/50
 check_report 29ec2a90f859763a -w 100 -s 3.7 -b 1.8 10ft/90lb 10ft/110lb
 check_report 53408567a0a8a4f1 -w 94 -s 3.5 -b 1.3 10ft/70lb
+check_report 31f88da08919ff02 -w 65 -s 5.2 -b 1.87 2.99/83 --show 2.99/84
+check_report 2eda25ab01dd494c -w 65 -s 5.2 -b 1.87 2.99/83 --show 2.99/90
+check_report ad10ec7b0f5c3939 -w 81 -s 9.4 -b 4.18 4.99/74 --show 4.99/74
