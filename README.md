@@ -128,6 +128,17 @@ It's for teaching, and not for choosing a real pole or judging whether one is sa
   the body's weight also costs energy in a jolt. Those are assumptions, and aren't simulated.
 - The bar stands 0.6 m beyond the back of the box.
 
+## Limits
+- The pole's thickness doesn't count, so the picture can show it going through a cleared bar.
+- The summary's `highest` is the height of the pole's own best. An attempt on that pole that misses
+  the bar can be good for more.
+- A too-soft or too-stiff pole may clear the bar when the best does. It may also have the best one's
+  outcome and height, and lose only on the tie-break.
+- She's judged at her first landing, even with a hand still above the bar, so a vault that looks
+  clean can be a miss.
+- The picture can't share standard output with the report. With `--out /dev/stdout`, the report
+  follows it, and the result isn't a valid SVG.
+
 ## What's proved, and what's tested
 The proofs are about runs that finish. They take the simulated postures as given, and look at them
 every 2 ms. Finding the hand from a posture, and deciding when she has landed, are only tested.
@@ -170,16 +181,21 @@ Which attempts are picked, where "better" and "worse" go by the order in NOTES.m
   pole did better than that pole's own best.
 - **Too soft and too stiff.** Each is a listed trial that did worse than the best with the same grip
   and timing, on a softer or a stiffer pole. That pole clears no higher a bar than the best at any
-  grip and timing. A side is only empty if no listed trial fits. This doesn't say why the pole did
-  worse: it may still clear the bar, and a "too stiff" one may even have overbent. Which poles are
-  imagined, and which is picked if several fit, are only tested.
+  grip and timing, and never clears the given bar if the best misses it. The too-stiff attempt is
+  never overbent. A side is only empty if no listed trial fits. Which poles are imagined, and which
+  is picked if several fit, are only tested.
+- **An empty side** is found to have a pole that's good for a greater height exactly when a listed
+  trial on a pole on that side is.
 - **Higher.** An attempt is picked for this line exactly when some trial on an imagined pole is good
   for a greater height than the best. It's one of those trials, and none of them did better.
+- **Clears the bar.** An attempt is picked for this line exactly when the best misses the bar and
+  some trial clears it. It's a listed trial that clears, and no trial did better. Leaving the line
+  out when "Higher" gives the same attempt is only tested.
 - **Shown.** Each shown attempt is a listed trial that fits one of the choices, and no listed trial
   that fits that choice did better. Every choice has one, none is shown twice, and the picture gets
   one panel for each. That they're in the order given is only tested.
 
-For all four, the two tie-breaks are only partly proved: measuring how high she rose, and that a
+For all of these, the two tie-breaks are only partly proved: measuring how high she rose, and that a
 full tie goes to the first that's listed, are only tested. These proofs also stop at the pick. That
 the summary, the accounts and the captions give those picks and agree with the listing, and that the
 chart fits every pole, is only tested, by reading back the output of random command lines.
@@ -188,6 +204,9 @@ What's said and drawn of an attempt:
 - **Why.** An attempt has a reason exactly when it's missed. It's the first of these that holds: she
   rode the pole, she went over untouched, she touched the bar, or else not all of her got over. The
   words that are printed for each are only tested.
+- **Letting go.** At any step before the release, she counts as having let go exactly when the pole
+  stays straight from then on. The "Let go" line, when it's left out, and drawing her leaving the
+  pole at that time are only tested.
 - **The energy table.** Each row after the run-up has the five amounts of a single step, in the
   order speed, bend, height, muscle and lost. Which steps those are, the headings, the rounding, the
   run-up's figures and the peak are only tested.
@@ -197,7 +216,7 @@ What's said and drawn of an attempt:
   the time that the pole is found to touch it. Finding that touch, whether and when a bar falls
   otherwise, and drawing the fall are only tested.
 
-For these three, the attempt is simulated again. That this gives the flight that was judged, and
+For these four, the attempt is simulated again. That this gives the flight that was judged, and
 that it's set against the same bar, is only tested.
 
 ### Checked as it runs
@@ -214,6 +233,8 @@ energy table still adds up once it's rounded, which can move its sum by up to 2.
 - Drawn attempts' verdicts are checked against a second version of the hand's geometry, and their
   heights against the round limbs, a round bar and the pole as it's drawn. So are bars of all
   heights, for vaults that only just get across, and for ones that land partly before the bar.
+- That all of her stays in view, with the mat under her, is checked by reading back the pictures of
+  attempts drawn from the whole of each range. That the view grows no further is checked on examples.
 - The rest of the physics is checked against the exact elastica, free flight, and the conservation
   of angular momentum.
 - The rest of the report and the picture is checked on examples.
