@@ -234,7 +234,8 @@ energy table still adds up once it's rounded, which can move its sum by up to 2.
   heights against the round limbs, a round bar and the pole as it's drawn. So are bars of all
   heights, for vaults that only just get across, and for ones that land partly before the bar.
 - That all of her stays in view, with the mat under her, is checked by reading back the pictures of
-  attempts drawn from the whole of each range. That the view grows no further is checked on examples.
+  attempts drawn from the whole of each range. That the view grows no further than she needs is
+  checked on examples.
 - The rest of the physics is checked against the exact elastica, free flight, and the conservation
   of angular momentum.
 - The rest of the report and the picture is checked on examples.
