@@ -18,14 +18,14 @@ test "a miss has the first reason that holds, and no other outcome has one" {
   )
 
   bar_height: BarHeight = Meters.units(centimeters)
-  shown = jumps.listed(weight, speed, pole, Meters.units(grip), timing_ms).film(bar_height)
-  expect reason(shown, bar_height) == expected
+  film = jumps.listed(weight, speed, pole, Meters.units(grip), timing_ms).film(bar_height)
+  expect reason(film, bar_height) == expected
 }
 
 // Returns how close the round limbs ever come to the round bar, which is 3 cm thick.
-fn closest_gap(shown: Film, bar_height: BarHeight) -> F64 {
+fn closest_gap(film: Film, bar_height: BarHeight) -> F64 {
   middle = vec2(0.6, rack.to_float(bar_height) - 0.015)
-  gaps = shown.flight.frames.flat_map(
+  gaps = film.flight.frames.flat_map(
     frame => frame.posture.joints().limbs().map(limb => limb.gap_to(middle) - 0.015)
   )
   gaps.min() else panic("there's a take-off")
@@ -36,10 +36,10 @@ test "a reason agrees with where the round limbs and the drawn pole were" (seed:
   jump = jumps.school_jump(seed)
   for centimeters in 100..=500 by 50 {
     bar_height: BarHeight = Meters.units(centimeters)
-    shown = jump.film(bar_height)
-    gap = closest_gap(shown, bar_height)
-    match reason(shown, bar_height) else continue {
-      :rode_pole => expect shown.flight.frames.any(
+    film = jump.film(bar_height)
+    gap = closest_gap(film, bar_height)
+    match reason(film, bar_height) else continue {
+      :rode_pole => expect film.flight.frames.any(
         frame => frame.held_bend > 0.0 and jumps.chord(frame.posture).x >= 0.6
       )
       :pole_reached => expect gap > 0.0 and jump.drawn_reach() >= rack.to_float(bar_height)
@@ -49,16 +49,16 @@ test "a reason agrees with where the round limbs and the drawn pole were" (seed:
   }
 }
 
-fn table_lines(shown: Film) -> List<Text> { energy_table(shown).map(row => row.join(" ")) }
+fn table_lines(film: Film) -> List<Text> { energy_table(film).map(row => row.join(" ")) }
 
 test "an account gives the reason, the peak, and the energy at four moments" {
-  shown = jumps.listed(65.0, 8.0, "4.20/70", 4.00, (200, 1100)).film(4.20)
-  expect remarks(shown, 4.20) == [
+  film = jumps.listed(65.0, 8.0, "4.20/70", 4.00, (200, 1100)).film(4.20)
+  expect remarks(film, 4.20) == [
     "Why: she touched the bar.",
     "Let go: at 0.964 s, when the pole had straightened.",
     "Peak: center of mass 4.76 m high, 0.46 m before the bar.",
   ]
-  expect table_lines(shown) == [
+  expect table_lines(film) == [
     "moment time speed bend height muscle lost",
     "run-up - 2080 0 0 650 0",
     "take-off 0.000 1877 0 0 650 203",
@@ -68,10 +68,10 @@ test "an account gives the reason, the peak, and the energy at four moments" {
 }
 
 test "a peak that rounds to the bar's plane is beyond it, from either side" {
-  var shown = jumps.listed(46.0, 5.5, "2.90/62", 2.90, (0, 800)).film(3.20)
+  var film = jumps.listed(46.0, 5.5, "2.90/62", 2.90, (0, 800)).film(3.20)
   (x, words) = each((0.594, "0.01 m before"), (0.596, "0.00 m beyond"), (0.604, "0.00 m beyond"))
-  shown.flight.frames[100].posture.center = vec2(x, 4.996)
-  expect peak(shown) == "center of mass 5.00 m high, {words} the bar"
+  film.flight.frames[100].posture.center = vec2(x, 4.996)
+  expect peak(film) == "center of mass 5.00 m high, {words} the bar"
 }
 
 test "a small negative amount is written as 0" {
@@ -80,17 +80,17 @@ test "a small negative amount is written as 0" {
 }
 
 test "of several steps with the most bend energy, the first is given" {
-  var shown = jumps.listed(65.0, 8.0, "4.20/70", 4.00, (200, 1100)).film(4.20)
-  for edit frame in shown.flight.frames { frame.energy.bend = 0.0 }
-  expect table_lines(shown)[3] == "deepest bend 0.000 1877 0 0 650 203"
+  var film = jumps.listed(65.0, 8.0, "4.20/70", 4.00, (200, 1100)).film(4.20)
+  for edit frame in film.flight.frames { frame.energy.bend = 0.0 }
+  expect table_lines(film)[3] == "deepest bend 0.000 1877 0 0 650 203"
 }
 
 // Reads the table and the peak back, and checks them against the vaulter and the flight.
 fn expect_true_figures(jump: Jump) {
-  shown = jump.film(3)
-  frames = shown.flight.frames
+  film = jump.film(3)
+  frames = film.flight.frames
   supply = 0.5 * jump.vaulter.mass * jump.vaulter.speed.powi(2) + jump.vaulter.muscle_work
-  rows = energy_table(shown)[1..].map(row => row[1..].map(cell => cell.to_float() else 0.0))
+  rows = energy_table(film)[1..].map(row => row[1..].map(cell => cell.to_float() else 0.0))
   for row in rows {
     expect (row[1..].sum() - supply).abs() <= supply * 0.001 + 2.5
   }
@@ -99,7 +99,7 @@ fn expect_true_figures(jump: Jump) {
   expect frames.all(frame => frame.energy.height <= rows[3][3] + 0.5)
 
   top = frames[(rows[3][0] * 500.0).round().to_int() else panic("it's a step")].posture.center
-  words = peak(shown).words().list()
+  words = peak(film).words().list()
   expect frames.all(frame => frame.posture.center.y <= top.y + 1e-9)
   expect words[3].to_float() is some(height) and (height - top.y).abs() <= 0.00501
   distance = words[6].to_float() else panic("it's a distance")
@@ -115,23 +115,23 @@ test "so does a school attempt's" (seed: u64) { expect_true_figures(jumps.school
 // Finds when the pole is straight for good by the second version of the geometry. Both the account
 // and the drawing have to agree with that.
 fn expect_true_let_go(jump: Jump) {
-  shown = jump.film(3)
+  film = jump.film(3)
   release_ms = jump.attempt.timing.release_ms
   var straight_ms = 0
-  for ms in 0..=min(release_ms, shown.end_ms()) by 2 {
-    if jumps.chord(shown.frame(ms).posture).length() < rack.to_float(jump.attempt.grip) {
+  for ms in 0..=min(release_ms, film.end_ms()) by 2 {
+    if jumps.chord(film.frame(ms).posture).length() < rack.to_float(jump.attempt.grip) {
       straight_ms = ms + 2
     }
   }
 
-  for ms in 0..=shown.end_ms() by 2 {
-    shot = shown.shot(ms)
+  for ms in 0..=film.end_ms() by 2 {
+    shot = film.shot(ms)
     is_in_hand = (shot.pole[spring.pole_segments] - shot.joints.hand).length() < 1e-9
     if ms != straight_ms { expect is_in_hand == (ms < straight_ms) }
   }
 
-  said = remarks(shown, 3).filter(line => not line.starts_with("Why: "))
-  if straight_ms < release_ms and straight_ms <= shown.end_ms() {
+  said = remarks(film, 3).filter(line => not line.starts_with("Why: "))
+  if straight_ms < release_ms and straight_ms <= film.end_ms() {
     time = "{straight_ms / 1000}.{(straight_ms % 1000).zero_pad(3)}"
     expect said.size == 2 and said[0] == "Let go: at {time} s, when the pole had straightened."
   } else {

@@ -9,7 +9,7 @@ pub data Choice { pole: Pole, grip: Meters? = none, timing: Timing? = none }
 // The same as the command line gives it, where the pole may have a label.
 pub data GivenChoice { pole: GivenPole, grip: Meters? = none, timing: Timing? = none }
 
-pub type Choices = List<GivenChoice> where it.size <= 3, "can be given at most three times"
+pub type GivenChoices = List<GivenChoice> where it.size <= 3, "can be given at most three times"
 
 type Seconds = Decimal(2)
 

@@ -8,8 +8,8 @@ expect read("4.20/70,3.85") == Choice { pole, grip: 3.85 }
 expect read("4.20/70,3.85,0.1,0.85")
   == Choice { pole, grip: 3.85, timing: Timing { swing_ms: 100, release_ms: 850 } }
 
-expect read("14ft7in/150lb,4.45,0.1,0.85") is some(chosen)
-  and chosen == read("4.45/68,4.45,0.1,0.85")
+expect read("14ft7in/150lb,4.45,0.1,0.85") is some(choice)
+  and choice == read("4.45/68,4.45,0.1,0.85")
 
 test "the ends of each range are allowed, and read back from what they print" {
   text = each(
@@ -21,7 +21,7 @@ test "the ends of each range are allowed, and read back from what they print" {
     "10ft5in/110lb,3.18",
     "8ft7in/11lb,2.60,0.30,1.40",
   )
-  expect GivenChoice.read(text) is some(chosen) and "{chosen}" == text
+  expect GivenChoice.read(text) is some(given) and "{given}" == text
 }
 
 test "anything else is refused" {

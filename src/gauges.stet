@@ -24,9 +24,9 @@ pub data Scale { low: F64, high: F64 }
 // it.
 pub fn Scale.around(films: [Film]) -> Scale {
   var low = 0.0, high = 0.0
-  for shown in films {
-    high = max(high, shown.vaulter.budget().supply)
-    for frame in shown.flight.frames {
+  for film in films {
+    high = max(high, film.vaulter.budget().supply)
+    for frame in film.flight.frames {
       low = min(low, frame.energy.height)
       high = max(high, max(frame.energy.motion, frame.energy.lost))
     }
@@ -44,12 +44,12 @@ fn chart_x(timeline: Timeline, ms: Int) -> F64 {
   chart_left + (chart_right - chart_left) * share
 }
 
-pub fn draw(shown: Film, scale: Scale, timeline: Timeline) -> Html {
-  var parts: List<Html> = [axes(shown.vaulter.budget().supply, scale, timeline)]
+pub fn draw(film: Film, scale: Scale, timeline: Timeline) -> Html {
+  var parts: List<Html> = [axes(film.vaulter.budget().supply, scale, timeline)]
   for index, store in Store.all {
     left = bars_left + bar_spacing * F64(index) + 4.0
     parts.push(timeline.path("energy-bar {store.name}", ms => {
-      top = scale.y(store.amount(shown.shot(ms).energy))
+      top = scale.y(store.amount(film.shot(ms).energy))
       [
         vec2(left, scale.y(0.0)),
         vec2(left, top),
@@ -59,8 +59,8 @@ pub fn draw(shown: Film, scale: Scale, timeline: Timeline) -> Html {
     }))
 
     var history = List<Point>()
-    for ms in timeline.start_ms..=shown.end_ms() by 10 {
-      history.push(vec2(chart_x(timeline, ms), scale.y(store.amount(shown.shot(ms).energy))))
+    for ms in timeline.start_ms..=film.end_ms() by 10 {
+      history.push(vec2(chart_x(timeline, ms), scale.y(store.amount(film.shot(ms).energy))))
     }
 
     parts.push("""
@@ -70,7 +70,7 @@ pub fn draw(shown: Film, scale: Scale, timeline: Timeline) -> Html {
   }
 
   parts.push(timeline.path("cursor", ms => {
-    x = chart_x(timeline, min(ms, shown.end_ms()))
+    x = chart_x(timeline, min(ms, film.end_ms()))
     [vec2(x, plot_top), vec2(x, plot_bottom)]
   }))
 

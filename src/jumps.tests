@@ -31,12 +31,12 @@ pub fn Jump.film(self, bar_height: BarHeight) -> Film {
 // Returns the greatest height at which the picture has the bent pole, below the hand, in the bar's
 // plane. It's 0 if the pole never gets there.
 pub fn Jump.drawn_reach(self) -> F64 {
-  shown = @film(1)
+  film = @film(1)
   var reach = 0.0
-  for ms in 0..=min(@attempt.timing.release_ms, shown.end_ms()) by 2 {
-    if chord(shown.frame(ms).posture).length() >= F64(@attempt.grip.units) / 100.0 { continue }
+  for ms in 0..=min(@attempt.timing.release_ms, film.end_ms()) by 2 {
+    if chord(film.frame(ms).posture).length() >= F64(@attempt.grip.units) / 100.0 { continue }
 
-    pole = shown.shot(ms).pole
+    pole = film.shot(ms).pole
     for i in 1..pole.size - 1 {
       share = (0.6 - pole[i - 1].x) / (pole[i].x - pole[i - 1].x)
       if 0.0 <= share <= 1.0 { reach = max(reach, pole[i - 1].mix(pole[i], share).y) }

@@ -26,7 +26,7 @@ pub data Lesson {
   too_soft: Trial?,
   too_stiff: Trial?,
   higher: Trial?,            // The best of the imagined poles' attempts that go higher than `best`.
-  chosen: List<Trial>,       // The attempts that --show asks for, each once, in the order given.
+  shown: List<Trial>,        // The attempts that --show asks for, each once, in the order given.
   labels: List<Label> = [],  // These only name poles, so they're added after the search.
 }
 
@@ -111,7 +111,7 @@ pub fn prepare(
     }
   }
 
-  claim if succeeds { is_chosen_from(result.chosen, result.trials, choices) }
+  claim if succeeds { is_shown_for(result.shown, result.trials, choices) }
 
   // The report and the chart take these for the rack.
   claim if succeeds { is_rack_in_order(result.poles, rack_poles) }
@@ -142,37 +142,37 @@ pub fn prepare(
     too_soft: contrast(tested.trials, best, :soft),
     too_stiff: contrast(tested.trials, best, :stiff),
     higher: search.best(higher),
-    chosen: choose(tested.trials, choices),
+    shown: shown_for(tested.trials, choices),
   }
 }
 
-fn choose(trials: [Trial], choices: [Choice]) -> List<Trial> {
+fn shown_for(trials: [Trial], choices: [Choice]) -> List<Trial> {
   proved require trials.all_distinct(trial => trial.attempt)
-  claim is_chosen_from(result, trials, choices)
+  claim is_shown_for(result, trials, choices)
 
-  var chosen = List<Trial>()
+  var shown = List<Trial>()
   for at, given in choices {
-    invariant is_chosen_from(chosen, trials, choices[..at])
+    invariant is_shown_for(shown, trials, choices[..at])
 
     pick = search.best(trials.filter(trial => given.fits(trial.attempt)))
       else panic("all that a choice names was searched")
-    if not chosen.any(earlier => earlier.attempt == pick.attempt) { chosen.push(pick) }
+    if not shown.any(earlier => earlier.attempt == pick.attempt) { shown.push(pick) }
   }
 
-  chosen
+  shown
 }
 
 // Each shown attempt is the best that's listed for one of the choices, every choice has such an
 // attempt, and none is shown twice.
-spec fn is_chosen_from(chosen: [Trial], trials: [Trial], choices: [Choice]) -> Bool {
+spec fn is_shown_for(shown: [Trial], trials: [Trial], choices: [Choice]) -> Bool {
   opaque
-  (every pick in chosen {
+  (every pick in shown {
     any given in choices { is_best_for(given, pick, trials) }
   })
     and (every given in choices {
-      any pick in chosen { is_best_for(given, pick, trials) }
+      any pick in shown { is_best_for(given, pick, trials) }
     })
-    and chosen.all_distinct(pick => pick.attempt)
+    and shown.all_distinct(pick => pick.attempt)
 }
 
 // It's a listed trial that fits the choice, and no listed one that fits it did better.

@@ -1,7 +1,7 @@
 import cli
 import io
 import system
-import ./choice { Choices }
+import ./choice { GivenChoices }
 import ./label { GivenPole, Label }
 import ./lesson { Lesson }
 import ./motion { Mass, Speed, Vaulter, Work }
@@ -23,7 +23,7 @@ data Options {
   speed: Speed,        // the speed at the end of the run-up
   bar: BarHeight,      // the bar's height
   muscle_work: Work?,  // the most work that the muscles do after the take-off (default: 10 per kg)
-  show: Choices,       // an attempt to show, as POLE[,GRIP[,SWING,RELEASE]], up to three times
+  show: GivenChoices,  // an attempt to show, as POLE[,GRIP[,SWING,RELEASE]], up to three times
   out: cli.File?,      // where to save the picture (default: vault.svg)
 }
 
@@ -48,7 +48,7 @@ fn main() -> u8 {
         and identical(given.muscle_work, asked.muscle_work else (10.0 * asked.weight))
         and poles == asked.poles.map(pole => pole.metric)
         and bar_height == asked.bar
-        and choices == asked.show.map(chosen => chosen.metric())
+        and choices == asked.show.map(choice => choice.metric())
     }
   }
 
@@ -82,8 +82,8 @@ fn main() -> u8 {
   }
 
   rack_poles = options.poles.map(pole => pole.metric)
-  choices = options.show.map(chosen => chosen.metric())
-  labels = (options.poles + options.show.map(chosen => chosen.pole)).filter_map(pole => pole.label)
+  choices = options.show.map(choice => choice.metric())
+  labels = (options.poles + options.show.map(choice => choice.pole)).filter_map(pole => pole.label)
   searched = lesson.prepare(vaulter, rack_poles, options.bar, choices) catch e {
     decimals = technique.decimals_for(choices.filter_map(given => given.timing))
     where_it_was = system.unquoted_line(
@@ -92,26 +92,26 @@ fn main() -> u8 {
     return io.report(1, "vault: the simulation broke its energy tolerance on {where_it_was}")
   }
 
-  shown = Lesson { ..searched, labels }
+  labeled = Lesson { ..searched, labels }
 
   // The picture is saved first, so that piping the report into `head` can't lose it.
   out: Path = if options.out is some(file) { file.path() } else { "vault.svg" }
-  svg = picture.draw(shown)
+  svg = picture.draw(labeled)
   io.save_or_print(out, add => add(svg)) catch e {
     return io.report(3, "vault: the picture wasn't saved: {e}")
   }
 
-  io.with_stdout(add => add(report.text(shown))) catch e {
+  io.with_stdout(add => add(report.text(labeled))) catch e {
     return io.report(3, "vault: the report is incomplete: {e}")
   }
 
   0
 }
 
-spec fn has_given_labels(shown: Lesson, asked: Options) -> Bool {
+spec fn has_given_labels(labeled: Lesson, asked: Options) -> Bool {
   every given: Label {
-    shown.labels.has(given)
+    labeled.labels.has(given)
       == (asked.poles.any(pole => pole.label == given)
-        or asked.show.any(chosen => chosen.pole.label == given))
+        or asked.show.any(choice => choice.pole.label == given))
   }
 }

@@ -2,7 +2,7 @@
 import markup
 import ./account
 import ./animation { Timeline }
-import ./film { Film }
+import ./film { Film, run_up_ms }
 import ./gauges { Scale }
 import ./lesson { Lesson, Side }
 import ./rack_chart
@@ -28,35 +28,38 @@ const pause_ms = 500  // The last frame stays up this long before the loop start
 // A panel with no film has the sentences of `excuse` in its place.
 data Panel { heading: Text, film: Film?, excuse: List<Text> = [] }
 
-fn Panel.of(shown: Lesson, prefix: Str, trial: Trial) -> Panel {
-  Panel { heading: "{prefix}{report.pole_name(shown, trial)}", film: Film(shown.vaulter, trial) }
+fn Panel.of(lesson: Lesson, prefix: Str, trial: Trial) -> Panel {
+  Panel { heading: "{prefix}{report.pole_name(lesson, trial)}", film: Film(lesson.vaulter, trial) }
 }
 
-fn side_panel(shown: Lesson, side: Side) -> Panel {
-  trial = shown.contrast(side)
-    else return Panel { heading: side.title, film: none, excuse: report.no_contrast(shown, side) }
-  Panel.of(shown, "{side.title}: ", trial)
+fn side_panel(lesson: Lesson, side: Side) -> Panel {
+  trial = lesson.contrast(side)
+    else return Panel { heading: side.title, film: none, excuse: report.no_contrast(lesson, side) }
+  Panel.of(lesson, "{side.title}: ", trial)
 }
 
-fn panels_of(shown: Lesson) -> List<Panel> {
-  // If she chose any attempts, the panels are just those, in order.
-  claim if not shown.chosen.is_empty() {
-    result.size == shown.chosen.size and every i, trial in shown.chosen {
-      result[i].film is some(filmed) and identical(filmed.trial, trial)
+fn panels_of(lesson: Lesson) -> List<Panel> {
+  // If --show names any attempts, the panels are just those, in order.
+  claim if not lesson.shown.is_empty() {
+    result.size == lesson.shown.size and every i, trial in lesson.shown {
+      result[i].film is some(film) and identical(film.trial, trial)
     }
   }
 
-  if not shown.chosen.is_empty() { return shown.chosen.map(trial => Panel.of(shown, "", trial)) }
-  [side_panel(shown, :soft), Panel.of(shown, "Best: ", shown.best), side_panel(shown, :stiff)]
+  if not lesson.shown.is_empty() {
+    return lesson.shown.map(trial => Panel.of(lesson, "", trial))
+  }
+
+  [side_panel(lesson, :soft), Panel.of(lesson, "Best: ", lesson.best), side_panel(lesson, :stiff)]
 }
 
-fn introduction(shown: Lesson) -> Text {
-  setup = report.setup(shown)
-  match shown.chosen.size {
+fn introduction(lesson: Lesson) -> Text {
+  setup = report.setup(lesson)
+  match lesson.shown.size {
     0 =>
       "{setup} The grip and the timing are the same in each attempt below. Only the pole differs."
     1 => setup
-    else => "{setup} {differences(shown.chosen.map(trial => trial.attempt))}"
+    else => "{setup} {differences(lesson.shown.map(trial => trial.attempt))}"
   }
 }
 
@@ -73,24 +76,24 @@ fn differences(attempts: [Attempt]) -> Text {
   }
 }
 
-pub fn draw(shown: Lesson) -> Text {
-  panels = panels_of(shown)
-  films = panels.filter_map(each_panel => each_panel.film)
-  view = View.around(films, shown.bar_height)
+pub fn draw(lesson: Lesson) -> Text {
+  panels = panels_of(lesson)
+  films = panels.filter_map(panel => panel.film)
+  view = View.around(films, lesson.bar_height)
   scale = Scale.around(films)
-  last_ms = films.map(each_film => each_film.end_ms()).max() else panic("there's a best trial")
+  last_ms = films.map(film => film.end_ms()).max() else panic("there's a best trial")
   timeline = Timeline {
-    start_ms: -film.run_up_ms,
+    start_ms: -run_up_ms,
     end_ms: last_ms + pause_ms,
-    still_ms: Film(shown.vaulter, shown.chosen.first() else shown.best).deepest_bend_ms(),
+    still_ms: Film(lesson.vaulter, lesson.shown.first() else lesson.best).deepest_bend_ms(),
   }
 
   // Fewer than three panels keep their size, and are centered.
   left = (page_width + margin - panels.size * (scene.width + margin)) / 2
   var cards = List<Html>()
   for column, panel in panels {
-    contents = if panel.film is some(filmed) {
-      filled_panel(shown, filmed, view, scale, timeline)
+    contents = if panel.film is some(film) {
+      filled_panel(lesson, film, view, scale, timeline)
     } else {
       empty_panel(panel.excuse)
     }
@@ -104,50 +107,50 @@ pub fn draw(shown: Lesson) -> Text {
   }
 
   var notes = List<Html>(), chart_top = panels_bottom + margin
-  for line in report.beyond_the_rack(shown) {
+  for line in report.beyond_the_rack(lesson) {
     notes.push(
       "<text class='plain' font-weight='bold' x='{margin}' y='{chart_top + 9}'>{line}</text>"
     )
     chart_top += note_height
   }
 
-  page_height = chart_top + rack_chart.height(shown) + 44
+  page_height = chart_top + rack_chart.height(lesson) + 44
   page: Html = """
     <svg xmlns='http://www.w3.org/2000/svg' viewBox='0 0 {page_width} {page_height}'>
     <title>Bending Toward the Bar</title>
     {style}{scene.clip()}
     <rect class='page' width='{page_width}' height='{page_height}'/>
     <text class='title' x='{margin}' y='44'>Bending Toward the Bar</text>
-    <text class='plain' x='{margin}' y='70'>{introduction(shown)}</text>
+    <text class='plain' x='{margin}' y='70'>{introduction(lesson)}</text>
     {cards}{notes}
     <g transform='translate({margin} {chart_top})'>
-    <rect class='card' width='{page_width - 2 * margin}' height='{rack_chart.height(shown)}' rx='8'/>
-    {rack_chart.draw(shown)}</g>
-    <text class='small muted' x='{margin}' y='{page_height - 17}'>{report.energy_check(shown)}</text>
+    <rect class='card' width='{page_width - 2 * margin}' height='{rack_chart.height(lesson)}' rx='8'/>
+    {rack_chart.draw(lesson)}</g>
+    <text class='small muted' x='{margin}' y='{page_height - 17}'>{report.energy_check(lesson)}</text>
     </svg>
     """
   page.xml() + "\n"
 }
 
-fn filled_panel(shown: Lesson, filmed: Film, view: View, scale: Scale, timeline: Timeline) -> Html {
-  trial = filmed.trial
+fn filled_panel(lesson: Lesson, film: Film, view: View, scale: Scale, timeline: Timeline) -> Html {
+  trial = film.trial
   var remarks = List<Html>()
-  for index, remark in account.remarks(filmed, shown.bar_height) {
+  for index, remark in account.remarks(film, lesson.bar_height) {
     remarks.push("<text class='small' x='14' y='{75 + caption_spacing * index}'>{remark}</text>\n")
   }
 
   """
     <text class='plain {trial.verdict.outcome.name}' font-weight='bold' x='14' y='45'>{report.fate(trial)}</text>
-    <text class='small muted' x='14' y='60'>{report.grip_and_timing(trial.attempt, shown.time_decimals())}</text>
-    {remarks}<g transform='translate(0 {header_height})'>{scene.draw(filmed, shown.bar_height, view, timeline)}</g>
-    <g transform='translate(0 {header_height + scene.height})'>{gauges.draw(filmed, scale, timeline)}</g>
-    <g transform='translate(0 {table_top})'>{energy_table(filmed)}</g>
+    <text class='small muted' x='14' y='60'>{report.grip_and_timing(trial.attempt, lesson.time_decimals())}</text>
+    {remarks}<g transform='translate(0 {header_height})'>{scene.draw(film, lesson.bar_height, view, timeline)}</g>
+    <g transform='translate(0 {header_height + scene.height})'>{gauges.draw(film, scale, timeline)}</g>
+    <g transform='translate(0 {table_top})'>{energy_table(film)}</g>
     """
 }
 
-fn energy_table(filmed: Film) -> Html {
+fn energy_table(film: Film) -> Html {
   var parts = List<Html>()
-  for index, row in account.energy_table(filmed) {
+  for index, row in account.energy_table(film) {
     tone = if index == 0 { "small muted" } else { "small" }
     y = line_height * (index + 1)
     parts.push("\n<text class='{tone}' x='14' y='{y}'>{row[0]}</text>")

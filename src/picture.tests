@@ -56,10 +56,10 @@ test "a bar that's only just missed falls" {
 
 test "a bar falls if the body goes over it but rides the pole into it" {
   vaulter = Vaulter { mass: 55.0, speed: 5.5, muscle_work: 550.0 }
-  shown = lesson.prepare(vaulter, [Pole { length: 4.20, rating: 65 }], 1.51)
-  expect shown.too_stiff?.attempt.pole == Pole { length: 4.20, rating: 97 }
-  expect shown.too_stiff?.verdict.outcome == :missed
-  expect Set.of(shapes(draw(shown), 2, "crossbar")).size > 10
+  prepared = lesson.prepare(vaulter, [Pole { length: 4.20, rating: 65 }], 1.51)
+  expect prepared.too_stiff?.attempt.pole == Pole { length: 4.20, rating: 97 }
+  expect prepared.too_stiff?.verdict.outcome == :missed
+  expect Set.of(shapes(draw(prepared), 2, "crossbar")).size > 10
 }
 
 test "each panel has its own peak and energy table" {
@@ -254,7 +254,7 @@ fn picture_of_jumps(given: [Jump], bar_height: BarHeight) -> Text {
     too_soft: none,
     too_stiff: none,
     higher: none,
-    chosen: trials,
+    shown: trials,
   })
 }
 

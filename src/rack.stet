@@ -1,4 +1,4 @@
-// Poles as their labels describe them, and the places where they can be gripped.
+// Poles by their metric figures, and the places where they can be gripped.
 
 pub type Meters = Decimal(2)
 pub type Kilograms = Decimal(1)
@@ -19,15 +19,12 @@ pub Pole is Shown {
   fn text(self) -> Text { "{@length}/{@rating.text().without_trailing_zeros()}" }
 }
 
-pub Pole is FromText {
-  misfit = "has to be LENGTH/RATING, such as 4.30/65, from 2.60 to 6.50 m and from 5 to 500 kg"
-
-  fn read(text: Str) -> Pole? {
-    (length, rating) = text.cut('/')
-    Pole {
-      length: try Length.of(try Meters.read(length)),
-      rating: try Rating.of(try Kilograms.read(try rating)),
-    }
+// Reads metric figures, such as 4.30/65.
+pub fn Pole.read(text: Str) -> Pole? {
+  (length, rating) = text.cut('/')
+  Pole {
+    length: try Length.of(try Meters.read(length)),
+    rating: try Rating.of(try Kilograms.read(try rating)),
   }
 }
 

@@ -12,30 +12,30 @@ const heights_right = 710.0
 const outcomes_left = 880.0
 const outcomes_width = 406.0
 
-pub fn height(shown: Lesson) -> Int { rows_top + row_height * shown.poles.size + 14 }
+pub fn height(lesson: Lesson) -> Int { rows_top + row_height * lesson.poles.size + 14 }
 
 // The poles' names end before this. A label can be as long as 20ft11in/1102lb.
-fn heights_left(shown: Lesson) -> F64 {
-  if shown.labels.any(label => label.metric() is some(pole) and shown.poles.has(pole)) {
+fn heights_left(lesson: Lesson) -> F64 {
+  if lesson.labels.any(label => label.metric() is some(pole) and lesson.poles.has(pole)) {
     140.0
   } else {
     110.0
   }
 }
 
-pub fn draw(shown: Lesson) -> Html {
+pub fn draw(lesson: Lesson) -> Html {
   // A pole that misses the bar can go higher than the best.
-  heights = shown.poles.filter_map(pole => shown.best_on(pole).verdict.height)
-  tallest = max(shown.bar_height, heights.max() else shown.bar_height)
-  left = heights_left(shown)
+  heights = lesson.poles.filter_map(pole => lesson.best_on(pole).verdict.height)
+  tallest = max(lesson.bar_height, heights.max() else lesson.bar_height)
+  left = heights_left(lesson)
   per_meter = (heights_right - left) / rack.to_float(tallest)
-  bar_x = number(left + rack.to_float(shown.bar_height) * per_meter)
+  bar_x = number(left + rack.to_float(lesson.bar_height) * per_meter)
 
   var rows = List<Html>()
-  for index, pole in shown.poles {
+  for index, pole in lesson.poles {
     rows.push("""
       <g transform='translate(0 {rows_top + row_height * index})'>
-      <text class='plain' x='14' y='14'>{shown.name(pole)}</text>{highest(shown, pole, left, per_meter)}{outcomes(shown, pole)}
+      <text class='plain' x='14' y='14'>{lesson.name(pole)}</text>{highest(lesson, pole, left, per_meter)}{outcomes(lesson, pole)}
       </g>
       """)
   }
@@ -54,24 +54,24 @@ pub fn draw(shown: Lesson) -> Html {
     <text class='small muted' x='14' y='51'>softest first</text>
     <text class='heading' x='{outcomes_left}' y='25'>Every combination on that pole</text>
     {legend}{rows}
-    <path class='bar-level' d='M{bar_x} {rows_top - 6}V{height(shown) - 12}'/>
-    <text class='small bar-label' x='{bar_x}' y='51'>bar {shown.bar_height} m</text>
+    <path class='bar-level' d='M{bar_x} {rows_top - 6}V{height(lesson) - 12}'/>
+    <text class='small bar-label' x='{bar_x}' y='51'>bar {lesson.bar_height} m</text>
     """
 }
 
-fn highest(shown: Lesson, pole: Pole, left: F64, per_meter: F64) -> Html {
-  best = shown.best_on(pole)
+fn highest(lesson: Lesson, pole: Pole, left: F64, per_meter: F64) -> Html {
+  best = lesson.best_on(pole)
   cleared = best.verdict.height
     else return "<text class='small muted' x='{left}' y='14'>clears no bar</text>"
-  weight = if pole == shown.best.attempt.pole { "bold" } else { "normal" }
+  weight = if pole == lesson.best.attempt.pole { "bold" } else { "normal" }
   """
     <rect class='{best.verdict.outcome.name}' x='{left}' width='{number(rack.to_float(cleared) * per_meter)}' height='18' rx='2'/>
     <text class='small' font-weight='{weight}' x='{heights_right + 10.0}' y='14'>{cleared} m, grip {best.attempt.grip} m</text>
     """
 }
 
-fn outcomes(shown: Lesson, pole: Pole) -> Html {
-  trials = shown.trials_on(pole)
+fn outcomes(lesson: Lesson, pole: Pole) -> Html {
+  trials = lesson.trials_on(pole)
   var parts = List<Html>(), x = outcomes_left
   for outcome in Outcome.all {
     count = trials.count(trial => trial.verdict.outcome == outcome)

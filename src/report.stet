@@ -1,4 +1,4 @@
-// The printed report: every trial, what they add up to, and an account of each chosen one.
+// The printed report: every trial, what they add up to, and an account of each shown one.
 import unicode
 import ./account
 import ./film { Film }
@@ -6,37 +6,37 @@ import ./lesson { Lesson, Side }
 import ./technique { TimeDecimals }
 import ./vault { Attempt, Outcome, Trial }
 
-pub fn text(shown: Lesson) -> Text {
-  claim result.starts_with(listing(shown))
+pub fn text(lesson: Lesson) -> Text {
+  claim result.starts_with(listing(lesson))
 
-  parts: List<Text> = [listing(shown), pole_summary(shown), conclusion(shown)]
-  (parts + shown.chosen.map(trial => full_account(shown, trial))).join("\n")
+  parts: List<Text> = [listing(lesson), pole_summary(lesson), conclusion(lesson)]
+  (parts + lesson.shown.map(trial => full_account(lesson, trial))).join("\n")
 }
 
-fn listing(shown: Lesson) -> Text {
-  spec needs_two = any trial in shown.trials {
+fn listing(lesson: Lesson) -> Text {
+  spec needs_two = any trial in lesson.trials {
     trial.attempt.timing.swing_ms % 100 != 0 or trial.attempt.timing.release_ms % 100 != 0
   }
 
   // The table has a heading, then one row for each trial, and nothing else.
   claim any unicode.format_table(rows, _) returned laid_out {
-    result == laid_out and rows.size == shown.trials.size + 1 and every i, trial in shown.trials {
-      is_row_of(rows[i + 1], trial, shown, if needs_two { 2 } else { 1 })
+    result == laid_out and rows.size == lesson.trials.size + 1 and every i, trial in lesson.trials {
+      is_row_of(rows[i + 1], trial, lesson, if needs_two { 2 } else { 1 })
     }
   }
 
   heading: List<Text> = ["pole", "grip", "swing", "release", "bend", "clears", "outcome"]
-  decimals = shown.time_decimals()
-  rows = [heading] + shown.trials.map(trial => listing_row(shown, trial, decimals))
+  decimals = lesson.time_decimals()
+  rows = [heading] + lesson.trials.map(trial => listing_row(lesson, trial, decimals))
   unicode.format_table(rows, [:left, :right, :right, :right, :right, :right, :left])
 }
 
 // The row names the trial's own combination, height and outcome, and has a * if it's imagined.
-spec fn is_row_of(row: [Text], trial: Trial, shown: Lesson, decimals: TimeDecimals) -> Bool {
+spec fn is_row_of(row: [Text], trial: Trial, lesson: Lesson, decimals: TimeDecimals) -> Bool {
   attempt = trial.attempt
-  name = shown.name(attempt.pole)
+  name = lesson.name(attempt.pole)
   row.size == 7
-    and row[0] == (if shown.poles.has(attempt.pole) { name } else { "{name}*" })
+    and row[0] == (if lesson.poles.has(attempt.pole) { name } else { "{name}*" })
     and row[1] == "{attempt.grip}"
     and row[2] == (F64(attempt.timing.swing_ms) / 1000.0).to_fixed(decimals)
     and row[3] == (F64(attempt.timing.release_ms) / 1000.0).to_fixed(decimals)
@@ -49,13 +49,13 @@ spec fn is_row_of(row: [Text], trial: Trial, shown: Lesson, decimals: TimeDecima
     }
 }
 
-fn listing_row(shown: Lesson, trial: Trial, decimals: TimeDecimals) -> List<Text> {
-  claim is_row_of(result, trial, shown, decimals)
+fn listing_row(lesson: Lesson, trial: Trial, decimals: TimeDecimals) -> List<Text> {
+  claim is_row_of(result, trial, lesson, decimals)
 
   attempt = trial.attempt
-  name = shown.name(attempt.pole)
+  name = lesson.name(attempt.pole)
   [
-    if shown.poles.has(attempt.pole) { name } else { "{name}*" },
+    if lesson.poles.has(attempt.pole) { name } else { "{name}*" },
     "{attempt.grip}",
     attempt.timing.swing_seconds().to_fixed(decimals),
     attempt.timing.release_seconds().to_fixed(decimals),
@@ -69,14 +69,14 @@ fn height_cell(trial: Trial) -> Text {
   if trial.verdict.height is some(height) { "{height}" } else { "-" }
 }
 
-fn pole_summary(shown: Lesson) -> Text {
+fn pole_summary(lesson: Lesson) -> Text {
   var heading: List<Text> = ["pole"]
   for outcome in Outcome.all { heading.push(outcome.name) }
   var rows: List<List<Text>> = [heading + ["highest", "at grip"]]
-  for pole in shown.poles {
-    trials = shown.trials_on(pole)
-    best = shown.best_on(pole)
-    var row: List<Text> = [shown.name(pole)]
+  for pole in lesson.poles {
+    trials = lesson.trials_on(pole)
+    best = lesson.best_on(pole)
+    var row: List<Text> = [lesson.name(pole)]
     for outcome in Outcome.all {
       row.push("{trials.count(trial => trial.verdict.outcome == outcome)}")
     }
@@ -89,40 +89,40 @@ fn pole_summary(shown: Lesson) -> Text {
   unicode.format_table(rows, [:left, :right, :right, :right, :right, :right, :right])
 }
 
-fn conclusion(shown: Lesson) -> Text {
+fn conclusion(lesson: Lesson) -> Text {
   var lines: List<Text> = [
-    "{shown.trials.size.with_noun("combination", "combinations")} tested. {setup(shown)}",
-    "Best: {shown.name(shown.best.attempt.pole)}, {details(shown, shown.best)}",
+    "{lesson.trials.size.with_noun("combination", "combinations")} tested. {setup(lesson)}",
+    "Best: {lesson.name(lesson.best.attempt.pole)}, {details(lesson, lesson.best)}",
   ]
 
   for side in Side.all {
     lines.push(
-      if shown.contrast(side) is some(trial) {
-        "{side.title}: {pole_name(shown, trial)}, with the same grip and timing: {fate(trial)}."
+      if lesson.contrast(side) is some(trial) {
+        "{side.title}: {pole_name(lesson, trial)}, with the same grip and timing: {fate(trial)}."
       } else {
-        "{side.title}: {no_contrast(shown, side).join(" ")}"
+        "{side.title}: {no_contrast(lesson, side).join(" ")}"
       }
     )
   }
 
-  lines.append(beyond_the_rack(shown))
-  if shown.trials.any(trial => not shown.poles.has(trial.attempt.pole)) {
+  lines.append(beyond_the_rack(lesson))
+  if lesson.trials.any(trial => not lesson.poles.has(trial.attempt.pole)) {
     lines.push("A pole that's listed with * isn't in the rack, and was only tried for comparison.")
   }
 
-  lines.push(energy_check(shown))
+  lines.push(energy_check(lesson))
   lines.join("\n") + "\n"
 }
 
-fn details(shown: Lesson, trial: Trial) -> Text {
-  "{grip_and_timing(trial.attempt, shown.time_decimals())}: {fate(trial)}."
+fn details(lesson: Lesson, trial: Trial) -> Text {
+  "{grip_and_timing(trial.attempt, lesson.time_decimals())}: {fate(trial)}."
 }
 
-fn full_account(shown: Lesson, trial: Trial) -> Text {
-  filmed = Film(shown.vaulter, trial)
-  var lines: List<Text> = ["Shown: {pole_name(shown, trial)}, {details(shown, trial)}"]
-  lines.append(account.remarks(filmed, shown.bar_height))
-  lines.push(unicode.format_table(account.energy_table(filmed), [
+fn full_account(lesson: Lesson, trial: Trial) -> Text {
+  film = Film(lesson.vaulter, trial)
+  var lines: List<Text> = ["Shown: {pole_name(lesson, trial)}, {details(lesson, trial)}"]
+  lines.append(account.remarks(film, lesson.bar_height))
+  lines.push(unicode.format_table(account.energy_table(film), [
     :left,
     :right,
     :right,
@@ -135,38 +135,38 @@ fn full_account(shown: Lesson, trial: Trial) -> Text {
 }
 
 // Returns a line for each way in which an imagined pole outdid the best, but no attempt twice.
-pub fn beyond_the_rack(shown: Lesson) -> List<Text> {
+pub fn beyond_the_rack(lesson: Lesson) -> List<Text> {
   var lines = List<Text>()
-  if shown.higher is some(trial) { lines.push(imagined_line(shown, "Higher", trial)) }
-  if shown.clearing() is some(trial) and shown.higher?.attempt != trial.attempt {
-    lines.push(imagined_line(shown, "Clears the bar", trial))
+  if lesson.higher is some(trial) { lines.push(imagined_line(lesson, "Higher", trial)) }
+  if lesson.clearing() is some(trial) and lesson.higher?.attempt != trial.attempt {
+    lines.push(imagined_line(lesson, "Clears the bar", trial))
   }
 
   lines
 }
 
-fn imagined_line(shown: Lesson, title: Str, trial: Trial) -> Text {
-  "{title}, but not in the rack: {shown.name(trial.attempt.pole)}, {details(shown, trial)}"
+fn imagined_line(lesson: Lesson, title: Str, trial: Trial) -> Text {
+  "{title}, but not in the rack: {lesson.name(trial.attempt.pole)}, {details(lesson, trial)}"
 }
 
 // Returns the sentences for a side that has no example.
-pub fn no_contrast(shown: Lesson, side: Side) -> List<Text> {
+pub fn no_contrast(lesson: Lesson, side: Side) -> List<Text> {
   var sentences: List<Text> = ["no fair example was found."]
-  if shown.goes_higher_on(side) {
+  if lesson.goes_higher_on(side) {
     sentences.push("A {side.comparative} pole was good for a greater height.")
   }
 
   sentences
 }
 
-pub fn setup(shown: Lesson) -> Text {
-  vaulter = shown.vaulter
-  "Weight {vaulter.mass} kg, speed {vaulter.speed} m/s, bar {shown.bar_height} m."
+pub fn setup(lesson: Lesson) -> Text {
+  vaulter = lesson.vaulter
+  "Weight {vaulter.mass} kg, speed {vaulter.speed} m/s, bar {lesson.bar_height} m."
 }
 
-pub fn pole_name(shown: Lesson, trial: Trial) -> Text {
-  name = shown.name(trial.attempt.pole)
-  if shown.poles.has(trial.attempt.pole) { name } else { "{name} (not in the rack)" }
+pub fn pole_name(lesson: Lesson, trial: Trial) -> Text {
+  name = lesson.name(trial.attempt.pole)
+  if lesson.poles.has(trial.attempt.pole) { name } else { "{name} (not in the rack)" }
 }
 
 pub fn grip_and_timing(attempt: Attempt, decimals: TimeDecimals) -> Text {
@@ -184,9 +184,9 @@ pub fn fate(trial: Trial) -> Text {
   }
 }
 
-pub fn energy_check(shown: Lesson) -> Text {
-  vaulter = shown.vaulter
-  drift = shown.trials.map(trial => trial.drift).max() else panic("there's a best trial")
+pub fn energy_check(lesson: Lesson) -> Text {
+  vaulter = lesson.vaulter
+  drift = lesson.trials.map(trial => trial.drift).max() else panic("there's a best trial")
   "Energy: {account.nearest(vaulter.run_up_energy())} J from the run-up"
     + " and up to {account.nearest(vaulter.muscle_work)} J from muscles."
     + " Tolerance {vaulter.budget().tolerance.to_fixed(3)} J, largest error {drift.to_fixed(3)} J."

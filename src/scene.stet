@@ -27,10 +27,10 @@ pub data View { left: F64, bottom: F64, width: F64, height: F64, mat_end: F64 }
 
 pub fn View.around(films: [Film], bar_height: BarHeight) -> View {
   var left = 0.0, top = rack.to_float(bar_height) + 0.5
-  for shown in films {
-    left = min(left, shown.frame(0).posture.center.x - 1.0)
-    top = max(top, F64(shown.trial.peak_mm) / 1000.0 + 0.9)
-    top = max(top, rack.to_float(shown.trial.attempt.pole.length))
+  for film in films {
+    left = min(left, film.frame(0).posture.center.x - 1.0)
+    top = max(top, F64(film.trial.peak_mm) / 1000.0 + 0.9)
+    top = max(top, rack.to_float(film.trial.attempt.pole.length))
   }
 
   right = bar_x + 2.0
@@ -54,8 +54,8 @@ pub fn View.around(films: [Film], bar_height: BarHeight) -> View {
 // Returns the corners of a rectangle that holds all of her, from each take-off on.
 fn body_bounds(films: [Film]) -> (Point, Point) {
   var low = films[0].frame(0).posture.center, high = low
-  for shown in films {
-    for frame in shown.flight.frames {
+  for film in films {
+    for frame in film.flight.frames {
       for limb in frame.posture.joints().limbs() {
         room = vec2(1.0, 1.0) * (limb.radius + body_margin)
         low = low.min(limb.from.min(limb.to) - room)
@@ -74,16 +74,16 @@ pub fn clip() -> Html {
   "<clipPath id='scene'><rect width='{width}' height='{height}'/></clipPath>"
 }
 
-pub fn draw(shown: Film, bar_height: BarHeight, view: View, timeline: Timeline) -> Html {
+pub fn draw(film: Film, bar_height: BarHeight, view: View, timeline: Timeline) -> Html {
   corner = drawn([vec2(view.left, view.bottom + view.height)])[0]
   scale = (F64(width) / (view.width * 100.0)).to_fixed(5)
   parts: List<Html> = [
     backdrop(view, bar_height),
-    ghosts(shown),
-    timeline.path("pole", ms => drawn(shown.shot(ms).pole)),
-    vaulter(shown, timeline),
-    crack(shown, timeline),
-    crossbar(shown, bar_height, timeline),
+    ghosts(film),
+    timeline.path("pole", ms => drawn(film.shot(ms).pole)),
+    vaulter(film, timeline),
+    crack(film, timeline),
+    crossbar(film, bar_height, timeline),
   ]
   placement = "scale({scale}) translate({number(-corner.x)} {number(-corner.y)})"
   "<g clip-path='url(#scene)'><g transform='{placement}'>\n{parts}</g></g>\n"
@@ -130,11 +130,11 @@ fn head(joints: Joints) -> List<Point> { drawn([joints.head, joints.head]) }
 fn arms(joints: Joints) -> List<Point> { drawn([joints.shoulder, joints.elbow(), joints.hand]) }
 
 // Faint copies show the whole attempt at once, as in a strobe photograph.
-fn ghosts(shown: Film) -> Html {
+fn ghosts(film: Film) -> Html {
   var copies = List<Html>(), track = List<Point>()
-  for ms in 0..=shown.end_ms() by ghost_spacing_ms {
-    shot = shown.shot(ms)
-    is_held = ms < shown.let_go_ms
+  for ms in 0..=film.end_ms() by ghost_spacing_ms {
+    shot = film.shot(ms)
+    is_held = ms < film.let_go_ms
     pole: Html = if is_held { "<path class='pole' d='{line(drawn(shot.pole))}'/>" } else { "" }
     copies.push("""
       {pole}<path class='legs' d='{line(drawn(shot.legs))}'/><path class='trunk' d='{line(trunk(shot.joints))}'/>
@@ -142,27 +142,27 @@ fn ghosts(shown: Film) -> Html {
       """)
   }
 
-  for ms in 0..=shown.end_ms() by 20 { track.push(shown.frame(ms).posture.center) }
+  for ms in 0..=film.end_ms() by 20 { track.push(film.frame(ms).posture.center) }
   "<g class='ghosts'>{copies}</g>\n<path class='track' d='{line(drawn(track))}'/>\n"
 }
 
-fn vaulter(shown: Film, timeline: Timeline) -> Html {
+fn vaulter(film: Film, timeline: Timeline) -> Html {
   Html.join([
-    timeline.path("legs", ms => drawn(shown.shot(ms).legs)),
-    timeline.path("trunk", ms => trunk(shown.shot(ms).joints)),
-    timeline.path("head", ms => head(shown.shot(ms).joints)),
-    timeline.path("arms", ms => arms(shown.shot(ms).joints)),
+    timeline.path("legs", ms => drawn(film.shot(ms).legs)),
+    timeline.path("trunk", ms => trunk(film.shot(ms).joints)),
+    timeline.path("head", ms => head(film.shot(ms).joints)),
+    timeline.path("arms", ms => arms(film.shot(ms).joints)),
   ])
 }
 
 // A star bursts from the middle of a pole as it overbends.
-fn crack(shown: Film, timeline: Timeline) -> Html {
-  if not shown.flight.is_overbent { return "" }
+fn crack(film: Film, timeline: Timeline) -> Html {
+  if not film.flight.is_overbent { return "" }
 
-  pole = shown.shot(shown.end_ms()).pole
+  pole = film.shot(film.end_ms()).pole
   middle = pole[pole.size / 2 - 1]
   timeline.path("crack", ms => {
-    size = (F64(ms - shown.end_ms() + 20) / 40.0).clamp(0.0, 1.0)
+    size = (F64(ms - film.end_ms() + 20) / 40.0).clamp(0.0, 1.0)
     drawn(
       List.filled_by(
         16,
@@ -187,17 +187,17 @@ fn pole_touches_bar(shot: Shot, center: Point) -> Bool {
 }
 
 // The pole is on show for the whole of the timeline, and goes on toppling after the landing.
-fn pole_knock_ms(shown: Film, center: Point, timeline: Timeline) -> Int? {
+fn pole_knock_ms(film: Film, center: Point, timeline: Timeline) -> Int? {
   steps = (timeline.end_ms - timeline.start_ms) / vault.step_ms
   times = List.filled_by(steps + 1, step => timeline.start_ms + step * vault.step_ms)
-  times.first_where(ms => pole_touches_bar(shown.shot(ms), center))
+  times.first_where(ms => pole_touches_bar(film.shot(ms), center))
 }
 
 // Returns the attempt's height, or the one that it would have but for the bow of the pole.
-fn body_height(shown: Film) -> Meters? {
-  if shown.trial.verdict.height is some(reached) { return reached }
-  if shown.flight.rides_pole_into_bar() { return none }
-  Meters.units(try bar.highest_bar_cm(shown.flight.path(), vault.bar_x_mm))
+fn body_height(film: Film) -> Meters? {
+  if film.trial.verdict.height is some(reached) { return reached }
+  if film.flight.rides_pole_into_bar() { return none }
+  Meters.units(try bar.highest_bar_cm(film.flight.path(), vault.bar_x_mm))
 }
 
 fn bar_center(bar_height: BarHeight) -> Point {
@@ -206,59 +206,59 @@ fn bar_center(bar_height: BarHeight) -> Point {
 
 // Returns when the bar starts to fall, or none if it stays up. The drawn bar and body aren't quite
 // the shapes that were judged, so the verdict settles a close call.
-fn knock_time_ms(shown: Film, bar_height: BarHeight, timeline: Timeline) -> Int? {
-  claim if shown.trial.verdict.outcome == :cleared { result is none }
-  claim if shown.trial.verdict is Verdict { outcome: :missed, height: some(reached) } {
+fn knock_time_ms(film: Film, bar_height: BarHeight, timeline: Timeline) -> Int? {
+  claim if film.trial.verdict.outcome == :cleared { result is none }
+  claim if film.trial.verdict is Verdict { outcome: :missed, height: some(reached) } {
     if bar_height - reached <= 0.10 { result is not none }
   }
 
   // Nobody is seen to pass over a bar that stays up, and then told that they missed it.
-  claim if shown.trial.verdict.outcome == :missed
-      and bar.passes_over(shown.flight.path(), vault.bar_x_mm, bar_height.units * 10) {
+  claim if film.trial.verdict.outcome == :missed
+      and bar.passes_over(film.flight.path(), vault.bar_x_mm, bar_height.units * 10) {
     result is not none
   }
 
   // A bar that she's said to have touched always falls.
-  claim if account.reason(shown, bar_height) == :touched { result is not none }
+  claim if account.reason(film, bar_height) == :touched { result is not none }
 
   // The pole never goes through a bar that isn't cleared, and leaves it standing.
-  claim if shown.trial.verdict.outcome != :cleared
-      and pole_knock_ms(shown, bar_center(bar_height), timeline) is some(touch_ms) {
+  claim if film.trial.verdict.outcome != :cleared
+      and pole_knock_ms(film, bar_center(bar_height), timeline) is some(touch_ms) {
     result is some(ms) and ms <= touch_ms
   }
 
-  if shown.trial.verdict.outcome == :cleared { return none }
+  if film.trial.verdict.outcome == :cleared { return none }
 
-  pole_ms = pole_knock_ms(shown, bar_center(bar_height), timeline)
+  pole_ms = pole_knock_ms(film, bar_center(bar_height), timeline)
 
   // If the body got over, only the pole can have missed.
-  if bar.clears(shown.flight.path(), vault.bar_x_mm, bar_height.units * 10) {
-    return pole_ms else shown.let_go_ms
+  if bar.clears(film.flight.path(), vault.bar_x_mm, bar_height.units * 10) {
+    return pole_ms else film.let_go_ms
   }
 
-  body_ms = body_knock_ms(shown, bar_height) else return pole_ms
+  body_ms = body_knock_ms(film, bar_height) else return pole_ms
   min(body_ms, pole_ms else body_ms)
 }
 
-fn body_knock_ms(shown: Film, bar_height: BarHeight) -> Int? {
+fn body_knock_ms(film: Film, bar_height: BarHeight) -> Int? {
   center = bar_center(bar_height)
-  times = List.filled_by(shown.flight.frames.size, step => step * vault.step_ms)
-  touch_ms = times.first_where(ms => gap_to_body(shown.shot(ms).joints, center) < bar_radius)
+  times = List.filled_by(film.flight.frames.size, step => step * vault.step_ms)
+  touch_ms = times.first_where(ms => gap_to_body(film.shot(ms).joints, center) < bar_radius)
   if touch_ms is not none { return touch_ms }
 
   // This takes in a bar below the body's height, which it only misses if a limb swings into it.
-  is_near_miss = body_height(shown) is some(reached) and bar_height - reached <= near_miss
-  if is_near_miss or account.reason(shown, bar_height) == :touched {
-    closest_ms = times.min_by(ms => gap_to_body(shown.shot(ms).joints, center))
+  is_near_miss = body_height(film) is some(reached) and bar_height - reached <= near_miss
+  if is_near_miss or account.reason(film, bar_height) == :touched {
+    closest_ms = times.min_by(ms => gap_to_body(film.shot(ms).joints, center))
     return closest_ms else panic("there's a take-off")
   }
 
   none
 }
 
-fn crossbar(shown: Film, bar_height: BarHeight, timeline: Timeline) -> Html {
+fn crossbar(film: Film, bar_height: BarHeight, timeline: Timeline) -> Html {
   rest = bar_center(bar_height)
-  knocked_ms = knock_time_ms(shown, bar_height, timeline)
+  knocked_ms = knock_time_ms(film, bar_height, timeline)
   fall_time = (2.0 * (rest.y - bar_radius - mat.y) / gravity).sqrt()
   timeline.path("crossbar", ms => {
     var place = rest

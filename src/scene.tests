@@ -5,18 +5,18 @@ import ./technique { Timing }
 import ./vault { Attempt }
 
 // Returns when the drawn bar is first seen to move.
-fn first_move_ms(shown: Film, bar_height: BarHeight) -> Int? {
-  timeline = Timeline { start_ms: -400, end_ms: shown.end_ms() + 500, still_ms: 0 }
-  drawing = crossbar(shown, bar_height, timeline).text()
+fn first_move_ms(film: Film, bar_height: BarHeight) -> Int? {
+  timeline = Timeline { start_ms: -400, end_ms: film.end_ms() + 500, still_ms: 0 }
+  drawing = crossbar(film, bar_height, timeline).text()
   values = drawing.cut_text("values='").1 else panic("it's animated")
   places = values.cut('\'').0.split(';').list()
   places.find_where(place => place != places[0]).map(sample => sample * 20 - 400)
 }
 
 // Returns how far the body is from the middle of the real bar, which is 3 cm thick.
-fn body_gap(shown: Film, ms: Size, bar_height: BarHeight) -> F64 {
+fn body_gap(film: Film, ms: Size, bar_height: BarHeight) -> F64 {
   middle = vec2(bar_x, rack.to_float(bar_height) - 0.015)
-  limbs = shown.frame(ms).posture.joints().limbs()
+  limbs = film.frame(ms).posture.joints().limbs()
   limbs.map(limb => limb.gap_to(middle)).min() else panic("there are limbs")
 }
 
@@ -55,12 +55,12 @@ fn Vault.jump(self) -> Jump {
 
 fn Vault.film(self, bar_height: BarHeight) -> Film { @jump().film(bar_height) }
 
-fn is_only_missed_by_pole(shown: Film, bar_height: BarHeight, reach: F64) -> Bool {
-  rack.to_float(bar_height) <= reach and bar.clears(shown.flight.path(), 600, bar_height.units * 10)
+fn is_only_missed_by_pole(film: Film, bar_height: BarHeight, reach: F64) -> Bool {
+  rack.to_float(bar_height) <= reach and bar.clears(film.flight.path(), 600, bar_height.units * 10)
 }
 
-fn swings_under(shown: Film, height: Meters) -> Bool {
-  shown.flight.path().any(
+fn swings_under(film: Film, height: Meters) -> Bool {
+  film.flight.path().any(
     outline => outline.any(
       patch => patch.left <= 615 and patch.right >= 585 and patch.top < height.units * 10
     )
@@ -72,27 +72,25 @@ fn expect_close_calls_agree(jump: Vault) {
   reach = jump.jump().drawn_reach()
   for centimeters in -10..=10 {
     bar_height = BarHeight.of(reached + Meters.units(centimeters)) else continue
-    shown = jump.film(bar_height)
-    moved_ms = first_move_ms(shown, bar_height)
-    is_cleared = shown.trial.verdict.outcome == :cleared
+    film = jump.film(bar_height)
+    moved_ms = first_move_ms(film, bar_height)
+    is_cleared = film.trial.verdict.outcome == :cleared
     expect (moved_ms is none) == is_cleared
-    if is_only_missed_by_pole(shown, bar_height, reach) {
+    if is_only_missed_by_pole(film, bar_height, reach) {
       expect not is_cleared
       continue
     }
 
     // Below the reported height, the body only misses a bar if a limb swings under that height.
-    if centimeters >= 0 or not swings_under(shown, reached) {
+    if centimeters >= 0 or not swings_under(film, reached) {
       expect is_cleared == (centimeters <= 0)
     }
 
     if moved_ms is some(ms) {
-      if pole_touch_ms(shown, bar_height) is some(due_ms) and due_ms < ms <= due_ms + 20 {
-        continue
-      }
+      if pole_touch_ms(film, bar_height) is some(due_ms) and due_ms < ms <= due_ms + 20 { continue }
 
       // The fall began at some time since the sample before this one.
-      expect List.filled_by(21, i => body_gap(shown, ms - i, bar_height)).any(gap => gap < 0.15)
+      expect List.filled_by(21, i => body_gap(film, ms - i, bar_height)).any(gap => gap < 0.15)
     }
   }
 }
@@ -131,14 +129,14 @@ test "a bar falls if the body hits it, and stays up if nothing comes near it" (j
   reach = jump.jump().drawn_reach()
   for centimeters in 100..=550 by 50 {
     bar_height: BarHeight = Meters.units(centimeters)
-    shown = jump.film(bar_height)
-    gaps = List.filled_by(shown.end_ms() / 2 + 1, step => body_gap(shown, step * 2, bar_height))
-    falls = first_move_ms(shown, bar_height) is not none
+    film = jump.film(bar_height)
+    gaps = List.filled_by(film.end_ms() / 2 + 1, step => body_gap(film, step * 2, bar_height))
+    falls = first_move_ms(film, bar_height) is not none
     if gaps.any(gap => gap < 0.0) { expect falls }
-    if gaps.all(gap => gap > 0.25) and not shown.flight.rides_pole_into_bar() {
+    if gaps.all(gap => gap > 0.25) and not film.flight.rides_pole_into_bar() {
       is_knocked_by_pole =
-        shown.trial.verdict.outcome != :cleared and pole_touch_ms(shown, bar_height) is not none
-      expect falls == (is_knocked_by_pole or is_only_missed_by_pole(shown, bar_height, reach))
+        film.trial.verdict.outcome != :cleared and pole_touch_ms(film, bar_height) is not none
+      expect falls == (is_knocked_by_pole or is_only_missed_by_pole(film, bar_height, reach))
     }
   }
 }
@@ -154,16 +152,16 @@ test "a bar that's only missed by the pole falls when that touches it, or else a
 
 test "a bar that the body only just misses still falls if the pole leaves it no height" {
   bar_height: BarHeight = Meters.units(each(208..=217))
-  shown = jumps.listed(44.0, 4.8, "3.20/34", 3.00, (100, 1200)).film(bar_height)
-  expect shown.trial.verdict == Verdict { outcome: :missed, height: none }
-  expect first_move_ms(shown, bar_height) is not none
+  film = jumps.listed(44.0, 4.8, "3.20/34", 3.00, (100, 1200)).film(bar_height)
+  expect film.trial.verdict == Verdict { outcome: :missed, height: none }
+  expect first_move_ms(film, bar_height) is not none
 }
 
 // Returns when the drawn pole, which is 6 cm thick, first touches the drawn bar, which is 10 cm.
-fn pole_touch_ms(shown: Film, bar_height: BarHeight) -> Int? {
+fn pole_touch_ms(film: Film, bar_height: BarHeight) -> Int? {
   middle = vec2(0.6, rack.to_float(bar_height) - 0.05)
-  for ms in -400..=shown.end_ms() + 500 by 2 {
-    pole = shown.shot(ms).pole
+  for ms in -400..=film.end_ms() + 500 by 2 {
+    pole = film.shot(ms).pole
     for i in 1..pole.size {
       if Limb { from: pole[i - 1], to: pole[i], radius: 0.08 }.gap_to(middle) < 0.0 { return ms }
     }
@@ -187,13 +185,13 @@ fn expect_pole_spoils_low_bars(jump: Jump) -> List<Meters> {
     bar_height = BarHeight.of(Meters.units(centimeters)) else continue
     if not bar.clears(path, 600, centimeters * 10) { continue }
 
-    shown = jump.film(bar_height)
+    film = jump.film(bar_height)
     if centimeters > reach {
-      expect shown.trial.verdict.outcome == :cleared and first_move_ms(shown, bar_height) is none
+      expect film.trial.verdict.outcome == :cleared and first_move_ms(film, bar_height) is none
     } else {
-      expect shown.trial.verdict.outcome == :missed
-      due_ms = pole_touch_ms(shown, bar_height) else shown.let_go_ms
-      expect first_move_ms(shown, bar_height) is some(ms) and due_ms < ms <= due_ms + 20
+      expect film.trial.verdict.outcome == :missed
+      due_ms = pole_touch_ms(film, bar_height) else film.let_go_ms
+      expect first_move_ms(film, bar_height) is some(ms) and due_ms < ms <= due_ms + 20
       spoiled.push(bar_height)
     }
   }
@@ -216,10 +214,10 @@ test "any bar that isn't cleared is falling once the pole is drawn touching it" 
   jump = jumps.school_jump(seed)
   for centimeters in 100..=300 by 50 {
     bar_height: BarHeight = Meters.units(centimeters)
-    shown = jump.film(bar_height)
-    due_ms = pole_touch_ms(shown, bar_height) else continue
-    moved_ms = first_move_ms(shown, bar_height)
-    expect (moved_ms is none) == (shown.trial.verdict.outcome == :cleared)
+    film = jump.film(bar_height)
+    due_ms = pole_touch_ms(film, bar_height) else continue
+    moved_ms = first_move_ms(film, bar_height)
+    expect (moved_ms is none) == (film.trial.verdict.outcome == :cleared)
     if moved_ms is some(ms) { expect ms <= due_ms + 20 }
   }
 }
@@ -233,30 +231,30 @@ test "the pole knocks down a bar that the body never touches, whatever the outco
     (jumps.listed(50.0, 1.0, "2.60/50", 2.60, (300, 1400)), Meters.units(105), "stalled", -380),
   )
 
-  shown = jump.film(bar_height)
-  expect shown.trial.verdict.outcome.name == outcome and body_knock_ms(shown, bar_height) is none
-  expect first_move_ms(shown, bar_height) == moved_ms
+  film = jump.film(bar_height)
+  expect film.trial.verdict.outcome.name == outcome and body_knock_ms(film, bar_height) is none
+  expect first_move_ms(film, bar_height) == moved_ms
 }
 
 test "a bar that the body has knocked down doesn't wait for the pole" {
-  shown = jumps.listed(50.0, 4.0, "4.00/25", 2.60, (100, 1400)).film(1.50)
-  expect pole_touch_ms(shown, 1.50) == 546 and first_move_ms(shown, 1.50) == 420
+  film = jumps.listed(50.0, 4.0, "4.00/25", 2.60, (100, 1400)).film(1.50)
+  expect pole_touch_ms(film, 1.50) == 546 and first_move_ms(film, 1.50) == 420
 }
 
 test "a bar that she's said to have touched always falls" (seed: u64, bar_height: BarHeight) {
-  shown = jumps.school_jump(seed).film(bar_height)
-  if account.reason(shown, bar_height) == :touched {
-    expect first_move_ms(shown, bar_height) is not none
+  film = jumps.school_jump(seed).film(bar_height)
+  if account.reason(film, bar_height) == :touched {
+    expect first_move_ms(film, bar_height) is not none
   }
 }
 
 test "a touch that's too slight to be drawn drops the bar, though she has no height" {
   (seed, centimeters, moved_ms) = each((146, 109, 1400), (351, 164, 1680), (567, 218, 1700))
   bar_height: BarHeight = Meters.units(centimeters)
-  shown = jumps.school_jump(u64(seed)).film(bar_height)
-  expect account.reason(shown, bar_height) == :touched and body_height(shown) is none
-  expect shown.flight.frames.all(
+  film = jumps.school_jump(u64(seed)).film(bar_height)
+  expect account.reason(film, bar_height) == :touched and body_height(film) is none
+  expect film.flight.frames.all(
     frame => gap_to_body(frame.posture.joints(), bar_center(bar_height)) > bar_radius
   )
-  expect first_move_ms(shown, bar_height) == moved_ms
+  expect first_move_ms(film, bar_height) == moved_ms
 }
