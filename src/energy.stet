@@ -13,6 +13,11 @@ pub fn Energy.mechanical(self) -> F64 { @motion + @bend + @height }
 // This would never change in an exact simulation.
 pub fn Energy.total(self) -> F64 { @mechanical() + @muscle_left + @lost }
 
+// An exact half goes to the even number. An Int has no -0.
+pub fn whole_joules(joules: F64) -> Int {
+  joules.round_half_even().to_int() else panic("the energy budget limits it")
+}
+
 // The five energy bars.
 pub table Store | label: Str {
   motion        | "Speed"

@@ -1,10 +1,9 @@
 // Draws an attempt's energy as moving bars, beside a chart of the same amounts over time.
 import markup
 import vectors { vec2 }
-import ./account
 import ./animation { Timeline, line, number }
 import ./body { Point }
-import ./energy { Store }
+import ./energy { Store, whole_joules }
 import ./film { Film }
 
 pub const height = 170
@@ -85,7 +84,7 @@ fn axes(supply: F64, scale: Scale, timeline: Timeline) -> Html {
   }
 
   """
-    <text class='tiny muted' x='{bars_left}' y='{number(scale.y(supply) - 6.0)}'>The five bars add up to {account.nearest(supply)} J: run-up plus muscle</text>
+    <text class='tiny muted' x='{bars_left}' y='{number(scale.y(supply) - 6.0)}'>The five bars add up to {whole_joules(supply)} J: run-up plus muscle</text>
     <path class='limit' d='M{bars_left} {number(scale.y(supply))}H{chart_right}'/>
     <path class='axis' d='M{bars_left} {number(scale.y(0.0))}H{chart_right}'/>
     {ticks}

@@ -292,6 +292,9 @@ fn contrast(trials: [Trial], best: Trial, side: Side) -> Trial? {
 
 pub fn Lesson.name(self, pole: Pole) -> Text { label.name(pole, @labels) }
 
+// Any other pole that has trials is an imagined one.
+pub fn Lesson.is_in_rack(self, pole: Pole) -> Bool { @poles.has(pole) }
+
 pub fn Lesson.time_decimals(self) -> TimeDecimals {
   technique.decimals_for(@trials.map(trial => trial.attempt.timing))
 }

@@ -9,6 +9,7 @@ import ./picture
 import ./report
 import ./technique
 import ./vault { BarHeight }
+import ./words
 
 const default_work_per_kg = 10.0
 
@@ -87,7 +88,7 @@ fn main() -> u8 {
   searched = lesson.prepare(vaulter, rack_poles, options.bar, choices) catch e {
     decimals = technique.decimals_for(choices.filter_map(given => given.timing))
     where_it_was = system.unquoted_line(
-      "{label.name(e.attempt.pole, labels)}, {report.grip_and_timing(e.attempt, decimals)}"
+      "{label.name(e.attempt.pole, labels)}, {words.grip_and_timing(e.attempt, decimals)}"
     )
     return io.report(1, "vault: the simulation broke its energy tolerance on {where_it_was}")
   }

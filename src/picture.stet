@@ -1,14 +1,13 @@
 // Lays out the whole SVG.
 import markup
-import ./account
 import ./animation { Timeline }
 import ./film { Film, run_up_ms }
 import ./gauges { Scale }
 import ./lesson { Lesson, Side }
 import ./rack_chart
-import ./report
 import ./scene { View }
 import ./vault { Attempt, Trial }
+import ./words
 
 const style: Html = embed "style.html"
 
@@ -29,12 +28,12 @@ const pause_ms = 500  // The last frame stays up this long before the loop start
 data Panel { heading: Text, film: Film?, excuse: List<Text> = [] }
 
 fn Panel.of(lesson: Lesson, prefix: Str, trial: Trial) -> Panel {
-  Panel { heading: "{prefix}{report.pole_name(lesson, trial)}", film: Film(lesson.vaulter, trial) }
+  Panel { heading: "{prefix}{words.pole_name(lesson, trial)}", film: Film(lesson.vaulter, trial) }
 }
 
 fn side_panel(lesson: Lesson, side: Side) -> Panel {
   trial = lesson.contrast(side)
-    else return Panel { heading: side.title, film: none, excuse: report.no_contrast(lesson, side) }
+    else return Panel { heading: side.title, film: none, excuse: words.no_contrast(lesson, side) }
   Panel.of(lesson, "{side.title}: ", trial)
 }
 
@@ -54,7 +53,7 @@ fn panels_of(lesson: Lesson) -> List<Panel> {
 }
 
 fn introduction(lesson: Lesson) -> Text {
-  setup = report.setup(lesson)
+  setup = words.setup(lesson)
   match lesson.shown.size {
     0 =>
       "{setup} The grip and the timing are the same in each attempt below. Only the pole differs."
@@ -107,7 +106,7 @@ pub fn draw(lesson: Lesson) -> Text {
   }
 
   var notes = List<Html>(), chart_top = panels_bottom + margin
-  for line in report.beyond_the_rack(lesson) {
+  for line in words.beyond_the_rack(lesson) {
     notes.push(
       "<text class='plain' font-weight='bold' x='{margin}' y='{chart_top + 9}'>{line}</text>"
     )
@@ -126,7 +125,7 @@ pub fn draw(lesson: Lesson) -> Text {
     <g transform='translate({margin} {chart_top})'>
     <rect class='card' width='{page_width - 2 * margin}' height='{rack_chart.height(lesson)}' rx='8'/>
     {rack_chart.draw(lesson)}</g>
-    <text class='small muted' x='{margin}' y='{page_height - 17}'>{report.energy_check(lesson)}</text>
+    <text class='small muted' x='{margin}' y='{page_height - 17}'>{words.energy_check(lesson)}</text>
     </svg>
     """
   page.xml() + "\n"
@@ -135,13 +134,13 @@ pub fn draw(lesson: Lesson) -> Text {
 fn filled_panel(lesson: Lesson, film: Film, view: View, scale: Scale, timeline: Timeline) -> Html {
   trial = film.trial
   var remarks = List<Html>()
-  for index, remark in account.remarks(film, lesson.bar_height) {
+  for index, remark in words.remarks(film, lesson.bar_height) {
     remarks.push("<text class='small' x='14' y='{75 + caption_spacing * index}'>{remark}</text>\n")
   }
 
   """
-    <text class='plain {trial.verdict.outcome.name}' font-weight='bold' x='14' y='45'>{report.fate(trial)}</text>
-    <text class='small muted' x='14' y='60'>{report.grip_and_timing(trial.attempt, lesson.time_decimals())}</text>
+    <text class='plain {trial.verdict.outcome.name}' font-weight='bold' x='14' y='45'>{words.fate(trial)}</text>
+    <text class='small muted' x='14' y='60'>{words.grip_and_timing(trial.attempt, lesson.time_decimals())}</text>
     {remarks}<g transform='translate(0 {header_height})'>{scene.draw(film, lesson.bar_height, view, timeline)}</g>
     <g transform='translate(0 {header_height + scene.height})'>{gauges.draw(film, scale, timeline)}</g>
     <g transform='translate(0 {table_top})'>{energy_table(film)}</g>
@@ -150,7 +149,7 @@ fn filled_panel(lesson: Lesson, film: Film, view: View, scale: Scale, timeline: 
 
 fn energy_table(film: Film) -> Html {
   var parts = List<Html>()
-  for index, row in account.energy_table(film) {
+  for index, row in words.energy_table(film) {
     tone = if index == 0 { "small muted" } else { "small" }
     y = line_height * (index + 1)
     parts.push("\n<text class='{tone}' x='14' y='{y}'>{row[0]}</text>")

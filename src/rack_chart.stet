@@ -16,7 +16,7 @@ pub fn height(lesson: Lesson) -> Int { rows_top + row_height * lesson.poles.size
 
 // The poles' names end before this. A label can be as long as 20ft11in/1102lb.
 fn heights_left(lesson: Lesson) -> F64 {
-  if lesson.labels.any(label => label.metric() is some(pole) and lesson.poles.has(pole)) {
+  if lesson.labels.any(label => label.metric() is some(pole) and lesson.is_in_rack(pole)) {
     140.0
   } else {
     110.0

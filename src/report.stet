@@ -1,10 +1,10 @@
 // The printed report: every trial, what they add up to, and an account of each shown one.
 import unicode
-import ./account
 import ./film { Film }
 import ./lesson { Lesson, Side }
 import ./technique { TimeDecimals }
-import ./vault { Attempt, Outcome, Trial }
+import ./vault { Outcome, Trial }
+import ./words
 
 pub fn text(lesson: Lesson) -> Text {
   claim result.starts_with(listing(lesson))
@@ -55,7 +55,7 @@ fn listing_row(lesson: Lesson, trial: Trial, decimals: TimeDecimals) -> List<Tex
   attempt = trial.attempt
   name = lesson.name(attempt.pole)
   [
-    if lesson.poles.has(attempt.pole) { name } else { "{name}*" },
+    if lesson.is_in_rack(attempt.pole) { name } else { "{name}*" },
     "{attempt.grip}",
     attempt.timing.swing_seconds().to_fixed(decimals),
     attempt.timing.release_seconds().to_fixed(decimals),
@@ -91,38 +91,36 @@ fn pole_summary(lesson: Lesson) -> Text {
 
 fn conclusion(lesson: Lesson) -> Text {
   var lines: List<Text> = [
-    "{lesson.trials.size.with_noun("combination", "combinations")} tested. {setup(lesson)}",
-    "Best: {lesson.name(lesson.best.attempt.pole)}, {details(lesson, lesson.best)}",
+    "{lesson.trials.size.with_noun("combination", "combinations")} tested. {words.setup(lesson)}",
+    "Best: {lesson.name(lesson.best.attempt.pole)}, {words.details(lesson, lesson.best)}",
   ]
 
   for side in Side.all {
     lines.push(
       if lesson.contrast(side) is some(trial) {
-        "{side.title}: {pole_name(lesson, trial)}, with the same grip and timing: {fate(trial)}."
+        "{side.title}: {words.pole_name(lesson, trial)}, with the same grip and timing: {words.fate(trial)}."
       } else {
-        "{side.title}: {no_contrast(lesson, side).join(" ")}"
+        "{side.title}: {words.no_contrast(lesson, side).join(" ")}"
       }
     )
   }
 
-  lines.append(beyond_the_rack(lesson))
-  if lesson.trials.any(trial => not lesson.poles.has(trial.attempt.pole)) {
+  lines.append(words.beyond_the_rack(lesson))
+  if lesson.trials.any(trial => not lesson.is_in_rack(trial.attempt.pole)) {
     lines.push("A pole that's listed with * isn't in the rack, and was only tried for comparison.")
   }
 
-  lines.push(energy_check(lesson))
+  lines.push(words.energy_check(lesson))
   lines.join("\n") + "\n"
-}
-
-fn details(lesson: Lesson, trial: Trial) -> Text {
-  "{grip_and_timing(trial.attempt, lesson.time_decimals())}: {fate(trial)}."
 }
 
 fn full_account(lesson: Lesson, trial: Trial) -> Text {
   film = Film(lesson.vaulter, trial)
-  var lines: List<Text> = ["Shown: {pole_name(lesson, trial)}, {details(lesson, trial)}"]
-  lines.append(account.remarks(film, lesson.bar_height))
-  lines.push(unicode.format_table(account.energy_table(film), [
+  var lines: List<Text> = [
+    "Shown: {words.pole_name(lesson, trial)}, {words.details(lesson, trial)}",
+  ]
+  lines.append(words.remarks(film, lesson.bar_height))
+  lines.push(unicode.format_table(words.energy_table(film), [
     :left,
     :right,
     :right,
@@ -132,62 +130,4 @@ fn full_account(lesson: Lesson, trial: Trial) -> Text {
     :right,
   ]))
   lines.join("\n")
-}
-
-// Returns a line for each way in which an imagined pole outdid the best, but no attempt twice.
-pub fn beyond_the_rack(lesson: Lesson) -> List<Text> {
-  var lines = List<Text>()
-  if lesson.higher is some(trial) { lines.push(imagined_line(lesson, "Higher", trial)) }
-  if lesson.clearing() is some(trial) and lesson.higher?.attempt != trial.attempt {
-    lines.push(imagined_line(lesson, "Clears the bar", trial))
-  }
-
-  lines
-}
-
-fn imagined_line(lesson: Lesson, title: Str, trial: Trial) -> Text {
-  "{title}, but not in the rack: {lesson.name(trial.attempt.pole)}, {details(lesson, trial)}"
-}
-
-// Returns the sentences for a side that has no example.
-pub fn no_contrast(lesson: Lesson, side: Side) -> List<Text> {
-  var sentences: List<Text> = ["no fair example was found."]
-  if lesson.goes_higher_on(side) {
-    sentences.push("A {side.comparative} pole was good for a greater height.")
-  }
-
-  sentences
-}
-
-pub fn setup(lesson: Lesson) -> Text {
-  vaulter = lesson.vaulter
-  "Weight {vaulter.mass} kg, speed {vaulter.speed} m/s, bar {lesson.bar_height} m."
-}
-
-pub fn pole_name(lesson: Lesson, trial: Trial) -> Text {
-  name = lesson.name(trial.attempt.pole)
-  if lesson.poles.has(trial.attempt.pole) { name } else { "{name} (not in the rack)" }
-}
-
-pub fn grip_and_timing(attempt: Attempt, decimals: TimeDecimals) -> Text {
-  swing = attempt.timing.swing_seconds().to_fixed(decimals)
-  release = attempt.timing.release_seconds().to_fixed(decimals)
-  "grip {attempt.grip} m, swing at {swing} s, release at {release} s"
-}
-
-pub fn fate(trial: Trial) -> Text {
-  match (trial.verdict.outcome, trial.verdict.height) {
-    (:overbent, _) => "overbent"
-    (:stalled, _) => "stalled short of the bar"
-    (outcome, some(height)) => "{outcome.name}, good for {height} m"
-    (outcome, none) => "{outcome.name}, and would at any height"
-  }
-}
-
-pub fn energy_check(lesson: Lesson) -> Text {
-  vaulter = lesson.vaulter
-  drift = lesson.trials.map(trial => trial.drift).max() else panic("there's a best trial")
-  "Energy: {account.nearest(vaulter.run_up_energy())} J from the run-up"
-    + " and up to {account.nearest(vaulter.muscle_work)} J from muscles."
-    + " Tolerance {vaulter.budget().tolerance.to_fixed(3)} J, largest error {drift.to_fixed(3)} J."
 }

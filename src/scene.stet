@@ -1,11 +1,11 @@
 // Draws one attempt from the side. The drawing's units are centimeters, with y pointing down.
 import markup
 import vectors { vec2 }
-import ./account
 import ./animation { Timeline, line, number }
 import ./bar
 import ./body { Joints, Limb, Point }
 import ./film { Film, Shot }
+import ./miss
 import ./motion { box }
 import ./rack { Meters }
 import ./spring { gravity }
@@ -219,7 +219,7 @@ fn knock_time_ms(film: Film, bar_height: BarHeight, timeline: Timeline) -> Int? 
   }
 
   // A bar that she's said to have touched always falls.
-  claim if account.reason(film, bar_height) == :touched { result is not none }
+  claim if miss.reason(film, bar_height) == :touched { result is not none }
 
   // The pole never goes through a bar that isn't cleared, and leaves it standing.
   claim if film.trial.verdict.outcome != :cleared
@@ -248,7 +248,7 @@ fn body_knock_ms(film: Film, bar_height: BarHeight) -> Int? {
 
   // This takes in a bar below the body's height, which it only misses if a limb swings into it.
   is_near_miss = body_height(film) is some(reached) and bar_height - reached <= near_miss
-  if is_near_miss or account.reason(film, bar_height) == :touched {
+  if is_near_miss or miss.reason(film, bar_height) == :touched {
     closest_ms = times.min_by(ms => gap_to_body(film.shot(ms).joints, center))
     return closest_ms else panic("there's a take-off")
   }

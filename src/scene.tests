@@ -243,7 +243,7 @@ test "a bar that the body has knocked down doesn't wait for the pole" {
 
 test "a bar that she's said to have touched always falls" (seed: u64, bar_height: BarHeight) {
   film = jumps.school_jump(seed).film(bar_height)
-  if account.reason(film, bar_height) == :touched {
+  if miss.reason(film, bar_height) == :touched {
     expect first_move_ms(film, bar_height) is not none
   }
 }
@@ -252,7 +252,7 @@ test "a touch that's too slight to be drawn drops the bar, though she has no hei
   (seed, centimeters, moved_ms) = each((146, 109, 1400), (351, 164, 1680), (567, 218, 1700))
   bar_height: BarHeight = Meters.units(centimeters)
   film = jumps.school_jump(u64(seed)).film(bar_height)
-  expect account.reason(film, bar_height) == :touched and body_height(film) is none
+  expect miss.reason(film, bar_height) == :touched and body_height(film) is none
   expect film.flight.frames.all(
     frame => gap_to_body(frame.posture.joints(), bar_center(bar_height)) > bar_radius
   )
