@@ -5,8 +5,9 @@ import ./film { Film, run_up_ms }
 import ./gauges { Scale }
 import ./lesson { Lesson, Side }
 import ./rack_chart
-import ./scene { View }
+import ./scene
 import ./vault { Attempt, Trial }
+import ./view { View }
 import ./words
 
 const style: Html = embed "style.html"
@@ -78,7 +79,7 @@ fn differences(attempts: [Attempt]) -> Text {
 pub fn draw(lesson: Lesson) -> Text {
   panels = panels_of(lesson)
   films = panels.filter_map(panel => panel.film)
-  view = View.around(films, lesson.bar_height)
+  view = View.around(films, lesson.bar_height, scene.aspect)
   scale = Scale.around(films)
   last_ms = films.map(film => film.end_ms()).max() else panic("there's a best trial")
   timeline = Timeline {

@@ -10,62 +10,16 @@ import ./motion { box }
 import ./rack { Meters }
 import ./spring { gravity }
 import ./vault { BarHeight, Verdict, bar_x, mat }
+import ./view { View }
 
 pub const width = 420
 pub const height = 340
+pub const aspect = F64(width) / F64(height)
 
-const ground_depth = 0.45
-const least_mat_length = 5.0
-const body_margin = 0.02  // The drawing is rounded, so she needs a little room at an edge.
 const bar_radius = 0.05   // This is larger than life, so it hangs from the bar's true top.
 const pole_radius = 0.03  // As style.html draws it.
 const near_miss: Meters = 0.10
 const ghost_spacing_ms = 250
-
-// The part of the world that's in view, in meters. Scenes share one, so that they can be compared.
-pub data View { left: F64, bottom: F64, width: F64, height: F64, mat_end: F64 }
-
-pub fn View.around(films: [Film], bar_height: BarHeight) -> View {
-  var left = 0.0, top = rack.to_float(bar_height) + 0.5
-  for film in films {
-    left = min(left, film.frame(0).posture.center.x - 1.0)
-    top = max(top, F64(film.trial.peak_mm) / 1000.0 + 0.9)
-    top = max(top, rack.to_float(film.trial.attempt.pole.length))
-  }
-
-  right = bar_x + 2.0
-  (body_low, body_high) = body_bounds(films)
-  low = vec2(left, -ground_depth).min(body_low)
-  high = vec2(right, top).max(body_high)
-  aspect = F64(width) / F64(height)
-  span = max(high.x - low.x, (high.y - low.y) * aspect)
-
-  // It's centered on the take-off and the bar, unless that would leave some of her out.
-  centered = (left + right - span) / 2.0
-  View {
-    left: min(max(centered, high.x - span), low.x),
-    bottom: low.y,
-    width: span,
-    height: span / aspect,
-    mat_end: max(mat.x + least_mat_length, body_high.x),
-  }
-}
-
-// Returns the corners of a rectangle that holds all of her, from each take-off on.
-fn body_bounds(films: [Film]) -> (Point, Point) {
-  var low = films[0].frame(0).posture.center, high = low
-  for film in films {
-    for frame in film.flight.frames {
-      for limb in frame.posture.joints().limbs() {
-        room = vec2(1.0, 1.0) * (limb.radius + body_margin)
-        low = low.min(limb.from.min(limb.to) - room)
-        high = high.max(limb.from.max(limb.to) + room)
-      }
-    }
-  }
-
-  (low, high)
-}
 
 fn drawn(points: [Point]) -> List<Point> { points.map(point => vec2(point.x, -point.y) * 100.0) }
 
