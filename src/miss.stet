@@ -1,7 +1,7 @@
 // Why an attempt missed the bar.
 import ./bar
 import ./film { Film }
-import ./vault { BarHeight, bar_x_mm }
+import ./vault { BarHeight }
 
 pub type Reason = rode_pole | pole_reached | touched | not_over
 
@@ -25,7 +25,7 @@ pub fn reason(film: Film, bar_height: BarHeight) -> Reason? {
   if film.trial.verdict.outcome != :missed { return none }
   if film.flight.rides_pole_into_bar() { return :rode_pole }
 
-  (path, bar_mm) = (film.flight.path(), bar_height.units * 10)
-  if bar.clears(path, bar_x_mm, bar_mm) { return :pole_reached }
-  if bar.touches(path, bar_x_mm, bar_mm) { :touched } else { :not_over }
+  path = film.flight.path()
+  if vault.goes_over_bar(path, bar_height) { return :pole_reached }
+  if vault.touches_bar(path, bar_height) { :touched } else { :not_over }
 }

@@ -58,4 +58,6 @@ pub fn Pole.stiffness(self) -> Int { @rating.units * @length.units * @length.uni
 
 pub fn to_float(length: Meters) -> F64 { F64(length.units) / 100.0 }
 
+pub fn to_millimeters(length: Meters) -> Int { length.units * 10 }
+
 pub fn Pole.rating_kg(self) -> F64 { F64(@rating.units) / 10.0 }

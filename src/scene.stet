@@ -186,9 +186,7 @@ fn knock_time_ms(film: Film, bar_height: BarHeight, timeline: Timeline) -> Int? 
   pole_ms = pole_knock_ms(film, bar_center(bar_height), timeline)
 
   // If the body got over, only the pole can have missed.
-  if bar.clears(film.flight.path(), vault.bar_x_mm, bar_height.units * 10) {
-    return pole_ms else film.let_go_ms
-  }
+  if vault.goes_over_bar(film.flight.path(), bar_height) { return pole_ms else film.let_go_ms }
 
   body_ms = body_knock_ms(film, bar_height) else return pole_ms
   min(body_ms, pole_ms else body_ms)

@@ -151,6 +151,16 @@ pub fn Flight.path(self) -> List<bar.Outline> {
   @frames.map(frame => bar.outline(frame.posture.joints()))
 }
 
+// These two ask about the body alone, whatever the pole did. They take a flight's path, since
+// that's slow to work out.
+pub fn goes_over_bar(path: [bar.Outline], bar_height: BarHeight) -> Bool {
+  bar.clears(path, bar_x_mm, rack.to_millimeters(bar_height))
+}
+
+pub fn touches_bar(path: [bar.Outline], bar_height: BarHeight) -> Bool {
+  bar.touches(path, bar_x_mm, rack.to_millimeters(bar_height))
+}
+
 // A vaulter who is still on the pole above the bar brings the pole through it.
 pub fn Flight.rides_pole_into_bar(self) -> Bool {
   @frames.any(frame => frame.held_bend > 0.0 and frame.posture.joints().hand.x >= bar_x)
@@ -232,8 +242,9 @@ pub fn judge(flight: Flight, bar_height: BarHeight) -> Verdict {
     floor_mm = max(mat_top_mm, flight.pole_reach_mm() else mat_top_mm)
     if centimeters * 10 > floor_mm {
       height = Meters.units(centimeters)
-      bar_mm = bar_height.units * 10
-      is_cleared = height >= bar_height and bar_mm > floor_mm and bar.clears(path, bar_x_mm, bar_mm)
+      is_cleared = height >= bar_height
+        and rack.to_millimeters(bar_height) > floor_mm
+        and goes_over_bar(path, bar_height)
       return Verdict { outcome: if is_cleared { :cleared } else { :missed }, height }
     }
   }
