@@ -2,23 +2,19 @@
 import markup
 import vectors { vec2 }
 import ./animation { Timeline, line, number }
-import ./bar
-import ./body { Joints, Limb, Point }
-import ./film { Film, Shot }
-import ./miss
+import ./bar_fall { bar_center, bar_radius }
+import ./body { Joints, Point }
+import ./film { Film }
 import ./motion { box }
-import ./rack { Meters }
+import ./rack
 import ./spring { gravity }
-import ./vault { BarHeight, Verdict, bar_x, mat }
+import ./vault { BarHeight, bar_x, mat }
 import ./view { View }
 
 pub const width = 420
 pub const height = 340
 pub const aspect = F64(width) / F64(height)
 
-const bar_radius = 0.05   // This is larger than life, so it hangs from the bar's true top.
-const pole_radius = 0.03  // As style.html draws it.
-const near_miss: Meters = 0.10
 const ghost_spacing_ms = 250
 
 fn drawn(points: [Point]) -> List<Point> { points.map(point => vec2(point.x, -point.y) * 100.0) }
@@ -127,90 +123,9 @@ fn crack(film: Film, timeline: Timeline) -> Html {
   })
 }
 
-fn gap_to_body(joints: Joints, point: Point) -> F64 {
-  joints.limbs().map(limb => limb.gap_to(point)).min() else panic("a body has limbs")
-}
-
-fn pole_touches_bar(shot: Shot, center: Point) -> Bool {
-  for i in 1..shot.pole.size {
-    piece = Limb { from: shot.pole[i - 1], to: shot.pole[i], radius: pole_radius }
-    if piece.gap_to(center) < bar_radius { return true }
-  }
-
-  false
-}
-
-// The pole is on show for the whole of the timeline, and goes on toppling after the landing.
-fn pole_knock_ms(film: Film, center: Point, timeline: Timeline) -> Int? {
-  steps = (timeline.end_ms - timeline.start_ms) / vault.step_ms
-  times = List.filled_by(steps + 1, step => timeline.start_ms + step * vault.step_ms)
-  times.first_where(ms => pole_touches_bar(film.shot(ms), center))
-}
-
-// Returns the attempt's height, or the one that it would have but for the bow of the pole.
-fn body_height(film: Film) -> Meters? {
-  if film.trial.verdict.height is some(reached) { return reached }
-  if film.flight.rides_pole_into_bar() { return none }
-  Meters.units(try bar.highest_bar_cm(film.flight.path(), vault.bar_x_mm))
-}
-
-fn bar_center(bar_height: BarHeight) -> Point {
-  vec2(bar_x, rack.to_float(bar_height) - bar_radius)
-}
-
-// Returns when the bar starts to fall, or none if it stays up. The drawn bar and body aren't quite
-// the shapes that were judged, so the verdict settles a close call.
-fn knock_time_ms(film: Film, bar_height: BarHeight, timeline: Timeline) -> Int? {
-  claim if film.trial.verdict.outcome == :cleared { result is none }
-  claim if film.trial.verdict is Verdict { outcome: :missed, height: some(reached) } {
-    if bar_height - reached <= 0.10 { result is not none }
-  }
-
-  // Nobody is seen to pass over a bar that stays up, and then told that they missed it.
-  claim if film.trial.verdict.outcome == :missed
-      and bar.passes_over(film.flight.path(), vault.bar_x_mm, bar_height.units * 10) {
-    result is not none
-  }
-
-  // A bar that she's said to have touched always falls.
-  claim if miss.reason(film, bar_height) == :touched { result is not none }
-
-  // The pole never goes through a bar that isn't cleared, and leaves it standing.
-  claim if film.trial.verdict.outcome != :cleared
-      and pole_knock_ms(film, bar_center(bar_height), timeline) is some(touch_ms) {
-    result is some(ms) and ms <= touch_ms
-  }
-
-  if film.trial.verdict.outcome == :cleared { return none }
-
-  pole_ms = pole_knock_ms(film, bar_center(bar_height), timeline)
-
-  // If the body got over, only the pole can have missed.
-  if vault.goes_over_bar(film.flight.path(), bar_height) { return pole_ms else film.let_go_ms }
-
-  body_ms = body_knock_ms(film, bar_height) else return pole_ms
-  min(body_ms, pole_ms else body_ms)
-}
-
-fn body_knock_ms(film: Film, bar_height: BarHeight) -> Int? {
-  center = bar_center(bar_height)
-  times = List.filled_by(film.flight.frames.size, step => step * vault.step_ms)
-  touch_ms = times.first_where(ms => gap_to_body(film.shot(ms).joints, center) < bar_radius)
-  if touch_ms is not none { return touch_ms }
-
-  // This takes in a bar below the body's height, which it only misses if a limb swings into it.
-  is_near_miss = body_height(film) is some(reached) and bar_height - reached <= near_miss
-  if is_near_miss or miss.reason(film, bar_height) == :touched {
-    closest_ms = times.min_by(ms => gap_to_body(film.shot(ms).joints, center))
-    return closest_ms else panic("there's a take-off")
-  }
-
-  none
-}
-
 fn crossbar(film: Film, bar_height: BarHeight, timeline: Timeline) -> Html {
   rest = bar_center(bar_height)
-  knocked_ms = knock_time_ms(film, bar_height, timeline)
+  knocked_ms = bar_fall.start_ms(film, bar_height, timeline)
   fall_time = (2.0 * (rest.y - bar_radius - mat.y) / gravity).sqrt()
   timeline.path("crossbar", ms => {
     var place = rest
