@@ -1,19 +1,14 @@
-// The best attempt, beside the same grip and timing on a pole that's too soft and one that's too
-// stiff. Only the pole differs, so it alone explains what happens.
+// Runs the whole search, and picks every attempt that the report and the picture name: the rack's
+// best, a too-soft and a too-stiff one, any on imagined poles that outdo the best, and those that
+// --show asks for. An imagined pole is one outside the rack, that --show names or a contrast needs.
 import ./choice { Choice }
+import ./contrast { Feat, Side }
 import ./label { Label }
 import ./motion { Vaulter }
-import ./rack { Kilograms, Pole, Rating }
-import ./search { Search, is_no_higher }
+import ./rack { Pole, is_softer }
+import ./search { Search, is_among, is_no_higher }
 import ./technique { TimeDecimals }
 import ./vault { Attempt, BarHeight, Trial }
-
-// If the rack has no pole that fails on a side, the best pole's rating is scaled by this percent,
-// again and again, until one fails that's a fair example.
-pub table Side | title: Str  | comparative: Str | what_if_percent: Int {
-  soft         | "Too soft"  | "softer"         | 70
-  stiff        | "Too stiff" | "stiffer"        | 150
-}
 
 pub type Rack = List<Pole> where it.size > 0
 
@@ -25,7 +20,8 @@ pub data Lesson {
   best: Trial,
   too_soft: Trial?,
   too_stiff: Trial?,
-  higher: Trial?,            // The best of the imagined poles' attempts that go higher than `best`.
+  higher: Trial?,            // The best imagined attempt that goes higher than `best`.
+  clearing: Trial?,          // The best imagined attempt that clears a bar which `best` misses.
   shown: List<Trial>,        // The attempts that --show asks for, each once, in the order given.
   labels: List<Label> = [],  // These only name poles, so they're added after the search.
 }
@@ -111,6 +107,20 @@ pub fn prepare(
     }
   }
 
+  // If any trials cleared a bar that the best missed, the best of them is given, and otherwise none
+  // is.
+  claim if succeeds {
+    (result.clearing is not none)
+      == (result.best.verdict.outcome != :cleared
+        and result.trials.any(trial => trial.verdict.outcome == :cleared))
+  }
+
+  claim if succeeds and result.clearing is some(clearing) {
+    is_among(clearing, result.trials)
+      and clearing.verdict.outcome == :cleared
+      and every trial in result.trials { not search.did_better(trial, clearing) }
+  }
+
   claim if succeeds { is_shown_for(result.shown, result.trials, choices) }
 
   // The report and the chart take these for the rack.
@@ -124,26 +134,42 @@ pub fn prepare(
   tested.run(vaulter, choices.map(given => given.pole), bar_height)
   for side in Side.all {
     var imagined = best.attempt.pole
-    while not has_failure(tested.trials, best, side) {
-      imagined = what_if(imagined, side) else break
+    while contrast.wants_another_pole(tested.trials, best, side) {
+      imagined = contrast.what_if(imagined, side) else break
       tested.run(vaulter, [imagined], bar_height)
     }
   }
 
-  // One of the rack's own trials can go higher than the best too, if it misses the bar.
-  higher =
-    search.higher_than(tested.trials, best).filter(trial => not poles.has(trial.attempt.pole))
   Lesson {
     vaulter,
     bar_height,
     poles,
     trials: tested.trials,
     best,
-    too_soft: contrast(tested.trials, best, :soft),
-    too_stiff: contrast(tested.trials, best, :stiff),
-    higher: search.best(higher),
+    too_soft: contrast.pick(tested.trials, best, :soft),
+    too_stiff: contrast.pick(tested.trials, best, :stiff),
+    higher: best_imagined(:higher, tested.trials, best, poles),
+    clearing: best_imagined(:clearing, tested.trials, best, poles),
     shown: shown_for(tested.trials, choices),
   }
+}
+
+// One of the rack's own trials can go higher than the best too, if it misses the bar.
+fn best_imagined(feat: Feat, trials: [Trial], best: Trial, poles: [Pole]) -> Trial? {
+  // `prepare`'s claims on `higher` and `clearing` rest on these two.
+  claim if result is some(pick) {
+    is_among(pick, trials) and feat.is_done_by(pick, best) and not poles.has(pick.attempt.pole)
+  }
+
+  claim every trial in trials {
+    if feat.is_done_by(trial, best) and not poles.has(trial.attempt.pole) {
+      result is some(pick) and search.is_no_loss(pick, trial) and not search.did_better(trial, pick)
+    }
+  }
+
+  search.best(
+    trials.filter(trial => feat.is_done_by(trial, best) and not poles.has(trial.attempt.pole))
+  )
 }
 
 fn shown_for(trials: [Trial], choices: [Choice]) -> List<Trial> {
@@ -205,89 +231,9 @@ spec fn is_rack_in_order(poles: [Pole], rack_poles: [Pole]) -> Bool {
     and every i in 1..poles.size { not is_softer(poles[i], poles[i - 1]) }
 }
 
-spec fn is_among(trial: Trial, trials: [Trial]) -> Bool {
-  trials.any(other => identical(other, trial))
-}
-
-// Poles compare by their rating times the square of their length.
-spec fn is_softer(pole: Pole, other: Pole) -> Bool {
-  pole.rating.units * pole.length.units * pole.length.units
-    < other.rating.units * other.length.units * other.length.units
-}
-
-// It's a real trial that did worse with the best one's grip and timing, on a pole that's no better.
+// It's a fair example, and its pole was judged by every grip and timing.
 spec fn is_fair_contrast(other: Trial, best: Trial, trials: [Trial], choices: [Choice]) -> Bool {
-  is_among(other, trials)
-    and other.attempt.grip == best.attempt.grip
-    and other.attempt.timing == best.attempt.timing
-    and search.did_better(best, other)
-    and never_beats(other.attempt.pole, best, trials, choices)
-}
-
-// The pole was tried at every grip and timing. It never cleared a higher bar than the best did, and
-// it only cleared the given one if the best did too.
-spec fn never_beats(pole: Pole, best: Trial, trials: [Trial], choices: [Choice]) -> Bool {
-  search.covers(trials, pole, choices) and every trial in trials {
-    if trial.attempt.pole == pole {
-      is_no_higher(trial, best)
-        and if trial.verdict.outcome == :cleared { best.verdict.outcome == :cleared }
-    }
-  }
-}
-
-fn has_failure(trials: [Trial], best: Trial, side: Side) -> Bool {
-  contrast(trials, best, side) is some(found) and found.verdict.outcome != :cleared
-}
-
-// Returns none if no pole can have such a rating.
-fn what_if(pole: Pole, side: Side) -> Pole? {
-  whole_kg = pole.rating.units * side.what_if_percent / 1000
-  rating = try Rating.of(Kilograms.units(whole_kg * 10))
-  Pole { ..pole, rating }
-}
-
-// Returns how much softer or stiffer a trial's pole is than the best one's.
-fn Side.distance(self, trial: Trial, best: Trial) -> Int {
-  stiffer_by = trial.attempt.pole.stiffness() - best.attempt.pole.stiffness()
-  match self {
-    :soft => -stiffer_by
-    :stiff => stiffer_by
-  }
-}
-
-// The trial goes higher than the best, or clears a bar that the best misses.
-fn outdoes(trial: Trial, best: Trial) -> Bool {
-  search.goes_higher(trial, best)
-    or (trial.verdict.outcome == :cleared and best.verdict.outcome != :cleared)
-}
-
-// Returns the plainest example of a pole that's wrong on one side. A pole overbends by being too
-// soft, so that's no example of a stiff one.
-fn contrast(trials: [Trial], best: Trial, side: Side) -> Trial? {
-  claim if result is some(other) {
-    other.attempt.grip == best.attempt.grip
-      and other.attempt.timing == best.attempt.timing
-      and search.rank(other) < search.rank(best)
-      and match side {
-        :soft => other.attempt.pole.stiffness() < best.attempt.pole.stiffness()
-        :stiff => other.attempt.pole.stiffness() > best.attempt.pole.stiffness()
-      }
-  }
-
-  // It never went higher than the best one.
-  claim if result is some(other) and other.verdict.height is some(height) {
-    best.verdict.height is some(top) and height <= top
-  }
-
-  stronger = trials.filter(trial => outdoes(trial, best))
-  candidates = trials.filter(
-    trial => trial.attempt == Attempt { ..best.attempt, pole: trial.attempt.pole }
-      and side.distance(trial, best) > 0
-      and search.rank(trial) < search.rank(best)
-      and (side == :soft or trial.verdict.outcome != :overbent)
-      and not stronger.any(better => better.attempt.pole == trial.attempt.pole)
-  )
-  candidates.max_by(trial => (trial.verdict.outcome != :cleared, side.distance(trial, best)))
+  contrast.is_fair(other, best, trials) and search.covers(trials, other.attempt.pole, choices)
 }
 
 pub fn Lesson.name(self, pole: Pole) -> Text { label.name(pole, @labels) }
@@ -312,28 +258,13 @@ pub fn Lesson.best_on(self, pole: Pole) -> Trial {
   search.best(@trials_on(pole)) else panic("every pole has a grip")
 }
 
-pub fn Lesson.contrast(self, side: Side) -> Trial? {
+pub fn Lesson.example(self, side: Side) -> Trial? {
   claim identical(result, if side == :soft { @too_soft } else { @too_stiff })
 
   match side {
     :soft => @too_soft
     :stiff => @too_stiff
   }
-}
-
-// Returns the best of the attempts that clear a bar which the rack's best misses.
-pub fn Lesson.clearing(self) -> Trial? {
-  claim (result is not none)
-    == (@best.verdict.outcome != :cleared
-      and @trials.any(trial => trial.verdict.outcome == :cleared))
-  claim if result is some(pick) {
-    is_among(pick, @trials)
-      and pick.verdict.outcome == :cleared
-      and every trial in @trials { not search.did_better(trial, pick) }
-  }
-
-  if @best.verdict.outcome == :cleared { return none }
-  search.best(@trials.filter(trial => trial.verdict.outcome == :cleared))
 }
 
 // Returns whether any trial on that side of the best's pole is good for a greater height.
@@ -346,5 +277,5 @@ pub fn Lesson.goes_higher_on(self, side: Side) -> Bool {
     }
   }
 
-  search.higher_than(@trials, @best).any(trial => side.distance(trial, @best) > 0)
+  @trials.any(trial => search.goes_higher(trial, @best) and side.distance(trial, @best) > 0)
 }

@@ -1,3 +1,5 @@
+import ./rack { Kilograms, Rating }
+
 const student = Vaulter { mass: 65.0, speed: 8.0, muscle_work: 650.0 }
 
 fn pole(rating: Rating) -> Pole { Pole { length: 4.20, rating } }
@@ -122,7 +124,7 @@ test "a pole that's called too soft or too stiff goes no higher when it's put in
   vaulter = Vaulter { mass: F64(weight), speed: F64(speed) / 10.0, muscle_work: F64(weight * 10) }
   rack_poles = poles.map(drawn => Pole { length: drawn.length, rating: drawn.rating })
   lesson = prepare(vaulter, rack_poles, bar_height)
-  for other in Side.all.filter_map(side => lesson.contrast(side)) {
+  for other in Side.all.filter_map(side => lesson.example(side)) {
     for trial in search.search_rack(vaulter, [other.attempt.pole], bar_height).trials {
       if trial.verdict.height is some(height) {
         expect lesson.best.verdict.height is some(top) and height <= top

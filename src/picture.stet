@@ -1,9 +1,10 @@
 // Lays out the whole SVG.
 import markup
 import ./animation { Timeline }
+import ./contrast { Side }
 import ./film { Film, run_up_ms }
 import ./gauges { Scale }
-import ./lesson { Lesson, Side }
+import ./lesson { Lesson }
 import ./rack_chart
 import ./scene
 import ./vault { Attempt, Trial }
@@ -33,8 +34,8 @@ fn Panel.of(lesson: Lesson, prefix: Str, trial: Trial) -> Panel {
 }
 
 fn side_panel(lesson: Lesson, side: Side) -> Panel {
-  trial = lesson.contrast(side)
-    else return Panel { heading: side.title, film: none, excuse: words.no_contrast(lesson, side) }
+  trial = lesson.example(side)
+    else return Panel { heading: side.title, film: none, excuse: words.no_example(lesson, side) }
   Panel.of(lesson, "{side.title}: ", trial)
 }
 

@@ -254,6 +254,7 @@ fn picture_of_jumps(given: [Jump], bar_height: BarHeight) -> Text {
     too_soft: none,
     too_stiff: none,
     higher: none,
+    clearing: none,
     shown: trials,
   })
 }

@@ -56,6 +56,12 @@ pub fn Pole.grips(self) -> List<Meters> {
 // This is in proportion to the pole's resistance to bending, so it compares poles at any one grip.
 pub fn Pole.stiffness(self) -> Int { @rating.units * @length.units * @length.units }
 
+// Poles compare by their rating times the square of their length.
+pub spec fn is_softer(pole: Pole, other: Pole) -> Bool {
+  pole.rating.units * pole.length.units * pole.length.units
+    < other.rating.units * other.length.units * other.length.units
+}
+
 pub fn to_float(length: Meters) -> F64 { F64(length.units) / 100.0 }
 
 pub fn to_millimeters(length: Meters) -> Int { length.units * 10 }

@@ -1,7 +1,8 @@
 // The printed report: every trial, what they add up to, and an account of each shown one.
 import unicode
+import ./contrast { Side }
 import ./film { Film }
-import ./lesson { Lesson, Side }
+import ./lesson { Lesson }
 import ./technique { TimeDecimals }
 import ./vault { Outcome, Trial }
 import ./words
@@ -97,10 +98,10 @@ fn conclusion(lesson: Lesson) -> Text {
 
   for side in Side.all {
     lines.push(
-      if lesson.contrast(side) is some(trial) {
+      if lesson.example(side) is some(trial) {
         "{side.title}: {words.pole_name(lesson, trial)}, with the same grip and timing: {words.fate(trial)}."
       } else {
-        "{side.title}: {words.no_contrast(lesson, side).join(" ")}"
+        "{side.title}: {words.no_example(lesson, side).join(" ")}"
       }
     )
   }

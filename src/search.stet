@@ -179,11 +179,8 @@ pub fn goes_higher(trial: Trial, other: Trial) -> Bool {
   height > other_height
 }
 
-pub fn higher_than(trials: [Trial], other: Trial) -> List<Trial> {
-  trials.filter(trial => goes_higher(trial, other))
-}
-
-// The order of attempts that NOTES.md gives. Claims use it in place of `rank`, so as to check that.
+// The order of attempts that README.md and NOTES.md give. Claims use it in place of `rank`, so as
+// to check that.
 pub spec fn did_better(trial: Trial, other: Trial) -> Bool {
   if (trial.verdict.outcome == :cleared) != (other.verdict.outcome == :cleared) {
     trial.verdict.outcome == :cleared
@@ -208,6 +205,10 @@ pub spec fn is_no_loss(picked: Trial, other: Trial) -> Bool {
 
 pub spec fn is_no_higher(trial: Trial, other: Trial) -> Bool {
   if trial.verdict.height is some(height) { other.verdict.height is some(top) and height <= top }
+}
+
+pub spec fn is_among(trial: Trial, trials: [Trial]) -> Bool {
+  trials.any(other => identical(other, trial))
 }
 
 pub fn best(trials: [Trial]) -> Trial? {

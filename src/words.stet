@@ -1,8 +1,9 @@
 // The words and figures that the report and the picture share. Both take them from here, so that
 // they can't disagree.
+import ./contrast { Side }
 import ./energy { Energy, Store, whole_joules }
 import ./film { Film }
-import ./lesson { Lesson, Side }
+import ./lesson { Lesson }
 import ./miss { Reason }
 import ./rack { Meters }
 import ./technique { TimeDecimals }
@@ -41,7 +42,7 @@ pub fn details(lesson: Lesson, trial: Trial) -> Text {
 pub fn beyond_the_rack(lesson: Lesson) -> List<Text> {
   var lines = List<Text>()
   if lesson.higher is some(trial) { lines.push(imagined_line(lesson, "Higher", trial)) }
-  if lesson.clearing() is some(trial) and lesson.higher?.attempt != trial.attempt {
+  if lesson.clearing is some(trial) and lesson.higher?.attempt != trial.attempt {
     lines.push(imagined_line(lesson, "Clears the bar", trial))
   }
 
@@ -53,7 +54,7 @@ fn imagined_line(lesson: Lesson, title: Str, trial: Trial) -> Text {
 }
 
 // Returns the sentences for a side that has no example.
-pub fn no_contrast(lesson: Lesson, side: Side) -> List<Text> {
+pub fn no_example(lesson: Lesson, side: Side) -> List<Text> {
   var sentences: List<Text> = ["no fair example was found."]
   if lesson.goes_higher_on(side) {
     sentences.push("A {side.comparative} pole was good for a greater height.")
