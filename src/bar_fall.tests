@@ -1,4 +1,4 @@
-import ./jumps { Jump }
+import ./helpers/jumps { Jump }
 import ./motion { Vaulter }
 import ./rack { Kilograms, Meters, Pole }
 import ./scene { first_move_ms }

@@ -1,8 +1,7 @@
 import vectors { vec2 }
 import ./body { Point, Posture }
-import ./jumps { AnyJump, Jump }
+import ./helpers/jumps { AnyJump, Jump }
 import ./rack { Pole }
-import ./vault
 
 const fair = Energy { motion: 900.0, bend: 500.0, height: 300.0, muscle_left: 200.0, lost: 100.0 }
 
@@ -115,7 +114,7 @@ fn expect_honest_energy(jump: Jump) {
   run_up = 0.5 * vaulter.mass * vaulter.speed * vaulter.speed
   supply = run_up + vaulter.muscle_work
   tolerance = 0.001 * supply
-  frames = vault.simulate_flight(vaulter, jump.attempt).frames
+  frames = jump.flight().frames
   var lowest = run_up
   for step, measured in measure(jump, frames.map(frame => frame.posture)) {
     // Energy is never more than the run-up plus the muscle work. Nor does what's lost come back,
@@ -144,7 +143,7 @@ fn expect_honest_energy(jump: Jump) {
   })
 
   largest = errors.max() else panic("there's a take-off")
-  expect vault.try_attempt(vaulter, jump.attempt, 1).drift.is_near(largest, 1e-6)
+  expect jump.trial(1).drift.is_near(largest, 1e-6)
 }
 
 test "energy that's measured from any attempt's motion keeps to the budget" (drawn: AnyJump) {

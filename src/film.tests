@@ -1,19 +1,7 @@
-import ./rack { Pole, Rating }
-import ./technique { Timing }
-
-fn film_on(rating: Rating) -> Film {
-  vaulter = Vaulter { mass: 65.0, speed: 8.0, muscle_work: 650.0 }
-  attempt = Attempt {
-    pole: Pole { length: 4.20, rating },
-    grip: 4.00,
-    timing: Timing { swing_ms: 100, release_ms: 1200 },
-  }
-
-  Film(vaulter, vault.try_attempt(vaulter, attempt, 4))
-}
+import ./helpers/jumps { student_jump }
 
 test "the pole keeps its length, and nothing jumps between shots" {
-  film = film_on(each(45, 65, 90))
+  film = student_jump(each(45, 65, 90)).film(4)
   for ms in -run_up_ms..3000 by 10 {
     now = film.shot(ms)
     next = film.shot(ms + 10)
@@ -26,19 +14,19 @@ test "the pole keeps its length, and nothing jumps between shots" {
 }
 
 test "a bent pole runs from the box to the hand" {
-  film = film_on(65)
+  film = student_jump(65).film(4)
   shot = film.shot(film.deepest_bend_ms())
   expect (shot.pole[0] - box).length() < 1e-9
   expect (shot.pole[pole_segments] - shot.joints.hand).length() < 1e-9
 }
 
 test "the energy adds up to the supply in every shot" {
-  film = film_on(65)
+  film = student_jump(65).film(4)
   for ms in -run_up_ms..3000 by 50 { expect film.shot(ms).energy.total().is_near(2730.0, 2.73) }
 }
 
 test "the pole stays in the box once it has given its last push" {
-  film = film_on(65)
+  film = student_jump(65).film(4)
   expect 900 < film.let_go_ms < 1200
   for ms in film.let_go_ms..3000 by 50 { expect film.shot(ms).pole[0] == box }
 }

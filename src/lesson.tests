@@ -1,6 +1,5 @@
+import ./helpers/jumps { student }
 import ./rack { Kilograms, Rating }
-
-const student = Vaulter { mass: 65.0, speed: 8.0, muscle_work: 650.0 }
 
 fn pole(rating: Rating) -> Pole { Pole { length: 4.20, rating } }
 
@@ -49,7 +48,7 @@ test "a stiffer pole that would do better isn't called too stiff, or the best" {
 }
 
 test "a stiffer pole that vaults higher with another grip or timing isn't called too stiff" {
-  vaulter = Vaulter { mass: 61.0, speed: 7.5, muscle_work: 610.0 }
+  vaulter = jumps.vaulter(61.0, 7.5)
   lesson = prepare(vaulter, [Pole { length: 3.80, rating: 53 }], 3.74)
   expect lesson.best.verdict.height == 2.48
   expect lesson.too_stiff?.attempt.pole is none
@@ -77,32 +76,28 @@ test "there's nothing stiffer than the stiffest rating" {
   expect prepare(student, [Pole { length: 2.60, rating: 500 }], 2).too_stiff is none
 }
 
-fn choices_of(texts: Str) -> List<Choice> {
-  texts.words().map(text => choice.GivenChoice.read(text)?.metric() else panic("it's a choice"))
-}
-
 fn listed_poles(lesson: Lesson) -> Text {
   Set.of(lesson.trials.map(trial => "{trial.attempt.pole}")).keys().join(" ")
 }
 
-const junior = Vaulter { mass: 46.0, speed: 5.5, muscle_work: 460.0 }
+const junior = jumps.vaulter(46.0, 5.5)
 const junior_rack: List<Pole> = [Pole { length: 2.90, rating: 55 }]
 
 test "a named pole outside the rack can be the higher one, but never the best" {
-  lesson = prepare(junior, junior_rack, 3.20, choices_of("2.90/62 2.90/55 2.90/62,2.90"))
+  lesson = prepare(junior, junior_rack, 3.20, jumps.choices("2.90/62 2.90/55 2.90/62,2.90"))
   expect listed_poles(lesson) == "2.90/55 2.90/62 2.90/38 2.90/82"
   expect lesson.poles == junior_rack and lesson.best.verdict.height == 2.48
   expect lesson.higher?.attempt.pole == Pole { length: 2.90, rating: 62 }
 }
 
 test "named poles are listed as given, and none is imagined on a side where one fails" {
-  lesson = prepare(junior, junior_rack, 3.20, choices_of("2.90/200 2.90/20"))
+  lesson = prepare(junior, junior_rack, 3.20, jumps.choices("2.90/200 2.90/20"))
   expect listed_poles(lesson) == "2.90/55 2.90/200 2.90/20"
   expect lesson.too_soft?.attempt.pole.rating == 20 and lesson.too_stiff?.attempt.pole.rating == 200
 }
 
 test "a named pole that's too short for the best grip is no contrast" {
-  lesson = prepare(junior, junior_rack, 3.20, choices_of("2.80/20"))
+  lesson = prepare(junior, junior_rack, 3.20, jumps.choices("2.80/20"))
   expect listed_poles(lesson) == "2.90/55 2.80/20 2.90/38 2.90/82"
 }
 
@@ -121,7 +116,7 @@ test "a pole that's called too soft or too stiff goes no higher when it's put in
   bar_height: BarHeight,
 ) {
   set_time_limit(120s)
-  vaulter = Vaulter { mass: F64(weight), speed: F64(speed) / 10.0, muscle_work: F64(weight * 10) }
+  vaulter = jumps.vaulter(F64(weight), F64(speed) / 10.0)
   rack_poles = poles.map(drawn => Pole { length: drawn.length, rating: drawn.rating })
   lesson = prepare(vaulter, rack_poles, bar_height)
   for other in Side.all.filter_map(side => lesson.example(side)) {

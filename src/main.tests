@@ -1,6 +1,6 @@
 // These tests run the real main on a simulated machine.
 import server/scenarios { read_file, run_command }
-import ./jumps { Named }
+import ./helpers/jumps { Named }
 import ./rack { Kilograms, Meters, Pole }
 import ./technique { Timing }
 import ./vault { Attempt }

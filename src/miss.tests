@@ -1,5 +1,5 @@
 import vectors { vec2 }
-import ./jumps
+import ./helpers/jumps
 import ./rack { Meters }
 
 test "a miss has the first reason that holds, and no other outcome has one" {

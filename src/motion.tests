@@ -1,10 +1,12 @@
-import ./rack { Pole, Rating }
+import ./helpers/jumps { Jump, student_jump }
+import ./rack { Rating }
 
 fn model(rating: Rating, muscle_work: Work) -> Model {
+  Jump { vaulter, attempt } = student_jump(rating).with_work(muscle_work)
   Model {
-    vaulter: Vaulter { mass: 65.0, speed: 8.0, muscle_work },
-    spring: Spring(Pole { length: 4.20, rating }, 4.00, 65.0),
-    timing: Timing { swing_ms: 100, release_ms: 1200 },
+    vaulter,
+    spring: Spring(attempt.pole, attempt.grip, vaulter.mass),
+    timing: attempt.timing,
   }
 }
 

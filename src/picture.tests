@@ -1,11 +1,8 @@
-import ./choice { Choice, GivenChoice }
-import ./jumps { AnyJump, Jump }
-import ./motion { Vaulter }
+import ./helpers/jumps { AnyJump, Jump, student }
 import ./rack { Meters, Pole, Rating }
 import ./vault { BarHeight }
 
 fn picture_of(rating: Rating, bar_height: BarHeight) -> Text {
-  student = Vaulter { mass: 65.0, speed: 8.0, muscle_work: 650.0 }
   draw(lesson.prepare(student, [Pole { length: 4.20, rating }], bar_height))
 }
 
@@ -37,8 +34,8 @@ test "the bar stays up when it's cleared, and falls when it's hit" {
 
 test "a bar that's only just cleared stays up" {
   set_time_limit(120s)
-  vaulter = Vaulter { mass: 55.0, speed: 7.2, muscle_work: 550.0 }
-  poles: List<Pole> = [Pole { length: 3.65, rating: 45 }, Pole { length: 3.65, rating: 60 }]
+  vaulter = jumps.vaulter(55.0, 7.2)
+  poles = jumps.poles("3.65/45 3.65/60")
   svg = draw(lesson.prepare(vaulter, poles, Meters.units(each(352..=357))))
   expect svg.contains(">cleared, good for 3.57 m<")
   expect Set.of(shapes(svg, 1, "crossbar")).size == 1
@@ -55,8 +52,8 @@ test "a bar that's only just missed falls" {
 }
 
 test "a bar falls if the body goes over it but rides the pole into it" {
-  vaulter = Vaulter { mass: 55.0, speed: 5.5, muscle_work: 550.0 }
-  prepared = lesson.prepare(vaulter, [Pole { length: 4.20, rating: 65 }], 1.51)
+  vaulter = jumps.vaulter(55.0, 5.5)
+  prepared = lesson.prepare(vaulter, jumps.poles("4.20/65"), 1.51)
   expect prepared.too_stiff?.attempt.pole == Pole { length: 4.20, rating: 97 }
   expect prepared.too_stiff?.verdict.outcome == :missed
   expect Set.of(shapes(draw(prepared), 2, "crossbar")).size > 10
@@ -98,9 +95,8 @@ test "the chart shows only the rack, and a higher pole is only named if there is
 }
 
 test "a higher attempt and one that clears the bar each have a row above the chart" {
-  vaulter = Vaulter { mass: 65.0, speed: 5.2, muscle_work: 650.0 }
-  named = Choice { pole: Pole { length: 2.99, rating: 84 } }
-  svg = draw(lesson.prepare(vaulter, [Pole { length: 2.99, rating: 83 }], 1.87, [named]))
+  vaulter = jumps.vaulter(65.0, 5.2)
+  svg = draw(lesson.prepare(vaulter, jumps.poles("2.99/83"), 1.87, jumps.choices("2.99/84")))
   expect svg.contains(" y='841'>Higher, but not in the rack: 2.99/84, ")
   expect svg.contains(" y='869'>Clears the bar, but not in the rack: 2.99/124, ")
   expect svg.contains("<g transform='translate(20 888)'>")
@@ -137,8 +133,8 @@ test "the rack's chart has each pole's highest bar, and counts its trials" {
 }
 
 test "the chart fits a pole that goes higher than the best" {
-  vaulter = Vaulter { mass: 50.0, speed: 4.8, muscle_work: 500.0 }
-  poles: List<Pole> = [Pole { length: 2.80, rating: 59 }, Pole { length: 2.80, rating: 65 }]
+  vaulter = jumps.vaulter(50.0, 4.8)
+  poles = jumps.poles("2.80/59 2.80/65")
   svg = draw(lesson.prepare(vaulter, poles, 2.00))
   expect svg.contains(">Best: 2.80/65<")
 
@@ -149,15 +145,8 @@ test "the chart fits a pole that goes higher than the best" {
 }
 
 fn picture_showing(choices: Str) -> Text {
-  junior = Vaulter { mass: 46.0, speed: 5.5, muscle_work: 460.0 }
-  poles: List<Pole> = [Pole { length: 2.90, rating: 55 }]
   draw(
-    lesson.prepare(
-      junior,
-      poles,
-      2.40,
-      choices.words().filter_map(text => GivenChoice.read(text)?.metric()),
-    )
+    lesson.prepare(jumps.vaulter(46.0, 5.5), jumps.poles("2.90/55"), 2.40, jumps.choices(choices))
   )
 }
 
@@ -237,8 +226,8 @@ fn expect_all_in_view(svg: Str) {
 }
 
 test "a soft pole throws her a long way, but not out of the picture" {
-  vaulter = Vaulter { mass: 62.0, speed: 6.7, muscle_work: 620.0 }
-  expect_all_in_view(draw(lesson.prepare(vaulter, [Pole { length: 3.50, rating: 78 }], 2.84)))
+  vaulter = jumps.vaulter(62.0, 6.7)
+  expect_all_in_view(draw(lesson.prepare(vaulter, jumps.poles("3.50/78"), 2.84)))
 }
 
 // Draws just these attempts, all by the first one's vaulter, without a search.

@@ -1,7 +1,6 @@
+import ./helpers/jumps { student }
 import ./rack { Meters, Rating }
 import ./vault { Verdict }
-
-const student = Vaulter { mass: 65.0, speed: 8.0, muscle_work: 650.0 }
 
 test "each grip and timing is tested once, even if the rack has a pole twice" {
   short = Pole { length: 2.75, rating: 50 }
@@ -12,9 +11,7 @@ test "each grip and timing is tested once, even if the rack has a pole twice" {
 }
 
 test "a named grip, swing or release takes its place on every pole that's long enough" {
-  choices = ["3.00/50,2.75,0.15,0.85", "2.80/70,2.75,0.1,0.85", "2.80/70,2.70"].filter_map(
-    text => choice.GivenChoice.read(text)?.metric()
-  )
+  choices = jumps.choices("3.00/50,2.75,0.15,0.85 2.80/70,2.75,0.1,0.85 2.80/70,2.70")
   expect grips(Pole { length: 2.80, rating: 40 }, choices) == [2.80, 2.75, 2.70, 2.60]
   expect grips(Pole { length: 2.75, rating: 40 }, choices) == [2.75, 2.70, 2.60]
   expect grips(Pole { length: 2.74, rating: 40 }, choices) == [2.70, 2.60]

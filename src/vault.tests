@@ -1,47 +1,37 @@
 import random
 import vectors { vec2 }
-import ./jumps { AnyJump, Jump }
+import ./helpers/jumps { AnyJump, Jump, student_jump }
 import ./rack { Kilograms, Rating }
 
-const student = Vaulter { mass: 65.0, speed: 8.0, muscle_work: 650.0 }
-
-fn on_pole(rating: Rating, release_ms: Int = 1200) -> Attempt {
-  Attempt {
-    pole: Pole { length: 4.20, rating },
-    grip: 4.00,
-    timing: Timing { swing_ms: 100, release_ms },
-  }
-}
-
-fn outcome(attempt: Attempt, bar_height: BarHeight) -> Outcome {
-  try_attempt(student, attempt, bar_height).verdict.outcome
+fn student_verdict(rating: Rating, bar_height: BarHeight) -> Verdict {
+  student_jump(rating).trial(bar_height).verdict
 }
 
 test "the same vault overbends a soft pole, clears on a matched one and stalls on a stiff one" {
-  expect outcome(on_pole(45), 4.00) == :overbent
-  expect outcome(on_pole(65), 4.00) == :cleared
-  expect outcome(on_pole(90), 4.00) == :stalled
+  expect student_verdict(45, 4.00).outcome == :overbent
+  expect student_verdict(65, 4.00).outcome == :cleared
+  expect student_verdict(90, 4.00).outcome == :stalled
 }
 
 test "a student who runs at 8 m/s vaults about as high as real ones do" {
-  expect try_attempt(student, on_pole(65), 4.00).verdict.height is some(h) and 4.10 <= h <= 4.50
+  expect student_verdict(65, 4.00).height is some(h) and 4.10 <= h <= 4.50
 }
 
 test "a bar is cleared up to the reported height, and missed a centimeter above it" {
-  height = try_attempt(student, on_pole(65), 4.00).verdict.height else panic("it gets across")
-  expect outcome(on_pole(65), height) == :cleared
-  expect outcome(on_pole(65), height + 0.01) == :missed
+  height = student_verdict(65, 4.00).height else panic("it gets across")
+  expect student_verdict(65, height).outcome == :cleared
+  expect student_verdict(65, height + 0.01).outcome == :missed
 }
 
 test "getting the center of mass over the bar isn't enough" {
-  flight = simulate_flight(student, on_pole(65))
+  flight = student_jump(65).flight()
   crossing = flight.frames.first_where(frame => frame.posture.center.x >= bar_x) else panic("no")
   expect crossing.posture.center.y > 4.55
   expect judge(flight, 4.50).outcome == :missed
 }
 
 test "a pole that's let go while it's bent keeps its energy" {
-  frames = simulate_flight(student, on_pole(65, release_ms: 900)).frames
+  frames = student_jump(65, release_ms: 900).flight().frames
   expect frames[449].energy.bend > 250.0 and frames[450].energy.bend == 0.0
   expect frames[450].energy.lost - frames[449].energy.lost > 250.0
 }
@@ -78,31 +68,17 @@ test "any vault ends, and never has more energy than the run-up and the muscles 
 }
 
 test "a vaulter who rides the pole into the bar misses, though the body passes over" {
-  novice = Vaulter { mass: 52.0, speed: 6.3, muscle_work: 520.0 }
-  attempt = Attempt {
-    pole: Pole { length: 3.35, rating: 45 },
-    grip: 3.20,
-    timing: Timing { swing_ms: 100, release_ms: 1000 },
-  }
-
-  flight = simulate_flight(novice, attempt)
+  flight = jumps.listed(52.0, 6.3, "3.35/45", 3.20, (100, 1000)).flight()
   expect bar.clears(flight.path(), bar_x_mm, 1500)
   expect judge(flight, 1.50) == Verdict { outcome: :missed, height: none }
 }
 
 test "a pole that overbends in the last step before the release is overbent" {
-  attempt = Attempt {
-    pole: Pole { length: 3.30, rating: 25 },
-    grip: 3.20,
-    timing: Timing { swing_ms: 300, release_ms: 800 },
-  }
-
-  vaulter = Vaulter { mass: 40.6, speed: 4.8, muscle_work: 0.0 }
-  frames = simulate_flight(vaulter, attempt).frames
-  chords = frames.map(frame => jumps.chord(frame.posture).length())
+  jump = jumps.listed(40.6, 4.8, "3.30/25", 3.20, (300, 800)).with_work(0.0)
+  chords = jump.flight().frames.map(frame => jumps.chord(frame.posture).length())
   expect chords[400] < 0.65 * 3.20 < chords[399]
 
-  trial = try_attempt(vaulter, attempt, 2)
+  trial = jump.trial(2)
   expect trial.verdict.outcome == :overbent and trial.deepest_bend > 0.35
 }
 
@@ -134,9 +110,9 @@ type Ending = overbent | rode_the_pole | got_across | fell_short | straddled
 
 // Works out from the postures alone how an attempt ended, and checks its verdict against that.
 fn expect_fair_verdict(jump: Jump) -> Ending {
-  flight = simulate_flight(jump.vaulter, jump.attempt)
+  flight = jump.flight()
   postures = flight.frames.map(frame => frame.posture)
-  trial = try_attempt(jump.vaulter, jump.attempt, 1)
+  trial = jump.trial(1)
   grip = F64(jump.attempt.grip.units) / 100.0
   release_step = jump.attempt.timing.release_ms / 2
   chords = postures.map(posture => jumps.chord(posture))
@@ -234,7 +210,7 @@ fn lands_beyond(flight: Flight) -> Bool {
 fn narrow_jump(seed: u64) -> Jump? {
   var rng = random.new(seed)
   mass = F64(40 + rng.below(46))
-  vaulter = Vaulter { mass, speed: 7.5 + 2.0 * rng.float(), muscle_work: 10.0 * mass }
+  vaulter = jumps.vaulter(mass, 7.5 + 2.0 * rng.float())
   grip = Meters.units(350 + 10 * rng.below(8))
   timing = Timing { swing_ms: 100 * rng.below(4), release_ms: 800 + 100 * rng.below(4) }
   var soft = 200, stiff = 2760, found: Jump? = none
@@ -312,41 +288,20 @@ test "bars are judged fairly in many vaults that go over, and land partly before
 }
 
 test "a foot that swings back under the bar on the way down doesn't spoil the vault" {
-  vaulter = Vaulter { mass: 52.0, speed: 8.6, muscle_work: 520.0 }
-  attempt = Attempt {
-    pole: Pole { length: 4.40, rating: 58 },
-    grip: 4.00,
-    timing: Timing { swing_ms: 100, release_ms: 800 },
-  }
-
-  flight = simulate_flight(vaulter, attempt)
+  flight = jumps.listed(52.0, 8.6, "4.40/58", 4.00, (100, 800)).flight()
   expect body_goes_over(flight, 4.50, margin: 0.05)
   expect judge(flight, 4.50) == Verdict { outcome: :cleared, height: 4.77 }
 }
 
 test "a foot that swings back into a lower bar knocks it off" {
-  vaulter = Vaulter { mass: 76.0, speed: 5.9, muscle_work: 760.0 }
-  attempt = Attempt {
-    pole: Pole { length: 3.50, rating: 72 },
-    grip: 3.10,
-    timing: Timing { swing_ms: 100, release_ms: 800 },
-  }
-
-  flight = simulate_flight(vaulter, attempt)
+  flight = jumps.listed(76.0, 5.9, "3.50/72", 3.10, (100, 800)).flight()
   expect not body_goes_over(flight, 2.00, margin: 0.0)
   expect judge(flight, 2.00) == Verdict { outcome: :missed, height: 2.74 }
   expect judge(flight, 1.70).outcome == :cleared and judge(flight, 2.74).outcome == :cleared
 }
 
 test "a foot that swings under the bar on the way up doesn't spoil the vault" {
-  vaulter = Vaulter { mass: 58.0, speed: 8.8, muscle_work: 580.0 }
-  attempt = Attempt {
-    pole: Pole { length: 4.10, rating: 70 },
-    grip: 4.10,
-    timing: Timing { swing_ms: 0, release_ms: 800 },
-  }
-
-  flight = simulate_flight(vaulter, attempt)
+  flight = jumps.listed(58.0, 8.8, "4.10/70", 4.10, (0, 800)).flight()
   expect body_goes_over(flight, 4.10, margin: 0.05)
   expect judge(flight, 4.10) == Verdict { outcome: :cleared, height: 4.16 }
 }
@@ -398,6 +353,5 @@ test "the lowest height is a centimeter above the mat" {
 
 // No command line is known to break the budget, so this uses a grip that can't reach the box.
 test "a simulation that can't account for its energy gives no result" {
-  attempt = Attempt { ..on_pole(65), grip: 1.00 }
-  expect try_attempt(student, attempt, 4) fails Unbalanced { .. }
+  expect jumps.listed(65.0, 8.0, "4.20/65", 1.00, (100, 1200)).trial(4) fails Unbalanced { .. }
 }

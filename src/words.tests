@@ -1,5 +1,5 @@
 import vectors { vec2 }
-import ./jumps { AnyJump, Jump }
+import ./helpers/jumps { AnyJump, Jump }
 import ./spring
 
 fn table_lines(film: Film) -> List<Text> { energy_table(film).map(row => row.join(" ")) }

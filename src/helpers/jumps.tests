@@ -1,32 +1,54 @@
 // Attempts for tests to draw, and a second version of the body's geometry to measure them with.
 import random
 import vectors { vec2 }
-import ./body { Point, Posture }
-import ./film { Film }
-import ./motion { Mass, Speed, Vaulter }
-import ./rack { Kilograms, Meters, Pole }
-import ./technique { Timing }
-import ./vault { Attempt, BarHeight, Flight }
+import ../body { Point, Posture }
+import ../choice { Choice, GivenChoice }
+import ../film { Film }
+import ../motion { Mass, Speed, Vaulter, Work }
+import ../rack { Kilograms, Meters, Pole, Rating }
+import ../technique { Timing }
+import ../vault { Attempt, BarHeight, Flight, Trial }
+
+// Returns a vaulter with the default muscle work.
+pub fn vaulter(weight: Mass, speed: Speed) -> Vaulter {
+  Vaulter { mass: weight, speed, muscle_work: 10.0 * weight }
+}
+
+pub const student = vaulter(65.0, 8.0)
+
+// These two read words as the command line gives them.
+pub fn poles(words: Str) -> List<Pole> {
+  words.words().map(word => Pole.read(word) else panic("it's a pole"))
+}
+
+pub fn choices(words: Str) -> List<Choice> {
+  words.words().map(word => GivenChoice.read(word)?.metric() else panic("it's a choice"))
+}
 
 pub data Jump { vaulter: Vaulter, attempt: Attempt }
 
 // Returns the attempt on one line of a report, by a vaulter with the default muscle work.
 pub fn listed(weight: Mass, speed: Speed, pole: Str, grip: Meters, timing_ms: (Int, Int)) -> Jump {
-  Jump {
-    vaulter: Vaulter { mass: weight, speed, muscle_work: 10.0 * weight },
-    attempt: Attempt {
-      pole: Pole.read(pole) else panic("it's a pole"),
-      grip,
-      timing: Timing { swing_ms: timing_ms.0, release_ms: timing_ms.1 },
-    },
-  }
+  timing = Timing { swing_ms: timing_ms.0, release_ms: timing_ms.1 }
+  Jump { vaulter: vaulter(weight, speed), attempt: Attempt { pole: poles(pole)[0], grip, timing } }
+}
+
+// Returns the student's usual vault, which suits a pole that's rated at her weight.
+pub fn student_jump(rating: Rating, release_ms: Int = 1200) -> Jump {
+  listed(student.mass, student.speed, "4.20/{rating}", 4.00, (100, release_ms))
+}
+
+pub fn Jump.with_work(self, muscle_work: Work) -> Jump {
+  Jump { ..self, vaulter: Vaulter { ..@vaulter, muscle_work } }
+}
+
+pub fn Jump.trial(self, bar_height: BarHeight) -> Trial {
+  vault.try_attempt(@vaulter, @attempt, bar_height)
 }
 
 pub fn Jump.flight(self) -> Flight { vault.simulate_flight(@vaulter, @attempt) }
 
-pub fn Jump.film(self, bar_height: BarHeight) -> Film {
-  Film(@vaulter, vault.try_attempt(@vaulter, @attempt, bar_height))
-}
+pub fn Jump.film(self, bar_height: BarHeight) -> Film { Film(@vaulter, @trial(bar_height)) }
 
 // Returns the greatest height at which the picture has the bent pole, below the hand, in the bar's
 // plane. It's 0 if the pole never gets there.
