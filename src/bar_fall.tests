@@ -5,13 +5,6 @@ import ./scene { first_move_ms }
 import ./technique { Timing }
 import ./vault { Attempt }
 
-// Returns how far the body is from the middle of the real bar, which is 3 cm thick.
-fn body_gap(film: Film, ms: Size, bar_height: BarHeight) -> F64 {
-  middle = vec2(bar_x, rack.to_float(bar_height) - 0.015)
-  limbs = film.frame(ms).posture.joints().limbs()
-  limbs.map(limb => limb.gap_to(middle)).min() else panic("there are limbs")
-}
-
 type Weight = Int where 40 <= it <= 85
 type Tenths = Int where 55 <= it <= 95
 type Percent = Int where 80 <= it <= 160
@@ -82,7 +75,7 @@ fn expect_close_calls_agree(jump: Vault) {
       if pole_touch_ms(film, bar_height) is some(due_ms) and due_ms < ms <= due_ms + 20 { continue }
 
       // The fall began at some time since the sample before this one.
-      expect List.filled_by(21, i => body_gap(film, ms - i, bar_height)).any(gap => gap < 0.15)
+      expect jumps.closest_gap(List.filled_by(21, i => film.frame(ms - i)), bar_height) < 0.135
     }
   }
 }
@@ -122,10 +115,10 @@ test "a bar falls if the body hits it, and stays up if nothing comes near it" (j
   for centimeters in 100..=550 by 50 {
     bar_height: BarHeight = Meters.units(centimeters)
     film = jump.film(bar_height)
-    gaps = List.filled_by(film.end_ms() / 2 + 1, step => body_gap(film, step * 2, bar_height))
+    gap = jumps.closest_gap(film.flight.frames, bar_height)
     falls = first_move_ms(film, bar_height) is not none
-    if gaps.any(gap => gap < 0.0) { expect falls }
-    if gaps.all(gap => gap > 0.25) and not film.flight.rides_pole_into_bar() {
+    if gap < 0.0 { expect falls }
+    if gap > 0.235 and not film.flight.rides_pole_into_bar() {
       is_knocked_by_pole =
         film.trial.verdict.outcome != :cleared and pole_touch_ms(film, bar_height) is not none
       expect falls == (is_knocked_by_pole or is_only_missed_by_pole(film, bar_height, reach))

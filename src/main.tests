@@ -1,5 +1,6 @@
 // These tests run the real main on a simulated machine.
 import server/scenarios { read_file, run_command }
+import ./helpers/drawing { captions, cards, pieces }
 import ./helpers/jumps { Named }
 import ./rack { Kilograms, Meters, Pole }
 import ./technique { Timing }
@@ -1175,8 +1176,8 @@ fn expect_summary_agrees(lines: [Line], rack_poles: [Pole], summary: Str, svg: S
   }
 
   // No pole's height runs over the chart's width.
-  for rest in svg.split_text("' x='110' width='").list()[1..] {
-    expect rest.cut('\'').0.to_float() is some(width) and width <= 600.0
+  for written in pieces(svg, "' x='110' width='", "'") {
+    expect written.to_float() is some(width) and width <= 600.0
   }
 
   best = lines.first_where(line => line.account() == after(summary, "Best"))
@@ -1219,8 +1220,7 @@ fn expect_summary_agrees(lines: [Line], rack_poles: [Pole], summary: Str, svg: S
       }
 
       expect said == reason
-      panel = svg.cut_text(">{title}</text>").1 else panic("the picture has that panel")
-      expect captions_in(panel.cut_text("</g>").0) == "{reason} "
+      expect captions_under(svg, title).join(" ") == reason
       continue
     }
 
@@ -1238,15 +1238,15 @@ fn expect_summary_agrees(lines: [Line], rack_poles: [Pole], summary: Str, svg: S
   }
 }
 
-// Returns the words of a part of the picture, with a space after each caption.
-fn captions_in(svg: Str) -> Text {
-  svg.split_text("</text>").map(cell => cell.cut_last('>').1 else "").join(" ")
+// Returns the captions that follow a panel's heading.
+fn captions_under(svg: Str, heading: Str) -> List<Text> {
+  panel = cards(svg).map(card => captions(card)).first_where(said => said[0] == heading)
+    else panic("the picture has that panel")
+  copy panel[1..]
 }
 
-fn expect_panel(svg: Str, heading: Str, shown: Line) {
-  rest = svg.cut_text(">{heading}</text>\n").1 else panic("the picture has that panel")
-  captions = rest.lines()[..2].map(line => line.cut('>').1?.cut('<').0 else "")
-  expect captions.join("; ") == "{shown.fate()}; {shown.technique()}"
+fn expect_panel(svg: Str, heading: Str, line: Line) {
+  expect captions_under(svg, heading)[..2] == [line.fate(), line.technique()]
 }
 
 test "any report gives each combination one line with its own outcome, and sums those up" (
@@ -1418,7 +1418,7 @@ fn expect_shown(line: Line, account: Str, panel: Str) {
   why = if line.outcome == "missed" { "Why, " } else { "" }
   expect titles == "{why}Peak" or titles == "{why}Let go, Peak"
 
-  said = captions_in(panel)
+  said = captions(panel).join(" ") + " "
   (remarks, some(rows)) = rest.cut_text("moment") else panic("there's a table")
   expect said.starts_with("{name} {line.fate()} {line.technique()} {remarks.replace("\n", " ")}")
   expect said.contains("moment {rows.words().list().join(" ")} ")
@@ -1467,9 +1467,9 @@ test "any choices are searched in their places, and each shows the best line tha
 
     // The last card is the chart.
     svg = read_file("vault.svg") else panic("the picture was saved")
-    cards = svg.split_text("<rect class='card'").list()[1..]
-    expect parts.size == 3 + expected.size and cards.size == expected.size + 1
-    for i, line in expected { expect_shown(line, parts[3 + i], cards[i]) }
+    panels = cards(svg)
+    expect parts.size == 3 + expected.size and panels.size == expected.size + 1
+    for i, line in expected { expect_shown(line, parts[3 + i], panels[i]) }
   })
 }
 
@@ -1495,9 +1495,9 @@ fn output_words(arguments: Str, names: Map<Text, Text>) -> List<Text> {
   expect run.exit_code == 0 and run.stderr == ""
   svg = read_file("vault.svg") else panic("the picture was saved")
   (panels, some(chart)) = svg.cut_text("softest first") else panic("there's a chart")
-  captions = chart.split('<').map(element => element.cut('>').1 else "").join(" ")
+  chart_words = (captions(chart) + pieces(chart, "<title>", "<")).join(" ")
 
-  var spaced = "{run.stdout} {panels} {captions}"
+  var spaced = "{run.stdout} {panels} {chart_words}"
   for mark in ["<", ">", ",", "*"] { spaced = spaced.replace(mark, " {mark} ") }
   spaced.words().map(word => copy (names.get(word) else word))
 }

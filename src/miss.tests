@@ -1,4 +1,3 @@
-import vectors { vec2 }
 import ./helpers/jumps
 import ./rack { Meters }
 
@@ -21,22 +20,13 @@ test "a miss has the first reason that holds, and no other outcome has one" {
   expect reason(film, bar_height) == expected
 }
 
-// Returns how close the round limbs ever come to the round bar, which is 3 cm thick.
-fn closest_gap(film: Film, bar_height: BarHeight) -> F64 {
-  middle = vec2(0.6, rack.to_float(bar_height) - 0.015)
-  gaps = film.flight.frames.flat_map(
-    frame => frame.posture.joints().limbs().map(limb => limb.gap_to(middle) - 0.015)
-  )
-  gaps.min() else panic("there's a take-off")
-}
-
 test "a reason agrees with where the round limbs and the drawn pole were" (seed: u64) {
   set_time_limit(120s)
   jump = jumps.school_jump(seed)
   for centimeters in 100..=500 by 50 {
     bar_height: BarHeight = Meters.units(centimeters)
     film = jump.film(bar_height)
-    gap = closest_gap(film, bar_height)
+    gap = jumps.closest_gap(film.flight.frames, bar_height)
     match reason(film, bar_height) else continue {
       :rode_pole => expect film.flight.frames.any(
         frame => frame.held_bend > 0.0 and jumps.chord(frame.posture).x >= 0.6

@@ -1,3 +1,4 @@
+import ./helpers/drawing { captions, cards, numbers_in, pieces, shapes }
 import ./helpers/jumps { AnyJump, Jump, student }
 import ./rack { Meters, Pole, Rating }
 import ./vault { BarHeight }
@@ -6,30 +7,25 @@ fn picture_of(rating: Rating, bar_height: BarHeight) -> Text {
   draw(lesson.prepare(student, [Pole { length: 4.20, rating }], bar_height))
 }
 
-// Returns the shapes that a moving part goes through, in one of the three panels.
-fn shapes(svg: Str, panel_index: Int, class: Str) -> List<Text> {
-  part = svg.split_text("<path class='{class}'")
-    .list()
-    .filter(rest => rest.cut('>').1 is some(after) and after.starts_with("<animate"))[panel_index]
-  values = part.cut_text("values='").1 else panic("it's animated")
-  values.cut('\'').0.split(';').map(shape => copy shape)
-}
+// Returns how many places the bar is seen in, in one panel.
+fn bar_places(svg: Str, panel: Int) -> Int { Set.of(shapes(cards(svg)[panel], "crossbar")).size }
+
+fn headings(svg: Str) -> List<Text> { pieces(svg, "<text class='heading' x='14' y='25'>", "<") }
 
 test "the best attempt is between a too-soft and a too-stiff one" {
   svg = picture_of(65, 4)
-  headings = svg.lines().filter(line => line.starts_with("<text class='heading'"))[..3]
-  expect headings.map(line => line.cut('>').1) == [
-    "Too soft: 4.20/45 (not in the rack)</text>",
-    "Best: 4.20/65</text>",
-    "Too stiff: 4.20/97 (not in the rack)</text>",
+  expect headings(svg)[..3] == [
+    "Too soft: 4.20/45 (not in the rack)",
+    "Best: 4.20/65",
+    "Too stiff: 4.20/97 (not in the rack)",
   ]
 
   expect svg.count("class='crack'") == 1
 }
 
 test "the bar stays up when it's cleared, and falls when it's hit" {
-  expect Set.of(shapes(picture_of(65, 4.37), 1, "crossbar")).size == 1
-  expect Set.of(shapes(picture_of(65, 4.55), 1, "crossbar")).size > 10
+  expect bar_places(picture_of(65, 4.37), 1) == 1
+  expect bar_places(picture_of(65, 4.55), 1) > 10
 }
 
 test "a bar that's only just cleared stays up" {
@@ -38,14 +34,14 @@ test "a bar that's only just cleared stays up" {
   poles = jumps.poles("3.65/45 3.65/60")
   svg = draw(lesson.prepare(vaulter, poles, Meters.units(each(352..=357))))
   expect svg.contains(">cleared, good for 3.57 m<")
-  expect Set.of(shapes(svg, 1, "crossbar")).size == 1
+  expect bar_places(svg, 1) == 1
 }
 
 test "a bar that's only just missed falls" {
   set_time_limit(120s)
   svg = picture_of(70, Meters.units(each(442..=451)))
   expect svg.contains(">missed, good for 4.41 m<")
-  expect Set.of(shapes(svg, 1, "crossbar")).size > 10
+  expect bar_places(svg, 1) > 10
 
   // The other two attempts are overbent and stalled, so they have no reason.
   expect svg.contains(">Why: she touched the bar.<") and svg.count("Why:") == 1
@@ -56,18 +52,15 @@ test "a bar falls if the body goes over it but rides the pole into it" {
   prepared = lesson.prepare(vaulter, jumps.poles("4.20/65"), 1.51)
   expect prepared.too_stiff?.attempt.pole == Pole { length: 4.20, rating: 97 }
   expect prepared.too_stiff?.verdict.outcome == :missed
-  expect Set.of(shapes(draw(prepared), 2, "crossbar")).size > 10
+  expect bar_places(draw(prepared), 2) > 10
 }
 
 test "each panel has its own peak and energy table" {
-  panels = picture_of(70, 4.20).split_text("<rect class='card'").list()
-  words = panels[1..4].map(
-    part => part.split_text("</text>").map(cell => cell.cut_last('>').1 else "").join(" ")
-  )
-  expect words.all(said => said.contains("Peak: ") and said.contains(" run-up - 2080 0 0 650 0 "))
-  expect words.count(said => said.contains("4.72 m high")) == 1
-  expect words[1].contains(" Peak: center of mass 4.72 m high, 0.12 m before the bar. ")
-  expect words[1].contains(
+  said = cards(picture_of(70, 4.20))[..3].map(panel => captions(panel).join(" ") + " ")
+  expect said.all(panel => panel.contains("Peak: ") and panel.contains(" run-up - 2080 0 0 650 0 "))
+  expect said.count(panel => panel.contains("4.72 m high")) == 1
+  expect said[1].contains(" Peak: center of mass 4.72 m high, 0.12 m before the bar. ")
+  expect said[1].contains(
     " moment time speed bend height muscle lost run-up - 2080 0 0 650 0"
       + " take-off 0.000 1872 0 0 650 208 deepest bend 0.444 668 1057 689 29 287"
       + " highest 1.266 112 0 2308 0 311 "
@@ -90,7 +83,7 @@ test "a side with no example says so" {
 
 test "the chart shows only the rack, and a higher pole is only named if there is one" {
   expect not picture_of(65, 4).contains("Higher")
-  chart = picture_of(100, 4).cut_text("Each pole at its own best").1 else panic("there's a chart")
+  chart = cards(picture_of(100, 4))[3]
   expect chart.contains(">4.20/100<") and chart.count("4.20/") == 1
 }
 
@@ -104,8 +97,8 @@ test "a higher attempt and one that clears the bar each have a row above the cha
 
 // Returns the height of an energy bar in the best attempt's panel, at each sample.
 fn bar_heights(svg: Str, store: Str) -> List<F64> {
-  shapes(svg, 1, "energy-bar {store}").map(shape => {
-    numbers = shape[1..].words().map(word => word.to_float() else panic("it's a number"))
+  shapes(cards(svg)[1], "energy-bar {store}").map(shape => {
+    numbers = numbers_in(shape)
     numbers[1] - numbers[3]
   })
 }
@@ -150,14 +143,9 @@ fn picture_showing(choices: Str) -> Text {
   )
 }
 
-// Returns what's between each `start` and the next `end`.
-fn pieces(svg: Str, start: Str, end: Str) -> List<Text> {
-  svg.split_text(start).list()[1..].map(rest => copy rest.cut_text(end).0)
-}
-
 test "the panels are the shown attempts, in order, on one scale and clock" {
   svg = picture_showing("2.90/62 2.90/55,2.60 4.50/20")
-  expect pieces(svg, "<text class='heading' x='14' y='25'>", "<") == [
+  expect headings(svg) == [
     "2.90/62 (not in the rack)",
     "2.90/55",
     "4.50/20 (not in the rack)",
@@ -174,9 +162,9 @@ test "the panels are the shown attempts, in order, on one scale and clock" {
 test "fewer attempts leave no empty panel" {
   (choices, places) = each(("2.90/55 2.90/55,2.90", "460"), ("2.90/55 2.90/55,2.60", "240 680"))
   svg = picture_showing(choices)
-  cards = pieces(svg, "<g transform='translate(", ")")
+  lefts = pieces(svg, "<g transform='translate(", ")")
     .filter_map(place => place.strip_suffix(" 88").map(x => copy x))
-  expect cards.join(" ") == places and svg.count("class='crossbar'") == cards.size
+  expect lefts.join(" ") == places and svg.count("class='crossbar'") == lefts.size
 }
 
 test "the sentence above the panels says what differs, if there are several" {
@@ -194,11 +182,9 @@ test "the sentence above the panels says what differs, if there are several" {
   expect picture_showing(choices).contains(">Weight 46 kg, speed 5.5 m/s, bar 2.40 m.{sentence}<")
 }
 
-fn numbers_in(text: Str) -> List<F64> {
-  text.split_in(separators).filter_map(word => word.to_float())
+fn mat_end(panel: Str) -> F64 {
+  numbers_in(pieces(panel, "<path class='mat' d='", "'")[0])[2]
 }
-
-const separators = ascii_set(" MZ()")
 
 // Reads each panel back. From the take-off on, all of her has to be inside it, and if she lands on
 // the mat, that has to reach as far as she does.
@@ -207,19 +193,21 @@ fn expect_all_in_view(svg: Str) {
   expect Set.of(placements).size == 1
     and svg.contains("<rect width='420' height='340'/></clipPath>")
   [scale, shift_x, shift_y] = numbers_in(placements[0]) else panic("it's scaled and moved")
-  for panel, mat in pieces(svg, "<path class='mat' d='", "'") {
+  panels = cards(svg).filter(card => card.contains("class='mat'"))
+  expect panels.size == placements.size
+  for panel in panels {
     for part in ["legs", "trunk", "head", "arms"] {
       radius = numbers_in(pieces(svg, ".{part} \{", "}")[0])[0] / 2.0
 
       // The first 20 samples are the run-up, and the last is after the landing.
-      samples = shapes(svg, panel, part)[20..].map(shape => numbers_in(shape))
+      samples = shapes(panel, part)[20..].map(shape => numbers_in(shape))
       for point in samples.join([]).chunks(2) {
         expect radius <= point[0] + shift_x <= 420.0 / scale - radius
         expect radius <= point[1] + shift_y <= 340.0 / scale - radius
       }
 
       for point in samples[samples.size - 1].chunks(2) {
-        expect point[0] + radius <= numbers_in(mat)[2]
+        expect point[0] + radius <= mat_end(panel)
       }
     }
   }
@@ -265,7 +253,7 @@ test "so are school attempts" (first: u64, second: u64, bar_height: BarHeight) {
 test "so is the fastest vaulter, who lands far beyond the usual mat" {
   svg = picture_of_jumps([jumps.listed(200.0, 13.0, "2.60/100", 2.60, (300, 1400))], 1)
   expect_all_in_view(svg)
-  expect numbers_in(pieces(svg, "<path class='mat' d='", "'")[0])[2] > 800.0
+  expect mat_end(svg) > 800.0
 }
 
 test "the view is only as large as she needs" {
@@ -277,7 +265,7 @@ test "the view is only as large as she needs" {
   [scale, shift_x, _] =
     numbers_in(pieces(svg, "transform='scale(", "'")[0]) else panic("it's placed")
   takeoff_x = numbers_in(pieces(svg, "<path class='track' d='", "'")[0])[0]
-  foot_x = numbers_in(shapes(svg, 0, "legs").last() else panic("it has samples"))[0]
+  foot_x = numbers_in(shapes(cards(svg)[0], "legs").last() else panic("it has samples"))[0]
   expect (takeoff_x + shift_x).is_near(100.0, 0.2)
     and (foot_x + shift_x).is_near(420.0 / scale, 11.0)
 }

@@ -1,5 +1,4 @@
 import random
-import vectors { vec2 }
 import ./helpers/jumps { AnyJump, Jump, student_jump }
 import ./rack { Kilograms, Rating }
 
@@ -85,15 +84,14 @@ test "a pole that overbends in the last step before the release is overbent" {
 // Whether the round limbs go right over a round bar, and always stay more than `margin` from it. A
 // limb that doesn't touch the bar can only go the way that its ends do.
 fn body_goes_over(flight: Flight, height: F64, margin: F64) -> Bool {
-  middle = vec2(0.6, height - 0.015)
   var times_over = [0; 8], was_beyond = [false; 8]
   for frame in flight.frames {
+    if jumps.gap_to_bar(frame.posture, height) <= margin { return false }
     for i, limb in frame.posture.joints().limbs() {
-      if limb.gap_to(middle) - 0.015 <= margin { return false }
       for side, end in [limb.from, limb.to] {
         at = 2 * i + side
         is_beyond = end.x - limb.radius > 0.615 + margin
-        if is_beyond != was_beyond[at] and end.y > middle.y {
+        if is_beyond != was_beyond[at] and end.y > height - 0.015 {
           times_over[at] += if is_beyond { 1 } else { -1 }
         }
 

@@ -7,7 +7,7 @@ import ../film { Film }
 import ../motion { Mass, Speed, Vaulter, Work }
 import ../rack { Kilograms, Meters, Pole, Rating }
 import ../technique { Timing }
-import ../vault { Attempt, BarHeight, Flight, Trial }
+import ../vault { Attempt, BarHeight, Flight, Frame, Trial }
 
 // Returns a vaulter with the default muscle work.
 pub fn vaulter(weight: Mass, speed: Speed) -> Vaulter {
@@ -159,3 +159,16 @@ pub fn places(posture: Posture) -> Places {
 
 // Returns the line from the bottom of the box to the hand.
 pub fn chord(posture: Posture) -> Point { places(posture).hand - vec2(0.0, -0.2) }
+
+// Returns how far the round limbs are from the real bar, which is 3 cm thick and has its top at
+// `height`. It's negative if they overlap.
+pub fn gap_to_bar(posture: Posture, height: F64) -> F64 {
+  var gap = F64.infinity()
+  for limb in posture.joints().limbs() { gap = min(gap, limb.gap_to(vec2(0.6, height - 0.015))) }
+  gap - 0.015
+}
+
+pub fn closest_gap(frames: [Frame], bar_height: BarHeight) -> F64 {
+  gaps = frames.map(frame => gap_to_bar(frame.posture, F64(bar_height.units) / 100.0))
+  gaps.min() else panic("there's a frame")
+}
