@@ -1,44 +1,6 @@
+import ./helpers/draws { school_jump }
 import ./helpers/jumps { Jump }
-import ./motion { Vaulter }
-import ./rack { Kilograms, Meters, Pole }
 import ./scene { first_move_ms }
-import ./technique { Timing }
-import ./vault { Attempt }
-
-type Weight = Int where 40 <= it <= 85
-type Tenths = Int where 55 <= it <= 95
-type Percent = Int where 80 <= it <= 160
-type Grip = Meters where 2.60 <= it <= 4.20
-type Swing = Int where 0 <= it <= 3
-type Release = Int where 8 <= it <= 14
-
-// A school vault, on a pole that's rated at some percent of the vaulter's weight.
-data Vault {
-  weight: Weight,
-  speed: Tenths,
-  rating: Percent,
-  grip: Grip,
-  swing: Swing,
-  release: Release,
-}
-
-fn Vault.jump(self) -> Jump {
-  vaulter = Vaulter {
-    mass: F64(@weight),
-    speed: F64(@speed) / 10.0,
-    muscle_work: F64(@weight * 10),
-  }
-
-  attempt = Attempt {
-    pole: Pole { length: @grip + 0.20, rating: Kilograms.units(@weight * @rating / 10) },
-    grip: @grip,
-    timing: Timing { swing_ms: @swing * 100, release_ms: @release * 100 },
-  }
-
-  Jump { vaulter, attempt }
-}
-
-fn Vault.film(self, bar_height: BarHeight) -> Film { @jump().film(bar_height) }
 
 fn is_only_missed_by_pole(film: Film, bar_height: BarHeight, reach: F64) -> Bool {
   rack.to_float(bar_height) <= reach and bar.clears(film.flight.path(), 600, bar_height.units * 10)
@@ -52,9 +14,9 @@ fn swings_under(film: Film, height: Meters) -> Bool {
   )
 }
 
-fn expect_close_calls_agree(jump: Vault) {
-  reached = jump.film(1).trial.verdict.height else return
-  reach = jump.jump().drawn_reach()
+fn expect_close_calls_agree(jump: Jump) {
+  reached = jump.trial(1).verdict.height else return
+  reach = jump.drawn_reach()
   for centimeters in -10..=10 {
     bar_height = BarHeight.of(reached + Meters.units(centimeters)) else continue
     film = jump.film(bar_height)
@@ -81,25 +43,18 @@ fn expect_close_calls_agree(jump: Vault) {
 }
 
 test "a cleared bar never moves, and one that's missed by up to 10 cm falls as the body passes" (
-  jump: Vault,
+  seed: u64,
 ) {
   set_time_limit(120s)
-  expect_close_calls_agree(jump)
+  expect_close_calls_agree(school_jump(seed))
 }
 
 test "a bar falls on time when a fast foot clips it between two samples" {
-  expect_close_calls_agree(Vault {
-    weight: 40,
-    speed: 93,
-    rating: 146,
-    grip: 3.36,
-    swing: 1,
-    release: 8,
-  })
+  expect_close_calls_agree(jumps.listed(40.0, 9.3, "3.56/58.4", 3.36, (100, 800)))
 }
 
 test "a bar stays up if a foot swings under it, and falls if the foot hits it" {
-  jump = Vault { weight: 52, speed: 86, rating: 123, grip: 4.00, swing: 1, release: 8 }
+  jump = jumps.listed(52.0, 8.6, "4.20/63.9", 4.00, (100, 800))
   expect first_move_ms(jump.film(4.50), 4.50) is none
   expect jump.film(2.00).trial.verdict is Verdict { outcome: :missed, height: some(top) }
     and top > 4.50
@@ -109,9 +64,10 @@ test "a bar stays up if a foot swings under it, and falls if the foot hits it" {
   expect first_move_ms(jump.film(1.80), 1.80) == 540
 }
 
-test "a bar falls if the body hits it, and stays up if nothing comes near it" (jump: Vault) {
+test "a bar falls if the body hits it, and stays up if nothing comes near it" (seed: u64) {
   set_time_limit(120s)
-  reach = jump.jump().drawn_reach()
+  jump = school_jump(seed)
+  reach = jump.drawn_reach()
   for centimeters in 100..=550 by 50 {
     bar_height: BarHeight = Meters.units(centimeters)
     film = jump.film(bar_height)
@@ -185,18 +141,18 @@ fn expect_pole_spoils_low_bars(jump: Jump) -> List<Meters> {
 }
 
 test "no bar is cleared, or stays up, within the reach of the drawn pole" (seed: u64) {
-  _ = expect_pole_spoils_low_bars(jumps.school_jump(seed))
+  _ = expect_pole_spoils_low_bars(school_jump(seed))
 }
 
 test "the drawn pole spoils bars in many vaults, and only up to its reach" {
   set_time_limit(120s)
-  spoiled = List.filled_by(600, seed => expect_pole_spoils_low_bars(jumps.school_jump(u64(seed))))
+  spoiled = List.filled_by(600, seed => expect_pole_spoils_low_bars(school_jump(u64(seed))))
   expect spoiled.count(bars => not bars.is_empty()) >= 10
 }
 
 test "any bar that isn't cleared is falling once the pole is drawn touching it" (seed: u64) {
   set_time_limit(120s)
-  jump = jumps.school_jump(seed)
+  jump = school_jump(seed)
   for centimeters in 100..=300 by 50 {
     bar_height: BarHeight = Meters.units(centimeters)
     film = jump.film(bar_height)
@@ -229,16 +185,21 @@ test "a bar that the body has knocked down doesn't wait for the pole" {
 }
 
 test "a bar that she's said to have touched always falls" (seed: u64, bar_height: BarHeight) {
-  film = jumps.school_jump(seed).film(bar_height)
+  film = school_jump(seed).film(bar_height)
   if miss.reason(film, bar_height) == :touched {
     expect first_move_ms(film, bar_height) is not none
   }
 }
 
 test "a touch that's too slight to be drawn drops the bar, though she has no height" {
-  (seed, centimeters, moved_ms) = each((146, 109, 1400), (351, 164, 1680), (567, 218, 1700))
+  (jump, work, centimeters, moved_ms) = each(
+    (jumps.listed(43.0, 6.9524063996754375, "4.52/53.7", 3.30, (0, 1000)), 129.0, 109, 1400),
+    (jumps.listed(79.0, 8.09097980559893, "4.19/79.7", 3.90, (0, 800)), 316.0, 164, 1680),
+    (jumps.listed(57.0, 6.993467314821048, "4.42/64.9", 3.40, (200, 1400)), 570.0, 218, 1700),
+  )
+
   bar_height: BarHeight = Meters.units(centimeters)
-  film = jumps.school_jump(u64(seed)).film(bar_height)
+  film = jump.with_work(work).film(bar_height)
   expect miss.reason(film, bar_height) == :touched and body_height(film) is none
   expect body_gaps(film, bar_center(bar_height)).all(gap => gap > bar_radius)
   expect first_move_ms(film, bar_height) == moved_ms

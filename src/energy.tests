@@ -1,6 +1,7 @@
 import vectors { vec2 }
 import ./body { Point, Posture }
-import ./helpers/jumps { AnyJump, Jump }
+import ./helpers/draws { AnyJump, school_jump }
+import ./helpers/jumps { Jump }
 import ./rack { Pole }
 
 const fair = Energy { motion: 900.0, bend: 500.0, height: 300.0, muscle_left: 200.0, lost: 100.0 }
@@ -151,16 +152,16 @@ test "energy that's measured from any attempt's motion keeps to the budget" (dra
 }
 
 test "energy that's measured from a school attempt's motion keeps to the budget" (seed: u64) {
-  expect_honest_energy(jumps.school_jump(seed))
+  expect_honest_energy(school_jump(seed))
 }
 
 test "measured energy keeps to the budget at the ends of every range" {
   drawn = AnyJump {
     weight: each(20, 200),
-    speed: each(10, 130),
+    speed: each(1, 13),
     work: each(0, 10_000),
     pole: Pole { length: each(2.60, 6.50), rating: each(5, 500) },
-    choice: each(0, 27),
+    usual: each(0, 27),
   }
 
   expect_honest_energy(drawn.jump())
@@ -168,5 +169,5 @@ test "measured energy keeps to the budget at the ends of every range" {
 
 test "energy can be measured when the pole straightens in the step before the landing" {
   pole = Pole { length: 2.62, rating: 38.1 }
-  expect_honest_energy(AnyJump { weight: 44, speed: 15, work: 2, pole, choice: 1 }.jump())
+  expect_honest_energy(AnyJump { weight: 44, speed: 1.5, work: 2, pole, usual: 1 }.jump())
 }

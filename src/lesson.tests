@@ -1,5 +1,6 @@
+import ./helpers/draws { Novice, ShortRack }
 import ./helpers/jumps { student }
-import ./rack { Kilograms, Rating }
+import ./rack { Rating }
 
 fn pole(rating: Rating) -> Pole { Pole { length: 4.20, rating } }
 
@@ -101,24 +102,14 @@ test "a named pole that's too short for the best grip is no contrast" {
   expect listed_poles(lesson) == "2.90/55 2.80/20 2.90/38 2.90/82"
 }
 
-// Short poles have few grips, which keeps each search quick.
-type ShortLength = rack.Meters where 2.60 <= it <= 2.90
-type SchoolRating = Kilograms where 20 <= it <= 130
-data SchoolPole { length: ShortLength, rating: SchoolRating }
-type SchoolRack = List<SchoolPole> where 1 <= it.size <= 2
-type SchoolWeight = Int where 30 <= it <= 90
-type Tenths = Int where 30 <= it <= 80
-
 test "a pole that's called too soft or too stiff goes no higher when it's put in the rack" (
-  weight: SchoolWeight,
-  speed: Tenths,
-  poles: SchoolRack,
+  novice: Novice,
+  poles: ShortRack,
   bar_height: BarHeight,
 ) {
   set_time_limit(120s)
-  vaulter = jumps.vaulter(F64(weight), F64(speed) / 10.0)
-  rack_poles = poles.map(drawn => Pole { length: drawn.length, rating: drawn.rating })
-  lesson = prepare(vaulter, rack_poles, bar_height)
+  vaulter = novice.vaulter()
+  lesson = prepare(vaulter, poles.map(drawn => drawn.pole()), bar_height)
   for other in Side.all.filter_map(side => lesson.example(side)) {
     for trial in search.search_rack(vaulter, [other.attempt.pole], bar_height).trials {
       if trial.verdict.height is some(height) {

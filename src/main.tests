@@ -1,7 +1,8 @@
 // These tests run the real main on a simulated machine.
 import server/scenarios { read_file, run_command }
 import ./helpers/drawing { captions, cards, pieces }
-import ./helpers/jumps { Named }
+import ./helpers/draws { LowBar, Named, Novice, ShortPole, ShortRack }
+import ./helpers/search_model { searched_on }
 import ./rack { Kilograms, Meters, Pole }
 import ./technique { Timing }
 import ./vault { Attempt }
@@ -1083,15 +1084,7 @@ test "the picture names a pole by its label" with scenarios {
   })
 }
 
-// Short poles have few grips, which keeps each run quick.
-type ShortLength = Meters where 2.60 <= it <= 2.95
-type SchoolRating = Kilograms where 15 <= it <= 130
-data ShortPole { length: ShortLength, rating: SchoolRating }
-type ShortRack = List<ShortPole> where 1 <= it.size <= 3
-type SchoolWeight = Int where 30 <= it <= 90
-type Tenths = Int where 30 <= it <= 80
-type LowBar = Meters where 1 <= it <= 3
-type SchoolWork = Int where 0 <= it <= 900
+type NoviceWork = Int where 0 <= it <= 900
 
 // A line of the listing, without its bend. `swing` and `release` are as they're written.
 data Line {
@@ -1250,23 +1243,19 @@ fn expect_panel(svg: Str, heading: Str, line: Line) {
 }
 
 test "any report gives each combination one line with its own outcome, and sums those up" (
-  weight: SchoolWeight,
-  speed: Tenths,
+  novice: Novice,
   bar_height: LowBar,
-  work: SchoolWork?,
+  work: NoviceWork?,
   drawn: ShortRack,
   repeats_a_pole: Bool,
 ) with scenarios {
   set_time_limit(120s)
-  vaulter = Vaulter {
-    mass: F64(weight),
-    speed: F64(speed) / 10.0,
-    muscle_work: F64(work else (weight * 10)),
-  }
+  var vaulter = novice.vaulter()
+  if work is some(joules) { vaulter.muscle_work = F64(joules) }
 
-  var given = drawn.map(pole => Pole { length: pole.length, rating: pole.rating })
+  var given = drawn.map(pole => pole.pole())
   if repeats_a_pole { given.push(given[0]) }
-  var arguments = "-w {weight} -s {vaulter.speed} -b {bar_height}"
+  var arguments = "{novice.arguments()} -b {bar_height}"
   if work is some(joules) { arguments.add(" -m {joules}") }
   for pole in given { arguments.add(" {pole}") }
 
@@ -1281,7 +1270,7 @@ test "any report gives each combination one line with its own outcome, and sums 
     imagined =
       Set.of(lines.map(line => line.attempt.pole)).keys().filter(pole => not given.has(pole))
     expect lines.map(line => line.attempt)
-      == (rack_poles + imagined).flat_map(pole => jumps.all_on(pole))
+      == (rack_poles + imagined).flat_map(pole => searched_on(pole))
     for line in lines {
       verdict = vault.try_attempt(vaulter, line.attempt, bar_height).verdict
       expect line.outcome == verdict.outcome.name and line.height == verdict.height
@@ -1354,11 +1343,7 @@ type Detail = pole | grip | timing
 data Show { other_pole: ShortPole?, named: Named, detail: Detail }
 type Shows = List<Show> where 1 <= it.size <= 3
 
-fn Show.attempt(self, rack_pole: Pole) -> Attempt {
-  @named.on(
-    @other_pole.map(pole => Pole { length: pole.length, rating: pole.rating }) else rack_pole
-  )
-}
+fn Show.attempt(self, rack_pole: Pole) -> Attempt { @named.on(@other_pole?.pole() else rack_pole) }
 
 // Returns the pole, the grip, the swing and the release, as far as they're named.
 fn named_parts(attempt: Attempt, detail: Detail) -> Text {
@@ -1369,30 +1354,6 @@ fn named_parts(attempt: Attempt, detail: Detail) -> Text {
     :grip => "{attempt.pole},{attempt.grip}"
     :timing => "{attempt.pole},{attempt.grip},{swing},{release}"
   }
-}
-
-// Goes through every attempt that could be named, in the report's order, and keeps those to search.
-fn searched_on(pole: Pole, asked: [(Attempt, Detail)]) -> List<Attempt> {
-  grips = asked.filter(given => given.1 != :pole).map(given => given.0.grip.units)
-  timings = asked.filter(given => given.1 == :timing).map(given => given.0.timing)
-  var attempts = List<Attempt>()
-  for grip in reverse 260..=pole.length.units {
-    if grip % 10 != 0 and not grips.has(grip) { continue }
-    for swing_ms in 0..=300 by 10 {
-      if swing_ms % 100 != 0 and not timings.any(named => named.swing_ms == swing_ms) { continue }
-      for release_ms in 800..=1400 by 10 {
-        if release_ms % 100 == 0 or timings.any(named => named.release_ms == release_ms) {
-          attempts.push(Attempt {
-            pole,
-            grip: Meters.units(grip),
-            timing: Timing { swing_ms, release_ms },
-          })
-        }
-      }
-    }
-  }
-
-  attempts
 }
 
 // Returns the first of the lines that none did better than.
@@ -1425,17 +1386,16 @@ fn expect_shown(line: Line, account: Str, panel: Str) {
 }
 
 test "any choices are searched in their places, and each shows the best line that fits it" (
-  weight: SchoolWeight,
-  speed: Tenths,
+  novice: Novice,
   bar_height: LowBar,
   drawn: ShortPole,
   shows: Shows,
 ) with scenarios {
   set_time_limit(120s)
-  vaulter = Vaulter { mass: F64(weight), speed: F64(speed) / 10.0, muscle_work: F64(weight * 10) }
-  rack_pole = Pole { length: drawn.length, rating: drawn.rating }
+  vaulter = novice.vaulter()
+  rack_pole = drawn.pole()
   asked = shows.map(show => (show.attempt(rack_pole), show.detail))
-  var arguments = "-w {weight} -s {vaulter.speed} -b {bar_height} {rack_pole}"
+  var arguments = "{novice.arguments()} -b {bar_height} {rack_pole}"
   for (attempt, detail) in asked { arguments.add(" --show {named_parts(attempt, detail)}") }
 
   with_tool(() => {
@@ -1444,11 +1404,13 @@ test "any choices are searched in their places, and each shows the best line tha
     parts = run.stdout.split_text("\n\n").list()
     lines = parts[0].lines()[1..].map(line => read_line(line))
 
+    grips = asked.filter(given => given.1 != :pole).map(given => given.0.grip)
+    timings = asked.filter(given => given.1 == :timing).map(given => given.0.timing)
     var poles = Set.of([rack_pole])
     poles.extend(asked.map(given => given.0.pole))
     poles.extend(lines.map(line => line.attempt.pole))
     expect lines.map(line => line.attempt)
-      == poles.keys().flat_map(pole => searched_on(pole, asked))
+      == poles.keys().flat_map(pole => searched_on(pole, grips, timings))
     needs_two = lines.any(
       line => line.attempt.timing.swing_ms % 100 + line.attempt.timing.release_ms % 100 > 0
     )
@@ -1503,15 +1465,14 @@ fn output_words(arguments: Str, names: Map<Text, Text>) -> List<Text> {
 }
 
 test "any labels give the output of their metric figures, with only the names changed" (
-  weight: SchoolWeight,
-  speed: Tenths,
+  novice: Novice,
   bar_height: LowBar,
   first: ShortLabel,
   second: ShortLabel,
   shown: ShortLabel?,
 ) with scenarios {
   set_time_limit(120s)
-  var labeled = "-w {weight} -s {F64(speed) / 10.0} -b {bar_height}", metric = copy labeled
+  var labeled = "{novice.arguments()} -b {bar_height}", metric = copy labeled
   var names = Map<Text, Text>()
   for (option, drawn) in [("", some(first)), ("", some(second)), ("--show", shown)] {
     pole = drawn else continue

@@ -1,3 +1,4 @@
+import ./helpers/draws { school_jump }
 import ./helpers/jumps
 import ./rack { Meters }
 
@@ -22,7 +23,7 @@ test "a miss has the first reason that holds, and no other outcome has one" {
 
 test "a reason agrees with where the round limbs and the drawn pole were" (seed: u64) {
   set_time_limit(120s)
-  jump = jumps.school_jump(seed)
+  jump = school_jump(seed)
   for centimeters in 100..=500 by 50 {
     bar_height: BarHeight = Meters.units(centimeters)
     film = jump.film(bar_height)

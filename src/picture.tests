@@ -1,5 +1,6 @@
 import ./helpers/drawing { captions, cards, numbers_in, pieces, shapes }
-import ./helpers/jumps { AnyJump, Jump, student }
+import ./helpers/draws { AnyJump, school_jump }
+import ./helpers/jumps { Jump, student }
 import ./rack { Meters, Pole, Rating }
 import ./vault { BarHeight }
 
@@ -245,9 +246,7 @@ test "any attempts are wholly in view" (drawn: AnyJumps, bar_height: BarHeight) 
 
 test "so are school attempts" (first: u64, second: u64, bar_height: BarHeight) {
   set_time_limit(120s)
-  expect_all_in_view(
-    picture_of_jumps([jumps.school_jump(first), jumps.school_jump(second)], bar_height)
-  )
+  expect_all_in_view(picture_of_jumps([school_jump(first), school_jump(second)], bar_height))
 }
 
 test "so is the fastest vaulter, who lands far beyond the usual mat" {

@@ -1,5 +1,6 @@
 import random
-import ./helpers/jumps { AnyJump, Jump, student_jump }
+import ./helpers/draws { AnyJump, school_jump }
+import ./helpers/jumps { Jump, student_jump }
 import ./rack { Kilograms, Rating }
 
 fn student_verdict(rating: Rating, bar_height: BarHeight) -> Verdict {
@@ -35,35 +36,12 @@ test "a pole that's let go while it's bent keeps its energy" {
   expect frames[450].energy.lost - frames[449].energy.lost > 250.0
 }
 
-type Pounds = Int where 45 <= it <= 440
-type Tenths = Int where 10 <= it <= 130
-type Joules = Int where 0 <= it <= 10_000
-
 test "any vault ends, and never has more energy than the run-up and the muscles gave it" (
-  pounds: Pounds,
-  tenths: Tenths,
-  joules: Joules,
-  pole: Pole,
-  grip_choice: u8,
-  swing_choice: u8,
-  release_choice: u8,
+  drawn: AnyJump,
 ) {
-  mass = F64(pounds) * 0.4536
-  speed = F64(tenths) / 10.0
-  grips = pole.grips()
-  attempt = Attempt {
-    pole,
-    grip: grips[Int(grip_choice) % grips.size],
-    timing: Timing {
-      swing_ms: Int(swing_choice % 4) * 100,
-      release_ms: 800 + Int(release_choice % 7) * 100,
-    },
-  }
-
-  supply = 0.5 * mass * speed * speed + F64(joules)
-  for frame in simulate_flight(Vaulter { mass, speed, muscle_work: F64(joules) }, attempt).frames {
-    expect frame.energy.mechanical() <= supply * 1.001
-  }
+  jump = drawn.jump()
+  supply = 0.5 * jump.vaulter.mass * jump.vaulter.speed * jump.vaulter.speed + F64(drawn.work)
+  for frame in jump.flight().frames { expect frame.energy.mechanical() <= supply * 1.001 }
 }
 
 test "a vaulter who rides the pole into the bar misses, though the body passes over" {
@@ -189,12 +167,12 @@ test "any attempt's verdict agrees with where the body and the pole were" (drawn
 }
 
 test "a school attempt's verdict agrees with where the body and the pole were" (seed: u64) {
-  _ = expect_fair_verdict(jumps.school_jump(seed))
+  _ = expect_fair_verdict(school_jump(seed))
 }
 
 test "verdicts are fair for many attempts with each way of ending" {
   set_time_limit(120s)
-  endings = List.filled_by(600, seed => expect_fair_verdict(jumps.school_jump(u64(seed))))
+  endings = List.filled_by(600, seed => expect_fair_verdict(school_jump(u64(seed))))
   for ending in Ending.all { expect endings.count(each_one => each_one == ending) >= 10 }
 }
 

@@ -1,5 +1,6 @@
 import vectors { vec2 }
-import ./helpers/jumps { AnyJump, Jump }
+import ./helpers/draws { AnyJump, school_jump }
+import ./helpers/jumps { Jump }
 import ./spring
 
 fn table_lines(film: Film) -> List<Text> { energy_table(film).map(row => row.join(" ")) }
@@ -63,7 +64,7 @@ test "any attempt's table adds up, and its peak is where its highest row is" (dr
   expect_true_figures(drawn.jump())
 }
 
-test "so does a school attempt's" (seed: u64) { expect_true_figures(jumps.school_jump(seed)) }
+test "so does a school attempt's" (seed: u64) { expect_true_figures(school_jump(seed)) }
 
 // Finds when the pole is straight for good by the second version of the geometry. Both the account
 // and the drawing have to agree with that.
@@ -99,11 +100,16 @@ test "any attempt's account says when she's drawn letting go early, and only the
 }
 
 test "a school attempt's account says that too" (seed: u64) {
-  expect_true_let_go(jumps.school_jump(seed))
+  expect_true_let_go(school_jump(seed))
 }
 
 test "she holds on to a straight pole that bends again at the very instant of the release" {
-  jump = jumps.school_jump(u64(each(3234, 4347, 8907)))
+  jump = each(
+    jumps.listed(81.0, 5.574415231677747, "4.57/106.9", 3.30, (0, 900)).with_work(486.0),
+    jumps.listed(82.0, 8.903830854359267, "4.52/96.7", 4.00, (0, 1300)).with_work(246.0),
+    jumps.listed(78.0, 5.980788012984773, "4.15/58.5", 3.60, (0, 1200)).with_work(546.0),
+  )
+
   frames = jump.flight().frames
   step = jump.attempt.timing.release_ms / 2
   expect frames[step - 1].held_bend == 0.0 and frames[step].held_bend > 0.0

@@ -1,11 +1,10 @@
-// Attempts for tests to draw, and a second version of the body's geometry to measure them with.
-import random
+// Attempts that tests name, and a second version of the body's geometry to measure them with.
 import vectors { vec2 }
 import ../body { Point, Posture }
 import ../choice { Choice, GivenChoice }
 import ../film { Film }
 import ../motion { Mass, Speed, Vaulter, Work }
-import ../rack { Kilograms, Meters, Pole, Rating }
+import ../rack { Meters, Pole, Rating }
 import ../technique { Timing }
 import ../vault { Attempt, BarHeight, Flight, Frame, Trial }
 
@@ -66,78 +65,6 @@ pub fn Jump.drawn_reach(self) -> F64 {
   }
 
   reach
-}
-
-// Every grip and timing, as README.md gives them, in the report's order.
-pub fn all_on(pole: Pole) -> List<Attempt> {
-  var attempts = List<Attempt>()
-  for decimeters in reverse 26..=pole.length.units / 10 {
-    for swing in 0..=3 {
-      for release in 8..=14 {
-        timing = Timing { swing_ms: swing * 100, release_ms: release * 100 }
-        attempts.push(Attempt { pole, grip: Meters.units(decimeters * 10), timing })
-      }
-    }
-  }
-
-  attempts
-}
-
-type Weight = Int where 20 <= it <= 200
-type Tenths = Int where 10 <= it <= 130
-type Joules = Int where 0 <= it <= 10_000
-
-type SwingHundredths = Int where 0 <= it <= 30
-type ReleaseHundredths = Int where 80 <= it <= 140
-
-// Any grip and timing that --show can name.
-pub data Named { above_lowest: u16, swing: SwingHundredths, release: ReleaseHundredths }
-
-pub fn Named.on(self, pole: Pole) -> Attempt {
-  Attempt {
-    pole,
-    grip: Meters.units(260 + Int(@above_lowest) % (pole.length.units - 259)),
-    timing: Timing { swing_ms: @swing * 10, release_ms: @release * 10 },
-  }
-}
-
-// These cover the whole of each range that the command line allows.
-pub data AnyJump {
-  weight: Weight,
-  speed: Tenths,
-  work: Joules,
-  pole: Pole,
-  choice: u16,
-  named: Named? = none,
-}
-
-pub fn AnyJump.jump(self) -> Jump {
-  attempts = all_on(@pole)
-  Jump {
-    vaulter: Vaulter { mass: F64(@weight), speed: F64(@speed) / 10.0, muscle_work: F64(@work) },
-    attempt: @named?.on(@pole) else attempts[Int(@choice) % attempts.size],
-  }
-}
-
-// Few of those get near a bar. This one has a likely speed, and a pole that's rated near the
-// weight.
-pub fn school_jump(seed: u64) -> Jump {
-  var rng = random.new(seed)
-  weight = 40 + rng.below(46)
-  pole = Pole {
-    length: Meters.units(300 + rng.below(161)),
-    rating: Kilograms.units(weight * (60 + rng.below(81)) / 10),
-  }
-
-  attempts = all_on(pole)
-  Jump {
-    vaulter: Vaulter {
-      mass: F64(weight),
-      speed: 5.5 + 4.0 * rng.float(),
-      muscle_work: F64(weight * rng.below(13)),
-    },
-    attempt: attempts[rng.below(attempts.size)],
-  }
 }
 
 // `trunk` and `legs` are the two parts' own centers of mass.
