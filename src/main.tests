@@ -1,60 +1,13 @@
 // These tests run the real main on a simulated machine.
 import server/scenarios { read_file, run_command }
 import ./helpers/drawing { captions, cards, pieces }
-import ./helpers/draws { LowBar, Named, Novice, ShortPole, ShortRack }
-import ./helpers/search_model { searched_on }
+import ./helpers/draws { LowBar, Named, Novice, ShortPole }
+import ./helpers/runs { Line, expect_report, output_of, saved_picture }
+import ./helpers/search_model { first_best, searched_on }
 import ./rack { Kilograms, Meters, Pole }
-import ./technique { Timing }
 import ./vault { Attempt }
 
-fn with_tool(scene: fn()) { scenarios.run(main, autostart: false, files: [], scene) }
-
-test "every combination is listed once, with one of the four outcomes" with scenarios {
-  with_tool(() => {
-    run = run_command("-w 55 -s 6 -b 2.4 3.05/55 2.80/20 3.05/55 2.90/120")
-    expect run.exit_code == 0 and run.stderr == ""
-
-    var expected = List<Text>()
-    for (pole, top_grip) in [("2.80/20", 28), ("3.05/55", 30), ("2.90/120", 29)] {
-      for grip in reverse 26..=top_grip {
-        for swing in ["0.0", "0.1", "0.2", "0.3"] {
-          for release in ["0.8", "0.9", "1.0", "1.1", "1.2", "1.3", "1.4"] {
-            expected.push("{pole} {grip / 10}.{grip % 10}0 {swing} {release}")
-          }
-        }
-      }
-    }
-
-    var listed = List<Text>(), outcomes = Set<Text>()
-    for line in run.stdout.cut_text("\n\n").0.lines()[1..] {
-      words = line.words().list()
-      if not words[0].ends_with("*") { listed.push(words[..4].join(" ")) }
-      outcomes.add(words[6])
-      expect (words[6] == "cleared") == (words[5].to_float() is some(height) and height >= 2.4)
-    }
-
-    expect listed == expected
-    expect outcomes.keys().sorted() == ["cleared", "missed", "overbent", "stalled"]
-  })
-}
-
-test "the report ends with the best attempt, its contrasts and the tolerance" with scenarios {
-  with_tool(() => {
-    ending = run_command("-w 65 -s 8 -b 4 4.20/65 4.20/80").stdout.lines().last_items(10).join("\n")
-    expect ending == """
-      pole     cleared  missed  stalled  overbent  highest  at grip
-      4.20/65       17     423        1        35     4.37     4.10
-      4.20/80        3     328      145         0     4.06     3.50
-
-      1,428 combinations tested. Weight 65 kg, speed 8 m/s, bar 4.00 m.
-      Best: 4.20/65, grip 4.10 m, swing at 0.1 s, release at 1.4 s: cleared, good for 4.37 m.
-      Too soft: 4.20/45 (not in the rack), with the same grip and timing: overbent.
-      Too stiff: 4.20/80, with the same grip and timing: stalled short of the bar.
-      A pole that's listed with * isn't in the rack, and was only tried for comparison.
-      Energy: 2080 J from the run-up and up to 650 J from muscles. Tolerance 2.730 J, largest error 0.122 J.
-      """
-  })
-}
+pub fn with_tool(scene: fn()) { scenarios.run(main, autostart: false, files: [], scene) }
 
 test "the stated muscle work sets the budget" with scenarios {
   with_tool(() => {
@@ -116,19 +69,6 @@ test "a picture that can't be saved is an error" with scenarios {
   with_tool(() => {
     run = run_command("-w 50 -s 6 -b 2 2.70/50 --out nowhere/vault.svg")
     expect run.exit_code == 3 and run.stderr.contains("the picture wasn't saved")
-  })
-}
-
-// Checks the poles in the listing, each with its number of lines, and all that follows the listing.
-fn expect_report(arguments: Str, poles: [(Str, Int)], ending: Str) {
-  with_tool(() => {
-    run = run_command(arguments)
-    expect run.exit_code == 0
-    (listing, rest) = run.stdout.cut_text("\n\n")
-    rows = listing.lines()[1..].map(line => line.words().list())
-    expect rows.map(row => row[0]) == poles.flat_map(((pole, count)) => List.filled(count, pole))
-    expect Set.of(rows.map(row => row[..4].join(" "))).size == rows.size
-    expect rest == "{ending}\n"
   })
 }
 
@@ -1024,7 +964,7 @@ test "the chart makes room if a pole of the rack has a label" with scenarios {
 
   with_tool(() => {
     expect run_command("-w 46 -s 5.5 -b 2.00 2.60/5 {poles}").exit_code == 0
-    svg = read_file("vault.svg") else panic("the picture was saved")
+    svg = saved_picture()
     expect svg.contains(" x='{left}' y='14'>clears no bar<")
 
     // 2.31 m fills what's left, and the 2 m bar is drawn to that scale.
@@ -1073,7 +1013,7 @@ test "the help and a bad pole's message give both forms" with scenarios {
 test "the picture names a pole by its label" with scenarios {
   with_tool(() => {
     expect run_command("-w 48 -s 5.6 -b 2.50 10ft6in/150lb 3.05/36.3 10ft/120lb").exit_code == 0
-    svg = read_file("vault.svg") else panic("the picture was saved")
+    svg = saved_picture()
     for (title, pole) in [
       ("Too soft", "3.05/36.3"),
       ("Best", "10ft/120lb"),
@@ -1084,256 +1024,9 @@ test "the picture names a pole by its label" with scenarios {
   })
 }
 
-type NoviceWork = Int where 0 <= it <= 900
-
-// A line of the listing, without its bend. `swing` and `release` are as they're written.
-data Line {
-  attempt: Attempt,
-  is_imagined: Bool,
-  height: Meters?,
-  outcome: Text,
-  swing: Text,
-  release: Text,
-}
-
-fn read_line(line: Str) -> Line {
-  [pole, grip, swing, release, _, height, outcome] = line.words().list() else panic("7 columns")
-  Line {
-    attempt: Attempt {
-      pole: Pole.read(pole.trim_suffix("*")) else panic("it's a pole"),
-      grip: Meters.read(grip) else panic("it's a grip"),
-      timing: Timing { swing_ms: read_ms(swing), release_ms: read_ms(release) },
-    },
-    is_imagined: pole.ends_with("*"),
-    height: Meters.read(height),
-    outcome,
-    swing,
-    release,
-  }
-}
-
-type Seconds = Decimal(3)
-
-fn read_ms(seconds: Str) -> Int { (Seconds.read(seconds) else panic("it's a time")).units }
-
-fn Line.centimeters(self) -> Int { @height?.units else -1 }
-
-fn highest(lines: [Line]) -> Int { lines.map(line => line.centimeters()).max() else -1 }
-
-// Returns the height of the best of the lines, which is one that cleared the bar if any did.
-fn best_height(lines: [Line]) -> Int {
-  cleared = lines.filter(line => line.outcome == "cleared")
-  if cleared.is_empty() { highest(lines) } else { highest(cleared) }
-}
-
-fn Line.is_best_of(self, lines: [Line]) -> Bool {
-  lines.has(self)
-    and @centimeters() == best_height(lines)
-    and (@outcome == "cleared") == lines.any(line => line.outcome == "cleared")
-}
-
-fn Line.technique(self) -> Text {
-  "grip {@attempt.grip} m, swing at {@swing} s, release at {@release} s"
-}
-
-fn Line.fate(self) -> Text {
-  if @height is some(height) { return "{@outcome}, good for {height} m" }
-  match @outcome {
-    "missed" => "missed, and would at any height"
-    "stalled" => "stalled short of the bar"
-    else => @outcome
-  }
-}
-
-fn Line.account(self) -> Text { "{@attempt.pole}, {@technique()}: {@fate()}." }
-
-fn stiffness(pole: Pole) -> Int { pole.rating.units * pole.length.units.pow(2) }
-
-// Returns the rest of the summary's line that starts with `title`.
-fn after(summary: Str, title: Str) -> Text? {
-  copy summary.cut_text("\n{title}: ").1.map(rest => rest.cut('\n').0)
-}
-
-// Checks that the table of poles, the conclusions and the panels all follow from the listing.
-fn expect_summary_agrees(lines: [Line], rack_poles: [Pole], summary: Str, svg: Str) {
-  expect summary.contains("\n{lines.size.with_commas()} combinations tested.")
-  rows = summary.cut_text("\n\n").0.lines()[1..].map(row => row.words().list())
-  expect rows.size == rack_poles.size
-  for index, pole in rack_poles {
-    own = lines.filter(line => line.attempt.pole == pole)
-    counts = ["cleared", "missed", "stalled", "overbent"].map(
-      outcome => "{own.count(line => line.outcome == outcome)}"
-    )
-    top = if best_height(own) < 0 { "-" } else { "{Meters.units(best_height(own))}" }
-    expect rows[index][..6].join(" ") == "{pole} {counts.join(" ")} {top}"
-  }
-
-  // No pole's height runs over the chart's width.
-  for written in pieces(svg, "' x='110' width='", "'") {
-    expect written.to_float() is some(width) and width <= 600.0
-  }
-
-  best = lines.first_where(line => line.account() == after(summary, "Best"))
-    else panic("the best is listed")
-  expect best.is_best_of(lines.filter(line => not line.is_imagined))
-  expect_panel(svg, "Best: {best.attempt.pole}", best)
-
-  higher = after(summary, "Higher, but not in the rack")
-  above = lines.filter(line => line.is_imagined and line.centimeters() > best.centimeters())
-  expect (higher is none) == above.is_empty()
-  if higher is some(account) {
-    expect above.any(line => line.account() == account and line.is_best_of(above))
-  }
-
-  // If the best misses a bar that was cleared, exactly one line gives the best of those clearances.
-  clearing = after(summary, "Clears the bar, but not in the rack")
-  cleared = lines.filter(line => line.outcome == "cleared")
-  if best.outcome == "cleared" or cleared.is_empty() {
-    expect clearing is none
-  } else {
-    expect clearing != higher
-    expect cleared.any(line => line.account() == (clearing else higher) and line.is_best_of(lines))
-  }
-
-  for line in summary.lines().filter(line => line.contains(", but not in the rack: ")) {
-    expect svg.contains(">{line}<")
-  }
-
-  expect svg.count(", but not in the rack: ") == summary.count(", but not in the rack: ")
-
-  for (title, direction, word) in [("Too soft", -1, "softer"), ("Too stiff", 1, "stiffer")] {
-    said = after(summary, title) else panic("each side has a line")
-    on_side = lines.filter(
-      line => (stiffness(line.attempt.pole) - stiffness(best.attempt.pole)).sign() == direction
-    )
-    if said.starts_with("no ") {
-      var reason = "no fair example was found."
-      if highest(on_side) > best.centimeters() {
-        reason.add(" A {word} pole was good for a greater height.")
-      }
-
-      expect said == reason
-      expect captions_under(svg, title).join(" ") == reason
-      continue
-    }
-
-    pole = Pole.read(said.cut(',').0.cut(' ').0) else panic("it names a pole")
-    own = lines.filter(line => line.attempt.pole == pole)
-    shown = own.first_where(line => line.attempt == Attempt { ..best.attempt, pole })
-      else panic("it's listed")
-    name = if shown.is_imagined { "{pole} (not in the rack)" } else { "{pole}" }
-    expect said == "{name}, with the same grip and timing: {shown.fate()}."
-    expect on_side.has(shown)
-    expect highest(own) <= best.centimeters()
-    expect best.outcome == "cleared" or own.all(line => line.outcome != "cleared")
-    expect title == "Too soft" or shown.outcome != "overbent"
-    expect_panel(svg, "{title}: {name}", shown)
-  }
-}
-
-// Returns the captions that follow a panel's heading.
-fn captions_under(svg: Str, heading: Str) -> List<Text> {
-  panel = cards(svg).map(card => captions(card)).first_where(said => said[0] == heading)
-    else panic("the picture has that panel")
-  copy panel[1..]
-}
-
-fn expect_panel(svg: Str, heading: Str, line: Line) {
-  expect captions_under(svg, heading)[..2] == [line.fate(), line.technique()]
-}
-
-test "any report gives each combination one line with its own outcome, and sums those up" (
-  novice: Novice,
-  bar_height: LowBar,
-  work: NoviceWork?,
-  drawn: ShortRack,
-  repeats_a_pole: Bool,
-) with scenarios {
-  set_time_limit(120s)
-  var vaulter = novice.vaulter()
-  if work is some(joules) { vaulter.muscle_work = F64(joules) }
-
-  var given = drawn.map(pole => pole.pole())
-  if repeats_a_pole { given.push(given[0]) }
-  var arguments = "{novice.arguments()} -b {bar_height}"
-  if work is some(joules) { arguments.add(" -m {joules}") }
-  for pole in given { arguments.add(" {pole}") }
-
-  with_tool(() => {
-    run = run_command(arguments)
-    expect run.exit_code == 0 and run.stderr == ""
-    (listing, some(summary)) = run.stdout.cut_text("\n\n") else panic("there's a summary")
-    lines = listing.lines()[1..].map(line => read_line(line))
-    expect lines.all(line => line.swing.size == 3 and line.release.size == 3)
-
-    rack_poles = Set.of(given).keys().sorted_by(pole => (stiffness(pole), pole.length))
-    imagined =
-      Set.of(lines.map(line => line.attempt.pole)).keys().filter(pole => not given.has(pole))
-    expect lines.map(line => line.attempt)
-      == (rack_poles + imagined).flat_map(pole => searched_on(pole))
-    for line in lines {
-      verdict = vault.try_attempt(vaulter, line.attempt, bar_height).verdict
-      expect line.outcome == verdict.outcome.name and line.height == verdict.height
-      expect line.is_imagined == not given.has(line.attempt.pole)
-    }
-
-    svg = read_file("vault.svg") else panic("the picture was saved")
-    expect_summary_agrees(lines, rack_poles, summary, svg)
-  })
-}
-
-fn expect_rack_agrees(setup: Str, poles: Str) {
-  with_tool(() => {
-    run = run_command("{setup} {poles}")
-    (listing, some(summary)) = run.stdout.cut_text("\n\n") else panic("there's a summary")
-    expect_summary_agrees(
-      listing.lines()[1..].map(line => read_line(line)),
-      poles.words().filter_map(pole => Pole.read(pole)),
-      summary,
-      read_file("vault.svg") else panic("the picture was saved"),
-    )
-  })
-}
-
-// Few drawn command lines have an attempt that misses a bar below its height.
-test "the summary agrees with the listing when a higher attempt misses the bar" with scenarios {
-  (setup, poles) = each(
-    ("-w 46 -s 5.5 -b 2.00", "2.90/55"),
-    ("-w 49 -s 4.9 -b 1.75", "2.80/62 2.80/66"),
-    ("-w 45 -s 5.2 -b 2.10", "3.00/37 3.00/43"),
-    ("-w 59 -s 5.2 -b 2.30", "3.00/54 3.00/59"),
-  )
-
-  expect_rack_agrees(setup, poles)
-}
-
-// Few have a best that misses a bar which an imagined pole clears, either.
-test "the summary agrees with the listing when only imagined poles clear the bar" with scenarios {
-  (setup, poles) = each(
-    ("-w 65 -s 5.2 -b 1.87", "2.99/83"),
-    ("-w 65 -s 5.2 -b 1.87", "2.99/83 2.99/84"),
-    ("-w 46 -s 4.3 -b 1.48", "2.86/50"),
-    ("-w 39 -s 4.9 -b 2.40", "3.05/53"),
-  )
-
-  expect_rack_agrees(setup, poles)
-}
-
-test "an empty side's reason agrees with the listing" with scenarios {
-  (setup, poles) = each(
-    ("-w 65 -s 5.2 -b 1.87", "2.99/58 2.99/83"),
-    ("-w 35 -s 4.2 -b 1.80", "2.60/100"),
-    // Only a softer pole goes higher, so the empty stiff side says nothing of it.
-    ("-w 46 -s 5.5 -b 2.60", "2.90/350"),
-    ("-w 20 -s 5 -b 2.00", "6.50/7"),
-  )
-
-  expect_rack_agrees(setup, poles)
-}
-
 test "the soft side can say that a softer pole went higher" with scenarios {
   with_tool(() => {
-    expect after(run_command("-w 20 -s 5 -b 2 6.50/7 --show 3.00/22").stdout, "Too soft")
+    expect output_of("-w 20 -s 5 -b 2 6.50/7 --show 3.00/22").after("Too soft")
       == "no fair example was found. A softer pole was good for a greater height."
   })
 }
@@ -1356,23 +1049,9 @@ fn named_parts(attempt: Attempt, detail: Detail) -> Text {
   }
 }
 
-// Returns the first of the lines that none did better than.
-fn first_best(lines: [Line], vaulter: Vaulter, bar_height: BarHeight) -> Line {
-  level = lines.filter(line => line.is_best_of(lines))
-  winner = level.max_by(
-    line => (
-      line.outcome != "overbent",
-      (vault.try_attempt(vaulter, line.attempt, bar_height) catch _ {
-        panic("it's listed")
-      }).peak_mm,
-    )
-  )
-  winner else panic("some line fits")
-}
-
 // Checks that a listed line, its account and its panel all say the same.
 fn expect_shown(line: Line, account: Str, panel: Str) {
-  name = "{line.attempt.pole}{if line.is_imagined { " (not in the rack)" } else { "" }}"
+  name = line.pole_name()
   (first, some(rest)) = account.cut('\n') else panic("there's more than a line")
   expect first == "Shown: {name}, {line.technique()}: {line.fate()}."
   titles = rest.cut_text("moment").0.lines().map(remark => remark.cut(':').0).join(", ")
@@ -1399,10 +1078,8 @@ test "any choices are searched in their places, and each shows the best line tha
   for (attempt, detail) in asked { arguments.add(" --show {named_parts(attempt, detail)}") }
 
   with_tool(() => {
-    run = run_command(arguments)
-    expect run.exit_code == 0 and run.stderr == ""
-    parts = run.stdout.split_text("\n\n").list()
-    lines = parts[0].lines()[1..].map(line => read_line(line))
+    output = output_of(arguments)
+    lines = output.lines
 
     grips = asked.filter(given => given.1 != :pole).map(given => given.0.grip)
     timings = asked.filter(given => given.1 == :timing).map(given => given.0.timing)
@@ -1428,10 +1105,9 @@ test "any choices are searched in their places, and each shows the best line tha
     }
 
     // The last card is the chart.
-    svg = read_file("vault.svg") else panic("the picture was saved")
-    panels = cards(svg)
-    expect parts.size == 3 + expected.size and panels.size == expected.size + 1
-    for i, line in expected { expect_shown(line, parts[3 + i], panels[i]) }
+    panels = cards(output.svg)
+    expect output.accounts.size == expected.size and panels.size == expected.size + 1
+    for i, line in expected { expect_shown(line, output.accounts[i], panels[i]) }
   })
 }
 
@@ -1455,7 +1131,7 @@ fn ShortLabel.in_metric(self) -> Text {
 fn output_words(arguments: Str, names: Map<Text, Text>) -> List<Text> {
   run = run_command(arguments)
   expect run.exit_code == 0 and run.stderr == ""
-  svg = read_file("vault.svg") else panic("the picture was saved")
+  svg = saved_picture()
   (panels, some(chart)) = svg.cut_text("softest first") else panic("there's a chart")
   chart_words = (captions(chart) + pieces(chart, "<title>", "<")).join(" ")
 
