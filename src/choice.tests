@@ -11,7 +11,7 @@ expect read("4.20/70,3.85,0.1,0.85")
 expect read("14ft7in/150lb,4.45,0.1,0.85") is some(choice)
   and choice == read("4.45/68,4.45,0.1,0.85")
 
-test "the ends of each range are allowed, and read back from what they print" {
+test "a choice can be at the ends of each range, and reads back from what it prints" {
   text = each(
     "4.20/70",
     "4.20/63.5,2.60",
@@ -24,7 +24,7 @@ test "the ends of each range are allowed, and read back from what they print" {
   expect GivenChoice.read(text) is some(given) and "{given}" == text
 }
 
-test "anything else is refused" {
+test "a choice that's out of range or badly written is refused" {
   text = each(
     "",
     "4.20",

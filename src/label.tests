@@ -48,7 +48,7 @@ test "a label is taken exactly when it's within the limits, and no two come to t
   expect poles.size == 154 + 1092 - 1
 }
 
-test "any other form is refused" {
+test "a pole that's neither metric figures nor a well-formed label is refused" {
   text = each(
     "",
     "14ft",

@@ -52,7 +52,7 @@ test "a picture that can't be saved is an error" with scenarios {
   })
 }
 
-test "the help and a bad pole's message give both forms" with scenarios {
+test "the help and a bad pole's message give both the metric form and the label" with scenarios {
   arguments =
     each("--help", "-w 65 -s 8 -b 4 13.5ft/135lb", "-w 65 -s 8 -b 4 4/65 --show 14ft/63.5")
   with_tool(() => {

@@ -64,7 +64,9 @@ test "any attempt's table adds up, and its peak is where its highest row is" (dr
   expect_true_figures(drawn.jump())
 }
 
-test "so does a school attempt's" (seed: u64) { expect_true_figures(school_jump(seed)) }
+test "a school attempt's table adds up, and its peak is where its highest row is" (seed: u64) {
+  expect_true_figures(school_jump(seed))
+}
 
 // Finds when the pole is straight for good by the second version of the geometry. Both the account
 // and the drawing have to agree with that.
@@ -99,7 +101,9 @@ test "any attempt's account says when she's drawn letting go early, and only the
   expect_true_let_go(drawn.jump())
 }
 
-test "a school attempt's account says that too" (seed: u64) {
+test "a school attempt's account says when she's drawn letting go early, and only then" (
+  seed: u64,
+) {
   expect_true_let_go(school_jump(seed))
 }
 
