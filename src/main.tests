@@ -13,6 +13,7 @@ test "a bad command line is refused, with the reason" with scenarios {
     ("-w 65 -s 8 -b 4.20 14ft/63.5", "POLE has to be"),
     ("-w 65 -s 8 -b 4.20 13ft12in/140lb", "POLE has to be"),
     ("-w 19 -s 8 -b 4 4/65", "20 to 200 kg"),
+    ("-w 19 -s 8 -b 4 4.20/65", "weight"),
     ("-w nan -s 8 -b 4 4/65", "has to be a number"),
     ("-w 65 -s 0 -b 4 4/65", "1 to 13 m/s"),
     ("-w 65 -s 8 -b 11 4/65", "1 to 10 m"),
@@ -48,7 +49,8 @@ test "the picture is saved as vault.svg, or where --out says" with scenarios {
 test "a picture that can't be saved is an error" with scenarios {
   with_tool(() => {
     run = run_command("-w 50 -s 6 -b 2 2.70/50 --out nowhere/vault.svg")
-    expect run.exit_code == 3 and run.stderr.contains("the picture wasn't saved")
+    expect run.exit_code == 3 and run.stdout == ""
+    expect run.stderr.contains("the picture wasn't saved")
   })
 }
 

@@ -1,6 +1,6 @@
 #!/bin/sh
 # Checks every line of the owner's examples, by the start of each report's SHA-256. Their summaries
-# are written out in src/main.tests, so look there first if one differs.
+# are written out in src/end_to_end/, so look there first if one differs.
 set -eu
 
 check_report() {
@@ -46,3 +46,11 @@ check_report 53408567a0a8a4f1 -w 94 -s 3.5 -b 1.3 10ft/70lb
 check_report 31f88da08919ff02 -w 65 -s 5.2 -b 1.87 2.99/83 --show 2.99/84
 check_report 2eda25ab01dd494c -w 65 -s 5.2 -b 1.87 2.99/83 --show 2.99/90
 check_report ad10ec7b0f5c3939 -w 81 -s 9.4 -b 4.18 4.99/74 --show 4.99/74
+check_report e0e39d692075d259 --weight 46 --speed 5.5 --bar 2 --muscle-work 0 \
+  --out lesson.svg 2.90/55 --show 2.90/55
+check_report 55956dbefd264781 -w 46 -s 5.5 -b 2.00 2.90/54.4 \
+  --show 09ft06in/120lb --show 2.90/150,2.90
+check_report 3350e124139bbe84 -w 36 -s 4.9 -b 1.50 2.74/149
+check_report 975c4ca1f886f9aa -w 27 -s 6 -b 1.53 2.61/7 --show 2.61/7
+check_report ace88d26940778ba -w 20 -s 4.5 -b 2 5.00/7 --show 2.80/22
+check_report 1c77054480689c24 -w 52 -s 4.5 -b 1.8 3.02/66 --show 3.02/66,2.70,0,1.4

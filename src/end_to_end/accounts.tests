@@ -74,3 +74,41 @@ test "an account says when she let go, if that's before the release" with scenar
       """,
   )
 }
+
+test "she can ride the pole as far as the bar without letting go early, and peak before it"
+    with scenarios {
+  expect_report(
+    "-w 52 -s 4.5 -b 1.8 3.02/66 --show 3.02/66,2.70,0,1.4",
+    [
+      ("3.02/66", 140),
+      ("3.02/46*", 140),
+      ("3.02/32*", 140),
+      ("3.02/99*", 140),
+      ("3.02/148*", 140),
+      ("3.02/222*", 140),
+      ("3.02/333*", 140),
+      ("3.02/499*", 140),
+    ],
+    """
+      pole     cleared  missed  stalled  overbent  highest  at grip
+      3.02/66        0      77       63         0     1.34     2.70
+
+      1,120 combinations tested. Weight 52 kg, speed 4.5 m/s, bar 1.80 m.
+      Best: 3.02/66, grip 2.70 m, swing at 0.0 s, release at 1.1 s: missed, good for 1.34 m.
+      Too soft: 3.02/32 (not in the rack), with the same grip and timing: missed, and would at any height.
+      Too stiff: no fair example was found. A stiffer pole was good for a greater height.
+      Higher, but not in the rack: 3.02/46, grip 2.80 m, swing at 0.0 s, release at 0.9 s: cleared, good for 2.37 m.
+      A pole that's listed with * isn't in the rack, and was only tried for comparison.
+      Energy: 526 J from the run-up and up to 520 J from muscles. Tolerance 1.046 J, largest error 0.040 J.
+
+      Shown: 3.02/66, grip 2.70 m, swing at 0.0 s, release at 1.4 s: missed, and would at any height.
+      Why: she rode the bent pole as far as the bar.
+      Peak: center of mass 2.77 m high, 0.06 m before the bar.
+      moment         time  speed  bend  height  muscle  lost
+      run-up            -    526     0       0     520     0
+      take-off      0.000    471     0       0     520    55
+      deepest bend  0.332    514   152     296       5    79
+      highest       0.834     85     0     852       0   109
+      """,
+  )
+}

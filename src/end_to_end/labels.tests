@@ -137,6 +137,42 @@ test "a pole that's given in both forms is tested once, and goes by its label" w
   })
 }
 
+test "a label that's only given in --show names the rack's pole, without its leading zeros"
+    with scenarios {
+  expect_report(
+    "-w 46 -s 5.5 -b 2.00 2.90/54.4 --show 09ft06in/120lb --show 2.90/150,2.90",
+    [("9ft6in/120lb", 112), ("2.90/150*", 112), ("2.90/38*", 112)],
+    """
+      pole          cleared  missed  stalled  overbent  highest  at grip
+      9ft6in/120lb        4     108        0         0     2.31     2.90
+
+      336 combinations tested. Weight 46 kg, speed 5.5 m/s, bar 2.00 m.
+      Best: 9ft6in/120lb, grip 2.90 m, swing at 0.0 s, release at 1.0 s: cleared, good for 2.31 m.
+      Too soft: 2.90/38 (not in the rack), with the same grip and timing: missed, and would at any height.
+      Too stiff: 2.90/150 (not in the rack), with the same grip and timing: missed, and would at any height.
+      A pole that's listed with * isn't in the rack, and was only tried for comparison.
+      Energy: 696 J from the run-up and up to 460 J from muscles. Tolerance 1.156 J, largest error 0.038 J.
+
+      Shown: 9ft6in/120lb, grip 2.90 m, swing at 0.0 s, release at 1.0 s: cleared, good for 2.31 m.
+      Let go: at 0.616 s, when the pole had straightened.
+      Peak: center of mass 3.01 m high, 0.40 m beyond the bar.
+      moment         time  speed  bend  height  muscle  lost
+      run-up            -    696     0       0     460     0
+      take-off      0.000    628     0       0     460    68
+      deepest bend  0.420    388   300     361       0   107
+      highest       0.944    147     0     862       0   146
+
+      Shown: 2.90/150 (not in the rack), grip 2.90 m, swing at 0.0 s, release at 1.4 s: cleared, good for 2.19 m.
+      Peak: center of mass 3.17 m high, 0.22 m before the bar.
+      moment         time  speed  bend  height  muscle  lost
+      run-up            -    696     0       0     460     0
+      take-off      0.000    590     0       0     460   106
+      deepest bend  0.284    596   115     288      17   140
+      highest       0.914     61     0     936       0   159
+      """,
+  )
+}
+
 test "a labeled pole that would have been imagined is listed once, by its label" with scenarios {
   with_tool(() => {
     expect run_command("-w 46 -s 5.5 -b 2.00 2.90/49").stdout.count("\n2.90/34* ") == 112

@@ -247,3 +247,91 @@ test "the soft side can say that a softer pole went higher" with scenarios {
       == "no fair example was found. A softer pole was good for a greater height."
   })
 }
+
+test "a too-stiff pole can clear the bar at the best one's height, and lose only on the tie-break"
+    with scenarios {
+  expect_report(
+    "-w 36 -s 4.9 -b 1.50 2.74/149",
+    [("2.74/149", 56), ("2.74/104*", 56), ("2.74/72*", 56), ("2.74/223*", 56), ("2.74/334*", 56)],
+    """
+      pole      cleared  missed  stalled  overbent  highest  at grip
+      2.74/149        1      55        0         0     1.52     2.70
+
+      280 combinations tested. Weight 36 kg, speed 4.9 m/s, bar 1.50 m.
+      Best: 2.74/149, grip 2.70 m, swing at 0.0 s, release at 0.8 s: cleared, good for 1.52 m.
+      Too soft: 2.74/72 (not in the rack), with the same grip and timing: missed, good for 1.36 m.
+      Too stiff: 2.74/334 (not in the rack), with the same grip and timing: cleared, good for 1.52 m.
+      Higher, but not in the rack: 2.74/223, grip 2.70 m, swing at 0.0 s, release at 0.8 s: cleared, good for 1.53 m.
+      A pole that's listed with * isn't in the rack, and was only tried for comparison.
+      Energy: 432 J from the run-up and up to 360 J from muscles. Tolerance 0.792 J, largest error 0.014 J.
+      """,
+  )
+}
+
+test "both sides can be empty, and only the one with a higher pole says so" with scenarios {
+  expect_report(
+    "-w 27 -s 6 -b 1.53 2.61/7 --show 2.61/7",
+    [
+      ("2.61/7", 28),
+      ("2.61/10*", 28),
+      ("2.61/15*", 28),
+      ("2.61/22*", 28),
+      ("2.61/33*", 28),
+      ("2.61/49*", 28),
+      ("2.61/73*", 28),
+      ("2.61/109*", 28),
+      ("2.61/163*", 28),
+      ("2.61/244*", 28),
+      ("2.61/366*", 28),
+    ],
+    """
+      pole    cleared  missed  stalled  overbent  highest  at grip
+      2.61/7        0       0       28         0        -        -
+
+      308 combinations tested. Weight 27 kg, speed 6 m/s, bar 1.53 m.
+      Best: 2.61/7, grip 2.60 m, swing at 0.0 s, release at 0.8 s: stalled short of the bar.
+      Too soft: no fair example was found.
+      Too stiff: no fair example was found. A stiffer pole was good for a greater height.
+      Higher, but not in the rack: 2.61/366, grip 2.60 m, swing at 0.0 s, release at 0.8 s: missed, good for 0.84 m.
+      A pole that's listed with * isn't in the rack, and was only tried for comparison.
+      Energy: 486 J from the run-up and up to 270 J from muscles. Tolerance 0.756 J, largest error 0.008 J.
+
+      Shown: 2.61/7, grip 2.60 m, swing at 0.0 s, release at 0.8 s: stalled short of the bar.
+      Peak: center of mass 1.33 m high, 0.45 m before the bar.
+      moment         time  speed  bend  height  muscle  lost
+      run-up            -    486     0       0     270     0
+      take-off      0.000    439     0       0     270    47
+      deepest bend  0.260    440    45      59     164    47
+      highest       0.260    440    45      59     164    47
+      """,
+  )
+}
+
+test "a softer pole that went higher is mentioned, though it's too short for the best one's grip"
+    with scenarios {
+  expect_report(
+    "-w 20 -s 4.5 -b 2 5.00/7 --show 2.80/22",
+    [("5.00/7", 700), ("2.80/22*", 84), ("5.00/10*", 700)],
+    """
+      pole    cleared  missed  stalled  overbent  highest  at grip
+      5.00/7        4      97       64       535     2.24     2.90
+
+      1,484 combinations tested. Weight 20 kg, speed 4.5 m/s, bar 2.00 m.
+      Best: 5.00/7, grip 2.90 m, swing at 0.2 s, release at 0.9 s: cleared, good for 2.24 m.
+      Too soft: no fair example was found. A softer pole was good for a greater height.
+      Too stiff: 5.00/10 (not in the rack), with the same grip and timing: stalled short of the bar.
+      Higher, but not in the rack: 2.80/22, grip 2.80 m, swing at 0.0 s, release at 1.1 s: cleared, good for 2.25 m.
+      A pole that's listed with * isn't in the rack, and was only tried for comparison.
+      Energy: 202 J from the run-up and up to 200 J from muscles. Tolerance 0.403 J, largest error 0.028 J.
+
+      Shown: 2.80/22 (not in the rack), grip 2.80 m, swing at 0.0 s, release at 1.1 s: cleared, good for 2.25 m.
+      Let go: at 0.698 s, when the pole had straightened.
+      Peak: center of mass 2.71 m high, 0.22 m before the bar.
+      moment         time  speed  bend  height  muscle  lost
+      run-up            -    202     0       0     200     0
+      take-off      0.000    183     0       0     200    20
+      deepest bend  0.468     94   140     137       0    31
+      highest       0.966     34     0     315       0    54
+      """,
+  )
+}
