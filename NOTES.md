@@ -59,9 +59,6 @@ These are the ones that neither SPEC.md nor README.md gives.
   it was also given in metric, or would have been imagined.
 - A number in `--show` is plain digits, so 3.850 is refused. A fourth `--show` is refused even if it
   repeats another. A repeated attempt is shown where it was first given.
-- The weight has to be 20 to 200 kg, the speed 1 to 13 m/s, the bar 1 to 10 m and the muscle work 0
-  to 10,000 J. A pole has to be 2.60 to 6.50 m long, and rated 5 to 500 kg.
-- An existing picture of the same name is replaced.
 
 ### What's written
 - A miss has the first of these reasons that holds: she rode the pole, her whole body went over

@@ -1,67 +1,53 @@
 # Bending Toward the Bar
 
-Shows why a stiffer pole isn't always better. Give it a vaulter, a bar and a rack of poles. It
-simulates every grip and timing on each pole, prints the results, and saves an animated SVG of the
-best attempt beside a too-soft and a too-stiff one, with moving energy bars.
+This program shows a physics class why a stiffer vaulting pole isn't always better. You give it a
+vaulter, a bar and a rack of poles. It simulates a range of grips and timings on each pole and
+prints the results. It also saves an animated picture of the best attempt beside a too-soft and a
+too-stiff one, with bars that show running energy turn into bend and then into height.
 
-    stet build
-    tmp/main --weight 65 --speed 8 --bar 4.20 4.20/50 4.20/60 4.20/65 4.20/70 4.20/85
+## Running it
+Run `stet build` once, which makes the program as tmp/main. This example tries five poles for a 65
+kg vaulter who runs at 8 m/s toward a 4.20 m bar. The report is long, so `tail` keeps just its
+summary.
 
-Then open vault.svg in a browser. It plays at a third of real speed.
+    $ tmp/main --weight 65 --speed 8 --bar 4.20 4.20/50 4.20/60 4.20/65 4.20/70 4.20/85 | tail -12
+    pole     cleared  missed  stalled  overbent  highest  at grip
+    4.20/50        0     359        0       117     2.52     3.60
+    4.20/60        0     414        0        62     3.41     4.00
+    4.20/65        5     435        1        35     4.37     4.10
+    4.20/70        2     406       53        15     4.41     3.80
+    4.20/85        0     323      153         0     4.11     3.50
 
-A pole is its length in meters and its weight rating in kilograms, or its label in feet and pounds.
-The weight is in kg, the speed in m/s and the bar in m. `--muscle-work JOULES` limits the work that
-the vaulter adds after the take-off, and is 10 J per kg if it's left out. `--out FILE` names the
-picture.
+    2,380 combinations tested. Weight 65 kg, speed 8 m/s, bar 4.20 m.
+    Best: 4.20/70, grip 3.80 m, swing at 0.1 s, release at 0.8 s: cleared, good for 4.41 m.
+    Too soft: 4.20/50, with the same grip and timing: overbent.
+    Too stiff: 4.20/85, with the same grip and timing: stalled short of the bar.
+    Energy: 2080 J from the run-up and up to 650 J from muscles. Tolerance 2.730 J, largest error 0.105 J.
 
-## Poles in feet and pounds
-In the rack or in `--show`, a pole can be `14ft/140lb` or `13ft6in/135lb`, in whole numbers and
-lower case, with 0 to 11 inches. A rack can have both forms.
+Now open vault.svg in a browser. It plays at a third of real speed.
 
-The length is rounded to the centimeter, a half going up, and the rating to the tenth of a kilogram.
-So `14ft/140lb` is the same pole as `4.27/63.5`, and gets the same results. The limits apply to
-those figures, which allows 8ft7in to 21ft4in, and 11 to 1,102 lb. The report and the picture name
-the pole by its label. Grips, heights and the poles that the program imagines stay metric.
+A pole such as `4.20/70` is 4.20 m long, and is rated for a vaulter of 70 kg. It has to be 2.60 to
+6.50 m long, and rated 5 to 500 kg. The first three options are required.
 
-## Choosing what's shown
-Give `--show` up to three times, and the picture has those attempts in place of the usual three.
-
-| Option | Shows |
+| Option | Meaning |
 |-|-|
-| `--show 4.20/70` | That pole's own best attempt. |
-| `--show 4.20/70,3.85` | Its best at that grip, which is from 2.60 m to the pole's length. |
-| `--show 4.20/70,3.85,0.1,0.85` | That grip, with the swing (0 to 0.3 s) and the release (0.8 to 1.4 s). |
+| `-w`, `--weight` | The vaulter's weight, from 20 to 200 kg. |
+| `-s`, `--speed` | Her speed at the end of the run-up, from 1 to 13 m/s. |
+| `-b`, `--bar` | The bar's height, from 1 to 10 m. |
+| `-m`, `--muscle-work` | The most work that she adds after the take-off, from 0 to 10,000 J. It's 10 J per kg if it's left out. |
+| `-o`, `--out` | Where to save the picture, in place of vault.svg. An existing file is replaced. |
+| `--show` | An attempt to show, as described below. |
 
-Numbers have at most two decimals. Choices that come to the same attempt are shown once. A grip or a
-time that isn't a usual one joins the search on every pole that's long enough, so it can give the
-best. A pole that isn't in the rack counts as an imagined one.
+The program exits with 2 for a bad command line, 3 if it can't write its output, and 1 if the
+simulation breaks its energy tolerance. A missed bar isn't an error.
 
-The report then ends with an account of each shown attempt:
+## Reading the report
+Before the summary, the report has a line for each combination of pole, grip and timing.
 
-    Shown: 4.20/70, grip 3.30 m, swing at 0.0 s, release at 0.8 s: missed, good for 3.62 m.
-    Why: she touched the bar.
-    Let go: at 0.452 s, when the pole had straightened.
-    Peak: center of mass 4.26 m high, 0.50 m beyond the bar.
-    moment         time  speed  bend  height  muscle  lost
-    run-up            -   2080     0       0     650     0
-    take-off      0.000   1779     0       0     650   301
-    deepest bend  0.302   1289   385     626       0   430
-    highest       0.994    236     0    2014       0   480
-
-Only a missed attempt has a "Why". "Let go" is when she's drawn leaving the pole, which is the first
-2 ms step from which it stays straight. There's no such line if that's at the release or later, or
-if the attempt ends with the pole bent.
-
-The table has the five energy bars in joules, and the time in seconds from the take-off. `muscle` is
-the work that's still unused. With or without `--show`, each panel of the picture gives the same
-account of its own attempt.
-
-## The report
-There's a line for each combination, and then a summary, which `| tail -20` shows by itself. With
-`--show`, use `| tail -50`.
-
-    pole     grip  swing  release  bend  clears  outcome
-    4.20/70  3.80    0.1      0.8   28%    4.41  cleared
+    $ tmp/main -w 65 -s 8 -b 4.20 4.20/70 | grep -E 'outcome$|cleared$'
+    pole       grip  swing  release  bend  clears  outcome
+    4.20/70    3.80    0.1      0.8   28%    4.41  cleared
+    4.20/70    3.70    0.1      0.8   24%    4.22  cleared
 
 The usual grips are 2.60 m, 2.70 m and so on, as far as the pole goes, so a 4.27 m pole's highest is
 4.20 m. The swing starts 0 to 0.3 s after the take-off, and the release comes at 0.8 to 1.4 s, in
@@ -85,36 +71,84 @@ is always better than one that doesn't, and then the higher one is. The summary 
 each pole's own best by that order, so a pole that misses the bar can show a greater height than the
 best, and another bar can make another pole the best.
 
-The too-soft and too-stiff attempts use the best one's grip and timing, so only the pole differs.
-If the rack has no pole that fails on one side, the program imagines some, tries them at every grip
-and timing, and lists them with `*`. A pole with any attempt that's good for a greater height than
-the best is never called too soft or too stiff. It's passed over, until another fails or the ratings
-run out. The best always comes from the rack, so if imagined attempts go higher, the report and the
-picture give the best of those as well:
+### Too soft and too stiff
+These two attempts use the best one's grip and timing, so only the pole differs. If the rack has no
+pole that fails on one side, the program imagines some, tries them at every grip and timing, and
+lists them with `*`. It goes on until a fair example fails or the ratings run out.
 
+A pole is no fair example if any of its attempts is good for a greater height than the best, or
+clears a bar that the best misses. An overbent attempt is never the too-stiff one. A side with no
+pole left to show says "no fair example was found." If any listed attempt on that side is good for a
+greater height than the best, it adds "A stiffer pole was good for a greater height.", or "A softer
+pole" for the soft side.
+
+### When an imagined pole does better
+The best always comes from the rack. If imagined attempts go higher, the report and the picture give
+the best of those as well.
+
+    $ tmp/main -w 61 -s 7.5 -b 3.74 3.80/53 | grep '^Higher'
     Higher, but not in the rack: 3.80/79, grip 3.50 m, swing at 0.1 s, release at 0.9 s: cleared, good for 3.89 m.
 
-When the best doesn't clear the bar, a pole with any attempt that does is passed over too. The best
-attempt that clears gets a line after any "Higher" line, unless that gives the same attempt:
+If the best misses a bar that imagined attempts clear, the best of those gets the next line, unless
+"Higher" has already given that attempt.
 
+    $ tmp/main -w 65 -s 5.2 -b 1.87 2.99/83 | grep '^Clears'
     Clears the bar, but not in the rack: 2.99/124, grip 2.80 m, swing at 0.0 s, release at 1.2 s: cleared, good for 2.25 m.
 
-An overbent attempt is never the too-stiff one. It's passed over, and stiffer poles are imagined
-until one fails some other way or the ratings run out.
-
-A side with no pole left to show says "no fair example was found." If any listed attempt on a pole
-on that side is good for a greater height than the best, it adds "A stiffer pole was good for a
-greater height.", or "A softer pole" for the soft side.
-
+## Watching the picture
 The panels share one view, which grows as far as it has to so that all of her stays in it, from the
 take-off to the end of each attempt. The mat reaches under any landing on it.
 
-In the picture, a cleared bar never moves. One that she's said to have touched, or that's missed by
-10 cm or less, or only because of the pole, always falls. Any other bar falls if the vaulter or the
-pole is drawn touching it, and otherwise stays up.
+A cleared bar never moves. One that she's said to have touched, or that's missed by 10 cm or less,
+or only because of the pole, always falls. Any other bar falls if the vaulter or the pole is drawn
+touching it, and otherwise stays up.
 
-It exits with 2 for a bad command line, 3 if it can't write its output, and 1 if the simulation
-breaks its energy tolerance. A missed bar isn't an error.
+## Choosing what's shown
+Give `--show` up to three times, and the picture has those attempts in place of the usual three.
+
+| Option | Shows |
+|-|-|
+| `--show 4.20/70` | That pole's own best attempt. |
+| `--show 4.20/70,3.85` | Its best at that grip, which is from 2.60 m to the pole's length. |
+| `--show 4.20/70,3.85,0.1,0.85` | That grip, with the swing (0 to 0.3 s) and the release (0.8 to 1.4 s). |
+
+Numbers have at most two decimals. Choices that come to the same attempt are shown once. A grip or a
+time that isn't a usual one joins the search on every pole that's long enough, so it can give the
+best. A pole that isn't in the rack counts as an imagined one.
+
+The report then ends with an account of each shown attempt.
+
+    $ tmp/main -w 65 -s 8 -b 4.20 4.20/70 --show 4.20/70,3.30 | tail -9
+    Shown: 4.20/70, grip 3.30 m, swing at 0.0 s, release at 0.8 s: missed, good for 3.62 m.
+    Why: she touched the bar.
+    Let go: at 0.452 s, when the pole had straightened.
+    Peak: center of mass 4.26 m high, 0.50 m beyond the bar.
+    moment         time  speed  bend  height  muscle  lost
+    run-up            -   2080     0       0     650     0
+    take-off      0.000   1779     0       0     650   301
+    deepest bend  0.302   1289   385     626       0   430
+    highest       0.994    236     0    2014       0   480
+
+Only a missed attempt has a "Why". "Let go" is when she's drawn leaving the pole, which is the first
+2 ms step from which it stays straight. There's no such line if that's at the release or later, or
+if the attempt ends with the pole bent.
+
+The table has the five energy bars in joules, and the time in seconds from the take-off. `muscle` is
+the work that's still unused. With or without `--show`, each panel of the picture gives the same
+account of its own attempt.
+
+## Poles in feet and pounds
+In the rack or in `--show`, you can give a pole by its label, such as `14ft/140lb` or
+`13ft6in/135lb`. A label has whole numbers and lower-case units, with 0 to 11 inches. A rack can
+have both labeled and metric poles.
+
+    $ tmp/main -w 48 -s 5.6 -b 2.50 10ft/80lb 10ft/120lb 10ft6in/150lb | grep '^Best'
+    Best: 10ft/120lb, grip 3.00 m, swing at 0.0 s, release at 0.9 s: cleared, good for 2.74 m.
+
+The length is rounded to the centimeter, a half going up, and the rating to the tenth of a kilogram.
+So `14ft/140lb` is the same pole as `4.27/63.5`, and gets the same results. The limits apply to
+those figures, which allows 8ft7in to 21ft4in, and 11 to 1,102 lb. The report and the picture name
+the pole by its label. Grips, heights and the poles that the program imagines stay metric.
 
 ## The model
 It's for teaching, and not for choosing a real pole or judging whether one is safe.
@@ -139,103 +173,44 @@ It's for teaching, and not for choosing a real pole or judging whether one is sa
 - The picture can't share standard output with the report. With `--out /dev/stdout`, the report
   follows it, and the result isn't a valid SVG.
 
-## What's proved, and what's tested
-The proofs are about runs that finish. They take the simulated postures as given, and look at them
-every 2 ms. Finding the hand from a posture, and deciding when she has landed, are only tested.
+## What's proved
+The proofs cover every run that finishes. They take the simulated postures as given, one every 2 ms,
+and judge the body as a set of small squares.
 
-### Proved
-The search:
-- **What's searched.** The vaulter, the bar, the rack and the choices are those that were read from
-  the command line. Every pole, in the rack or not, is tried once at each usual or named grip and
-  timing that fits on it, and at no others. Each trial is judged on its own flight. Reading the
-  command line, and the order of the trials, are only tested.
-- **Labels.** A label comes to the nearest centimeter, a half going up, and the nearest tenth of a
-  kilogram. It has such figures exactly when it's within the limits above, and no two labels have
-  the same ones. The search gets only those figures, so a label can't change a result. Reading a
-  label, and that the report and the picture name the pole by it, are only tested.
-- **The listing** has a heading and one row for each trial. A row has its own trial's grip, timing,
-  height and outcome, and a `*` exactly when the pole isn't in the rack. Its times have two decimals
-  exactly when some trial's need them. The pole's name, the `bend` column, and laying out and
-  printing the table are only tested.
+- Each pole is tried once at every usual or named grip and timing that fits it, and at no others.
+  The listing gets one row for each, with that attempt's own grip, timing, height and outcome.
+- An attempt is cleared, stalled or overbent exactly when the rules say so, and its height is the
+  highest bar that it would clear. No bar is cleared unless every square goes over it untouched.
+- No attempt on the rack did better than the best. The attempts that are picked for "Higher",
+  "Clears the bar" and `--show` are likewise the best of those that qualify.
+- A too-soft or too-stiff attempt did worse than the best, and is a fair example. A side is only
+  empty if no listed attempt would do.
+- A label is rounded as described above, and the search gets only the rounded figures.
+- A missed attempt, and no other, is given a reason, and it's the first one that holds.
+- The program never decides to drop a cleared bar, and always decides to drop one that she's said to
+  have touched.
 
-How an attempt is judged:
-- **Overbent.** An attempt is overbent exactly when the hand comes nearer to the box than 65% of the
-  grip, up to and including the release.
-- **Riding the pole.** Any other attempt rides the pole into the bar exactly when, in that same
-  time, the hand reaches the bar's plane while the pole is bent.
-- **The pole's reach** is the highest place at which the bent pole's center line crosses the bar's
-  plane, in that same time. Finding each crossing, and that the picture draws it there, are only
-  tested. Thickness doesn't count, and nor does a straight pole, one that's been let go, or the part
-  above the hand. So the picture can show the pole going through a cleared bar.
-- **Cleared.** An attempt is cleared exactly when the pole is neither overbent nor ridden, the bar
-  is above the mat and the pole's reach, and the whole body goes over it. The body is judged as
-  small squares. Each has to start before the bar, never touch it, and go over it once more than it
-  comes back. The attempt's height is the highest bar, to the centimeter, that it would clear by
-  that rule. That the squares cover the body, and how closely, is only tested.
-- **Stalled.** An attempt is stalled exactly when the pole is neither overbent nor ridden, it would
-  clear no bar, and the center of mass never gets to the bar.
+The energy rule is checked at every step of every attempt. The energy of speed, bend and height
+can't pass the run-up plus the stated muscle work by more than 0.1%, and with the losses and the
+unused work it has to add up to that sum as closely. Otherwise the program stops with no results.
 
-Which attempts are picked, where "better" and "worse" go by the order in NOTES.md:
-- **The best** is a trial on a pole of the rack, and none on the rack did better. So if any of them
-  clears the bar, it's the highest of those that do, and otherwise none goes higher. No trial on a
-  pole did better than that pole's own best.
-- **Too soft and too stiff.** Each is a listed trial that did worse than the best with the same grip
-  and timing, on a softer or a stiffer pole. That pole clears no higher a bar than the best at any
-  grip and timing, and never clears the given bar if the best misses it. The too-stiff attempt is
-  never overbent. A side is only empty if no listed trial fits. Which poles are imagined, and which
-  is picked if several fit, are only tested.
-- **An empty side** is found to have a pole that's good for a greater height exactly when a listed
-  trial on a pole on that side is.
-- **Higher.** An attempt is picked for this line exactly when some trial on an imagined pole is good
-  for a greater height than the best. It's one of those trials, and none of them did better.
-- **Clears the bar.** An attempt is picked for this line exactly when the best misses the bar and
-  some trial clears it. It's a listed trial that clears, and no trial did better. Leaving the line
-  out when "Higher" gives the same attempt is only tested.
-- **Shown.** Each shown attempt is a listed trial that fits one of the choices, and no listed trial
-  that fits that choice did better. Every choice has one, none is shown twice, and the picture gets
-  one panel for each. That they're in the order given is only tested.
+## What's only tested
+- The physics is tested against the exact solution for a bent column, free flight, and energies that
+  are measured again from the postures. That the energy check never stops a run is only tested too.
+- The geometry that the proofs rely on is tested on examples and on random attempts. It finds the
+  hand, the landing, her peak and the pole's reach, and covers the body with squares.
+- Reading the command line, the order of the attempts, which poles are imagined, and which attempt
+  is picked if several would do are tested on examples and on random command lines.
+- The printed report and the picture are tested by reading them back. That covers their words and
+  figures, that they give the attempts that were picked, when she lets go, when the bar falls, and
+  that she stays in view. An attempt is simulated again for its account and its panel, and only
+  tests show that it comes out the same.
 
-For all of these, the two tie-breaks are only partly proved: measuring how high she rose, and that a
-full tie goes to the first that's listed, are only tested. These proofs also stop at the pick. That
-the summary, the accounts and the captions give those picks and agree with the listing, and that the
-chart fits every pole, is only tested, by reading back the output of random command lines.
+## Working on it
+Run `stet prove` for the proofs, and `stet test --scripts` for the tests. NOTES.md has the rules
+that must always hold, and the finer ones that this page leaves out.
 
-What's said and drawn of an attempt:
-- **Why.** An attempt has a reason exactly when it's missed. It's the first of these that holds: she
-  rode the pole, she went over untouched, she touched the bar, or else not all of her got over. The
-  words that are printed for each are only tested.
-- **Letting go.** At any step before the release, she counts as having let go exactly when the pole
-  stays straight from then on. The "Let go" line, when it's left out, and drawing her leaving the
-  pole at that time are only tested.
-- **The energy table.** Each row after the run-up has the five amounts of a single step, in the
-  order speed, bend, height, muscle and lost. Which steps those are, the headings, the rounding, the
-  run-up's figures and the peak are only tested.
-- **The drawn bar.** The picture never decides to knock down a cleared bar. It always does if the
-  attempt is missed and good for a height within 10 cm of the bar, if it's missed though the whole
-  body went over, or if she's said to have touched the bar. A bar that isn't cleared is falling by
-  the time that the pole is found to touch it. Finding that touch, whether and when a bar falls
-  otherwise, and drawing the fall are only tested.
-
-For these four, the attempt is simulated again. That this gives the flight that was judged, and
-that it's set against the same bar, is only tested.
-
-### Checked as it runs
-At every step of every attempt, the energy of speed, bend and height is no more than the run-up plus
-the stated muscle work, and with the losses and the unused work it adds up to just that. The
-tolerance is 0.1%, and the report gives it in joules, beside the largest error. If the check fails,
-the program stops and gives no results. That it never fails is only tested. So is that a row of an
-energy table still adds up once it's rounded, which can move its sum by up to 2.5 J more.
-
-### Only tested
-- That check uses the model's own figures. Tests work out the speed, bend and height energy again
-  from the postures alone, for attempts drawn from the whole of each range, and check both the
-  figures and the rule against them.
-- Drawn attempts' verdicts are checked against a second version of the hand's geometry, and their
-  heights against the round limbs, a round bar and the pole as it's drawn. So are bars of all
-  heights, for vaults that only just get across, and for ones that land partly before the bar.
-- That all of her stays in view, with the mat under her, is checked by reading back the pictures of
-  attempts drawn from the whole of each range. That the view grows no further than she needs is
-  checked on examples.
-- The rest of the physics is checked against the exact elastica, free flight, and the conservation
-  of angular momentum.
-- The rest of the report and the picture is checked on examples.
+To follow a run, start at src/main.stet. lesson.stet runs the search and picks the attempts, and
+vault.stet simulates and judges each one. report.stet and picture.stet then present them, with the
+words that they share in words.stet. A module's own tests are beside it. src/end_to_end/ tests the
+whole command, with a file for each rule, and src/helpers/ has what the tests share.
